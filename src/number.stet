@@ -1,0 +1,30 @@
+// Every flow, volume and level is an exact decimal, so that the water account adds up to the last
+// digit, and a run gives the same answer on every machine.
+import decimal
+
+pub const places = 6
+pub type Number = Decimal(6)
+
+// How many of a Number's smallest units make 1.
+pub const scale = 1_000_000
+
+pub table Unreadable | message: Str {
+  not_a_number       | "isn't a number"
+  too_precise        | "has more than 6 decimal places"
+  too_large          | "is too large"
+}
+
+// Reads a number exactly as it's written, or says why it can't.
+pub fn read(text: Str) -> Number {
+  if Number.read(text) is some(exact) { return exact }
+
+  written = decimal.split(text) else fail Unreadable.not_a_number
+  (_, last_digit_power) = written.significant()
+  fail if last_digit_power < -places { Unreadable.too_precise } else { Unreadable.too_large }
+}
+
+// Writes a number exactly, with no more places than it needs.
+pub fn show(value: Number) -> Text { show_units(value.units) }
+
+// Like `show`, for a count of smallest units, such as a total that may not fit in a Number.
+pub fn show_units(units: i128) -> Text { decimal.text(units, places).without_trailing_zeros() }
