@@ -1,0 +1,65 @@
+const up_to_1000 = Range {
+  low: Limit { flow: 0, source: :zero },
+  high: Limit { flow: 1000, source: :empty },
+}
+
+fn at_least(rule: Size, flow: Number) -> Demand { Demand { rule, side: :at_least, flow } }
+fn at_most(rule: Size, flow: Number) -> Demand { Demand { rule, side: :at_most, flow } }
+
+test "the release is the permitted flow that's nearest to the preferred one" {
+  demands = [at_least(0, 100), at_most(1, 500), at_least(2, 200)]
+  expect decide(up_to_1000, demands, 0)
+    == Decision { release: 200, decided_by: :rule(2), conflicts: [] }
+  expect decide(up_to_1000, demands, 300)
+    == Decision { release: 300, decided_by: none, conflicts: [] }
+  expect decide(up_to_1000, demands, 900)
+    == Decision { release: 500, decided_by: :rule(1), conflicts: [] }
+}
+
+test "a lower rule that asks for too much gets the nearest flow, which rules below can't undo" {
+  expect decide(up_to_1000, [at_most(0, 500), at_least(1, 800), at_most(2, 100)], 0) == Decision {
+    release: 500,
+    decided_by: :rule(0),
+    conflicts: [
+      Conflict { demand: at_least(1, 800), blocked_by: :rule(0) },
+      Conflict { demand: at_most(2, 100), blocked_by: :rule(1) },
+    ],
+  }
+}
+
+test "the reservoir's own limits outrank every rule" {
+  expect decide(up_to_1000, [at_least(0, 2000)], 0).decided_by == :empty
+  expect decide(up_to_1000, [at_most(0, -5)], 70).release == 0
+}
+
+test "of two rules with the same limit, the higher one decides" {
+  expect decide(up_to_1000, [at_least(0, 100), at_least(1, 100)], 0).decided_by == :rule(0)
+}
+
+test "a rule that leaves just one flow isn't in conflict" {
+  expect decide(up_to_1000, [at_most(0, 500), at_least(1, 500)], 0)
+    == Decision { release: 500, decided_by: :rule(1), conflicts: [] }
+}
+
+type Small = Int where -1 <= it <= 7
+
+fn miss_by(side: Side, asked: Int, flow: Int) -> Int {
+  max(0, if side == :at_least { asked - flow } else { flow - asked })
+}
+
+test "agrees with striking flows from a list" (asks: List<(Side, Small)>, preferred: Small) {
+  var flows: List<Int> = [1, 2, 3, 4, 5, 6], demands = List<Demand>()
+  for rule, (side, flow) in asks {
+    demands.push(Demand { rule, side, flow: Number(flow) })
+    least_miss = flows.map(f => miss_by(side, flow, f)).min()
+    flows.retain(f => miss_by(side, flow, f) == least_miss)
+  }
+
+  possible = Range {
+    low: Limit { flow: 1, source: :full },
+    high: Limit { flow: 6, source: :empty },
+  }
+
+  nearest = flows.min_by(f => (f - preferred).abs()) else panic("one flow always remains")
+  expect decide(possible, demands, Number(preferred)).release == Number(nearest)
+}
