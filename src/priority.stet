@@ -29,7 +29,32 @@ pub data Decision {
   conflicts: List<Conflict>,
 }
 
-pub fn Demand.limit(self) -> Limit { Limit { flow: @flow, source: :rule(@rule) } }
+pub spec fn Range.permits(self, flow: Number) -> Bool { @low.flow <= flow <= @high.flow }
+
+// How far a flow is from meeting a demand, in smallest units. It's 0 if the demand is met.
+pub spec fn Demand.shortfall(self, flow: Number) -> Int {
+  max(0, if @side == :at_least { @flow.units - flow.units } else { flow.units - @flow.units })
+}
+
+// Whether a limit is one that its source really set.
+pub spec fn is_genuine(flow: Number, source: Source, possible: Range, demands: [Demand]) -> Bool {
+  (flow == possible.low.flow and source == possible.low.source)
+    or (flow == possible.high.flow and source == possible.high.source)
+    or any demand in demands { demand.flow == flow and source == :rule(demand.rule) }
+}
+
+// Whether some demand is served worse by `other` than by `chosen`, and none above it is served
+// better.
+pub spec fn is_outranked(other: Number, chosen: Number, demands: [Demand]) -> Bool {
+  any i in 0..demands.size {
+    demands[i].shortfall(other) > demands[i].shortfall(chosen)
+      and every j in 0..i { demands[j].shortfall(other) == demands[j].shortfall(chosen) }
+  }
+}
+
+pub spec fn serves_alike(other: Number, chosen: Number, demands: [Demand]) -> Bool {
+  every demand in demands { demand.shortfall(other) == demand.shortfall(chosen) }
+}
 
 // Returns the end of the range that puts a demand out of reach, if one does.
 pub fn Range.obstacle(self, demand: Demand) -> Limit? {
@@ -42,6 +67,15 @@ pub fn Range.obstacle(self, demand: Demand) -> Limit? {
 // Returns the flows of this range that come nearest to meeting a demand. An end that doesn't move
 // keeps its source, so a tie is credited to the higher rule.
 pub fn Range.narrowed(self, demand: Demand) -> Range {
+  // A demand can only narrow the range, and what it leaves is what serves it best.
+  claim @low.flow <= result.low.flow and result.high.flow <= @high.flow
+  claim every flow: Number {
+    if @permits(flow) {
+      demand.shortfall(flow) >= demand.shortfall(result.low.flow)
+        and result.permits(flow) == (demand.shortfall(flow) == demand.shortfall(result.low.flow))
+    }
+  }
+
   source = Source.rule(demand.rule)
   match demand.side {
     :at_least if demand.flow > @low.flow => Range {
@@ -64,11 +98,57 @@ fn Range.binding_end(self, preferred: Number) -> Limit? {
 // Applies the demands, highest priority first, and picks the permitted flow that's nearest to the
 // preferred one.
 pub fn decide(possible: Range, demands: [Demand], preferred: Number) -> Decision {
+  claim possible.permits(result.release)
+
+  // No demand gives way to a lower one, or to the preference: any other possible flow is worse for
+  // the highest demand that can tell them apart, or else is no nearer to the preferred flow.
+  claim every other: Number {
+    if possible.permits(other) {
+      is_outranked(other, result.release, demands)
+        or (serves_alike(other, result.release, demands)
+          and (other.units - preferred.units).abs()
+            >= (result.release.units - preferred.units).abs())
+    }
+  }
+
+  // The conflicts are exactly the demands that the release doesn't meet.
+  claim result.conflicts.map(conflict => conflict.demand)
+    == demands.filter(demand => demand.shortfall(result.release) > 0)
+
+  // Whatever is said to decide the release has just that flow as its own limit.
+  claim match result.decided_by {
+    some(source) => is_genuine(result.release, source, possible, demands)
+    none => result.release == preferred
+  }
+
   var range = possible, conflicts = List<Conflict>()
 
   // The first conflict leaves just one flow, so the limit that it ran into decides the day.
   var first_obstacle: Limit? = none
-  for demand in demands {
+  for at, demand in demands {
+    invariant possible.permits(range.low.flow) and possible.permits(range.high.flow)
+    invariant if first_obstacle is some(limit) {
+      range.low.flow == limit.flow == range.high.flow
+        and is_genuine(limit.flow, limit.source, possible, demands)
+    } else {
+      is_genuine(range.low.flow, range.low.source, possible, demands)
+        and is_genuine(range.high.flow, range.high.source, possible, demands)
+    }
+
+    invariant serves_alike(range.high.flow, range.low.flow, demands[..at])
+    invariant every other: Number, chosen: Number {
+      if possible.permits(other) and not range.permits(other) and range.permits(chosen) {
+        is_outranked(other, chosen, demands[..at])
+      }
+    }
+
+    invariant every chosen: Number {
+      if range.permits(chosen) {
+        conflicts.map(conflict => conflict.demand)
+          == demands[..at].filter(done => done.shortfall(chosen) > 0)
+      }
+    }
+
     if range.obstacle(demand) is some(obstacle) {
       conflicts.push(Conflict { demand, blocked_by: obstacle.source })
       if first_obstacle is none { first_obstacle = obstacle }
