@@ -1,0 +1,45 @@
+const plain = Reservoir { capacity: 1000, volume_per_flow: 2 }
+
+test "the possible releases run from what doesn't fit to all that there is" {
+  expect plain.possible_releases(900, 80)
+    == Range { low: Limit { flow: 30, source: :full }, high: Limit { flow: 530, source: :empty } }
+  expect plain.possible_releases(900, 50).low == Limit { flow: 0, source: :zero }
+}
+
+test "a day's flows are entered as volumes" {
+  expect plain.settle(900, 80, 100) == Account { start: 900, inflow: 160, release: 200, end: 860 }
+}
+
+test "a negative inflow is a loss, but can't take more than there is" {
+  expect plain.settle(10, -5, 0) == Account { start: 10, inflow: -10, release: 0, end: 0 }
+  expect plain.possible_releases(10, -5.000001) fails :overdrawn
+}
+
+test "water that's too much to count is refused" {
+  expect plain.settle(0, 9_000_000_000_000, 9_000_000_000_000) fails :too_large
+}
+
+type Millionths = Int where 1 <= it <= 1_000_000_000_000
+
+test "whatever the units, the reservoir fills and drains exactly" (
+  storage: Millionths,
+  room: Millionths,
+  inflow: Millionths,
+) {
+  lake = Reservoir {
+    capacity: Number.units(storage + room),
+    volume_per_flow: each(0.0864, 1, 1.983471, 86_400),
+  }
+
+  start = Number.units(storage)
+  flow = Number.units(inflow)
+  possible = lake.possible_releases(start, flow)
+  expect lake.settle(start, flow, possible.high.flow).end == 0
+  if possible.low.source == :full {
+    expect lake.settle(start, flow, possible.low.flow).end == lake.capacity
+  }
+
+  expect lake.possible_releases(lake.capacity, flow).low.flow == flow
+  expect lake.possible_releases(0, flow).high.flow == flow
+  expect lake.settle(start, flow, flow).end == start
+}
