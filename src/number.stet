@@ -23,6 +23,20 @@ pub fn read(text: Str) -> Number {
   fail if last_digit_power < -places { Unreadable.too_precise } else { Unreadable.too_large }
 }
 
+// Reads a number to the nearest one that can be held. A tie goes away from 0.
+pub fn read_rounded(text: Str) -> Number {
+  written = decimal.split(text) else fail Unreadable.not_a_number
+  (digits, last_digit_power) = written.significant()
+  kept_count = digits.size + last_digit_power + places
+  if kept_count >= digits.size { return read(text) }
+  if kept_count < 0 { return 0 }
+
+  kept = "0{digits[..kept_count]}".to_int() else fail Unreadable.too_large
+  carry = if digits[kept_count] >= '5' { 1 } else { 0 }
+  units = kept.checked_add(carry) else fail Unreadable.too_large
+  Number.units(if written.is_negative { -units } else { units })
+}
+
 // Writes a number exactly, with no more places than it needs.
 pub fn show(value: Number) -> Text { show_units(value.units) }
 

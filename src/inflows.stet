@@ -1,0 +1,78 @@
+// Reads the file of inflows, which is CSV with a header and a row for each day.
+import csv
+import time { Date }
+import ./number { Number }
+
+pub data Row { date: Date, inflow: Number }
+
+pub data Inflows {
+  rows: List<Row> = [],
+  rounded_count: Size = 0,  // How many numbers had more decimal places than are kept.
+}
+
+pub data BadLine { line: Int, message: Text }
+
+pub fn read(text: Str) -> Inflows {
+  read_rows(text) catch csv.ParseError(e) {
+    fail BadLine { line: e.line, message: "{e.kind.message()}" }
+  }
+}
+
+fn read_rows(text: Str) -> Inflows {
+  var reader = csv.reader(text, ','), inflows = Inflows {}
+  if not reader.next() { fail BadLine { line: 1, message: "the file is empty" } }
+
+  column_count = reader.row.size
+  date_column = find_column(reader, "date")
+  inflow_column = find_column(reader, "inflow")
+  while reader.next() {
+    if reader.row.size != column_count {
+      fail bad_line(
+        reader,
+        "expected {column_count} cells, as in the header, but found {reader.row.size}",
+      )
+    }
+
+    date = read_date(reader, date_column, inflows.rows.last()?.date)
+    inflow = read_number(reader, inflow_column, "inflow", edit inflows.rounded_count)
+    inflows.rows.push(Row { date, inflow })
+  }
+
+  if inflows.rows.is_empty() {
+    fail BadLine { line: 1, message: "there are no days after the header" }
+  }
+
+  inflows
+}
+
+fn bad_line(reader: csv.Reader, message: Str) -> BadLine { BadLine { line: reader.line, message } }
+
+fn find_column(header: csv.Reader, name: Str) -> Int {
+  matches = header.row.map(cell => cell.trim().equals_no_case_ascii(name))
+  if matches.count(is_match => is_match) > 1 {
+    fail bad_line(header, "two columns are named '{name}'")
+  }
+
+  matches.find(true) else fail bad_line(header, "the header has no column named '{name}'")
+}
+
+// A gap or a repeat would lose or invent a day's water, so each date has to follow the last.
+fn read_date(reader: csv.Reader, column: Int, previous: Date?) -> Date {
+  cell = reader.row[column].trim()
+  date = Date.parse(cell) else fail bad_line(reader, "'{cell}' isn't a date such as 2027-01-31")
+  if previous is some(last) and time.days_between(last, date) != 1 {
+    fail bad_line(reader, "{date} isn't the day after {last}; every day needs one row, in order")
+  }
+
+  date
+}
+
+// Other programs often export numbers such as 12.300000000000001, so those are rounded and counted.
+fn read_number(reader: csv.Reader, column: Int, name: Str, edit rounded_count: Size) -> Number {
+  cell = reader.row[column].trim()
+  if cell.is_empty() { fail bad_line(reader, "the {name} is missing") }
+  if Number.read(cell) is some(exact) { return exact }
+
+  rounded_count += 1
+  number.read_rounded(cell) catch e { fail bad_line(reader, "the {name} '{cell}' {e.message}") }
+}

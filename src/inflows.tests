@@ -1,0 +1,41 @@
+fn refusal(text: Str) -> Text {
+  _ = read(text) catch e { return "{e.line}: {e.message}" }
+  "accepted"
+}
+
+test "columns are found by name, as a spreadsheet would save them" {
+  inflows = read(
+    "\u{feff}Note, Inflow ,Date,,\r\n\"wet, cold\",12.5,2028-02-28,,\r\n\r\n,-1, 2028-02-29,,\r\n"
+  )
+  expect inflows.rows.map(row => "{row.date} {number.show(row.inflow)}")
+    == ["2028-02-28 12.5", "2028-02-29 -1"]
+  expect inflows.rounded_count == 0
+}
+
+test "long fractions are rounded, and counted" {
+  inflows = read("date,inflow\n2027-01-01,12.300000000000001\n2027-01-02,1.5\n")
+  expect inflows.rows[0].inflow == 12.3 and inflows.rounded_count == 1
+}
+
+test "a day that's skipped, repeated or out of order is refused" {
+  date = each("2027-01-04", "2027-01-02", "2027-01-01")
+  expect refusal("date,inflow\n2027-01-02,1\n{date},1\n")
+    == "3: {date} isn't the day after 2027-01-02; every day needs one row, in order"
+}
+
+test "a file without its header or its days is refused" {
+  expect refusal("") == "1: the file is empty"
+  expect refusal("date,inflow\n") == "1: there are no days after the header"
+  expect refusal("date,flow\n") == "1: the header has no column named 'inflow'"
+  expect refusal("date,inflow,Inflow\n") == "1: two columns are named 'inflow'"
+}
+
+test "a bad cell is refused with its line" {
+  expect refusal("date,inflow\n2027-02-29,1") == "2: '2027-02-29' isn't a date such as 2027-01-31"
+  expect refusal("date,inflow\n2027-01-01,") == "2: the inflow is missing"
+  expect refusal("date,inflow\n2027-01-01,NaN") == "2: the inflow 'NaN' isn't a number"
+  expect refusal("date,inflow\n2027-01-01,1e20") == "2: the inflow '1e20' is too large"
+  expect refusal("date,inflow\n2027-01-01,1,200")
+    == "2: expected 2 cells, as in the header, but found 3"
+  expect refusal("date,inflow\n2027-01-01,\"1") == "2: a quote isn't closed"
+}
