@@ -1,0 +1,112 @@
+// Splits a rules file into words, numbers and symbols. Line breaks are just space.
+import scan
+import ./number { Number }
+
+// Something wrong in a rules file. `at` is a byte offset into it.
+pub data Mistake { at: Size, message: Text }
+
+pub type Kind = word | number(Number) | symbol | end
+pub data Token { kind: Kind, text: Text, at: Size }
+
+// A position in a list of tokens, whose last one marks the end of the file.
+pub type Tokens { list: List<Token>, position: Size = 0 }
+
+const digits = ascii_set("0123456789_")
+const word_characters = ascii_set_where(c => c is 'a'..='z' | 'A'..='Z' | '0'..='9' | '_')
+
+// A symbol comes before any that it starts with.
+const symbols: List<Text> = [
+  "<=",
+  ">=",
+  "==",
+  "!=",
+  "<",
+  ">",
+  "=",
+  "+",
+  "-",
+  "*",
+  "/",
+  "(",
+  ")",
+  "\{",
+  "}",
+  ",",
+]
+
+pub fn split(text: Str) -> Tokens {
+  var input = scan.new(text, scan.Comments { line: "#" }), list = List<Token>()
+  while input.skip_to_token() is some(first) {
+    at = input.offset()
+    kind: Kind = if first.is_digit() {
+      :number(scan_number(edit input))
+    } else if not input.eat_while(word_characters).is_empty() {
+      :word
+    } else {
+      scan_symbol(edit input)
+      :symbol
+    }
+
+    list.push(Token { kind, text: input.text_since(at), at })
+  }
+
+  list.push(Token { kind: :end, text: "", at: text.trim_end().size })
+  Tokens { list }
+}
+
+fn scan_symbol(edit input: scan.Scanner) {
+  for symbol in symbols {
+    if input.eat(symbol) { return }
+  }
+
+  character = input.peek() else panic("a token starts here")
+  fail Mistake { at: input.offset(), message: "unexpected character '{character}'" }
+}
+
+fn scan_number(edit input: scan.Scanner) -> Number {
+  at = input.offset()
+  input.skip_while(digits)
+  if eat_before_digit(edit input, ".") { input.skip_while(digits) }
+  if eat_before_digit(edit input, "e-") { input.skip_while(digits) }
+  input.skip_while(word_characters)
+
+  // Otherwise max(1,500, x) would quietly be the largest of three numbers.
+  if input.rest.starts_with(",") and input.rest.skip(1, digits) == 4 {
+    fail Mistake { at, message: "write thousands as 1_500, or put a space after the comma" }
+  }
+
+  written = input.text_since(at)
+  number.read(written.replace("_", "")) catch e {
+    fail Mistake { at, message: "'{written}' {e.message}" }
+  }
+}
+
+fn eat_before_digit(edit input: scan.Scanner, mark: Str) -> Bool {
+  input.rest.get(mark.size) is some(next) and next.is_digit() and input.eat(mark)
+}
+
+pub fn Tokens.peek(self) -> read Token { @list[@position] }
+
+pub fn Tokens.is_at_end(self) -> Bool { @peek().kind is :end }
+
+pub fn Tokens.advance(edit self) {
+  require not @is_at_end()
+
+  @position += 1
+}
+
+// Moves past the next token if it's this word or symbol.
+pub fn Tokens.eat(edit self, text: Str) -> Bool {
+  if @peek().text != text { return false }
+  @advance()
+  true
+}
+
+pub fn Tokens.need(edit self, text: Str) {
+  if not @eat(text) { fail @expected("'{text}'") }
+}
+
+pub fn Tokens.expected(self, what: Str) -> Mistake {
+  found = if @is_at_end() { "the end of the file" } else { "'{@peek().text}'" }
+  Mistake { at: @peek().at, message: "expected {what}, but found {found}" }
+}

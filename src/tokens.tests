@@ -1,0 +1,23 @@
+fn texts(text: Str) -> Text { split(text).list.map(token => token.text).join("|") }
+
+fn refusal(text: Str) -> Text {
+  _ = split(text) catch e { return "{e.at}: {e.message}" }
+  "accepted"
+}
+
+test "space and comments separate tokens" {
+  expect texts("at most pool_2<=1.5 # why\r\n\t-max(1,2)")
+    == "at|most|pool_2|<=|1.5|-|max|(|1|,|2|)|"
+  expect texts("") == ""
+}
+
+test "a number may have separators or an exponent" {
+  expect split(each("1_500", "1500.0", "1.5e3", "15000e-1")).peek().kind == :number(1500)
+}
+
+test "what isn't a token is refused" {
+  expect refusal("a € b") == "2: unexpected character '€'"
+  expect refusal("a 10cfs") == "2: '10cfs' isn't a number"
+  expect refusal("0.0000001") == "0: '0.0000001' has more than 6 decimal places"
+  expect refusal("max(1,500, x)") == "4: write thousands as 1_500, or put a space after the comma"
+}
