@@ -1,0 +1,120 @@
+// An expression as it's written, and its parser.
+import ./number { Number }
+import ./tokens { Mistake, Tokens }
+
+pub data Name { text: Text, at: Size }
+pub data Expression { form: Form, at: Size }
+
+pub type Form =
+  | number(Number)
+  | truth(Bool)
+  | name(Name)
+  | negative(Expression)
+  | opposite(Expression)
+  | choice(condition: Expression, yes: Expression, no: Expression)
+  | call(Name, List<Expression>)
+  // The steps apply from left to right. They're a list so that a long sum isn't a deep tree.
+  | chain(Expression, List<Step>)
+
+pub data Step { operator: Operator, at: Size, operand: Expression }
+
+// An operator with a higher strength binds more tightly.
+pub table Operator | symbol: Str | strength: Int {
+  either           | "or"        | 1
+  both             | "and"       | 2
+  equal            | "=="        | 3
+  unequal          | "!="        | 3
+  below            | "<"         | 3
+  at_most          | "<="        | 3
+  above            | ">"         | 3
+  at_least         | ">="        | 3
+  plus             | "+"         | 4
+  minus            | "-"         | 4
+  times            | "*"         | 5
+  divided_by       | "/"         | 5
+}
+
+// These can't be names.
+const keywords: List<Text> = ["and", "or", "not", "if", "then", "else", "true", "false"]
+
+pub fn parse_name(edit input: Tokens) -> Name {
+  token = input.peek()
+  if token.kind is not :word or keywords.has(token.text) { fail input.expected("a name") }
+
+  name = Name { text: token.text, at: token.at }
+  input.advance()
+  name
+}
+
+pub fn parse(edit input: Tokens) -> Expression {
+  parse_above(edit input, 0) catch TooDeep(_) {
+    fail Mistake { at: input.peek().at, message: "this is nested too deeply" }
+  }
+}
+
+// Parses for as long as the operators bind more tightly than `strength`.
+fn parse_above(edit input: Tokens, strength: Int) -> Expression {
+  max_depth 1000
+
+  first = parse_operand(edit input)
+  var steps = List<Step>()
+  while next_operator(input) is some(operator) and operator.strength > strength {
+    at = input.peek().at
+    input.advance()
+    steps.push(Step { operator, at, operand: parse_above(edit input, operator.strength) })
+  }
+
+  if steps.is_empty() { first } else { Expression { at: first.at, form: :chain(first, steps) } }
+}
+
+fn next_operator(input: Tokens) -> Operator? {
+  Operator.all.first_where(operator => operator.symbol == input.peek().text)
+}
+
+fn parse_operand(edit input: Tokens) -> Expression {
+  at = input.peek().at
+  if input.eat("(") {
+    inner = parse_above(edit input, 0)
+    input.need(")")
+    return inner
+  }
+
+  Expression { at, form: parse_form(edit input) }
+}
+
+fn parse_form(edit input: Tokens) -> Form {
+  if input.peek().kind is :number(value) {
+    input.advance()
+    return :number(value)
+  }
+
+  if input.eat("true") { return :truth(true) }
+  if input.eat("false") { return :truth(false) }
+  if input.eat("-") {
+    return :negative(parse_above(edit input, Operator.times.strength))
+  }
+
+  if input.eat("not") {
+    return :opposite(parse_above(edit input, Operator.both.strength))
+  }
+
+  if input.eat("if") { return parse_choice(edit input) }
+
+  name = parse_name(edit input) catch _ { fail input.expected("a value") }
+  if input.eat("(") { :call(name, parse_arguments(edit input)) } else { :name(name) }
+}
+
+fn parse_choice(edit input: Tokens) -> Form {
+  condition = parse_above(edit input, 0)
+  input.need("then")
+  yes = parse_above(edit input, 0)
+  input.need("else")
+  :choice(condition, yes, parse_above(edit input, 0))
+}
+
+fn parse_arguments(edit input: Tokens) -> List<Expression> {
+  var arguments: List<Expression> = [parse_above(edit input, 0)]
+  while input.eat(",") { arguments.push(parse_above(edit input, 0)) }
+  input.need(")")
+  arguments
+}

@@ -1,0 +1,51 @@
+// Writes an expression with all of its brackets.
+fn bracketed(expression: Expression) -> Text {
+  match expression.form {
+    :number(value) => number.show(value)
+    :truth(value) => "{value}"
+    :name(name) => name.text
+    :negative(inner) => "(-{bracketed(inner)})"
+    :opposite(inner) => "(not {bracketed(inner)})"
+    :choice(condition, yes, no) => "({bracketed(condition)} ? {bracketed(yes)} : {bracketed(no)})"
+    :call(name, arguments) => "{name.text}({arguments.map(a => bracketed(a)).join(", ")})"
+    :chain(first, steps) => {
+      var text = bracketed(first)
+      for step in steps {
+        text = "({text} {step.operator.symbol} {bracketed(step.operand)})"
+      }
+
+      text
+    }
+  }
+}
+
+fn parsed(text: Str) -> Text {
+  {
+    var input = tokens.split(text)
+    bracketed(parse(edit input))
+  } catch e {
+    "{e.at}: {e.message}"
+  }
+}
+
+test "operators bind as in arithmetic, from left to right" {
+  expect parsed("1 - 2 - 3 * 4 / 5") == "((1 - 2) - ((3 * 4) / 5))"
+  expect parsed("(1 - 2) * -a + 3") == "(((1 - 2) * (-a)) + 3)"
+  expect parsed("a or not b < 1 + 2 and true") == "(a or ((not (b < (1 + 2))) and true))"
+}
+
+test "choices and calls" {
+  expect parsed("if a then 1 else if b then 2 else 3 + 4") == "(a ? 1 : (b ? 2 : (3 + 4)))"
+  expect parsed("min(a, 2 * b, abs(c))") == "min(a, (2 * b), abs(c))"
+}
+
+test "a mistake says what was expected" {
+  expect parsed("1 + \n") == "3: expected a value, but found the end of the file"
+  expect parsed("(1 2)") == "3: expected ')', but found '2'"
+  expect parsed("if a then else") == "10: expected a value, but found 'else'"
+  expect parsed("min()") == "4: expected a value, but found ')'"
+}
+
+test "endless nesting is refused" {
+  expect parsed(each("(", "-", "not ", "if ", "f(").repeat(5000)).ends_with("nested too deeply")
+}
