@@ -1,0 +1,76 @@
+// An expression whose names and types have been checked, and how to work it out.
+import ./expression { Operator }
+import ./history { History, Slot }
+import ./number { Number }
+import ./tokens { Mistake }
+
+// A condition is worked out as 1 or 0. `at` is where to point in the rules file if that fails.
+pub type Formula =
+  | constant(Number)
+  | today(Slot)
+  | choice(condition: Formula, yes: Formula, no: Formula)
+  | call(Function, List<Formula>, at: Size)
+  | chain(Formula, List<Step>)
+
+pub data Step { operator: Operator, at: Size, operand: Formula }
+
+pub type Function = min | max | abs
+
+pub fn from_truth(is_true: Bool) -> Number {
+  if is_true { 1 } else { 0 }
+}
+
+pub fn Formula.holds(self, history: History) -> Bool { @value(history) != 0 }
+
+pub fn Formula.value(self, history: History) -> Number {
+  match self {
+    :constant(constant) => constant
+    :today(slot) => history.today(slot)
+    :choice(condition, yes, no) => if condition.holds(history) {
+      yes.value(history)
+    } else {
+      no.value(history)
+    }
+    :call(function, arguments, at) =>
+      function.apply(arguments.map(argument => argument.value(history))) else fail too_large(at)
+    :chain(first, steps) => {
+      var left = first.value(history)
+      for step in steps { left = step.apply(left, history) }
+      left
+    }
+  }
+}
+
+fn too_large(at: Size) -> Mistake { Mistake { at, message: "the result is too large" } }
+
+fn Step.apply(self, left: Number, history: History) -> Number {
+  // The right side is left alone once the left settles it, so `a > 0 and b / a > 1` is safe.
+  if (@operator == :either and left != 0) or (@operator == :both and left == 0) { return left }
+
+  right = @operand.value(history)
+  match @operator {
+    :either | :both => right
+    :equal => from_truth(left == right)
+    :unequal => from_truth(left != right)
+    :below => from_truth(left < right)
+    :at_most => from_truth(left <= right)
+    :above => from_truth(left > right)
+    :at_least => from_truth(left >= right)
+    :plus => left.checked_add(right) else fail too_large(@at)
+    :minus => left.checked_sub(right) else fail too_large(@at)
+    :times => left.mul(right, :half_up) else fail too_large(@at)
+    :divided_by if right == 0 => fail Mistake { at: @at, message: "division by zero" }
+    :divided_by => Number.from_ratio(left.units, right.units, :half_up) else fail too_large(@at)
+  }
+}
+
+// Returns none if the result is too large.
+fn Function.apply(self, numbers: [Number]) -> Number? {
+  require not numbers.is_empty()
+
+  match self {
+    :min => numbers.min()
+    :max => numbers.max()
+    :abs => if numbers[0] < 0 { Number(0).checked_sub(numbers[0]) } else { numbers[0] }
+  }
+}

@@ -1,0 +1,23 @@
+// Each named value on each day of the run so far.
+import ./number { Number }
+
+// A named value's position among all of them.
+pub type Slot = Size
+
+pub type History { series: List<List<Number>>, day: Size = 0 }
+
+pub fn History.new(slot_count: Size) -> History {
+  History { series: List.filled(slot_count, List<Number>()) }
+}
+
+pub fn History.record(edit self, slot: Slot, value: Number) {
+  require @series[slot].size == @day
+
+  @series[slot].push(value)
+}
+
+// Asking for a value that hasn't been recorded yet is a bug, and panics. It never gives a stale
+// one.
+pub fn History.today(self, slot: Slot) -> Number { @series[slot][@day] }
+
+pub fn History.end_day(edit self) { @day += 1 }

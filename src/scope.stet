@@ -1,0 +1,89 @@
+// What each name means. It turns an expression into a formula, and refuses one that uses an unknown
+// name or mixes numbers with conditions.
+import ./expression { Expression, Name, Operator }
+import ./formula { Formula, Function }
+import ./history { Slot }
+import ./tokens { Mistake }
+
+pub table Type | words: Str {
+  number       | "a number"
+  condition    | "a condition"
+}
+
+pub data Value { slot: Slot, type: Type }
+pub data Scope { values: Map<Text, Value> = Map() }
+pub data Typed { formula: Formula, type: Type }
+
+// Returns what an operator takes on each side, and what it gives.
+table signature(operator: Operator) -> (Type, Type) {
+  :either or :both                         => (:condition, :condition)
+  :equal or :unequal or :below or :at_most or :above or :at_least => (:number, :condition)
+  :plus or :minus or :times or :divided_by => (:number, :number)
+}
+
+pub fn Scope.value(self, name: Name) -> Value {
+  @values.get(name.text) else fail Mistake { at: name.at, message: "'{name.text}' isn't defined" }
+}
+
+pub fn Scope.compile_as(self, wanted: Type, expression: Expression) -> Formula {
+  typed = @compile(expression)
+  check_type(wanted, typed.type, expression.at)
+  typed.formula
+}
+
+fn check_type(wanted: Type, found: Type, at: Size) {
+  if found != wanted {
+    fail Mistake { at, message: "expected {wanted.words}, but this is {found.words}" }
+  }
+}
+
+pub fn Scope.compile(self, expression: Expression) -> Typed {
+  match expression.form {
+    :number(constant) => Typed { formula: :constant(constant), type: :number }
+    :truth(is_true) => Typed { formula: :constant(formula.from_truth(is_true)), type: :condition }
+    :name(name) => {
+      value = @value(name)
+      Typed { formula: :today(value.slot), type: value.type }
+    }
+    :negative(inner) => {
+      operand = @compile_as(:number, inner)
+      step = formula.Step { operator: :minus, at: expression.at, operand }
+      Typed { formula: :chain(:constant(0), [step]), type: :number }
+    }
+    :opposite(inner) => {
+      condition = @compile_as(:condition, inner)
+      Typed { formula: :choice(condition, :constant(0), :constant(1)), type: :condition }
+    }
+    :choice(condition, yes, no) => {
+      test = @compile_as(:condition, condition)
+      first = @compile(yes)
+      Typed { formula: :choice(test, first.formula, @compile_as(first.type, no)), type: first.type }
+    }
+    :call(name, arguments) => Typed { formula: @compile_call(name, arguments), type: :number }
+    :chain(first, steps) => @compile_chain(first, steps)
+  }
+}
+
+fn Scope.compile_chain(self, first: Expression, steps: [expression.Step]) -> Typed {
+  start = @compile(first)
+  var type_so_far = start.type, compiled = List<formula.Step>()
+  for step in steps {
+    (takes, gives) = signature(step.operator)
+    check_type(takes, type_so_far, first.at)
+    operand = @compile_as(takes, step.operand)
+    compiled.push(formula.Step { operator: step.operator, at: step.at, operand })
+    type_so_far = gives
+  }
+
+  Typed { formula: :chain(start.formula, compiled), type: type_so_far }
+}
+
+fn Scope.compile_call(self, name: Name, arguments: [Expression]) -> Formula {
+  function = Function.from_name(name.text)
+    else fail Mistake { at: name.at, message: "'{name.text}' isn't a function" }
+  if function == :abs and arguments.size != 1 {
+    fail Mistake { at: name.at, message: "'{name.text}' takes one number" }
+  }
+
+  :call(function, arguments.map(argument => @compile_as(:number, argument)), name.at)
+}
