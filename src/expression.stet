@@ -1,6 +1,6 @@
 // An expression as it's written, and its parser.
 import ./number { Number }
-import ./tokens { Mistake, Tokens }
+import ./tokens { Tokens }
 
 pub data Name { text: Text, at: Size }
 pub data Expression { form: Form, at: Size }
@@ -34,8 +34,10 @@ pub table Operator | symbol: Str | strength: Int {
   divided_by       | "/"         | 5
 }
 
-// These can't be names.
-const keywords: List<Text> = ["and", "or", "not", "if", "then", "else", "true", "false"]
+// These can't be names, so an unfinished expression never takes in the start of the next statement.
+const keywords: List<Text> = (
+  "and or not if then else true false " + "reservoir prefer rule when at exactly"
+).words().map(word => Text(word))
 
 pub fn parse_name(edit input: Tokens) -> Name {
   token = input.peek()
@@ -46,10 +48,25 @@ pub fn parse_name(edit input: Tokens) -> Name {
   name
 }
 
-pub fn parse(edit input: Tokens) -> Expression {
-  parse_above(edit input, 0) catch TooDeep(_) {
-    fail Mistake { at: input.peek().at, message: "this is nested too deeply" }
+// Parses a plain number, which may be negative.
+pub fn parse_number(edit input: Tokens) -> Number {
+  is_negative = input.eat("-")
+  :number(value) = input.peek().kind else fail input.expected("a number")
+  input.advance()
+  if is_negative { -value } else { value }
+}
+
+pub fn parse_count(edit input: Tokens) -> Size {
+  if input.peek().kind is :number(value) and value >= 1 and value % 1 == 0 {
+    input.advance()
+    return value.to_int(:down)
   }
+
+  fail input.expected("a whole number from 1 up")
+}
+
+pub fn parse(edit input: Tokens) -> Expression {
+  parse_above(edit input, 0) catch TooDeep(_) { fail input.mistake("this is nested too deeply") }
 }
 
 // Parses for as long as the operators bind more tightly than `strength`.

@@ -15,24 +15,7 @@ const digits = ascii_set("0123456789_")
 const word_characters = ascii_set_where(c => c is 'a'..='z' | 'A'..='Z' | '0'..='9' | '_')
 
 // A symbol comes before any that it starts with.
-const symbols: List<Text> = [
-  "<=",
-  ">=",
-  "==",
-  "!=",
-  "<",
-  ">",
-  "=",
-  "+",
-  "-",
-  "*",
-  "/",
-  "(",
-  ")",
-  "\{",
-  "}",
-  ",",
-]
+const symbols: List<Text> = `<= >= == != < > = + - * / ( ) { } ,`.words().map(word => Text(word))
 
 pub fn split(text: Str) -> Tokens {
   var input = scan.new(text, scan.Comments { line: "#" }), list = List<Token>()
@@ -102,11 +85,13 @@ pub fn Tokens.eat(edit self, text: Str) -> Bool {
   true
 }
 
+pub fn Tokens.mistake(self, message: Str) -> Mistake { Mistake { at: @peek().at, message } }
+
 pub fn Tokens.need(edit self, text: Str) {
   if not @eat(text) { fail @expected("'{text}'") }
 }
 
 pub fn Tokens.expected(self, what: Str) -> Mistake {
   found = if @is_at_end() { "the end of the file" } else { "'{@peek().text}'" }
-  Mistake { at: @peek().at, message: "expected {what}, but found {found}" }
+  @mistake("expected {what}, but found {found}")
 }

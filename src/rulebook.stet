@@ -1,0 +1,124 @@
+// A rules file as it's written, and its parser. The statements may come in any order.
+import ./expression { Expression, Name, parse_name, parse_number }
+import ./number { Number }
+import ./priority { Side }
+import ./reservoir { Reservoir }
+import ./tokens { Mistake, Tokens }
+
+pub data Rulebook { site: Site? = none, rules: List<Rule> = [], preferred: Expression? = none }
+
+pub data Site { reservoir: Reservoir, start_storage: Number }
+  where 0 <= start_storage <= reservoir.capacity
+
+pub data Rule { name: Name, priority: Int, condition: Expression?, bounds: List<Bound> }
+pub data Bound { side: Side, amount: Expression }
+
+pub fn parse(text: Str) -> Rulebook {
+  var input = tokens.split(text), book = Rulebook {}
+  while not input.is_at_end() { book.parse_statement(edit input) }
+  book
+}
+
+fn Rulebook.parse_statement(edit self, edit input: Tokens) {
+  at = input.peek().at
+  if input.eat("reservoir") {
+    if @site is not none {
+      fail Mistake { at, message: "there's already a 'reservoir'" }
+    }
+
+    @site = parse_site(edit input)
+  } else if input.eat("prefer") {
+    if @preferred is not none { fail Mistake { at, message: "there's already a 'prefer'" } }
+    @preferred = expression.parse(edit input)
+  } else if input.eat("rule") {
+    @rules.push(parse_rule(edit input))
+  } else {
+    fail input.expected("'reservoir', 'rule' or 'prefer'")
+  }
+}
+
+type Setting = capacity | start_storage | volume_per_flow
+
+fn parse_site(edit input: Tokens) -> Site {
+  at = input.peek().at
+  settings = parse_settings(edit input)
+  if Setting.all.first_where(setting => not settings.has(setting)) is some(missing) {
+    fail Mistake { at, message: "the reservoir's '{missing.name}' is missing" }
+  }
+
+  (capacity, capacity_at) = settings[:capacity]
+  (volume_per_flow, volume_at) = settings[:volume_per_flow]
+  (start_storage, storage_at) = settings[:start_storage]
+  if capacity <= 0 {
+    fail Mistake { at: capacity_at, message: "the capacity must be above 0" }
+  }
+
+  if volume_per_flow <= 0 {
+    fail Mistake { at: volume_at, message: "the volume_per_flow must be above 0" }
+  }
+
+  if not 0 <= start_storage <= capacity {
+    fail Mistake { at: storage_at, message: "the start_storage must be from 0 to the capacity" }
+  }
+
+  Site { reservoir: Reservoir { capacity, volume_per_flow }, start_storage }
+}
+
+// Returns each setting's number, and where it's written.
+fn parse_settings(edit input: Tokens) -> Map<Setting, (Number, Size)> {
+  var settings = Map<Setting, (Number, Size)>()
+  input.need("\{")
+  while not input.eat("}") {
+    setting = Setting.from_name(input.peek().text)
+      else fail input.expected("'capacity', 'start_storage', 'volume_per_flow' or '}'")
+    if settings.has(setting) { fail input.mistake("'{setting.name}' is already set") }
+
+    input.advance()
+    input.need("=")
+    at = input.peek().at
+    settings[setting] = (parse_number(edit input), at)
+  }
+
+  settings
+}
+
+fn parse_rule(edit input: Tokens) -> Rule {
+  name = parse_name(edit input)
+  input.need("priority")
+  priority = expression.parse_count(edit input)
+  input.need("\{")
+  condition: Expression? = if input.eat("when") { expression.parse(edit input) } else { none }
+
+  var bounds = List<Bound>()
+  while not input.eat("}") { bounds.append(parse_bounds(edit input)) }
+  if bounds.is_empty() {
+    fail Mistake { at: name.at, message: "rule '{name.text}' sets no limit" }
+  }
+
+  Rule { name, priority, condition, bounds }
+}
+
+fn parse_bounds(edit input: Tokens) -> List<Bound> {
+  if input.eat("exactly") {
+    amount = expression.parse(edit input)
+    return [Bound { side: :at_least, amount }, Bound { side: :at_most, amount }]
+  }
+
+  if input.eat("at") {
+    side = parse_side(edit input, at_least: "least", at_most: "most")
+    return [Bound { side, amount: expression.parse(edit input) }]
+  }
+
+  if input.peek().text == "when" {
+    fail input.mistake("a rule has one 'when', before its limits")
+  }
+
+  fail input.expected("'at least', 'at most', 'exactly' or '}'")
+}
+
+// Parses one of two words, and returns the side that it stands for.
+fn parse_side(edit input: Tokens, at_least: Str, at_most: Str) -> Side {
+  if input.eat(at_least) { return :at_least }
+  if input.eat(at_most) { return :at_most }
+  fail input.expected("'{at_least}' or '{at_most}'")
+}

@@ -1,0 +1,47 @@
+fn refusal(text: Str) -> Text {
+  _ = parse(text) catch e { return "{e.at}: {e.message}" }
+  "accepted"
+}
+
+test "a reservoir, a rule and a preference" {
+  book = parse(`
+    prefer inflow
+    rule fish priority 2 { when month > 3  at least 5  at most 9  exactly 7 }
+    reservoir { volume_per_flow = 2  capacity = 100  start_storage = 100 }
+    `)
+  expect book.site
+    == Site { reservoir: Reservoir { capacity: 100, volume_per_flow: 2 }, start_storage: 100 }
+  expect book.preferred is not none
+  [rule] = book.rules else panic("there's one rule")
+  expect rule.name.text == "fish" and rule.priority == 2 and rule.condition is not none
+  expect rule.bounds.map(bound => bound.side) == [:at_least, :at_most, :at_least, :at_most]
+}
+
+test "a reservoir needs all of its numbers, and they have to make sense" {
+  expect refusal(`reservoir { capacity = 1 }`) == "10: the reservoir's 'start_storage' is missing"
+  expect refusal(`reservoir { capacity = 1 capacity = 1 }`) == "25: 'capacity' is already set"
+  expect refusal(`reservoir { capacity = 0 start_storage = 0 volume_per_flow = 1 }`)
+    == "23: the capacity must be above 0"
+  expect refusal(`reservoir { volume_per_flow = 0 capacity = 1 start_storage = 0 }`)
+    == "30: the volume_per_flow must be above 0"
+  expect refusal("reservoir \{ start_storage = {each(-1, 6)} capacity = 5 volume_per_flow = 1 }")
+    == "28: the start_storage must be from 0 to the capacity"
+}
+
+test "a malformed rule is refused" {
+  expect refusal(`rule a priority 1 { }`) == "5: rule 'a' sets no limit"
+  expect refusal(`rule a { }`) == `7: expected 'priority', but found '{'`
+  expect refusal(`rule a priority 0`) == "16: expected a whole number from 1 up, but found '0'"
+  expect refusal(`rule a priority 1.5`) == "16: expected a whole number from 1 up, but found '1.5'"
+  expect refusal(`rule a priority 1 { at 5 }`) == "23: expected 'least' or 'most', but found '5'"
+  expect refusal(`rule a priority 1 { at least at most 5 }`)
+    == "29: expected a value, but found 'at'"
+  expect refusal(`rule a priority 1 { at least 5 when true }`)
+    == "31: a rule has one 'when', before its limits"
+}
+
+test "a second preference or reservoir is refused" {
+  expect refusal("prefer 1 prefer 2") == "9: there's already a 'prefer'"
+  expect refusal(`reservoir { capacity = 1 start_storage = 0 volume_per_flow = 1 } reservoir`)
+    == "65: there's already a 'reservoir'"
+}
