@@ -1,0 +1,74 @@
+// Runs a plan against the inflows, a day at a time.
+import time { Date }
+import ./history { History }
+import ./inflows { Row }
+import ./number { Number }
+import ./plan { Builtin, Plan }
+import ./priority { Decision, Demand }
+import ./reservoir { Account }
+import ./tokens
+
+pub data Day { date: Date, inflow: Number, decision: Decision, account: Account }
+
+// Why a day couldn't be worked out. `at` is the place in the rules file, if it's to do with one.
+pub data Stop { date: Date, at: Size?, message: Text }
+
+pub fn run(plan: Plan, rows: [Row]) -> List<Day> {
+  var history = History.new(plan.scope.values.size), days = List<Day>()
+  var storage = plan.site.start_storage
+  for row in rows {
+    day = run_day(plan, row, storage, edit history) catch e {
+      fail match e {
+        tokens.Mistake(mistake) => Stop { date: row.date, at: mistake.at, message: mistake.message }
+        reservoir.Problem(problem) => Stop { date: row.date, at: none, message: problem.message }
+      }
+    }
+
+    storage = day.account.end
+    days.push(day)
+  }
+
+  days
+}
+
+fn run_day(plan: Plan, row: Row, storage: Number, edit history: History) -> Day {
+  reservoir = plan.site.reservoir
+  possible = reservoir.possible_releases(storage, row.inflow)
+  record_givens(plan, row, storage, edit history)
+
+  decision = priority.decide(possible, demands(plan, history), plan.preferred.value(history))
+  account = reservoir.settle(storage, row.inflow, decision.release)
+
+  history.end_day()
+  Day { date: row.date, inflow: row.inflow, decision, account }
+}
+
+fn record_givens(plan: Plan, row: Row, storage: Number, edit history: History) {
+  for builtin in Builtin.all {
+    value = match builtin {
+      :inflow => row.inflow
+      :storage => storage
+      :capacity => plan.site.reservoir.capacity
+      :volume_per_flow => plan.site.reservoir.volume_per_flow
+      :year => Number(row.date.year)
+      :month => Number(row.date.month)
+      :day => Number(row.date.day)
+      :weekday => Number(row.date.weekday())
+    }
+
+    history.record(builtin.slot(), value)
+  }
+}
+
+// Returns what the rules that apply today ask for, highest priority first.
+fn demands(plan: Plan, history: History) -> List<Demand> {
+  var all = List<Demand>()
+  for position, rule in plan.rules {
+    if rule.condition is some(condition) and not condition.holds(history) { continue }
+    for bound in rule.bounds {
+      all.push(Demand { rule: position, side: bound.side, flow: bound.amount.value(history) })
+    }
+  }
+
+  all
+}
