@@ -3,14 +3,22 @@ import cli
 import io
 import ./inflows { Inflows }
 import ./plan { Plan }
+import ./report
 import ./sheet
 import ./simulation { Day }
 import ./wording
 
 // Simulates a reservoir's release rules, day by day.
 type Command =
-  | run(rules: cli.File, inflows: cli.File)  // print each day's release, storage and deciding rule
-  | check(rules: cli.File)                   // look for mistakes in the rules, without running them
+  // print each day's release, storage and deciding rule
+  | run(rules: cli.File, inflows: cli.File, RunOptions)
+  // look for mistakes in the rules, without running them
+  | check(rules: cli.File)
+
+data RunOptions {
+  csv: Bool,                  // print CSV, with every number exact
+  places: report.Places = 2,  // how many decimal places the table has
+}
 
 Command is cli.Cli
 
@@ -60,11 +68,16 @@ fn simulate_days(rules: TextFile, plan: Plan, rows: [inflows.Row]) -> List<Day> 
 // Returns all that a command prints, so a run that stops partway prints no results.
 fn output_of(command: Command) -> Text {
   match command {
-    :run(rules_file, inflows_file) => {
+    :run(rules_file, inflows_file, options) => {
       rules = read(rules_file)
       compiled = compile(rules)
       rows = read_inflows(read(inflows_file)).rows
-      sheet.text(compiled, simulate_days(rules, compiled, rows))
+      days = simulate_days(rules, compiled, rows)
+      if options.csv {
+        sheet.text(compiled, days)
+      } else {
+        report.text(compiled, days, options.places)
+      }
     }
     :check(rules_file) => {
       count = compile(read(rules_file)).rules.size

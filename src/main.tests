@@ -21,6 +21,42 @@ fn refused(message: Str) -> CommandResult {
   CommandResult { exit_code: 1, stderr: "sluice: {message}\n" }
 }
 
+test "a run as a report" with scenarios {
+  expected = """
+    date        inflow  release  end storage  decided by  unmet
+    2027-01-01   20.00    10.50       519.00  fish
+    2027-01-02   30.25   100.00       379.50  channel     farms
+    2027-01-03  500.00   189.75      1000.00  (full)      channel
+
+    Conflicts
+    2027-01-02  farms asked for at least 150 but got 100 because of channel
+    2027-01-03  channel asked for at most 100 but got 189.75 because the reservoir is full
+
+    Days decided
+    channel  1
+    farms    0
+    fish     1
+    (full)   1
+
+    Water account, in volumes
+      start storage     500
+    + inflow         1100.5
+    - release         600.5
+    = end storage      1000
+    """
+  with_tool(() => { expect run_command("run rules flows") == printed(expected) })
+}
+
+test "the table can have fewer places" with scenarios {
+  with_tool(() => {
+    write_file("rules", site + "prefer 200.5")
+    report = run_command("run rules flows --places 0").stdout
+    expect report.lines()[1] == "2027-01-01      20      201          139  (preferred)"
+    expect report.contains("\nNo conflicts.\n")
+    expect run_command("run rules flows --places 7").exit_code == 2
+  })
+}
+
 test "a run as CSV" with scenarios {
   expected = """
     date,inflow,release,decided_by,start_storage,inflow_volume,release_volume,end_storage,conflicts
@@ -28,7 +64,9 @@ test "a run as CSV" with scenarios {
     2027-01-02,30.25,100,channel,519,60.5,200,379.5,farms asked for at least 150 but got 100 because of channel
     2027-01-03,500,189.75,(full),379.5,1000,379.5,1000,channel asked for at most 100 but got 189.75 because the reservoir is full
     """
-  with_tool(() => { expect run_command("run rules flows") == printed(expected) })
+  with_tool(() => {
+    expect run_command("run rules flows --csv") == printed(expected)
+  })
 }
 
 test "each other reason for a conflict" with scenarios {
@@ -39,7 +77,7 @@ test "each other reason for a conflict" with scenarios {
   )
   with_tool(() => {
     write_file("rules", site + "rule a priority 1 \{ {limits} }")
-    expect run_command("run rules flows").stdout.lines()[1].ends_with(",a asked for {reason}")
+    expect run_command("run rules flows --csv").stdout.lines()[1].ends_with(",a asked for {reason}")
   })
 }
 

@@ -23,7 +23,7 @@ reservoir { capacity = 1000  start_storage = 500  volume_per_flow = 2 }
 rule fish priority 1 { at least 10 }
 END
 printf 'date,inflow\n2027-01-01,25\n' > flows
-expect_exit 0 run rules flows
+expect_exit 0 run rules flows --csv
 expect_text out '2027-01-01,25,10,fish,500,50,20,530,'
 
 expect_exit 2 run rules missing

@@ -1,0 +1,78 @@
+// A run as a person reads it: the days, the conflicts, who decided how often, and the water
+// account.
+import decimal
+import unicode
+import ./number { Number, show, show_units }
+import ./plan { Plan }
+import ./priority { Source }
+import ./simulation { Day }
+import ./wording
+
+pub type Places = Int where 0 <= it <= number.places
+
+// Only the table of days is rounded to `places`.
+pub fn text(plan: Plan, days: [Day], places: Places) -> Text {
+  sections = [
+    day_table(plan, days, places),
+    conflicts(plan, days),
+    tally(plan, days),
+    balance(days),
+  ]
+  sections.join("\n")
+}
+
+fn day_table(plan: Plan, days: [Day], places: Places) -> Text {
+  var rows: List<List<Text>> = [["date", "inflow", "release", "end storage", "decided by", "unmet"]]
+  for day in days {
+    var unmet = day.decision.conflicts.map(conflict => plan.rules[conflict.demand.rule].name)
+    unmet.dedup()
+    rows.push([
+      "{day.date}",
+      rounded(day.inflow, places),
+      rounded(day.decision.release, places),
+      rounded(day.account.end, places),
+      wording.source_name(plan, day.decision.decided_by),
+      unmet.join(", "),
+    ])
+  }
+
+  unicode.format_table(rows, [:left, :right, :right, :right])
+}
+
+fn rounded(value: Number, places: Places) -> Text {
+  count = value.units.mul_div(Int(10).pow(places), number.scale, :half_up)
+    else panic("dropping places can't make a count larger")
+  decimal.text(count, places)
+}
+
+fn conflicts(plan: Plan, days: [Day]) -> Text {
+  var lines = ""
+  for day in days {
+    for conflict in wording.conflicts(plan, day.decision) { lines.add("{day.date}  {conflict}\n") }
+  }
+
+  if lines.is_empty() { "No conflicts.\n" } else { "Conflicts\n{lines}" }
+}
+
+// Lists every rule, since one that never decides a day may be a mistake.
+fn tally(plan: Plan, days: [Day]) -> Text {
+  var counts = Map<Source?, Int>()
+  for position in 0..plan.rules.size { counts[:rule(position)] = 0 }
+  for day in days { counts.increment(day.decision.decided_by) }
+
+  rows: List<List<Text>> =
+    counts.map((source, count) => [wording.source_name(plan, source), "{count}"])
+  "Days decided\n{unicode.format_table(rows, [:left, :right])}"
+}
+
+fn balance(days: [Day]) -> Text {
+  require not days.is_empty()
+
+  rows: List<List<Text>> = [
+    ["  start storage", show(days[0].account.start)],
+    ["+ inflow", show_units(days.sum(day => i128(day.account.inflow.units)))],
+    ["- release", show_units(days.sum(day => i128(day.account.release.units)))],
+    ["= end storage", show(days[days.size - 1].account.end)],
+  ]
+  "Water account, in volumes\n{unicode.format_table(rows, [:left, :right])}"
+}
