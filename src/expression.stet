@@ -34,9 +34,27 @@ pub table Operator | symbol: Str | strength: Int {
   divided_by       | "/"         | 5
 }
 
+pub fn Expression.add_names_used_today(self, edit names: List<Text>) {
+  match @form {
+    :number(_) | :truth(_) => {}
+    :name(name) => names.push(name.text)
+    :negative(inner) | :opposite(inner) => inner.add_names_used_today(edit names)
+    :choice(condition, yes, no) => {
+      condition.add_names_used_today(edit names)
+      yes.add_names_used_today(edit names)
+      no.add_names_used_today(edit names)
+    }
+    :call(_, arguments) => for argument in arguments { argument.add_names_used_today(edit names) }
+    :chain(first, steps) => {
+      first.add_names_used_today(edit names)
+      for step in steps { step.operand.add_names_used_today(edit names) }
+    }
+  }
+}
+
 // These can't be names, so an unfinished expression never takes in the start of the next statement.
 const keywords: List<Text> = (
-  "and or not if then else true false " + "reservoir prefer rule when at exactly"
+  "and or not if then else true false " + "reservoir let prefer rule when at exactly"
 ).words().map(word => Text(word))
 
 pub fn parse_name(edit input: Tokens) -> Name {

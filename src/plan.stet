@@ -1,42 +1,83 @@
 // A rules file that has passed every check, ready to run.
 import ./formula { Formula }
 import ./history { Slot }
+import ./order
 import ./priority { Side }
 import ./rulebook { Rulebook, Site }
 import ./scope { Scope, Value }
 import ./tokens { Mistake }
 
 // The values that every rules file can use. They take the first slots.
-pub type Builtin = inflow | storage | capacity | volume_per_flow | year | month | day | weekday
+pub type Builtin =
+  | inflow
+  | storage
+  | capacity
+  | volume_per_flow
+  | year
+  | month
+  | day
+  | weekday
+  | release
+  | end_storage
 
 pub fn Builtin.slot(self) -> Slot { Int(self) }
 
 pub data Rule { name: Text, priority: Int, condition: Formula?, bounds: List<Bound> }
 pub data Bound { side: Side, amount: Formula }
 
+pub data Definition { slot: Slot, formula: Formula }
+
 pub data Plan {
   site: Site,
   scope: Scope,
-  rules: List<Rule>,  // The highest priority comes first.
+  before_release: List<Definition>,  // Each comes after all that it uses.
+  rules: List<Rule>,                 // The highest priority comes first.
   preferred: Formula,
+  after_release: List<Definition>,
 }
 
 pub fn compile(text: Str) -> Plan {
   book = rulebook.parse(text)
   site = book.site else fail Mistake { at: 0, message: "there's no 'reservoir' statement" }
+  rules = ranked(book.rules)
+  var scope = declarations(book)
 
+  names = order.of_values(book)
+  release_at = names.find("release") else panic("the release is always worked out")
+  before_release = compile_definitions(edit scope, book, names[..release_at])
+  after_release = compile_definitions(edit scope, book, names[release_at..])
+  Plan {
+    site,
+    before_release,
+    rules: rules.map(rule => compile_rule(scope, rule)),
+    // Unless it's told otherwise, the reservoir keeps all the water that it may.
+    preferred: book.preferred.map(flow => scope.compile_as(:number, flow)) else :constant(0),
+    after_release,
+    scope,
+  }
+}
+
+fn declarations(book: Rulebook) -> Scope {
   var scope = Scope {}
   for builtin in Builtin.all {
     scope.values[builtin.name] = Value { slot: builtin.slot(), type: :number }
   }
 
-  Plan {
-    site,
-    rules: ranked(book.rules).map(rule => compile_rule(scope, rule)),
-    // Unless it's told otherwise, the reservoir keeps all the water that it may.
-    preferred: book.preferred.map(flow => scope.compile_as(:number, flow)) else :constant(0),
-    scope,
+  for definition in book.definitions { scope.declare(definition.name) }
+  scope
+}
+
+// Compiles the definitions of those of the names that have one, in the order given.
+fn compile_definitions(edit scope: Scope, book: Rulebook, names: [Text]) -> List<Definition> {
+  by_name = Map.of(book.definitions, definition => (definition.name.text, definition))
+  var compiled = List<Definition>()
+  for name in names {
+    definition = by_name.get(name) else continue
+    formula = scope.define(definition.name, definition.expression)
+    compiled.push(Definition { slot: scope.value(definition.name).slot, formula })
   }
+
+  compiled
 }
 
 // Puts the rules in order of priority. Each needs a name and a priority of its own.

@@ -34,3 +34,43 @@ test "a rule's condition has to be a condition, and a flow has to be a number" {
   expect refusal(each(`rule a priority 1 { at most true }`, "prefer true"))
     == "true: expected a number, but this is a condition"
 }
+
+test "a name is defined once, and has one type" {
+  expect refusal("let a = 1 let a = 2") == "a: 'a' is already defined"
+  expect refusal("let release = 1") == "release: 'release' is already defined"
+  expect refusal("let a = b") == "b: 'b' isn't defined"
+  expect refusal("prefer a let a = b let b = inflow > 1")
+    == "a: expected a number, but this is a condition"
+}
+
+fn circle(statements: Str) -> Text {
+  refusal(statements).cut_text("in a circle: ").1 else "no circle"
+}
+
+test "a circle of values is named, even if nothing uses it" {
+  expect refusal("let a = a + 1") == "a: these depend on each other in a circle: a -> a"
+  expect circle("let x = c let a = b let b = c let c = a") == "a -> b -> c -> a"
+}
+
+test "a circle is found in any part of an expression" {
+  use = each(
+    "-a",
+    "not a",
+    "1 + a",
+    "a + 1",
+    "min(1, a)",
+    "if a then 1 else 2",
+    "if true then a else 2",
+    "if true then 1 else a",
+  )
+  expect circle("let a = {use}") == "a -> a"
+}
+
+test "a rule can't depend on the release that it decides" {
+  expect circle(`rule r priority 1 { at most river } let river = release + 5`)
+    == "rule r -> river -> release -> rule r"
+  expect circle(`rule r priority 1 { when end_storage > 1 at most 1 }`)
+    == "rule r -> end_storage -> release -> rule r"
+  expect circle("prefer release") == "prefer -> release -> prefer"
+  expect refusal("let river = release + end_storage") == "accepted"
+}

@@ -5,13 +5,25 @@ import ./priority { Side }
 import ./reservoir { Reservoir }
 import ./tokens { Mistake, Tokens }
 
-pub data Rulebook { site: Site? = none, rules: List<Rule> = [], preferred: Expression? = none }
+pub data Rulebook {
+  site: Site? = none,
+  definitions: List<Definition> = [],
+  rules: List<Rule> = [],
+  preferred: Expression? = none,
+}
 
 pub data Site { reservoir: Reservoir, start_storage: Number }
   where 0 <= start_storage <= reservoir.capacity
 
+pub data Definition { name: Name, expression: Expression }
 pub data Rule { name: Name, priority: Int, condition: Expression?, bounds: List<Bound> }
 pub data Bound { side: Side, amount: Expression }
+
+pub fn Rule.expressions(self) -> List<Expression> {
+  var all = @bounds.map(bound => bound.amount)
+  if @condition is some(condition) { all.push(condition) }
+  all
+}
 
 pub fn parse(text: Str) -> Rulebook {
   var input = tokens.split(text), book = Rulebook {}
@@ -30,10 +42,14 @@ fn Rulebook.parse_statement(edit self, edit input: Tokens) {
   } else if input.eat("prefer") {
     if @preferred is not none { fail Mistake { at, message: "there's already a 'prefer'" } }
     @preferred = expression.parse(edit input)
+  } else if input.eat("let") {
+    name = parse_name(edit input)
+    input.need("=")
+    @definitions.push(Definition { name, expression: expression.parse(edit input) })
   } else if input.eat("rule") {
     @rules.push(parse_rule(edit input))
   } else {
-    fail input.expected("'reservoir', 'rule' or 'prefer'")
+    fail input.expected("'reservoir', 'let', 'rule' or 'prefer'")
   }
 }
 

@@ -10,7 +10,11 @@ pub table Type | words: Str {
   condition    | "a condition"
 }
 
-pub data Value { slot: Slot, type: Type }
+pub data Value {
+  slot: Slot,
+  type: Type? = none,  // This is known once its definition has been compiled.
+}
+
 pub data Scope { values: Map<Text, Value> = Map() }
 pub data Typed { formula: Formula, type: Type }
 
@@ -19,6 +23,21 @@ table signature(operator: Operator) -> (Type, Type) {
   :either or :both                         => (:condition, :condition)
   :equal or :unequal or :below or :at_most or :above or :at_least => (:number, :condition)
   :plus or :minus or :times or :divided_by => (:number, :number)
+}
+
+pub fn Scope.declare(edit self, name: Name, type: Type? = none) {
+  if @values.has(name.text) {
+    fail Mistake { at: name.at, message: "'{name.text}' is already defined" }
+  }
+
+  @values[name.text] = Value { slot: @values.size, type }
+}
+
+// Compiles a declared value's definition, which has to come after those of the values that it uses.
+pub fn Scope.define(edit self, name: Name, expression: Expression) -> Formula {
+  typed = @compile(expression)
+  @values[name.text].type = typed.type
+  typed.formula
 }
 
 pub fn Scope.value(self, name: Name) -> Value {
@@ -43,7 +62,10 @@ pub fn Scope.compile(self, expression: Expression) -> Typed {
     :truth(is_true) => Typed { formula: :constant(formula.from_truth(is_true)), type: :condition }
     :name(name) => {
       value = @value(name)
-      Typed { formula: :today(value.slot), type: value.type }
+      Typed {
+        formula: :today(value.slot),
+        type: value.type else panic("a value is compiled before it's used"),
+      }
     }
     :negative(inner) => {
       operand = @compile_as(:number, inner)

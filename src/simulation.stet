@@ -3,7 +3,7 @@ import time { Date }
 import ./history { History }
 import ./inflows { Row }
 import ./number { Number }
-import ./plan { Builtin, Plan }
+import ./plan { Builtin, Definition, Plan }
 import ./priority { Decision, Demand }
 import ./reservoir { Account }
 import ./tokens
@@ -35,10 +35,14 @@ fn run_day(plan: Plan, row: Row, storage: Number, edit history: History) -> Day 
   reservoir = plan.site.reservoir
   possible = reservoir.possible_releases(storage, row.inflow)
   record_givens(plan, row, storage, edit history)
+  work_out(plan.before_release, edit history)
 
   decision = priority.decide(possible, demands(plan, history), plan.preferred.value(history))
   account = reservoir.settle(storage, row.inflow, decision.release)
+  history.record(Builtin.release.slot(), decision.release)
+  history.record(Builtin.end_storage.slot(), account.end)
 
+  work_out(plan.after_release, edit history)
   history.end_day()
   Day { date: row.date, inflow: row.inflow, decision, account }
 }
@@ -54,9 +58,16 @@ fn record_givens(plan: Plan, row: Row, storage: Number, edit history: History) {
       :month => Number(row.date.month)
       :day => Number(row.date.day)
       :weekday => Number(row.date.weekday())
+      :release | :end_storage => continue
     }
 
     history.record(builtin.slot(), value)
+  }
+}
+
+fn work_out(definitions: [Definition], edit history: History) {
+  for definition in definitions {
+    history.record(definition.slot, definition.formula.value(history))
   }
 }
 

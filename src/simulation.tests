@@ -58,3 +58,8 @@ test "a day that can't be worked out stops the run" {
     message: "the negative inflow takes more water than the reservoir holds",
   }
 }
+
+test "named values can be used before they're defined" {
+  statements = "prefer if wet then half else 0  let wet = half > 10  let half = inflow / 2"
+  expect releases(statements, [20, 30]) == "0 15"
+}
