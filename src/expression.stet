@@ -9,6 +9,7 @@ pub type Form =
   | number(Number)
   | truth(Bool)
   | name(Name)
+  | earlier(Name, days: Size)
   | negative(Expression)
   | opposite(Expression)
   | choice(condition: Expression, yes: Expression, no: Expression)
@@ -36,7 +37,7 @@ pub table Operator | symbol: Str | strength: Int {
 
 pub fn Expression.add_names_used_today(self, edit names: List<Text>) {
   match @form {
-    :number(_) | :truth(_) => {}
+    :number(_) | :truth(_) | :earlier(_, _) => {}
     :name(name) => names.push(name.text)
     :negative(inner) | :opposite(inner) => inner.add_names_used_today(edit names)
     :choice(condition, yes, no) => {
@@ -54,7 +55,7 @@ pub fn Expression.add_names_used_today(self, edit names: List<Text>) {
 
 // These can't be names, so an unfinished expression never takes in the start of the next statement.
 const keywords: List<Text> = (
-  "and or not if then else true false " + "reservoir let prefer rule when at exactly"
+  "and or not if then else true false " + "reservoir let before prefer rule when at exactly"
 ).words().map(word => Text(word))
 
 pub fn parse_name(edit input: Tokens) -> Name {
@@ -136,7 +137,17 @@ fn parse_form(edit input: Tokens) -> Form {
   if input.eat("if") { return parse_choice(edit input) }
 
   name = parse_name(edit input) catch _ { fail input.expected("a value") }
-  if input.eat("(") { :call(name, parse_arguments(edit input)) } else { :name(name) }
+  if input.eat("(") { return :call(name, parse_arguments(edit input)) }
+  if input.eat("[") { return parse_earlier(edit input, name) }
+  :name(name)
+}
+
+fn parse_earlier(edit input: Tokens, name: Name) -> Form {
+  if not input.eat("-") { fail input.expected("an earlier day, as in {name.text}[-1]") }
+
+  days = parse_count(edit input)
+  input.need("]")
+  :earlier(name, days)
 }
 
 fn parse_choice(edit input: Tokens) -> Form {

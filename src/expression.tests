@@ -4,6 +4,7 @@ fn bracketed(expression: Expression) -> Text {
     :number(value) => number.show(value)
     :truth(value) => "{value}"
     :name(name) => name.text
+    :earlier(name, days) => "{name.text}[-{days}]"
     :negative(inner) => "(-{bracketed(inner)})"
     :opposite(inner) => "(not {bracketed(inner)})"
     :choice(condition, yes, no) => "({bracketed(condition)} ? {bracketed(yes)} : {bracketed(no)})"
@@ -48,4 +49,10 @@ test "a mistake says what was expected" {
 
 test "endless nesting is refused" {
   expect parsed(each("(", "-", "not ", "if ", "f(").repeat(5000)).ends_with("nested too deeply")
+}
+
+test "only earlier days can be named" {
+  expect parsed("a[-7] - 1") == "(a[-7] - 1)"
+  expect parsed("a[1]") == "2: expected an earlier day, as in a[-1], but found '1'"
+  expect parsed("a[-0]") == "3: expected a whole number from 1 up, but found '0'"
 }

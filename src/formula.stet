@@ -8,6 +8,7 @@ import ./tokens { Mistake }
 pub type Formula =
   | constant(Number)
   | today(Slot)
+  | earlier(Slot, days: Size, before: Number)
   | choice(condition: Formula, yes: Formula, no: Formula)
   | call(Function, List<Formula>, at: Size)
   | chain(Formula, List<Step>)
@@ -26,6 +27,7 @@ pub fn Formula.value(self, history: History) -> Number {
   match self {
     :constant(constant) => constant
     :today(slot) => history.today(slot)
+    :earlier(slot, days, before) => history.earlier(slot, days) else before
     :choice(condition, yes, no) => if condition.holds(history) {
       yes.value(history)
     } else {

@@ -20,4 +20,9 @@ pub fn History.record(edit self, slot: Slot, value: Number) {
 // one.
 pub fn History.today(self, slot: Slot) -> Number { @series[slot][@day] }
 
+// Returns none for a day before the first.
+pub fn History.earlier(self, slot: Slot, days: Size) -> Number? {
+  if days > @day { none } else { @series[slot][@day - days] }
+}
+
 pub fn History.end_day(edit self) { @day += 1 }

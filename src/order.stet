@@ -46,5 +46,6 @@ fn circle(members: [Node]) -> Mistake {
     else panic("the built-in values have no circle")
   start = members.find_where(member => member.at == at) else panic("it was just found")
   labels = (members[start..] + members[..start + 1]).map(member => member.label)
-  Mistake { at, message: "these depend on each other in a circle: {labels.join(" -> ")}" }
+  advice = "use an earlier day somewhere in it, as in name[-1]"
+  Mistake { at, message: "these depend on each other in a circle: {labels.join(" -> ")}; {advice}" }
 }

@@ -64,6 +64,7 @@ fn declarations(book: Rulebook) -> Scope {
   }
 
   for definition in book.definitions { scope.declare(definition.name) }
+  for before in book.befores { scope.set_before(before) }
   scope
 }
 

@@ -44,11 +44,12 @@ test "a name is defined once, and has one type" {
 }
 
 fn circle(statements: Str) -> Text {
-  refusal(statements).cut_text("in a circle: ").1 else "no circle"
+  refusal(statements).cut(';').0.cut_text("in a circle: ").1 else "no circle"
 }
 
 test "a circle of values is named, even if nothing uses it" {
-  expect refusal("let a = a + 1") == "a: these depend on each other in a circle: a -> a"
+  expect refusal("let a = a + 1")
+    == "a: these depend on each other in a circle: a -> a; use an earlier day somewhere in it, as in name[-1]"
   expect circle("let x = c let a = b let b = c let c = a") == "a -> b -> c -> a"
 }
 
@@ -73,4 +74,22 @@ test "a rule can't depend on the release that it decides" {
     == "rule r -> end_storage -> release -> rule r"
   expect circle("prefer release") == "prefer -> release -> prefer"
   expect refusal("let river = release + end_storage") == "accepted"
+}
+
+test "a delay breaks a circle, but only the one that it's in" {
+  expect refusal("let a = b let b = a[-1] before a = 0") == "accepted"
+  expect refusal("prefer river[-1] let river = release before river = 0") == "accepted"
+  expect circle("let a = b let b = a[-1] + a before a = 0") == "a -> b -> a"
+}
+
+test "looking back needs one 'before', of the right type" {
+  expect refusal("prefer inflow[-1]")
+    == "inflow[-1]: say what 'inflow' was before the first day, with 'before inflow = ...'"
+  expect refusal("prefer rain[-1]") == "rain[-1]: 'rain' isn't defined"
+  expect refusal("before rain = 1") == "rain: 'rain' isn't defined"
+  expect refusal("before inflow = 1 before inflow = 1") == "inflow: 'inflow' already has a 'before'"
+  expect refusal("before inflow = true")
+    == "inflow: 'inflow' is a number, but its 'before' is a condition"
+  expect refusal("let dry = inflow < 1 before dry = 0")
+    == "dry: 'dry' is a condition, but its 'before' is a number"
 }

@@ -8,6 +8,7 @@ import ./tokens { Mistake, Tokens }
 pub data Rulebook {
   site: Site? = none,
   definitions: List<Definition> = [],
+  befores: List<Before> = [],
   rules: List<Rule> = [],
   preferred: Expression? = none,
 }
@@ -16,6 +17,11 @@ pub data Site { reservoir: Reservoir, start_storage: Number }
   where 0 <= start_storage <= reservoir.capacity
 
 pub data Definition { name: Name, expression: Expression }
+
+// What a value is taken to have been on every day before the first.
+pub data Before { name: Name, value: Given }
+pub type Given = number(Number) | truth(Bool)
+
 pub data Rule { name: Name, priority: Int, condition: Expression?, bounds: List<Bound> }
 pub data Bound { side: Side, amount: Expression }
 
@@ -46,11 +52,21 @@ fn Rulebook.parse_statement(edit self, edit input: Tokens) {
     name = parse_name(edit input)
     input.need("=")
     @definitions.push(Definition { name, expression: expression.parse(edit input) })
+  } else if input.eat("before") {
+    name = parse_name(edit input)
+    input.need("=")
+    @befores.push(Before { name, value: parse_given(edit input) })
   } else if input.eat("rule") {
     @rules.push(parse_rule(edit input))
   } else {
-    fail input.expected("'reservoir', 'let', 'rule' or 'prefer'")
+    fail input.expected("'reservoir', 'let', 'before', 'rule' or 'prefer'")
   }
+}
+
+fn parse_given(edit input: Tokens) -> Given {
+  if input.eat("true") { return :truth(true) }
+  if input.eat("false") { return :truth(false) }
+  :number(parse_number(edit input))
 }
 
 type Setting = capacity | start_storage | volume_per_flow

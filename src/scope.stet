@@ -3,6 +3,8 @@
 import ./expression { Expression, Name, Operator }
 import ./formula { Formula, Function }
 import ./history { Slot }
+import ./number { Number }
+import ./rulebook { Before }
 import ./tokens { Mistake }
 
 pub table Type | words: Str {
@@ -12,7 +14,8 @@ pub table Type | words: Str {
 
 pub data Value {
   slot: Slot,
-  type: Type? = none,  // This is known once its definition has been compiled.
+  type: Type? = none,  // This is known from its `before`, or else once it has been defined.
+  before: Number? = none,
 }
 
 pub data Scope { values: Map<Text, Value> = Map() }
@@ -25,23 +28,57 @@ table signature(operator: Operator) -> (Type, Type) {
   :plus or :minus or :times or :divided_by => (:number, :number)
 }
 
-pub fn Scope.declare(edit self, name: Name, type: Type? = none) {
+pub fn Scope.declare(edit self, name: Name) {
   if @values.has(name.text) {
     fail Mistake { at: name.at, message: "'{name.text}' is already defined" }
   }
 
-  @values[name.text] = Value { slot: @values.size, type }
+  @values[name.text] = Value { slot: @values.size }
+}
+
+pub fn Scope.set_before(edit self, before: Before) {
+  name = before.name
+  value = @value(name)
+  if value.before is not none {
+    fail Mistake { at: name.at, message: "'{name.text}' already has a 'before'" }
+  }
+
+  (type, number) = match before.value {
+    :number(number) => (Type.number, number)
+    :truth(is_true) => (Type.condition, formula.from_truth(is_true))
+  }
+
+  if value.type is some(known) { check_before(name, known, type) }
+  @values[name.text] = Value { slot: value.slot, type, before: number }
+}
+
+fn check_before(name: Name, type: Type, before: Type) {
+  if type != before {
+    message = "'{name.text}' is {type.words}, but its 'before' is {before.words}"
+    fail Mistake { at: name.at, message }
+  }
 }
 
 // Compiles a declared value's definition, which has to come after those of the values that it uses.
 pub fn Scope.define(edit self, name: Name, expression: Expression) -> Formula {
   typed = @compile(expression)
+  if @value(name).type is some(before) { check_before(name, typed.type, before) }
   @values[name.text].type = typed.type
   typed.formula
 }
 
 pub fn Scope.value(self, name: Name) -> Value {
   @values.get(name.text) else fail Mistake { at: name.at, message: "'{name.text}' isn't defined" }
+}
+
+fn Value.known_type(self) -> Type { @type else panic("a value is defined before it's used") }
+
+// Any look back reaches past the first day on that day, so it always needs a `before`.
+fn Scope.before(self, name: Name) -> Number {
+  @value(name).before else fail Mistake {
+    at: name.at,
+    message: "say what '{name.text}' was before the first day, with 'before {name.text} = ...'",
+  }
 }
 
 pub fn Scope.compile_as(self, wanted: Type, expression: Expression) -> Formula {
@@ -60,12 +97,10 @@ pub fn Scope.compile(self, expression: Expression) -> Typed {
   match expression.form {
     :number(constant) => Typed { formula: :constant(constant), type: :number }
     :truth(is_true) => Typed { formula: :constant(formula.from_truth(is_true)), type: :condition }
-    :name(name) => {
-      value = @value(name)
-      Typed {
-        formula: :today(value.slot),
-        type: value.type else panic("a value is compiled before it's used"),
-      }
+    :name(name) => Typed { formula: :today(@value(name).slot), type: @value(name).known_type() }
+    :earlier(name, days) => {
+      before = @before(name)
+      Typed { formula: :earlier(@value(name).slot, days, before), type: @value(name).known_type() }
     }
     :negative(inner) => {
       operand = @compile_as(:number, inner)

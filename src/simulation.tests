@@ -63,3 +63,23 @@ test "named values can be used before they're defined" {
   statements = "prefer if wet then half else 0  let wet = half > 10  let half = inflow / 2"
   expect releases(statements, [20, 30]) == "0 15"
 }
+
+test "earlier days, back to before the first" {
+  expect releases("prefer inflow[-2]  before inflow = 7", [1, 2, 3, 4]) == "7 7 1 2"
+  expect releases("prefer release[-1] + 1  before release = -1", [0, 0, 0]) == "0 1 2"
+  expect releases("prefer end_storage[-1] / 10  before end_storage = 0", [50, 0]) == "0 60"
+}
+
+test "a value that needs today's release can be used tomorrow" {
+  statements = "let total = total[-1] + release  before total = 1  prefer total[-1]"
+  expect releases(statements, [0, 0, 0, 0]) == "1 2 4 8"
+}
+
+test "a condition can remember itself" {
+  statements = `
+    let drought = inflow < 10 or (drought[-1] and inflow < 20)
+    before drought = false
+    prefer if drought then 1 else 2
+    `
+  expect releases(statements, [15, 5, 15, 25, 15]) == "2 1 1 2 2"
+}

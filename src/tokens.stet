@@ -15,7 +15,8 @@ const digits = ascii_set("0123456789_")
 const word_characters = ascii_set_where(c => c is 'a'..='z' | 'A'..='Z' | '0'..='9' | '_')
 
 // A symbol comes before any that it starts with.
-const symbols: List<Text> = `<= >= == != < > = + - * / ( ) { } ,`.words().map(word => Text(word))
+const symbols: List<Text> =
+  `<= >= == != < > = + - * / ( ) [ ] { } ,`.words().map(word => Text(word))
 
 pub fn split(text: Str) -> Tokens {
   var input = scan.new(text, scan.Comments { line: "#" }), list = List<Token>()
