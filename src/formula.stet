@@ -12,6 +12,7 @@ pub type Formula =
   | choice(condition: Formula, yes: Formula, no: Formula)
   | call(Function, List<Formula>, at: Size)
   | chain(Formula, List<Step>)
+  | ramp_amount(Formula, at: Size)
 
 pub data Step { operator: Operator, at: Size, operand: Formula }
 
@@ -39,6 +40,15 @@ pub fn Formula.value(self, history: History) -> Number {
       var left = first.value(history)
       for step in steps { left = step.apply(left, history) }
       left
+    }
+    // A negative ramp would force the release to move, which is never what a limit means.
+    :ramp_amount(inner, at) => {
+      amount = inner.value(history)
+      if amount < 0 {
+        fail Mistake { at, message: "a ramp can't be negative, but this is {number.show(amount)}" }
+      }
+
+      amount
     }
   }
 }

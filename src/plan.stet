@@ -23,7 +23,7 @@ pub type Builtin =
 pub fn Builtin.slot(self) -> Slot { Int(self) }
 
 pub data Rule { name: Text, priority: Int, condition: Formula?, bounds: List<Bound> }
-pub data Bound { side: Side, amount: Formula }
+pub data Bound { side: Side, flow: Formula }
 
 pub data Definition { slot: Slot, formula: Formula }
 
@@ -112,8 +112,6 @@ fn compile_rule(scope: Scope, rule: rulebook.Rule) -> Rule {
     name: rule.name.text,
     priority: rule.priority,
     condition: rule.condition.map(condition => scope.compile_as(:condition, condition)),
-    bounds: rule.bounds.map(bound => {
-      Bound { side: bound.side, amount: scope.compile_as(:number, bound.amount) }
-    }),
+    bounds: rule.bounds.map(bound => Bound { side: bound.side, flow: scope.compile_bound(bound) }),
   }
 }

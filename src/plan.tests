@@ -93,3 +93,8 @@ test "looking back needs one 'before', of the right type" {
   expect refusal("let dry = inflow < 1 before dry = 0")
     == "dry: 'dry' is a condition, but its 'before' is a number"
 }
+
+test "a ramp needs the release before the first day" {
+  expect refusal(`rule r priority 1 { ramp up 5 }`)
+    == "5: say what 'release' was before the first day, with 'before release = ...'"
+}

@@ -23,7 +23,9 @@ pub data Before { name: Name, value: Given }
 pub type Given = number(Number) | truth(Bool)
 
 pub data Rule { name: Name, priority: Int, condition: Expression?, bounds: List<Bound> }
-pub data Bound { side: Side, amount: Expression }
+
+// A ramp's amount is a change from yesterday's release, and any other's is a flow.
+pub data Bound { side: Side, amount: Expression, is_ramp: Bool = false }
 
 pub fn Rule.expressions(self) -> List<Expression> {
   var all = @bounds.map(bound => bound.amount)
@@ -141,11 +143,16 @@ fn parse_bounds(edit input: Tokens) -> List<Bound> {
     return [Bound { side, amount: expression.parse(edit input) }]
   }
 
+  if input.eat("ramp") {
+    side = parse_side(edit input, at_least: "down", at_most: "up")
+    return [Bound { side, amount: expression.parse(edit input), is_ramp: true }]
+  }
+
   if input.peek().text == "when" {
     fail input.mistake("a rule has one 'when', before its limits")
   }
 
-  fail input.expected("'at least', 'at most', 'exactly' or '}'")
+  fail input.expected("'at least', 'at most', 'exactly', 'ramp' or '}'")
 }
 
 // Parses one of two words, and returns the side that it stands for.

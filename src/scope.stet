@@ -4,7 +4,7 @@ import ./expression { Expression, Name, Operator }
 import ./formula { Formula, Function }
 import ./history { Slot }
 import ./number { Number }
-import ./rulebook { Before }
+import ./rulebook { Before, Bound }
 import ./tokens { Mistake }
 
 pub table Type | words: Str {
@@ -85,6 +85,17 @@ pub fn Scope.compile_as(self, wanted: Type, expression: Expression) -> Formula {
   typed = @compile(expression)
   check_type(wanted, typed.type, expression.at)
   typed.formula
+}
+
+// Returns the flow that a bound stands for.
+pub fn Scope.compile_bound(self, bound: Bound) -> Formula {
+  amount = @compile_as(:number, bound.amount)
+  if not bound.is_ramp { return amount }
+
+  at = bound.amount.at
+  yesterday = @compile(Expression { form: :earlier(Name { text: "release", at }, 1), at })
+  operator: Operator = if bound.side == :at_most { :plus } else { :minus }
+  :chain(yesterday.formula, [formula.Step { operator, at, operand: :ramp_amount(amount, at) }])
 }
 
 fn check_type(wanted: Type, found: Type, at: Size) {

@@ -77,7 +77,7 @@ fn demands(plan: Plan, history: History) -> List<Demand> {
   for position, rule in plan.rules {
     if rule.condition is some(condition) and not condition.holds(history) { continue }
     for bound in rule.bounds {
-      all.push(Demand { rule: position, side: bound.side, flow: bound.amount.value(history) })
+      all.push(Demand { rule: position, side: bound.side, flow: bound.flow.value(history) })
     }
   }
 

@@ -83,3 +83,23 @@ test "a condition can remember itself" {
     `
   expect releases(statements, [15, 5, 15, 25, 15]) == "2 1 1 2 2"
 }
+
+const gentle = `before release = 10  rule gentle priority 2 { ramp up 20  ramp down 5 } `
+
+test "a ramp caps each day's rise and fall" {
+  expect releases(gentle + "prefer inflow", [60, 60, 60, 0, 0, 48]) == "30 50 60 55 50 48"
+  expect releases(gentle, [0, 0, 0]) == "5 0 0"
+}
+
+test "a higher rule can break a ramp, which then starts from what was really released" {
+  days = days_of(gentle + `rule flush priority 1 { when day == 1  at least 100 }`, [0, 0])
+  expect days.map(day => day.decision.release) == [100, 95]
+  expect days.map(day => day.decision.conflicts.size) == [1, 0]
+}
+
+test "a negative ramp stops the run" {
+  expect days_of(`before release = 0  rule r priority 1 { ramp down -5 }`, [0]) fails Stop {
+    message: "a ramp can't be negative, but this is -5",
+    ..,
+  }
+}
