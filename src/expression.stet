@@ -55,7 +55,8 @@ pub fn Expression.add_names_used_today(self, edit names: List<Text>) {
 
 // These can't be names, so an unfinished expression never takes in the start of the next statement.
 const keywords: List<Text> = (
-  "and or not if then else true false " + "reservoir let before prefer rule when at exactly ramp"
+  "and or not if then else true false "
+    + "reservoir let before table prefer rule when at exactly ramp"
 ).words().map(word => Text(word))
 
 pub fn parse_name(edit input: Tokens) -> Name {

@@ -1,6 +1,7 @@
 // An expression whose names and types have been checked, and how to work it out.
 import ./expression { Operator }
 import ./history { History, Slot }
+import ./lookup { Table }
 import ./number { Number }
 import ./tokens { Mistake }
 
@@ -11,6 +12,7 @@ pub type Formula =
   | earlier(Slot, days: Size, before: Number)
   | choice(condition: Formula, yes: Formula, no: Formula)
   | call(Function, List<Formula>, at: Size)
+  | lookup(Frozen<Table>, key: Formula, at: Size)
   | chain(Formula, List<Step>)
   | ramp_amount(Formula, at: Size)
 
@@ -36,6 +38,7 @@ pub fn Formula.value(self, history: History) -> Number {
     }
     :call(function, arguments, at) =>
       function.apply(arguments.map(argument => argument.value(history))) else fail too_large(at)
+    :lookup(table, key, at) => look_up(table, key.value(history), at)
     :chain(first, steps) => {
       var left = first.value(history)
       for step in steps { left = step.apply(left, history) }
@@ -54,6 +57,18 @@ pub fn Formula.value(self, history: History) -> Number {
 }
 
 fn too_large(at: Size) -> Mistake { Mistake { at, message: "the result is too large" } }
+
+fn look_up(table: Table, key: Number, at: Size) -> Number {
+  if table.at(key) is some(value) { return value }
+
+  edge = if key < table.first_key() {
+    "below the table's first key, {number.show(table.first_key())}"
+  } else {
+    "above the table's last key, {number.show(table.last_key())}"
+  }
+
+  fail Mistake { at, message: "{number.show(key)} is {edge}" }
+}
 
 fn Step.apply(self, left: Number, history: History) -> Number {
   // The right side is left alone once the left settles it, so `a > 0 and b / a > 1` is safe.

@@ -37,6 +37,16 @@ pub fn read_rounded(text: Str) -> Number {
   Number.units(if written.is_negative { -units } else { units })
 }
 
+// Divides a count of smallest units, to the nearest one. A tie goes away from 0. It's for a mean,
+// whose total may not fit in a Number although its result does.
+pub fn quotient(total: i128, divisor: i128) -> Number {
+  require divisor > 0
+  claim 2 * (result.units * divisor - total).abs() <= divisor
+
+  half = if total < 0 { -(divisor / 2) } else { divisor / 2 }
+  Number.units(Int((total + half) / divisor))
+}
+
 // Writes a number exactly, with no more places than it needs.
 pub fn show(value: Number) -> Text { show_units(value.units) }
 

@@ -64,6 +64,7 @@ fn declarations(book: Rulebook) -> Scope {
   }
 
   for definition in book.definitions { scope.declare(definition.name) }
+  for (name, table) in book.tables { scope.add_table(name, table) }
   for before in book.befores { scope.set_before(before) }
   scope
 }

@@ -98,3 +98,10 @@ test "a ramp needs the release before the first day" {
   expect refusal(`rule r priority 1 { ramp up 5 }`)
     == "5: say what 'release' was before the first day, with 'before release = ...'"
 }
+
+test "a table has a name of its own, and is given one key" {
+  expect refusal(`table t { 0: 1 } let t = 1`) == "t: 't' is already defined"
+  expect refusal(`table max { 0: 1 }`) == "max: 'max' is a built-in function"
+  expect refusal(`table t { 0: 1 } prefer t`) == "t: 't' is a table, so write t(key)"
+  expect refusal(`table t { 0: 1 } prefer t(1, 2)`) == "t(1,: 't' takes one number"
+}

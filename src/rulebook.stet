@@ -1,5 +1,6 @@
 // A rules file as it's written, and its parser. The statements may come in any order.
 import ./expression { Expression, Name, parse_name, parse_number }
+import ./lookup { Point, Style, Table }
 import ./number { Number }
 import ./priority { Side }
 import ./reservoir { Reservoir }
@@ -8,6 +9,7 @@ import ./tokens { Mistake, Tokens }
 pub data Rulebook {
   site: Site? = none,
   definitions: List<Definition> = [],
+  tables: List<(Name, Table)> = [],
   befores: List<Before> = [],
   rules: List<Rule> = [],
   preferred: Expression? = none,
@@ -58,10 +60,13 @@ fn Rulebook.parse_statement(edit self, edit input: Tokens) {
     name = parse_name(edit input)
     input.need("=")
     @befores.push(Before { name, value: parse_given(edit input) })
+  } else if input.eat("table") {
+    name = parse_name(edit input)
+    @tables.push((name, parse_table(edit input, parse_number)))
   } else if input.eat("rule") {
     @rules.push(parse_rule(edit input))
   } else {
-    fail input.expected("'reservoir', 'let', 'before', 'rule' or 'prefer'")
+    fail input.expected("'reservoir', 'let', 'before', 'table', 'rule' or 'prefer'")
   }
 }
 
@@ -69,6 +74,26 @@ fn parse_given(edit input: Tokens) -> Given {
   if input.eat("true") { return :truth(true) }
   if input.eat("false") { return :truth(false) }
   :number(parse_number(edit input))
+}
+
+fn parse_table(edit input: Tokens, parse_key: fn(edit Tokens) -> Number fails Mistake) -> Table {
+  style: Style = if input.eat("step") { :step } else { :linear }
+  input.need("\{")
+
+  var points = List<Point>()
+  while points.is_empty() or not input.eat("}") {
+    at = input.peek().at
+    key = parse_key(edit input)
+    if points.last() is some(previous) and key <= previous.key {
+      fail Mistake { at, message: "this point has to come after the one before it" }
+    }
+
+    input.need(":")
+    points.push(Point { key, value: parse_number(edit input) })
+    _ = input.eat(",")
+  }
+
+  Table { style, points }
 }
 
 type Setting = capacity | start_storage | volume_per_flow

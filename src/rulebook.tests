@@ -45,3 +45,9 @@ test "a second preference or reservoir is refused" {
   expect refusal(`reservoir { capacity = 1 start_storage = 0 volume_per_flow = 1 } reservoir`)
     == "65: there's already a 'reservoir'"
 }
+
+test "a table needs points, in order" {
+  expect refusal(`table t { }`) == "10: expected a number, but found '}'"
+  expect refusal("table t \{ 2: 5, {each(1, 2)}: 6 }")
+    == "16: this point has to come after the one before it"
+}

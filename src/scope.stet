@@ -3,6 +3,7 @@
 import ./expression { Expression, Name, Operator }
 import ./formula { Formula, Function }
 import ./history { Slot }
+import ./lookup { Table }
 import ./number { Number }
 import ./rulebook { Before, Bound }
 import ./tokens { Mistake }
@@ -18,7 +19,7 @@ pub data Value {
   before: Number? = none,
 }
 
-pub data Scope { values: Map<Text, Value> = Map() }
+pub data Scope { values: Map<Text, Value> = Map(), tables: Map<Text, Frozen<Table>> = Map() }
 pub data Typed { formula: Formula, type: Type }
 
 // Returns what an operator takes on each side, and what it gives.
@@ -29,11 +30,23 @@ table signature(operator: Operator) -> (Type, Type) {
 }
 
 pub fn Scope.declare(edit self, name: Name) {
-  if @values.has(name.text) {
-    fail Mistake { at: name.at, message: "'{name.text}' is already defined" }
+  @check_unused(name)
+  @values[name.text] = Value { slot: @values.size }
+}
+
+pub fn Scope.add_table(edit self, name: Name, table: Table) {
+  @check_unused(name)
+  if Function.from_name(name.text) is not none {
+    fail Mistake { at: name.at, message: "'{name.text}' is a built-in function" }
   }
 
-  @values[name.text] = Value { slot: @values.size }
+  @tables[name.text] = Frozen.of(table)
+}
+
+fn Scope.check_unused(self, name: Name) {
+  if @values.has(name.text) or @tables.has(name.text) {
+    fail Mistake { at: name.at, message: "'{name.text}' is already defined" }
+  }
 }
 
 pub fn Scope.set_before(edit self, before: Before) {
@@ -68,6 +81,10 @@ pub fn Scope.define(edit self, name: Name, expression: Expression) -> Formula {
 }
 
 pub fn Scope.value(self, name: Name) -> Value {
+  if @tables.has(name.text) {
+    fail Mistake { at: name.at, message: "'{name.text}' is a table, so write {name.text}(key)" }
+  }
+
   @values.get(name.text) else fail Mistake { at: name.at, message: "'{name.text}' isn't defined" }
 }
 
@@ -147,11 +164,21 @@ fn Scope.compile_chain(self, first: Expression, steps: [expression.Step]) -> Typ
 }
 
 fn Scope.compile_call(self, name: Name, arguments: [Expression]) -> Formula {
+  if @tables.get(name.text) is some(table) {
+    return :lookup(table, @compile_only_argument(name, arguments), name.at)
+  }
+
   function = Function.from_name(name.text)
-    else fail Mistake { at: name.at, message: "'{name.text}' isn't a function" }
-  if function == :abs and arguments.size != 1 {
-    fail Mistake { at: name.at, message: "'{name.text}' takes one number" }
+    else fail Mistake { at: name.at, message: "'{name.text}' isn't a table or a function" }
+  if function == :abs {
+    return :call(:abs, [@compile_only_argument(name, arguments)], name.at)
   }
 
   :call(function, arguments.map(argument => @compile_as(:number, argument)), name.at)
+}
+
+fn Scope.compile_only_argument(self, name: Name, arguments: [Expression]) -> Formula {
+  [argument] = arguments
+    else fail Mistake { at: name.at, message: "'{name.text}' takes one number" }
+  @compile_as(:number, argument)
 }

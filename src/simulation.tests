@@ -103,3 +103,18 @@ test "a negative ramp stops the run" {
     ..,
   }
 }
+
+test "rules can look values up" {
+  statements = `
+    table level { 0: 100, 400: 120, 1000: 126 }
+    table gate step { -1: 0  121: 50 }
+    prefer gate(level(storage)) + level(inflow) / 100
+    `
+  expect releases(statements, [0, 10]) == "51 1.005"
+}
+
+test "a key outside its table stops the run" {
+  statements = `table t { 1: 0, 5: 0 } prefer t(inflow)`
+  expect days_of(statements, [0]) fails Stop { message: "0 is below the table's first key, 1", .. }
+  expect days_of(statements, [6]) fails Stop { message: "6 is above the table's last key, 5", .. }
+}
