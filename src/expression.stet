@@ -1,5 +1,7 @@
 // An expression as it's written, and its parser.
+import ./lookup { Table }
 import ./number { Number }
+import ./season
 import ./tokens { Tokens }
 
 pub data Name { text: Text, at: Size }
@@ -10,6 +12,8 @@ pub type Form =
   | truth(Bool)
   | name(Name)
   | earlier(Name, days: Size)
+  | curve(Table)
+  | during(first_day: Number, last_day: Number)
   | negative(Expression)
   | opposite(Expression)
   | choice(condition: Expression, yes: Expression, no: Expression)
@@ -37,7 +41,7 @@ pub table Operator | symbol: Str | strength: Int {
 
 pub fn Expression.add_names_used_today(self, edit names: List<Text>) {
   match @form {
-    :number(_) | :truth(_) | :earlier(_, _) => {}
+    :number(_) | :truth(_) | :earlier(_, _) | :curve(_) | :during(_, _) => {}
     :name(name) => names.push(name.text)
     :negative(inner) | :opposite(inner) => inner.add_names_used_today(edit names)
     :choice(condition, yes, no) => {
@@ -55,8 +59,8 @@ pub fn Expression.add_names_used_today(self, edit names: List<Text>) {
 
 // These can't be names, so an unfinished expression never takes in the start of the next statement.
 const keywords: List<Text> = (
-  "and or not if then else true false "
-    + "reservoir let before table prefer rule when at exactly ramp"
+  "and or not if then else true false during "
+    + "reservoir let before table curve prefer rule when at exactly ramp"
 ).words().map(word => Text(word))
 
 pub fn parse_name(edit input: Tokens) -> Name {
@@ -74,15 +78,6 @@ pub fn parse_number(edit input: Tokens) -> Number {
   :number(value) = input.peek().kind else fail input.expected("a number")
   input.advance()
   if is_negative { -value } else { value }
-}
-
-pub fn parse_count(edit input: Tokens) -> Size {
-  if input.peek().kind is :number(value) and value >= 1 and value % 1 == 0 {
-    input.advance()
-    return value.to_int(:down)
-  }
-
-  fail input.expected("a whole number from 1 up")
 }
 
 pub fn parse(edit input: Tokens) -> Expression {
@@ -136,6 +131,7 @@ fn parse_form(edit input: Tokens) -> Form {
   }
 
   if input.eat("if") { return parse_choice(edit input) }
+  if input.eat("during") { return parse_season(edit input) }
 
   name = parse_name(edit input) catch _ { fail input.expected("a value") }
   if input.eat("(") { return :call(name, parse_arguments(edit input)) }
@@ -146,9 +142,15 @@ fn parse_form(edit input: Tokens) -> Form {
 fn parse_earlier(edit input: Tokens, name: Name) -> Form {
   if not input.eat("-") { fail input.expected("an earlier day, as in {name.text}[-1]") }
 
-  days = parse_count(edit input)
+  days = input.need_count()
   input.need("]")
   :earlier(name, days)
+}
+
+fn parse_season(edit input: Tokens) -> Form {
+  first_day = season.parse_day(edit input)
+  input.need("to")
+  :during(first_day, season.parse_day(edit input))
 }
 
 fn parse_choice(edit input: Tokens) -> Form {

@@ -5,6 +5,8 @@ fn bracketed(expression: Expression) -> Text {
     :truth(value) => "{value}"
     :name(name) => name.text
     :earlier(name, days) => "{name.text}[-{days}]"
+    :curve(_) => "curve"
+    :during(first, last) => "(days {number.show(first)} to {number.show(last)})"
     :negative(inner) => "(-{bracketed(inner)})"
     :opposite(inner) => "(not {bracketed(inner)})"
     :choice(condition, yes, no) => "({bracketed(condition)} ? {bracketed(yes)} : {bracketed(no)})"
@@ -55,4 +57,11 @@ test "only earlier days can be named" {
   expect parsed("a[-7] - 1") == "(a[-7] - 1)"
   expect parsed("a[1]") == "2: expected an earlier day, as in a[-1], but found '1'"
   expect parsed("a[-0]") == "3: expected a whole number from 1 up, but found '0'"
+}
+
+test "a season is two dates" {
+  expect parsed("during Feb 1 to december 31 and a") == "((days 32 to 365) and a)"
+  expect parsed("during 1 jan") == "7: expected a date such as 'apr 15', but found '1'"
+  expect parsed("during apr 31") == "7: April has no day 31"
+  expect parsed("during feb 29") == "7: write 'feb 28', which covers feb 29 too"
 }

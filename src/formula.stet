@@ -3,6 +3,7 @@ import ./expression { Operator }
 import ./history { History, Slot }
 import ./lookup { Table }
 import ./number { Number }
+import ./season
 import ./tokens { Mistake }
 
 // A condition is worked out as 1 or 0. `at` is where to point in the rules file if that fails.
@@ -13,6 +14,7 @@ pub type Formula =
   | choice(condition: Formula, yes: Formula, no: Formula)
   | call(Function, List<Formula>, at: Size)
   | lookup(Frozen<Table>, key: Formula, at: Size)
+  | during(first_day: Number, last_day: Number, day: Slot)
   | chain(Formula, List<Step>)
   | ramp_amount(Formula, at: Size)
 
@@ -39,6 +41,7 @@ pub fn Formula.value(self, history: History) -> Number {
     :call(function, arguments, at) =>
       function.apply(arguments.map(argument => argument.value(history))) else fail too_large(at)
     :lookup(table, key, at) => look_up(table, key.value(history), at)
+    :during(first, last, day) => from_truth(season.includes(first, last, history.today(day)))
     :chain(first, steps) => {
       var left = first.value(history)
       for step in steps { left = step.apply(left, history) }

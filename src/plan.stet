@@ -17,6 +17,7 @@ pub type Builtin =
   | month
   | day
   | weekday
+  | season_day
   | release
   | end_storage
 

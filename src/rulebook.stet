@@ -4,6 +4,7 @@ import ./lookup { Point, Style, Table }
 import ./number { Number }
 import ./priority { Side }
 import ./reservoir { Reservoir }
+import ./season
 import ./tokens { Mistake, Tokens }
 
 pub data Rulebook {
@@ -63,10 +64,14 @@ fn Rulebook.parse_statement(edit self, edit input: Tokens) {
   } else if input.eat("table") {
     name = parse_name(edit input)
     @tables.push((name, parse_table(edit input, parse_number)))
+  } else if input.eat("curve") {
+    name = parse_name(edit input)
+    curve = season.year_round(parse_table(edit input, season.parse_day))
+    @definitions.push(Definition { name, expression: Expression { form: :curve(curve), at } })
   } else if input.eat("rule") {
     @rules.push(parse_rule(edit input))
   } else {
-    fail input.expected("'reservoir', 'let', 'before', 'table', 'rule' or 'prefer'")
+    fail input.expected("'reservoir', 'let', 'before', 'table', 'curve', 'rule' or 'prefer'")
   }
 }
 
@@ -144,7 +149,7 @@ fn parse_settings(edit input: Tokens) -> Map<Setting, (Number, Size)> {
 fn parse_rule(edit input: Tokens) -> Rule {
   name = parse_name(edit input)
   input.need("priority")
-  priority = expression.parse_count(edit input)
+  priority = input.need_count()
   input.need("\{")
   condition: Expression? = if input.eat("when") { expression.parse(edit input) } else { none }
 

@@ -130,6 +130,11 @@ pub fn Scope.compile(self, expression: Expression) -> Typed {
       before = @before(name)
       Typed { formula: :earlier(@value(name).slot, days, before), type: @value(name).known_type() }
     }
+    :curve(table) => Typed {
+      formula: :lookup(Frozen.of(table), :today(@season_day()), expression.at),
+      type: :number,
+    }
+    :during(first, last) => Typed { formula: :during(first, last, @season_day()), type: :condition }
     :negative(inner) => {
       operand = @compile_as(:number, inner)
       step = formula.Step { operator: :minus, at: expression.at, operand }
@@ -148,6 +153,8 @@ pub fn Scope.compile(self, expression: Expression) -> Typed {
     :chain(first, steps) => @compile_chain(first, steps)
   }
 }
+
+fn Scope.season_day(self) -> Slot { @values["season_day"].slot }
 
 fn Scope.compile_chain(self, first: Expression, steps: [expression.Step]) -> Typed {
   start = @compile(first)

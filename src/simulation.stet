@@ -6,6 +6,7 @@ import ./number { Number }
 import ./plan { Builtin, Definition, Plan }
 import ./priority { Decision, Demand }
 import ./reservoir { Account }
+import ./season
 import ./tokens
 
 pub data Day { date: Date, inflow: Number, decision: Decision, account: Account }
@@ -58,6 +59,7 @@ fn record_givens(plan: Plan, row: Row, storage: Number, edit history: History) {
       :month => Number(row.date.month)
       :day => Number(row.date.day)
       :weekday => Number(row.date.weekday())
+      :season_day => season.day_of(row.date)
       :release | :end_storage => continue
     }
 

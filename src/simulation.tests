@@ -118,3 +118,37 @@ test "a key outside its table stops the run" {
   expect days_of(statements, [0]) fails Stop { message: "0 is below the table's first key, 1", .. }
   expect days_of(statements, [6]) fails Stop { message: "6 is above the table's last key, 5", .. }
 }
+
+// Returns what a flow comes to on one date.
+fn flow_on(date: Str, flow: Str) -> Number {
+  row = Row { date: Date.parse(date) else panic("that's a date"), inflow: 0 }
+  run(plan.compile("prefer {flow} {site}"), [row])[0].decision.release
+}
+
+test "a curve runs between its dates, and on over the new year" {
+  curve = `c  curve c { jan 11: 40, feb 20: 0, mar 2: 10, dec 22: 20 }`
+  expect flow_on("2027-01-11", curve) == 40 and flow_on("2027-01-21", curve) == 30
+  expect flow_on("2027-12-31", curve) == 29 and flow_on("2028-01-01", curve) == 30
+  expect flow_on(each("2027-02-28", "2028-02-28", "2028-02-29"), curve) == 8
+  expect flow_on(each("2027-03-01", "2028-03-01"), curve) == 9
+}
+
+test "a step curve holds each value until the next date" {
+  curve = `c  curve c step { apr 1: 5, oct 1: 2 }`
+  expect flow_on(each("2027-04-01", "2027-09-30"), curve) == 5
+  expect flow_on(each("2027-10-01", "9999-12-31", "0000-01-01", "2027-03-31"), curve) == 2
+}
+
+test "a curve with one date is level" {
+  expect flow_on(each("2027-01-01", "2027-12-31"), `c  curve c { jun 1: 3 }`) == 3
+}
+
+test "a season includes its ends, and a leap day goes with the day before" {
+  winter = "if during dec 1 to feb 28 then 1 else 0"
+  expect flow_on(each("2027-12-01", "2028-01-01", "2028-02-29"), winter) == 1
+  expect flow_on(each("2027-11-30", "2028-03-01"), winter) == 0
+
+  one_day = "if during may 5 to may 5 then 1 else 0"
+  expect flow_on("2028-05-05", one_day) == 1
+  expect flow_on(each("2028-05-04", "2028-05-06"), one_day) == 0
+}

@@ -92,6 +92,15 @@ pub fn Tokens.need(edit self, text: Str) {
   if not @eat(text) { fail @expected("'{text}'") }
 }
 
+pub fn Tokens.need_count(edit self) -> Size {
+  if @peek().kind is :number(value) and value >= 1 and value % 1 == 0 {
+    @advance()
+    return value.to_int(:down)
+  }
+
+  fail @expected("a whole number from 1 up")
+}
+
 pub fn Tokens.expected(self, what: Str) -> Mistake {
   found = if @is_at_end() { "the end of the file" } else { "'{@peek().text}'" }
   @mistake("expected {what}, but found {found}")
