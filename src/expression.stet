@@ -60,7 +60,7 @@ pub fn Expression.add_names_used_today(self, edit names: List<Text>) {
 // These can't be names, so an unfinished expression never takes in the start of the next statement.
 const keywords: List<Text> = (
   "and or not if then else true false during "
-    + "reservoir let before table curve prefer rule when at exactly ramp"
+    + "reservoir input let before table curve prefer rule when at exactly ramp"
 ).words().map(word => Text(word))
 
 pub fn parse_name(edit input: Tokens) -> Name {

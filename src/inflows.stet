@@ -3,7 +3,7 @@ import csv
 import time { Date }
 import ./number { Number }
 
-pub data Row { date: Date, inflow: Number }
+pub data Row { date: Date, inflow: Number, inputs: List<Number> = [] }
 
 pub data Inflows {
   rows: List<Row> = [],
@@ -12,19 +12,21 @@ pub data Inflows {
 
 pub data BadLine { line: Int, message: Text }
 
-pub fn read(text: Str) -> Inflows {
-  read_rows(text) catch csv.ParseError(e) {
+// `input_names` are other columns to read, in the order that each row's `inputs` will have.
+pub fn read(text: Str, input_names: [Text] = []) -> Inflows {
+  read_rows(text, input_names) catch csv.ParseError(e) {
     fail BadLine { line: e.line, message: "{e.kind.message()}" }
   }
 }
 
-fn read_rows(text: Str) -> Inflows {
+fn read_rows(text: Str, input_names: [Text]) -> Inflows {
   var reader = csv.reader(text, ','), inflows = Inflows {}
   if not reader.next() { fail BadLine { line: 1, message: "the file is empty" } }
 
   column_count = reader.row.size
   date_column = find_column(reader, "date")
   inflow_column = find_column(reader, "inflow")
+  input_columns = input_names.map(name => find_column(reader, name))
   while reader.next() {
     if reader.row.size != column_count {
       fail bad_line(
@@ -35,7 +37,12 @@ fn read_rows(text: Str) -> Inflows {
 
     date = read_date(reader, date_column, inflows.rows.last()?.date)
     inflow = read_number(reader, inflow_column, "inflow", edit inflows.rounded_count)
-    inflows.rows.push(Row { date, inflow })
+    var inputs = List<Number>()
+    for i, name in input_names {
+      inputs.push(read_number(reader, input_columns[i], name, edit inflows.rounded_count))
+    }
+
+    inflows.rows.push(Row { date, inflow, inputs })
   }
 
   if inflows.rows.is_empty() {

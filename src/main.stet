@@ -45,8 +45,8 @@ fn compile(rules: TextFile) -> Plan {
   plan.compile(rules.text) catch e { fail rules.mistake(e.at, e.message) }
 }
 
-fn read_inflows(file: TextFile) -> Inflows {
-  all = inflows.read(file.text) catch e {
+fn read_inflows(file: TextFile, plan: Plan) -> Inflows {
+  all = inflows.read(file.text, plan.inputs.map(input => input.name)) catch e {
     fail Failure { cause: :mistake, message: "{file.name}:{e.line}: {e.message}" }
   }
 
@@ -71,7 +71,7 @@ fn output_of(command: Command) -> Text {
     :run(rules_file, inflows_file, options) => {
       rules = read(rules_file)
       compiled = compile(rules)
-      rows = read_inflows(read(inflows_file)).rows
+      rows = read_inflows(read(inflows_file), compiled).rows
       days = simulate_days(rules, compiled, rows)
       if options.csv {
         sheet.text(compiled, days)

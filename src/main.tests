@@ -113,6 +113,18 @@ test "a bad inflow is refused, and a rounded one is noted" with scenarios {
   })
 }
 
+test "rules can use other columns of the file of inflows" with scenarios {
+  with_tool(() => {
+    write_file("rules", site + "input order  input rain  prefer order - rain")
+    expect run_command("run rules flows")
+      == refused("flows:1: the header has no column named 'order'")
+    write_file("flows", "rain,date,inflow,order\n2,2027-01-01,0,\n")
+    expect run_command("run rules flows") == refused("flows:2: the order is missing")
+    write_file("flows", "rain,date,inflow,order\n2,2027-01-01,0,9\n")
+    expect run_command("run rules flows --csv").stdout.lines()[1].starts_with("2027-01-01,0,7,")
+  })
+}
+
 test "a missing file or a wrong command exits with 2" with scenarios {
   with_tool(() => {
     expect run_command("run rules x")

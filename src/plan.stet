@@ -26,11 +26,15 @@ pub fn Builtin.slot(self) -> Slot { Int(self) }
 pub data Rule { name: Text, priority: Int, condition: Formula?, bounds: List<Bound> }
 pub data Bound { side: Side, flow: Formula }
 
+// A value that's read from the column of the same name in the file of inflows.
+pub data Input { name: Text, slot: Slot }
+
 pub data Definition { slot: Slot, formula: Formula }
 
 pub data Plan {
   site: Site,
   scope: Scope,
+  inputs: List<Input>,
   before_release: List<Definition>,  // Each comes after all that it uses.
   rules: List<Rule>,                 // The highest priority comes first.
   preferred: Formula,
@@ -49,6 +53,7 @@ pub fn compile(text: Str) -> Plan {
   after_release = compile_definitions(edit scope, book, names[release_at..])
   Plan {
     site,
+    inputs: book.inputs.map(name => Input { name: name.text, slot: scope.value(name).slot }),
     before_release,
     rules: rules.map(rule => compile_rule(scope, rule)),
     // Unless it's told otherwise, the reservoir keeps all the water that it may.
@@ -64,7 +69,8 @@ fn declarations(book: Rulebook) -> Scope {
     scope.values[builtin.name] = Value { slot: builtin.slot(), type: :number }
   }
 
-  for definition in book.definitions { scope.declare(definition.name) }
+  for name in book.inputs { scope.declare(name, :number) }
+  for definition in book.definitions { scope.declare(definition.name, none) }
   for (name, table) in book.tables { scope.add_table(name, table) }
   for before in book.befores { scope.set_before(before) }
   scope

@@ -9,6 +9,7 @@ import ./tokens { Mistake, Tokens }
 
 pub data Rulebook {
   site: Site? = none,
+  inputs: List<Name> = [],
   definitions: List<Definition> = [],
   tables: List<(Name, Table)> = [],
   befores: List<Before> = [],
@@ -53,6 +54,8 @@ fn Rulebook.parse_statement(edit self, edit input: Tokens) {
   } else if input.eat("prefer") {
     if @preferred is not none { fail Mistake { at, message: "there's already a 'prefer'" } }
     @preferred = expression.parse(edit input)
+  } else if input.eat("input") {
+    @inputs.push(parse_name(edit input))
   } else if input.eat("let") {
     name = parse_name(edit input)
     input.need("=")
@@ -71,7 +74,9 @@ fn Rulebook.parse_statement(edit self, edit input: Tokens) {
   } else if input.eat("rule") {
     @rules.push(parse_rule(edit input))
   } else {
-    fail input.expected("'reservoir', 'let', 'before', 'table', 'curve', 'rule' or 'prefer'")
+    fail input.expected(
+      "'reservoir', 'input', 'let', 'before', 'table', 'curve', 'rule' or 'prefer'"
+    )
   }
 }
 

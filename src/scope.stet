@@ -29,9 +29,9 @@ table signature(operator: Operator) -> (Type, Type) {
   :plus or :minus or :times or :divided_by => (:number, :number)
 }
 
-pub fn Scope.declare(edit self, name: Name) {
+pub fn Scope.declare(edit self, name: Name, type: Type?) {
   @check_unused(name)
-  @values[name.text] = Value { slot: @values.size }
+  @values[name.text] = Value { slot: @values.size, type }
 }
 
 pub fn Scope.add_table(edit self, name: Name, table: Table) {

@@ -65,6 +65,8 @@ fn record_givens(plan: Plan, row: Row, storage: Number, edit history: History) {
 
     history.record(builtin.slot(), value)
   }
+
+  for i, input in plan.inputs { history.record(input.slot, row.inputs[i]) }
 }
 
 fn work_out(definitions: [Definition], edit history: History) {
