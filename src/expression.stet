@@ -2,7 +2,7 @@
 import ./lookup { Table }
 import ./number { Number }
 import ./season
-import ./tokens { Tokens }
+import ./tokens { Mistake, Tokens }
 
 pub data Name { text: Text, at: Size }
 pub data Expression { form: Form, at: Size }
@@ -12,6 +12,7 @@ pub type Form =
   | truth(Bool)
   | name(Name)
   | earlier(Name, days: Size)
+  | span(Name, Span)
   | curve(Table)
   | during(first_day: Number, last_day: Number)
   | negative(Expression)
@@ -20,6 +21,9 @@ pub type Form =
   | call(Name, List<Expression>)
   // The steps apply from left to right. They're a list so that a long sum isn't a deep tree.
   | chain(Expression, List<Step>)
+
+// A run of days, counted back from today, including both ends.
+pub data Span { oldest: Size, newest: Size } where oldest >= max(newest, 1)
 
 pub data Step { operator: Operator, at: Size, operand: Expression }
 
@@ -43,6 +47,7 @@ pub fn Expression.add_names_used_today(self, edit names: List<Text>) {
   match @form {
     :number(_) | :truth(_) | :earlier(_, _) | :curve(_) | :during(_, _) => {}
     :name(name) => names.push(name.text)
+    :span(name, span) => if span.newest == 0 { names.push(name.text) }
     :negative(inner) | :opposite(inner) => inner.add_names_used_today(edit names)
     :choice(condition, yes, no) => {
       condition.add_names_used_today(edit names)
@@ -143,8 +148,28 @@ fn parse_earlier(edit input: Tokens, name: Name) -> Form {
   if not input.eat("-") { fail input.expected("an earlier day, as in {name.text}[-1]") }
 
   days = input.need_count()
+  form: Form = if input.eat("..") {
+    :span(name, parse_span(edit input, days))
+  } else {
+    :earlier(name, days)
+  }
+
   input.need("]")
-  :earlier(name, days)
+  form
+}
+
+fn parse_span(edit input: Tokens, oldest: Size) -> Span {
+  if input.eat("0") { return Span { oldest, newest: 0 } }
+
+  at = input.peek().at
+  if not input.eat("-") { fail input.expected("an earlier day, or 0 for today") }
+
+  newest = input.need_count()
+  if newest > oldest {
+    fail Mistake { at, message: "the older day comes first, as in [-7..-1]" }
+  }
+
+  Span { oldest, newest }
 }
 
 fn parse_season(edit input: Tokens) -> Form {

@@ -5,6 +5,7 @@ fn bracketed(expression: Expression) -> Text {
     :truth(value) => "{value}"
     :name(name) => name.text
     :earlier(name, days) => "{name.text}[-{days}]"
+    :span(name, span) => "{name.text}[{-span.oldest}..{-span.newest}]"
     :curve(_) => "curve"
     :during(first, last) => "(days {number.show(first)} to {number.show(last)})"
     :negative(inner) => "(-{bracketed(inner)})"
@@ -64,4 +65,10 @@ test "a season is two dates" {
   expect parsed("during 1 jan") == "7: expected a date such as 'apr 15', but found '1'"
   expect parsed("during apr 31") == "7: April has no day 31"
   expect parsed("during feb 29") == "7: write 'feb 28', which covers feb 29 too"
+}
+
+test "a span of days ends no later than today" {
+  expect parsed("a[-7..-1] + a[-1..0] + a[-2..-2]") == "((a[-7..-1] + a[-1..0]) + a[-2..-2])"
+  expect parsed("a[-7..1]") == "6: expected an earlier day, or 0 for today, but found '1'"
+  expect parsed("a[-1..-7]") == "6: the older day comes first, as in [-7..-1]"
 }

@@ -1,5 +1,5 @@
 // An expression whose names and types have been checked, and how to work it out.
-import ./expression { Operator }
+import ./expression { Operator, Span }
 import ./history { History, Slot }
 import ./lookup { Table }
 import ./number { Number }
@@ -13,6 +13,7 @@ pub type Formula =
   | earlier(Slot, days: Size, before: Number)
   | choice(condition: Formula, yes: Formula, no: Formula)
   | call(Function, List<Formula>, at: Size)
+  | over_span(Function, Slot, Span, before: Number, at: Size)
   | lookup(Frozen<Table>, key: Formula, at: Size)
   | during(first_day: Number, last_day: Number, day: Slot)
   | chain(Formula, List<Step>)
@@ -20,7 +21,7 @@ pub type Formula =
 
 pub data Step { operator: Operator, at: Size, operand: Formula }
 
-pub type Function = min | max | abs
+pub type Function = min | max | sum | mean | abs
 
 pub fn from_truth(is_true: Bool) -> Number {
   if is_true { 1 } else { 0 }
@@ -40,6 +41,11 @@ pub fn Formula.value(self, history: History) -> Number {
     }
     :call(function, arguments, at) =>
       function.apply(arguments.map(argument => argument.value(history))) else fail too_large(at)
+    :over_span(function, slot, span, before, at) => {
+      known = history.span(slot, span.oldest, span.newest)
+      before_count = span.oldest - span.newest + 1 - known.size
+      function.apply(known, before, before_count) else fail too_large(at)
+    }
     :lookup(table, key, at) => look_up(table, key.value(history), at)
     :during(first, last, day) => from_truth(season.includes(first, last, history.today(day)))
     :chain(first, steps) => {
@@ -94,13 +100,21 @@ fn Step.apply(self, left: Number, history: History) -> Number {
   }
 }
 
-// Returns none if the result is too large.
-fn Function.apply(self, numbers: [Number]) -> Number? {
-  require not numbers.is_empty()
+// Applies a function to some numbers and `repeats` copies of one more, which aren't listed since a
+// span may reach any distance before the first day. Returns none if the result is too large.
+fn Function.apply(self, numbers: [Number], repeated: Number = 0, repeats: Size = 0) -> Number? {
+  require numbers.size + repeats > 0
 
+  one_of_them = if repeats > 0 { repeated } else { numbers[0] }
   match self {
-    :min => numbers.min()
-    :max => numbers.max()
-    :abs => if numbers[0] < 0 { Number(0).checked_sub(numbers[0]) } else { numbers[0] }
+    :min => min(numbers.min() else one_of_them, one_of_them)
+    :max => max(numbers.max() else one_of_them, one_of_them)
+    :sum => Number.units(try Int.of(total(numbers, repeated, repeats)))
+    :mean => number.quotient(total(numbers, repeated, repeats), numbers.size + repeats)
+    :abs => if one_of_them < 0 { Number(0).checked_sub(one_of_them) } else { one_of_them }
   }
+}
+
+fn total(numbers: [Number], repeated: Number, repeats: Size) -> i128 {
+  numbers.sum(value => i128(value.units)) + i128(repeated.units) * repeats
 }

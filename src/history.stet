@@ -25,4 +25,9 @@ pub fn History.earlier(self, slot: Slot, days: Size) -> Number? {
   if days > @day { none } else { @series[slot][@day - days] }
 }
 
+// Returns the values from `oldest` to `newest` days ago, leaving out any days before the first.
+pub fn History.span(self, slot: Slot, oldest: Size, newest: Size) -> [Number] {
+  @series[slot][max(@day - oldest, 0)..max(@day - newest + 1, 0)]
+}
+
 pub fn History.end_day(edit self) { @day += 1 }

@@ -105,3 +105,16 @@ test "a table has a name of its own, and is given one key" {
   expect refusal(`table t { 0: 1 } prefer t`) == "t: 't' is a table, so write t(key)"
   expect refusal(`table t { 0: 1 } prefer t(1, 2)`) == "t(1,: 't' takes one number"
 }
+
+test "a span that includes today isn't a delay" {
+  expect circle("let a = mean(a[-2..0]) before a = 0") == "a -> a"
+  expect refusal("let a = mean(a[-2..-1]) before a = 0") == "accepted"
+}
+
+test "a span is of numbers, and goes by itself inside a function" {
+  expect refusal(
+    "before day = 0 prefer {each("day[-2..0]", "abs( day[-2..0])", "max(1, day[-2..0])")}"
+  ).ends_with("a span of days goes by itself inside min(), max(), sum() or mean()")
+  expect refusal("let a = true before a = true prefer sum(a[-2..0])")
+    == "a[-2..0]): expected a number, but this is a condition"
+}

@@ -130,6 +130,10 @@ pub fn Scope.compile(self, expression: Expression) -> Typed {
       before = @before(name)
       Typed { formula: :earlier(@value(name).slot, days, before), type: @value(name).known_type() }
     }
+    :span(name, _) => fail Mistake {
+      at: name.at,
+      message: "a span of days goes by itself inside min(), max(), sum() or mean()",
+    }
     :curve(table) => Typed {
       formula: :lookup(Frozen.of(table), :today(@season_day()), expression.at),
       type: :number,
@@ -179,6 +183,12 @@ fn Scope.compile_call(self, name: Name, arguments: [Expression]) -> Formula {
     else fail Mistake { at: name.at, message: "'{name.text}' isn't a table or a function" }
   if function == :abs {
     return :call(:abs, [@compile_only_argument(name, arguments)], name.at)
+  }
+
+  if arguments is [only] and only.form is :span(value, span) {
+    before = @before(value)
+    check_type(:number, @value(value).known_type(), value.at)
+    return :over_span(function, @value(value).slot, span, before, name.at)
   }
 
   :call(function, arguments.map(argument => @compile_as(:number, argument)), name.at)

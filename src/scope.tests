@@ -47,6 +47,9 @@ test "conditions" (a: Bool, b: Bool) {
 
 test "functions" {
   expect answer("min(x, 3, 7)") == "3" and answer("max(x, 3, 7)") == "10"
+  expect answer("sum(x, 3, 7)") == "20" and answer("mean(x, 3, 7)") == "6.666667"
+  expect answer("mean(9e12, 9e12)") == "9000000000000"
+  expect answer("sum(9e12, 9e12)") == "0: the result is too large"
   expect answer("abs(3 - x) + abs(1)") == "8"
 }
 

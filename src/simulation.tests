@@ -152,3 +152,15 @@ test "a season includes its ends, and a leap day goes with the day before" {
   expect flow_on("2028-05-05", one_day) == 1
   expect flow_on(each("2028-05-04", "2028-05-06"), one_day) == 0
 }
+
+test "a function can cover a span of days" {
+  flows = [1, 2, 9, 4, 5]
+  expect releases("before inflow = 6  prefer sum(inflow[-2..0])", flows) == "13 9 12 15 18"
+  expect releases("before inflow = 6  prefer mean(inflow[-3..-2])", flows) == "6 6 3.5 1.5 5.5"
+  expect releases("before inflow = 6  prefer max(inflow[-2..-1])", flows) == "6 6 2 9 9"
+  expect releases("before inflow = 0  prefer min(inflow[-2..-1])", flows) == "0 0 1 2 4"
+}
+
+test "a span may reach far before the first day" {
+  expect releases("before inflow = 6  prefer mean(inflow[-1e12..0])", [1]) == "6"
+}

@@ -16,7 +16,7 @@ const word_characters = ascii_set_where(c => c is 'a'..='z' | 'A'..='Z' | '0'..=
 
 // A symbol comes before any that it starts with.
 const symbols: List<Text> =
-  `<= >= == != < > = + - * / ( ) [ ] { } , :`.words().map(word => Text(word))
+  `<= >= == != < > = + - * / ( ) [ ] { } , : ..`.words().map(word => Text(word))
 
 pub fn split(text: Str) -> Tokens {
   var input = scan.new(text, scan.Comments { line: "#" }), list = List<Token>()
