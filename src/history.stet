@@ -30,4 +30,7 @@ pub fn History.span(self, slot: Slot, oldest: Size, newest: Size) -> [Number] {
   @series[slot][max(@day - oldest, 0)..max(@day - newest + 1, 0)]
 }
 
-pub fn History.end_day(edit self) { @day += 1 }
+// The first day is day 0.
+pub fn History.on_day(self, slot: Slot, day: Size) -> Number { @series[slot][day] }
+
+pub fn History.next_day(edit self) { @day += 1 }

@@ -5,7 +5,7 @@ import ./inflows { Inflows }
 import ./plan { Plan }
 import ./report
 import ./sheet
-import ./simulation { Day }
+import ./simulation { Run }
 import ./wording
 
 // Simulates a reservoir's release rules, day by day.
@@ -17,13 +17,16 @@ type Command =
 
 data RunOptions {
   csv: Bool,                  // print CSV, with every number exact
+  show: List<Text>,           // add a column for this named value
   places: report.Places = 2,  // how many decimal places the table has
 }
 
+RunOptions is cli.Cli { show as "--show NAME" }
 Command is cli.Cli
 
 table Cause   | exit_code: u8 {
   mistake     | 1
+  usage       | 2
   unreadable  | 2
   output_lost | 3
 }
@@ -58,31 +61,35 @@ fn read_inflows(file: TextFile, plan: Plan) -> Inflows {
   all
 }
 
-fn simulate_days(rules: TextFile, plan: Plan, rows: [inflows.Row]) -> List<Day> {
+fn simulate_days(rules: TextFile, plan: Plan, rows: [inflows.Row]) -> Run {
   simulation.run(plan, rows) catch stop {
     message = "on {stop.date}, {stop.message}"
     fail stop.at.map(at => rules.mistake(at, message)) else Failure { cause: :mistake, message }
   }
 }
 
+fn run(rules_file: cli.File, inflows_file: cli.File, options: RunOptions) -> Text {
+  rules = read(rules_file)
+  compiled = compile(rules)
+  if options.show.first_where(name => not compiled.scope.values.has(name)) is some(unknown) {
+    fail Failure { cause: :usage, message: "--show: there's no value named '{unknown}'" }
+  }
+
+  result = simulate_days(rules, compiled, read_inflows(read(inflows_file), compiled).rows)
+  if options.csv { return sheet.text(compiled, result, options.show) }
+  report.text(compiled, result, options.show, options.places)
+}
+
+fn check(rules_file: cli.File) -> Text {
+  count = compile(read(rules_file)).rules.size
+  "No mistakes found in {count.with_noun("rule", "rules")}.\n"
+}
+
 // Returns all that a command prints, so a run that stops partway prints no results.
 fn output_of(command: Command) -> Text {
   match command {
-    :run(rules_file, inflows_file, options) => {
-      rules = read(rules_file)
-      compiled = compile(rules)
-      rows = read_inflows(read(inflows_file), compiled).rows
-      days = simulate_days(rules, compiled, rows)
-      if options.csv {
-        sheet.text(compiled, days)
-      } else {
-        report.text(compiled, days, options.places)
-      }
-    }
-    :check(rules_file) => {
-      count = compile(read(rules_file)).rules.size
-      "No mistakes found in {count.with_noun("rule", "rules")}.\n"
-    }
+    :run(rules, inflows, options) => run(rules, inflows, options)
+    :check(rules) => check(rules)
   }
 }
 

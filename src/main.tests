@@ -69,6 +69,22 @@ test "a run as CSV" with scenarios {
   })
 }
 
+test "named values can be shown" with scenarios {
+  with_tool(() => {
+    write_file("rules", site + "prefer 1  let river = release + inflow / 3  let wet = inflow > 25")
+    report = run_command("run rules flows --show river --show wet").stdout.lines()[..3].join("\n")
+    expect report == """
+      date        inflow  release  end storage   river    wet  decided by   unmet
+      2027-01-01   20.00     1.00       538.00    7.67  false  (preferred)
+      2027-01-02   30.25     1.00       596.50   11.08   true  (preferred)
+      """
+    expect run_command("run rules flows --csv --show river --show wet").stdout.lines()[2]
+      == "2027-01-02,30.25,1,(preferred),538,60.5,2,596.5,,11.083333,true"
+    expect run_command("run rules flows --show rain")
+      == CommandResult { exit_code: 2, stderr: "sluice: --show: there's no value named 'rain'\n" }
+  })
+}
+
 test "each other reason for a conflict" with scenarios {
   (limits, reason) = each(
     ("at least 900", "at least 900 but got 270 because the reservoir is empty"),

@@ -5,38 +5,51 @@ import unicode
 import ./number { Number, show, show_units }
 import ./plan { Plan }
 import ./priority { Source }
-import ./simulation { Day }
+import ./simulation { Day, Run }
 import ./wording
 
 pub type Places = Int where 0 <= it <= number.places
 
-// Only the table of days is rounded to `places`.
-pub fn text(plan: Plan, days: [Day], places: Places) -> Text {
+// `shown` names values that get a column each. Only the table of days is rounded to `places`.
+pub fn text(plan: Plan, run: Run, shown: [Text], places: Places) -> Text {
   sections = [
-    day_table(plan, days, places),
-    conflicts(plan, days),
-    tally(plan, days),
-    balance(days),
+    day_table(plan, run, shown, places),
+    conflicts(plan, run.days),
+    tally(plan, run.days),
+    balance(run.days),
   ]
   sections.join("\n")
 }
 
-fn day_table(plan: Plan, days: [Day], places: Places) -> Text {
-  var rows: List<List<Text>> = [["date", "inflow", "release", "end storage", "decided by", "unmet"]]
-  for day in days {
-    var unmet = day.decision.conflicts.map(conflict => plan.rules[conflict.demand.rule].name)
-    unmet.dedup()
-    rows.push([
-      "{day.date}",
-      rounded(day.inflow, places),
-      rounded(day.decision.release, places),
-      rounded(day.account.end, places),
-      wording.source_name(plan, day.decision.decided_by),
-      unmet.join(", "),
-    ])
+fn day_table(plan: Plan, run: Run, shown: [Text], places: Places) -> Text {
+  var header: List<Text> = ["date", "inflow", "release", "end storage"]
+  header.extend(shown)
+  var alignments = List.filled(header.size, unicode.Align.right)
+  alignments[0] = :left
+
+  var rows: List<List<Text>> = [header + ["decided by", "unmet"]]
+  for index, day in run.days {
+    var cells: List<Text> = ["{day.date}"]
+    for amount in [day.inflow, day.decision.release, day.account.end] {
+      cells.push(rounded(amount, places))
+    }
+
+    for name in shown {
+      value = plan.scope.values[name]
+      amount = run.history.on_day(value.slot, index)
+      cells.push(wording.value(value, amount, exact => rounded(exact, places)))
+    }
+
+    rows.push(cells + [wording.source_name(plan, day.decision.decided_by), unmet_rules(plan, day)])
   }
 
-  unicode.format_table(rows, [:left, :right, :right, :right])
+  unicode.format_table(rows, alignments)
+}
+
+fn unmet_rules(plan: Plan, day: Day) -> Text {
+  var names = day.decision.conflicts.map(conflict => plan.rules[conflict.demand.rule].name)
+  names.dedup()
+  names.join(", ")
 }
 
 fn rounded(value: Number, places: Places) -> Text {

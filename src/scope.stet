@@ -88,7 +88,7 @@ pub fn Scope.value(self, name: Name) -> Value {
   @values.get(name.text) else fail Mistake { at: name.at, message: "'{name.text}' isn't defined" }
 }
 
-fn Value.known_type(self) -> Type { @type else panic("a value is defined before it's used") }
+pub fn Value.known_type(self) -> Type { @type else panic("a value is defined before it's used") }
 
 // Any look back reaches past the first day on that day, so it always needs a `before`.
 fn Scope.before(self, name: Name) -> Number {

@@ -2,7 +2,7 @@
 import csv
 import ./number { show }
 import ./plan { Plan }
-import ./simulation { Day }
+import ./simulation { Day, Run }
 import ./wording
 
 const header: List<Text> = [
@@ -17,23 +17,34 @@ const header: List<Text> = [
   "conflicts",
 ]
 
-pub fn text(plan: Plan, days: [Day]) -> Text {
+// `shown` names values that get a column each, after the usual ones.
+pub fn text(plan: Plan, run: Run, shown: [Text]) -> Text {
   // Every cell is a number, a date or made of names, so none can be a spreadsheet's formula.
   var writer = csv.Writer.for_programs(',', line_ending: :lf)
-  writer.write_row(header)
-  for day in days {
-    writer.write_row([
-      "{day.date}",
-      show(day.inflow),
-      show(day.decision.release),
-      wording.source_name(plan, day.decision.decided_by),
-      show(day.account.start),
-      show(day.account.inflow),
-      show(day.account.release),
-      show(day.account.end),
-      wording.conflicts(plan, day.decision).join("; "),
-    ])
+  writer.write_row(header + shown)
+  for index, day in run.days {
+    var cells = usual_cells(plan, day)
+    for name in shown {
+      value = plan.scope.values[name]
+      cells.push(wording.value(value, run.history.on_day(value.slot, index), show))
+    }
+
+    writer.write_row(cells)
   }
 
   writer.take_text()
+}
+
+fn usual_cells(plan: Plan, day: Day) -> List<Text> {
+  [
+    "{day.date}",
+    show(day.inflow),
+    show(day.decision.release),
+    wording.source_name(plan, day.decision.decided_by),
+    show(day.account.start),
+    show(day.account.inflow),
+    show(day.account.release),
+    show(day.account.end),
+    wording.conflicts(plan, day.decision).join("; "),
+  ]
 }

@@ -11,13 +11,17 @@ import ./tokens
 
 pub data Day { date: Date, inflow: Number, decision: Decision, account: Account }
 
+// The history's "today" is the last day.
+pub data Run { days: List<Day>, history: History }
+
 // Why a day couldn't be worked out. `at` is the place in the rules file, if it's to do with one.
 pub data Stop { date: Date, at: Size?, message: Text }
 
-pub fn run(plan: Plan, rows: [Row]) -> List<Day> {
+pub fn run(plan: Plan, rows: [Row]) -> Run {
   var history = History.new(plan.scope.values.size), days = List<Day>()
   var storage = plan.site.start_storage
-  for row in rows {
+  for index, row in rows {
+    if index > 0 { history.next_day() }
     day = run_day(plan, row, storage, edit history) catch e {
       fail match e {
         tokens.Mistake(mistake) => Stop { date: row.date, at: mistake.at, message: mistake.message }
@@ -29,7 +33,7 @@ pub fn run(plan: Plan, rows: [Row]) -> List<Day> {
     days.push(day)
   }
 
-  days
+  Run { days, history }
 }
 
 fn run_day(plan: Plan, row: Row, storage: Number, edit history: History) -> Day {
@@ -44,7 +48,6 @@ fn run_day(plan: Plan, row: Row, storage: Number, edit history: History) -> Day 
   history.record(Builtin.end_storage.slot(), account.end)
 
   work_out(plan.after_release, edit history)
-  history.end_day()
   Day { date: row.date, inflow: row.inflow, decision, account }
 }
 

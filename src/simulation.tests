@@ -8,7 +8,7 @@ fn days_of(statements: Str, inflows: [Int]) -> List<Day> {
     rows.push(Row { date, inflow: Number(inflow) })
   }
 
-  run(plan.compile(statements + site), rows)
+  run(plan.compile(statements + site), rows).days
 }
 
 fn releases(statements: Str, inflows: [Int]) -> Text {
@@ -122,7 +122,7 @@ test "a key outside its table stops the run" {
 // Returns what a flow comes to on one date.
 fn flow_on(date: Str, flow: Str) -> Number {
   row = Row { date: Date.parse(date) else panic("that's a date"), inflow: 0 }
-  run(plan.compile("prefer {flow} {site}"), [row])[0].decision.release
+  run(plan.compile("prefer {flow} {site}"), [row]).days[0].decision.release
 }
 
 test "a curve runs between its dates, and on over the new year" {

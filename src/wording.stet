@@ -3,6 +3,7 @@ import scan
 import ./number { Number, show }
 import ./plan { Plan }
 import ./priority { Conflict, Decision, Source }
+import ./scope { Value }
 
 // The brackets keep these apart from any rule's name.
 pub fn source_name(plan: Plan, source: Source?) -> Text {
@@ -13,6 +14,11 @@ pub fn source_name(plan: Plan, source: Source?) -> Text {
     some(:zero) => "(zero)"
     none => "(preferred)"
   }
+}
+
+// Writes what a named value came to, using `write` if it's a number.
+pub fn value(named: Value, amount: Number, write: fn(Number) -> Text) -> Text {
+  if named.known_type() == :condition { "{amount != 0}" } else { write(amount) }
 }
 
 pub fn conflicts(plan: Plan, decision: Decision) -> List<Text> {
