@@ -1,6 +1,8 @@
 // The sluice command. It reads the files and prints the result, and nothing else uses a port.
 import cli
 import io
+import time { Date }
+import ./explanation
 import ./inflows { Inflows }
 import ./plan { Plan }
 import ./report
@@ -12,6 +14,8 @@ import ./wording
 type Command =
   // print each day's release, storage and deciding rule
   | run(rules: cli.File, inflows: cli.File, RunOptions)
+  // show how each rule narrowed one day's release
+  | explain(rules: cli.File, inflows: cli.File, date: Date)
   // look for mistakes in the rules, without running them
   | check(rules: cli.File)
 
@@ -80,6 +84,16 @@ fn run(rules_file: cli.File, inflows_file: cli.File, options: RunOptions) -> Tex
   report.text(compiled, result, options.show, options.places)
 }
 
+// Later days aren't run, so the days that lead up to a stop can still be explained.
+fn explain(rules_file: cli.File, inflows_file: cli.File, date: Date) -> Text {
+  rules = read(rules_file)
+  compiled = compile(rules)
+  rows = read_inflows(read(inflows_file), compiled).rows
+  index = rows.find_where(row => row.date == date)
+    else fail Failure { cause: :usage, message: "{inflows_file.text()} has no row for {date}" }
+  explanation.text(compiled, simulate_days(rules, compiled, rows[..index + 1]))
+}
+
 fn check(rules_file: cli.File) -> Text {
   count = compile(read(rules_file)).rules.size
   "No mistakes found in {count.with_noun("rule", "rules")}.\n"
@@ -89,6 +103,7 @@ fn check(rules_file: cli.File) -> Text {
 fn output_of(command: Command) -> Text {
   match command {
     :run(rules, inflows, options) => run(rules, inflows, options)
+    :explain(rules, inflows, date) => explain(rules, inflows, date)
     :check(rules) => check(rules)
   }
 }

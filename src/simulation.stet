@@ -4,7 +4,7 @@ import ./history { History }
 import ./inflows { Row }
 import ./number { Number }
 import ./plan { Builtin, Definition, Plan }
-import ./priority { Decision, Demand }
+import ./priority { Decision, Demand, Range }
 import ./reservoir { Account }
 import ./season
 import ./tokens
@@ -37,13 +37,12 @@ pub fn run(plan: Plan, rows: [Row]) -> Run {
 }
 
 fn run_day(plan: Plan, row: Row, storage: Number, edit history: History) -> Day {
-  reservoir = plan.site.reservoir
-  possible = reservoir.possible_releases(storage, row.inflow)
   record_givens(plan, row, storage, edit history)
   work_out(plan.before_release, edit history)
 
-  decision = priority.decide(possible, demands(plan, history), plan.preferred.value(history))
-  account = reservoir.settle(storage, row.inflow, decision.release)
+  asked = question(plan, storage, row.inflow, history)
+  decision = priority.decide(asked.possible, asked.demands, asked.preferred)
+  account = plan.site.reservoir.settle(storage, row.inflow, decision.release)
   history.record(Builtin.release.slot(), decision.release)
   history.record(Builtin.end_storage.slot(), account.end)
 
@@ -75,6 +74,17 @@ fn record_givens(plan: Plan, row: Row, storage: Number, edit history: History) {
 fn work_out(definitions: [Definition], edit history: History) {
   for definition in definitions {
     history.record(definition.slot, definition.formula.value(history))
+  }
+}
+
+// All that a day's release is decided from.
+pub data Question { possible: Range, demands: List<Demand>, preferred: Number }
+
+pub fn question(plan: Plan, storage: Number, inflow: Number, history: History) -> Question {
+  Question {
+    possible: plan.site.reservoir.possible_releases(storage, inflow),
+    demands: demands(plan, history),
+    preferred: plan.preferred.value(history),
   }
 }
 

@@ -1,0 +1,65 @@
+// One day in full: its values, and how each rule in turn narrowed the range.
+import unicode
+import ./number { show }
+import ./plan { Builtin, Plan }
+import ./priority { Range }
+import ./simulation { Day, Run }
+import ./history { History }
+import ./wording
+
+// Explains the last day of a run.
+pub fn text(plan: Plan, run: Run) -> Text {
+  day = run.days[run.days.size - 1]
+  decider = wording.source_name(plan, day.decision.decided_by)
+  var sections: List<Text> = [
+    "On {day.date} the release is {show(day.decision.release)}, decided by {decider}.\n",
+    values(plan, run.history),
+    narrowing(plan, day, run.history),
+  ]
+
+  conflicts = wording.conflicts(plan, day.decision)
+  if not conflicts.is_empty() { sections.push("Conflicts\n{conflicts.join("\n")}\n") }
+  sections.join("\n")
+}
+
+fn values(plan: Plan, history: History) -> Text {
+  var rows = List<List<Text>>()
+  for name, value in plan.scope.values {
+    // The other built-in values are plain from the date or the rules file.
+    if Builtin.from_name(name) is none | some(:inflow | :storage | :end_storage) {
+      rows.push([name, wording.value(value, history.today(value.slot), show)])
+    }
+  }
+
+  unicode.format_table(rows, [])
+}
+
+fn narrowing(plan: Plan, day: Day, history: History) -> Text {
+  again = simulation.question(plan, day.account.start, day.inflow, history) catch _ {
+    panic("this day has already been worked out")
+  }
+
+  var range = again.possible
+  var rows: List<List<Text>> = [
+    ["priority", "rule", "asks for", "leaves"],
+    ["", "(reservoir)", "", flows(range)],
+  ]
+  for position, rule in plan.rules {
+    demands = again.demands.filter(demand => demand.rule == position)
+    if demands.is_empty() { rows.push(["{rule.priority}", rule.name, "nothing today"]) }
+    for demand in demands {
+      note = if range.obstacle(demand) is none { "" } else { "conflict" }
+      range = range.narrowed(demand)
+      asked = "{demand.side.words} {show(demand.flow)}"
+      rows.push(["{rule.priority}", rule.name, asked, flows(range), note])
+    }
+  }
+
+  rows.push(["", "(preferred)", show(again.preferred), show(day.decision.release)])
+  unicode.format_table(rows, [:right])
+}
+
+fn flows(range: Range) -> Text {
+  (low, high) = (range.low.flow, range.high.flow)
+  if low == high { show(low) } else { "{show(low)} to {show(high)}" }
+}
