@@ -42,6 +42,10 @@ pub data Plan {
 }
 
 pub fn compile(text: Str) -> Plan {
+  claim if succeeds {
+    every i in 1..result.rules.size { result.rules[i - 1].priority < result.rules[i].priority }
+  }
+
   book = rulebook.parse(text)
   site = book.site else fail Mistake { at: 0, message: "there's no 'reservoir' statement" }
   rules = ranked(book.rules)
@@ -55,7 +59,7 @@ pub fn compile(text: Str) -> Plan {
     site,
     inputs: book.inputs.map(name => Input { name: name.text, slot: scope.value(name).slot }),
     before_release,
-    rules: rules.map(rule => compile_rule(scope, rule)),
+    rules: compile_rules(scope, rules),
     // Unless it's told otherwise, the reservoir keeps all the water that it may.
     preferred: book.preferred.map(flow => scope.compile_as(:number, flow)) else :constant(0),
     after_release,
@@ -113,6 +117,18 @@ fn ranked(rules: [rulebook.Rule]) -> List<rulebook.Rule> {
   }
 
   sorted
+}
+
+fn compile_rules(scope: Scope, rules: [rulebook.Rule]) -> List<Rule> {
+  claim if succeeds {
+    result.size == rules.size and every i in 0..rules.size {
+      result[i].name == rules[i].name.text and result[i].priority == rules[i].priority
+    }
+  }
+
+  var compiled = List<Rule>()
+  for rule in rules { compiled.push(compile_rule(scope, rule)) }
+  compiled
 }
 
 fn compile_rule(scope: Scope, rule: rulebook.Rule) -> Rule {

@@ -5,7 +5,7 @@ import ./inflows { Row }
 import ./number { Number }
 import ./plan { Builtin, Definition, Plan }
 import ./priority { Decision, Demand, Range }
-import ./reservoir { Account }
+import ./reservoir { Account, Reservoir }
 import ./season
 import ./tokens
 
@@ -17,10 +17,43 @@ pub data Run { days: List<Day>, history: History }
 // Why a day couldn't be worked out. `at` is the place in the rules file, if it's to do with one.
 pub data Stop { date: Date, at: Size?, message: Text }
 
+// Whether a day's account balances, and is of that row's inflow and the release that was decided.
+pub spec fn Day.is_accounted_for(self, row: Row, reservoir: Reservoir) -> Bool {
+  @date == row.date
+    and @inflow == row.inflow
+    and reservoir.balances(@account)
+    and reservoir.is_day_of(@account.inflow, row.inflow)
+    and reservoir.is_day_of(@account.release, @decision.release)
+}
+
+pub spec fn storage_after(plan: Plan, days: [Day]) -> Number {
+  if days.size == 0 { plan.site.start_storage } else { days[days.size - 1].account.end }
+}
+
+pub spec fn is_accounted_for(plan: Plan, rows: [Row], days: [Day]) -> Bool {
+  days.size == rows.size and every i in 0..days.size {
+    days[i].is_accounted_for(rows[i], plan.site.reservoir)
+      and days[i].account.start == storage_after(plan, days[..i])
+  }
+}
+
+// What was there and what came in is what went out and what's left.
+pub spec fn adds_up(plan: Plan, days: [Day]) -> Bool {
+  plan.site.start_storage.units + days.sum(day => day.account.inflow.units)
+    == days.sum(day => day.account.release.units) + storage_after(plan, days).units
+}
+
 pub fn run(plan: Plan, rows: [Row]) -> Run {
+  claim if succeeds {
+    is_accounted_for(plan, rows, result.days) and adds_up(plan, result.days)
+  }
+
   var history = History.new(plan.scope.values.size), days = List<Day>()
   var storage = plan.site.start_storage
   for index, row in rows {
+    invariant is_accounted_for(plan, rows[..index], days) and adds_up(plan, days)
+    invariant storage == storage_after(plan, days)
+
     if index > 0 { history.next_day() }
     day = run_day(plan, row, storage, edit history) catch e {
       fail match e {
@@ -37,6 +70,10 @@ pub fn run(plan: Plan, rows: [Row]) -> Run {
 }
 
 fn run_day(plan: Plan, row: Row, storage: Number, edit history: History) -> Day {
+  claim if succeeds {
+    result.account.start == storage and result.is_accounted_for(row, plan.site.reservoir)
+  }
+
   record_givens(plan, row, storage, edit history)
   work_out(plan.before_release, edit history)
 
@@ -90,6 +127,10 @@ pub fn question(plan: Plan, storage: Number, inflow: Number, history: History) -
 
 // Returns what the rules that apply today ask for, highest priority first.
 fn demands(plan: Plan, history: History) -> List<Demand> {
+  claim if succeeds {
+    every i in 1..result.size { result[i - 1].rule <= result[i].rule }
+  }
+
   var all = List<Demand>()
   for position, rule in plan.rules {
     if rule.condition is some(condition) and not condition.holds(history) { continue }
