@@ -1,0 +1,78 @@
+#!/usr/bin/env python3
+"""Runs the built program, $PROGRAM, on the whole calendar and on a very large rules file."""
+import csv
+import datetime
+import os
+import pathlib
+import random
+import subprocess
+from decimal import Decimal
+
+EXAMPLE = pathlib.Path(__file__).resolve().parent.parent / "example" / "alder.rules"
+VOLUME_PER_FLOW = Decimal("0.0864")
+LAST_PLACE = Decimal("0.000001")
+
+
+def sluice(*arguments):
+    command = [os.environ["PROGRAM"], *arguments]
+    return subprocess.run(command, check=True, stdout=subprocess.PIPE, text=True).stdout
+
+
+def write_inflows(name, day_count):
+    """Writes wet and dry spells, so that the reservoir both fills and drains."""
+    draw = random.Random(1)
+    with open(name, "w") as file:
+        file.write("date,inflow,tributary,farm_order\n")
+        for day in range(1, day_count + 1):
+            inflow = draw.expovariate(1 / (90 if day % 900 < 200 else 3))
+            date = datetime.date.fromordinal(day)
+            file.write(f"{date},{inflow:.5f},{draw.randrange(80)},{draw.randrange(50)}\n")
+
+
+def check_each_day_of_a_century(rules, expected_deciders):
+    write_inflows("century.csv", 36_525)
+    rows = list(csv.DictReader(sluice("run", rules, "century.csv", "--csv").splitlines()))
+    assert len(rows) == 36_525
+
+    storage = Decimal(84)
+    for row in rows:
+        assert Decimal(row["start_storage"]) == storage, row
+        storage += Decimal(row["inflow_volume"]) - Decimal(row["release_volume"])
+        assert Decimal(row["end_storage"]) == storage and 0 <= storage <= 120, row
+        for flow in ["inflow", "release"]:
+            error = Decimal(row[flow]) * VOLUME_PER_FLOW - Decimal(row[flow + "_volume"])
+            assert abs(error) <= LAST_PLACE, row
+        if row["decided_by"] == "(full)":
+            assert storage == 120, row
+        if row["decided_by"] == "(empty)":
+            assert storage == 0, row
+
+    assert expected_deciders <= {row["decided_by"] for row in rows}
+
+
+def check_the_whole_calendar():
+    write_inflows("all.csv", datetime.date.max.toordinal())
+    account = sluice("run", EXAMPLE, "all.csv")[-500:].splitlines()[-4:]
+    start, inflow, release, end = (Decimal(line.split()[-1]) for line in account)
+    assert start == 84 and inflow > 0 and start + inflow - release == end, account
+
+
+def check_a_large_rules_file():
+    lines = ["reservoir { capacity = 1e9  start_storage = 1e8  volume_per_flow = 1 }"]
+    lines += [f"let v{n} = v{n + 1} + 1" for n in range(100_000)] + ["let v100000 = 0"]
+    lines += [f"rule r{n} priority {n} {{ at least v0 + {n} }}" for n in range(1, 10_001)]
+    pathlib.Path("large.rules").write_text("\n".join(lines))
+    write_inflows("week.csv", 7)
+    first_line = sluice("explain", "large.rules", "week.csv", "0001-01-07").splitlines()[0]
+    assert first_line == "On 0001-01-07 the release is 110000, decided by r10000.", first_line
+
+
+# The example's outlets close as the level falls, so it takes other rules to empty the reservoir.
+pathlib.Path("drain.rules").write_text("""
+    reservoir { capacity = 120  start_storage = 84  volume_per_flow = 0.0864 }
+    rule mill priority 1 { at least 100 / 3 }
+""")
+check_each_day_of_a_century("drain.rules", {"(full)", "(empty)", "mill"})
+check_each_day_of_a_century(EXAMPLE, {"(full)", "fish", "town"})
+check_the_whole_calendar()
+check_a_large_rules_file()
