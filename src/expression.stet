@@ -70,7 +70,10 @@ const keywords: List<Text> = (
 
 pub fn parse_name(edit input: Tokens) -> Name {
   token = input.peek()
-  if token.kind is not :word or keywords.has(token.text) { fail input.expected("a name") }
+  if token.kind is not :word { fail input.expected("a name") }
+  if keywords.has(token.text) {
+    fail input.mistake("'{token.text}' is a keyword, so choose another name")
+  }
 
   name = Name { text: token.text, at: token.at }
   input.advance()

@@ -30,6 +30,7 @@ test "a reservoir needs all of its numbers, and they have to make sense" {
 
 test "a malformed rule is refused" {
   expect refusal(`rule a priority 1 { }`) == "5: rule 'a' sets no limit"
+  expect refusal(`rule ramp priority 1`) == "5: 'ramp' is a keyword, so choose another name"
   expect refusal(`rule a { }`) == `7: expected 'priority', but found '{'`
   expect refusal(`rule a priority 0`) == "16: expected a whole number from 1 up, but found '0'"
   expect refusal(`rule a priority 1.5`) == "16: expected a whole number from 1 up, but found '1.5'"
