@@ -174,6 +174,26 @@ test "rules can use other columns of the file of inflows" with scenarios {
   })
 }
 
+const example_rules: [u8] = embed "../example/alder.rules"
+const example_flows: [u8] = embed "../example/april.csv"
+
+// The example has every kind of statement, so it's also the sample that gets damaged to find
+// panics.
+test "the example" with scenarios {
+  scenarios.run(
+    main,
+    autostart: false,
+    files: [("rules", example_rules), ("flows", example_flows)],
+    () => {
+      lines = run_command("run rules flows --show pool").stdout.lines()
+      expect lines[5] == "2027-04-05   95.00    38.03        90.48  228.47  (preferred)"
+      expect lines[9] == "2027-04-09  110.00   112.00       119.83  233.50  town         riverbanks"
+      expect run_command("explain rules flows 2027-04-19").stdout
+        .starts_with("On 2027-04-19 the release is 22, decided by fish.")
+    },
+  )
+}
+
 test "a missing file or a wrong command exits with 2" with scenarios {
   with_tool(() => {
     expect run_command("run rules x")
