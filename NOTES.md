@@ -19,3 +19,22 @@
    through an earlier day.
 7. Every number is mine. If one is missing or can't be worked out, the run stops and says where,
    and doesn't guess.
+
+## Other rules
+- A rule's limits apply in the order they're written. If they contradict each other, the earlier one
+  wins, and the later one is reported as a conflict.
+- Of several rules with the same limit on the same side, the highest is the deciding one.
+- A ramp starts from what was really released yesterday, including any overflow.
+- A negative ramp, or a negative inflow that takes more than is stored, stops the run.
+- A run that stops prints no results. `explain` still works for the days before it.
+- Every `let` and the `prefer` are worked out every day, whether or not they matter. A rule's limits
+  are only worked out when it applies, and `if`, `and` and `or` skip what they don't need.
+- Products, quotients, means and lookups are rounded to 6 places, with ties going away from 0.
+- A number with more than 6 places is refused in the rules. In the inflows it's rounded, and a note
+  on standard error says how many were.
+- A comma between a number and three digits, as in `max(0,100)`, is refused, since it may be a
+  thousands separator. A space after the comma mends it.
+- `feb 29` can't be written in a curve or a season.
+- An expression can nest 1,000 levels deep.
+- The inflows' column names ignore case and surrounding spaces, and other columns are ignored.
+- Both files have to be UTF-8, and may begin with a byte-order mark.
