@@ -101,8 +101,8 @@ and if no limit was reached, as `(preferred)`.
   flow serves a limit better without serving a higher one worse. Of those that serve them all as
   well, it's the nearest to the preferred flow. Rules are ranked by their priorities.
 - **Conflicts.** The conflicts found are exactly the limits that the release doesn't meet.
-- **The deciding rule** has the release as one of its own limits. If there's none, the release is the
-  preferred flow.
+- **The deciding rule** has the release as one of its own limits. If no limit decides a day, its
+  release is the preferred flow.
 - **Lookups.** A table gives each point's own value, and between points the step's value or the
   nearest number to the straight line. A curve has a value for each of the 365 days.
 

@@ -51,6 +51,7 @@ pub fn run(plan: Plan, rows: [Row]) -> Run {
   var history = History.new(plan.scope.values.size), days = List<Day>()
   var storage = plan.site.start_storage
   for index, row in rows {
+    // The days so far are a run of their own, whose account already adds up.
     invariant is_accounted_for(plan, rows[..index], days) and adds_up(plan, days)
     invariant storage == storage_after(plan, days)
 
