@@ -130,6 +130,23 @@ test "each other reason for a conflict" with scenarios {
   })
 }
 
+test "a conflict isn't blamed on a rule that narrowed nothing" with scenarios {
+  statements = `
+    reservoir { capacity = 100  start_storage = 100  volume_per_flow = 1 }
+    rule gates priority 1 { at most 10 }
+    rule town priority 2 { at most 15 }
+    rule flush priority 3 { at least 30 }
+    `
+  with_tool(() => {
+    write_file("rules", statements)
+    expect run_command("run rules flows").stdout.lines()[6..9] == [
+      "2027-01-01  gates asked for at most 10 but got 20 because the reservoir is full",
+      "2027-01-01  town asked for at most 15 but got 20 because the reservoir is full",
+      "2027-01-01  flush asked for at least 30 but got 20 because of gates",
+    ]
+  })
+}
+
 test "a mistake in the rules is pointed at" with scenarios {
   with_tool(() => {
     expect run_command("check rules") == printed("No mistakes found in 3 rules.")

@@ -76,6 +76,14 @@ pub fn Range.narrowed(self, demand: Demand) -> Range {
     }
   }
 
+  // A rule is credited with an end just when it moved that end.
+  claim result.low == @low
+    or (result.low.flow != @low.flow and result.low.source == :rule(demand.rule))
+  claim result.high == @high
+    or (result.high.flow != @high.flow and result.high.source == :rule(demand.rule))
+
+  if @low.flow == @high.flow { return self }
+
   source = Source.rule(demand.rule)
   match demand.side {
     :at_least if demand.flow > @low.flow => Range {

@@ -41,6 +41,11 @@ test "a rule that leaves just one flow isn't in conflict" {
     == Decision { release: 500, decided_by: :rule(1), conflicts: [] }
 }
 
+test "once one flow is left, a rule that's out of reach takes over neither end" {
+  only_500 = up_to_1000.narrowed(at_most(0, 500)).narrowed(at_least(1, 500))
+  expect only_500.narrowed(each(at_least(2, 800), at_most(2, 100))) == only_500
+}
+
 type Small = Int where -1 <= it <= 7
 
 fn miss_by(side: Side, asked: Int, flow: Int) -> Int {
