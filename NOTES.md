@@ -16,6 +16,7 @@
    a conflict for a rule that was met. Its cause is the reservoir or the earlier limit that put that
   end of the range where it is, and never a limit that narrowed nothing.
 5. The rule that's shown as deciding a day is one whose own limit is that day's release.
+   `(preferred)` is shown just when no limit was reached.
 6. Values that depend on each other in a circle are refused before the run, unless the circle goes
    through an earlier day.
 7. Every number is mine. If one is missing or can't be worked out, the run stops and says where,
@@ -24,7 +25,12 @@
 ## Other rules
 - A rule's limits apply in the order they're written. If they contradict each other, the earlier one
   wins, and the later one is reported as a conflict.
-- Of several rules with the same limit on the same side, the highest is the deciding one.
+- Of several rules with the same limit on the same side, the highest is the deciding one. The
+  reservoir's own limit comes before them all.
+- If there's no conflict, and the preferred flow sits on both an upper and a lower limit, the upper
+  one decides.
+- A rule that's out of reach pulls the release as near as it can. So if it moved an end of the range,
+  it's the cause of a lower rule's conflict with that end, although it wasn't met itself.
 - A ramp starts from what was really released yesterday, including any overflow.
 - A negative ramp, or a negative inflow that takes more than is stored, stops the run.
 - A run that stops prints no results. `explain` still works for the days before it.

@@ -43,6 +43,26 @@ pub spec fn is_genuine(flow: Number, source: Source, possible: Range, demands: [
     or any demand in demands { demand.flow == flow and source == :rule(demand.rule) }
 }
 
+// Whether a demand on this side leaves no room past a flow: its limit is that flow, or is missed.
+pub spec fn Demand.presses_on(self, flow: Number, side: Side) -> Bool {
+  @side == side and if side == :at_least { @flow >= flow } else { @flow <= flow }
+}
+
+// Returns the highest-ranking limit on one side that leaves no room past a flow, if any does. The
+// reservoir outranks every rule.
+pub spec fn holder(side: Side, flow: Number, possible: Range, demands: [Demand]) -> Source? {
+  end = if side == :at_least { possible.low } else { possible.high }
+  if end.flow == flow { return end.source }
+
+  first = try demands.find_where(demand => demand.presses_on(flow, side))
+  :rule(demands[first].rule)
+}
+
+// Returns what keeps a flow from going any further toward a demand.
+pub spec fn Demand.opponent(self, flow: Number, possible: Range, demands: [Demand]) -> Source? {
+  holder(if @side == :at_least { :at_most } else { :at_least }, flow, possible, demands)
+}
+
 // Whether some demand is served worse by `other` than by `chosen`, and none above it is served
 // better.
 pub spec fn is_outranked(other: Number, chosen: Number, demands: [Demand]) -> Bool {
@@ -129,6 +149,37 @@ pub fn decide(possible: Range, demands: [Demand], preferred: Number) -> Decision
     none => result.release == preferred
   }
 
+  // A conflict's cause is the highest limit that stands in its way, which comes before it.
+  claim every conflict in result.conflicts {
+    conflict.blocked_by == conflict.demand.opponent(result.release, possible, demands)
+  }
+
+  claim every i, demand in demands {
+    if demand.shortfall(result.release) > 0 {
+      demand.opponent(result.release, possible, demands[..i]) is not none
+    }
+  }
+
+  // The first conflict's cause decides the day. Without one, it's the highest limit that keeps the
+  // release from the preferred flow, or that the preferred flow just meets.
+  spec ceiling = holder(:at_most, result.release, possible, demands)
+  spec floor = holder(:at_least, result.release, possible, demands)
+  claim result.decided_by
+    == if result.conflicts.first() is some(first) {
+      some(first.blocked_by)
+    } else if preferred > result.release {
+      ceiling
+    } else if preferred < result.release {
+      floor
+    } else {
+      ceiling else floor
+    }
+
+  // The preference gets the credit just when every limit has room to spare.
+  claim (result.decided_by is none)
+    == (possible.low.flow < preferred < possible.high.flow
+      and every demand in demands { not demand.presses_on(preferred, demand.side) })
+
   var range = possible, conflicts = List<Conflict>()
 
   // The first conflict leaves just one flow, so the limit that it ran into decides the day.
@@ -154,6 +205,22 @@ pub fn decide(possible: Range, demands: [Demand], preferred: Number) -> Decision
       if range.permits(chosen) {
         conflicts.map(conflict => conflict.demand)
           == demands[..at].filter(done => done.shortfall(chosen) > 0)
+      }
+    }
+
+    // Each end is credited to the first limit that reached it, and no limit reaches inside.
+    invariant holder(:at_least, range.low.flow, possible, demands[..at]) == range.low.source
+    invariant holder(:at_most, range.high.flow, possible, demands[..at]) == range.high.source
+    invariant first_obstacle?.source == conflicts.first()?.blocked_by
+    invariant every conflict in conflicts {
+      conflict.blocked_by
+        == if conflict.demand.side == :at_least { range.high.source } else { range.low.source }
+    }
+
+    invariant every i in 0..at {
+      if demands[i].shortfall(range.low.flow) > 0 {
+        range.low.flow == range.high.flow
+          and demands[i].opponent(range.low.flow, possible, demands[..i]) is not none
       }
     }
 

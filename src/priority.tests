@@ -36,6 +36,17 @@ test "of two rules with the same limit, the higher one decides" {
   expect decide(up_to_1000, [at_least(0, 100), at_least(1, 100)], 0).decided_by == :rule(0)
 }
 
+test "a limit that the preferred flow just meets decides, and an upper one does before a lower" {
+  expect decide(up_to_1000, [at_least(0, 100)], 100).decided_by == :rule(0)
+  expect decide(up_to_1000, [at_most(0, 100)], 100).decided_by == :rule(0)
+  expect decide(up_to_1000, [at_least(0, 100), at_most(1, 100)], 100).decided_by == :rule(1)
+}
+
+test "a rule with the same limit as the reservoir doesn't decide" {
+  expect decide(up_to_1000, [at_least(0, 0)], 0).decided_by == :zero
+  expect decide(up_to_1000, [at_most(0, 1000)], 2000).decided_by == :empty
+}
+
 test "a rule that leaves just one flow isn't in conflict" {
   expect decide(up_to_1000, [at_most(0, 500), at_least(1, 500)], 0)
     == Decision { release: 500, decided_by: :rule(1), conflicts: [] }
