@@ -24,11 +24,26 @@ pub spec fn Reservoir.is_day_of(self, volume: Number, flow: Number) -> Bool {
     <= scale + @volume_per_flow.units
 }
 
+// What a day would leave in the reservoir if nothing were rounded, in millionths of a smallest
+// unit.
+pub spec fn Reservoir.left_after(self, storage: Number, inflow: Number, release: Number) -> Int {
+  storage.units * scale + (inflow.units - release.units) * @volume_per_flow.units
+}
+
 // Whether a release would leave the reservoir between empty and full, or outside that by less than
 // the flow's last decimal place.
 pub spec fn Reservoir.can_release(self, storage: Number, inflow: Number, release: Number) -> Bool {
-  left = storage.units * scale + (inflow.units - release.units) * @volume_per_flow.units
+  left = @left_after(storage, inflow, release)
   release >= 0 and -@volume_per_flow.units < left < @capacity.units * scale + @volume_per_flow.units
+}
+
+// Whether a range is just the flows that can be released, with each end named for what sets it.
+pub spec fn Reservoir.offers(self, storage: Number, inflow: Number, range: Range) -> Bool {
+  range.high.source == :empty
+    and range.low.source == (if range.low.flow == 0 { :zero } else { :full })
+    and every release: Number {
+      range.permits(release) == @can_release(storage, inflow, release)
+    }
 }
 
 pub spec fn Reservoir.balances(self, account: Account) -> Bool {
@@ -55,11 +70,8 @@ fn Reservoir.flow_of(self, volume: Number) -> Number {
 // through is always possible.
 pub fn Reservoir.possible_releases(self, storage: Number, inflow: Number) -> Range {
   require 0 <= storage <= @capacity
-  claim if succeeds {
-    every release: Number {
-      result.permits(release) == @can_release(storage, inflow, release)
-    }
-  }
+  claim if succeeds { @offers(storage, inflow, result) }
+  claim if fails :overdrawn { @left_after(storage, inflow, 0) < 0 }
 
   most = inflow.checked_add(@flow_of(storage)) else fail Problem.too_large
   if most < 0 { fail Problem.overdrawn }
@@ -81,6 +93,17 @@ pub fn Reservoir.settle(self, storage: Number, inflow: Number, release: Number) 
   claim if succeeds { result.start == storage and @balances(result) }
   claim if succeeds {
     @is_day_of(result.inflow, inflow) and @is_day_of(result.release, release)
+  }
+
+  claim if fails :overdrawn { @left_after(storage, inflow, 0) < 0 }
+
+  // The most that can be released leaves it exactly empty, and the least, unless that's nothing,
+  // exactly full.
+  claim if succeeds and @left_after(storage, inflow, release) <= 0 { result.end == 0 }
+  claim if succeeds
+      and release > 0
+      and @left_after(storage, inflow, release) >= @capacity.units * scale {
+    result.end == @capacity
   }
 
   inflow_volume = @volume_of(inflow)

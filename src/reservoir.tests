@@ -13,10 +13,18 @@ test "a day's flows are entered as volumes" {
 test "a negative inflow is a loss, but can't take more than there is" {
   expect plain.settle(10, -5, 0) == Account { start: 10, inflow: -10, release: 0, end: 0 }
   expect plain.possible_releases(10, -5.000001) fails :overdrawn
+
+  // This is over by less than a flow's last place, so only its volume shows it.
+  expect plain.settle(10.000001, -5.000001, 0) fails :overdrawn
 }
 
 test "water that's too much to count is refused" {
   expect plain.settle(0, 9_000_000_000_000, 9_000_000_000_000) fails :too_large
+
+  vast = Reservoir { capacity: 9_000_000_000_000, volume_per_flow: 1 }
+  expect vast.possible_releases(vast.capacity, vast.capacity) fails :too_large
+  expect vast.settle(vast.capacity, vast.capacity, vast.capacity) fails :too_large
+  expect Reservoir { ..vast, volume_per_flow: 0.5 }.possible_releases(0, 0) fails :too_large
 }
 
 type Millionths = Int where 1 <= it <= 1_000_000_000_000

@@ -24,6 +24,17 @@ pub spec fn Day.is_accounted_for(self, row: Row, reservoir: Reservoir) -> Bool {
     and reservoir.balances(@account)
     and reservoir.is_day_of(@account.inflow, row.inflow)
     and reservoir.is_day_of(@account.release, @decision.release)
+    and @names_the_reservoir_rightly(reservoir)
+}
+
+// Whether the reservoir is as the day says it is, if the day was put down to it and not to a rule.
+pub spec fn Day.names_the_reservoir_rightly(self, reservoir: Reservoir) -> Bool {
+  match @decision.decided_by {
+    some(:full) => @account.end == reservoir.capacity
+    some(:empty) => @account.end == 0
+    some(:zero) => @decision.release == 0
+    some(:rule(_)) | none => true
+  }
 }
 
 pub spec fn storage_after(plan: Plan, days: [Day]) -> Number {
