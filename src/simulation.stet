@@ -3,7 +3,7 @@ import time { Date }
 import ./history { History }
 import ./inflows { Row }
 import ./number { Number }
-import ./plan { Builtin, Definition, Plan }
+import ./plan { Bound, Builtin, Definition, Plan, Rule }
 import ./priority { Decision, Demand, Range }
 import ./reservoir { Account, Reservoir }
 import ./season
@@ -137,17 +137,59 @@ pub fn question(plan: Plan, storage: Number, inflow: Number, history: History) -
   }
 }
 
+pub spec fn is_demand_of(bound: Bound, history: History, demand: Demand) -> Bool {
+  demand.side == bound.side and bound.flow.value(history) returns flow and flow == demand.flow
+}
+
+// Whether these are a rule's demands: each of its limits in order if it applies, and else none.
+pub spec fn are_limits_of(rule: Rule, history: History, demands: [Demand]) -> Bool {
+  if rule.condition is some(condition) {
+    if not (condition.value(history) returns _) { return false }
+    if condition.value(history) returns 0 { return demands.size == 0 }
+  }
+
+  demands.size == rule.bounds.size
+    and every i, bound in rule.bounds { is_demand_of(bound, history, demands[i]) }
+}
+
+// Whether these are the demands of all of the rules and of nothing else, highest priority first.
+pub spec fn are_demands_of(rules: [Rule], history: History, demands: [Demand]) -> Bool {
+  (every demand in demands { demand.rule < rules.size })
+    and (every i in 1..demands.size { demands[i - 1].rule <= demands[i].rule })
+    and every position, rule in rules {
+      are_limits_of(rule, history, demands.filter(demand => demand.rule == position))
+    }
+}
+
 // Returns what the rules that apply today ask for, highest priority first.
 fn demands(plan: Plan, history: History) -> List<Demand> {
-  claim if succeeds {
-    every i in 1..result.size { result[i - 1].rule <= result[i].rule }
-  }
+  claim if succeeds { are_demands_of(plan.rules, history, result) }
 
   var all = List<Demand>()
   for position, rule in plan.rules {
+    invariant are_demands_of(plan.rules[..position], history, all)
+
+    prove all.filter(demand => demand.rule == position).size == 0
     if rule.condition is some(condition) and not condition.holds(history) { continue }
-    for bound in rule.bounds {
+
+    spec higher = all
+    for at, bound in rule.bounds {
+      invariant all.size == higher.size + at and all[..higher.size] == higher
+      invariant every i in 0..at {
+        all[higher.size + i].rule == position
+          and is_demand_of(rule.bounds[i], history, all[higher.size + i])
+      }
+
       all.push(Demand { rule: position, side: bound.side, flow: bound.flow.value(history) })
+    }
+
+    spec own = all[higher.size..]
+    prove all == higher + own
+    prove every demand in own { demand.rule == position }
+    prove all.filter(demand => demand.rule == position) == own
+    prove are_limits_of(rule, history, own)
+    prove every above in 0..position {
+      all.filter(demand => demand.rule == above) == higher.filter(demand => demand.rule == above)
     }
   }
 
