@@ -4,7 +4,18 @@ import ./number { Number }
 // A named value's position among all of them.
 pub type Slot = Size
 
-pub type History { series: List<List<Number>>, day: Size = 0 }
+pub type History { series: List<List<Number>>, pub readonly day: Size = 0 }
+
+// Whether this was recorded as a value on a day.
+pub spec fn History.has(self, slot: Slot, day: Int, value: Number) -> Bool {
+  slot < @series.size and 0 <= day < @series[slot].size and @series[slot][day] == value
+}
+
+// Whether all that an earlier history held is still here, unchanged.
+pub spec fn History.extends(self, earlier: History) -> Bool {
+  @series.size == earlier.series.size
+    and every slot in 0..@series.size { earlier.series[slot].is_prefix_of(@series[slot]) }
+}
 
 pub fn History.new(slot_count: Size) -> History {
   History { series: List.filled(slot_count, List<Number>()) }
@@ -12,6 +23,7 @@ pub fn History.new(slot_count: Size) -> History {
 
 pub fn History.record(edit self, slot: Slot, value: Number) {
   require @series[slot].size == @day
+  claim @has(slot, @day, value) and @extends(old self)
 
   @series[slot].push(value)
 }

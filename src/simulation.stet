@@ -9,7 +9,16 @@ import ./reservoir { Account, Reservoir }
 import ./season
 import ./tokens
 
-pub data Day { date: Date, inflow: Number, decision: Decision, account: Account }
+pub data Day {
+  date: Date,
+  inflow: Number,
+  decision: Decision,
+  account: Account,
+  basis: ProofOnly<Basis>,
+}
+
+// What a day's release was decided from: the values that were known by then, and what they came to.
+pub data Basis { known: History, asked: Question }
 
 // The history's "today" is the last day.
 pub data Run { days: List<Day>, history: History }
@@ -54,9 +63,35 @@ pub spec fn adds_up(plan: Plan, days: [Day]) -> Bool {
     == days.sum(day => day.account.release.units) + storage_after(plan, days).units
 }
 
+// Whether a day's decision is what `decide` makes of all that the reservoir could release, every
+// limit of every rule that applied, and the preferred flow.
+pub spec fn Day.follows(self, plan: Plan) -> Bool {
+  known = @basis.known
+  asked = @basis.asked
+  plan.site.reservoir.offers(@account.start, @inflow, asked.possible)
+    and are_demands_of(plan.rules, known, asked.demands)
+    and plan.preferred.value(known) returns preferred
+    and @decision == priority.decide(asked.possible, asked.demands, preferred)
+}
+
+// Whether the rules saw the values that a history has for this day and those before it, and the
+// flows and volumes there are the day's own.
+pub spec fn Day.is_recorded(self, index: Int, history: History) -> Bool {
+  @basis.known.day == index
+    and history.extends(@basis.known)
+    and history.has(Builtin.inflow.slot(), index, @inflow)
+    and history.has(Builtin.storage.slot(), index, @account.start)
+    and history.has(Builtin.release.slot(), index, @decision.release)
+    and history.has(Builtin.end_storage.slot(), index, @account.end)
+}
+
 pub fn run(plan: Plan, rows: [Row]) -> Run {
   claim if succeeds {
     is_accounted_for(plan, rows, result.days) and adds_up(plan, result.days)
+  }
+
+  claim if succeeds {
+    every index, day in result.days { day.follows(plan) and day.is_recorded(index, result.history) }
   }
 
   var history = History.new(plan.scope.values.size), days = List<Day>()
@@ -65,6 +100,8 @@ pub fn run(plan: Plan, rows: [Row]) -> Run {
     // The days so far are a run of their own, whose account already adds up.
     invariant is_accounted_for(plan, rows[..index], days) and adds_up(plan, days)
     invariant storage == storage_after(plan, days)
+    invariant history.day == max(index - 1, 0)
+    invariant every i, day in days { day.follows(plan) and day.is_recorded(i, history) }
 
     if index > 0 { history.next_day() }
     day = run_day(plan, row, storage, edit history) catch e {
@@ -86,20 +123,31 @@ fn run_day(plan: Plan, row: Row, storage: Number, edit history: History) -> Day 
     result.account.start == storage and result.is_accounted_for(row, plan.site.reservoir)
   }
 
+  claim if succeeds {
+    result.follows(plan) and result.is_recorded(history.day, history)
+  }
+
+  claim history.day == old history.day and history.extends(old history)
+
   record_givens(plan, row, storage, edit history)
   work_out(plan.before_release, edit history)
 
   asked = question(plan, storage, row.inflow, history)
+  basis: ProofOnly<Basis> = proof_only(Basis { known: history, asked })
   decision = priority.decide(asked.possible, asked.demands, asked.preferred)
   account = plan.site.reservoir.settle(storage, row.inflow, decision.release)
   history.record(Builtin.release.slot(), decision.release)
   history.record(Builtin.end_storage.slot(), account.end)
 
   work_out(plan.after_release, edit history)
-  Day { date: row.date, inflow: row.inflow, decision, account }
+  Day { date: row.date, inflow: row.inflow, decision, account, basis }
 }
 
 fn record_givens(plan: Plan, row: Row, storage: Number, edit history: History) {
+  claim history.day == old history.day and history.extends(old history)
+  claim history.has(Builtin.inflow.slot(), history.day, row.inflow)
+  claim history.has(Builtin.storage.slot(), history.day, storage)
+
   for builtin in Builtin.all {
     value = match builtin {
       :inflow => row.inflow
@@ -121,6 +169,8 @@ fn record_givens(plan: Plan, row: Row, storage: Number, edit history: History) {
 }
 
 fn work_out(definitions: [Definition], edit history: History) {
+  claim history.day == old history.day and history.extends(old history)
+
   for definition in definitions {
     history.record(definition.slot, definition.formula.value(history))
   }
