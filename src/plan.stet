@@ -1,10 +1,11 @@
 // A rules file that has passed every check, ready to run.
+import ./expression { Expression }
 import ./formula { Formula }
 import ./history { Slot }
 import ./order
 import ./priority { Side }
 import ./rulebook { Rulebook, Site }
-import ./scope { Scope, Value }
+import ./scope { Scope, Type, Value }
 import ./tokens { Mistake }
 
 // The values that every rules file can use. They take the first slots.
@@ -41,7 +42,47 @@ pub data Plan {
   after_release: List<Definition>,
 }
 
+// Whether a rule is just the one that was written, with its condition and each limit in order.
+pub spec fn Rule.is_compiled_from(self, written: rulebook.Rule, scope: Scope) -> Bool {
+  @name == written.name.text
+    and @priority == written.priority
+    and is_formula_for(@condition, written.condition, :condition, scope)
+    and @bounds.size == written.bounds.size
+    and every i, bound in written.bounds {
+      @bounds[i].side == bound.side
+        and scope.compile_bound(bound) returns flow
+        and @bounds[i].flow == flow
+    }
+}
+
+pub spec fn is_formula_for(
+  formula: Formula?,
+  written: Expression?,
+  type: Type,
+  scope: Scope,
+) -> Bool {
+  expression = written else return formula is none
+  scope.compile_as(type, expression) returns compiled and formula == compiled
+}
+
+// Whether a plan has a file's reservoir, its preferred flow and all of its rules, and no others.
+pub spec fn Plan.is_compiled_from(self, book: Rulebook) -> Bool {
+  book.site == @site
+    and (if book.preferred is none {
+      @preferred == :constant(0)
+    } else {
+      is_formula_for(@preferred, book.preferred, :number, @scope)
+    })
+    and (every written in book.rules {
+      any rule in @rules { rule.is_compiled_from(written, @scope) }
+    })
+    and every rule in @rules {
+      any written in book.rules { rule.is_compiled_from(written, @scope) }
+    }
+}
+
 pub fn compile(text: Str) -> Plan {
+  claim if succeeds and rulebook.parse(text) returns book { result.is_compiled_from(book) }
   claim if succeeds {
     every i in 1..result.rules.size { result.rules[i - 1].priority < result.rules[i].priority }
   }
@@ -121,9 +162,8 @@ fn ranked(rules: [rulebook.Rule]) -> List<rulebook.Rule> {
 
 fn compile_rules(scope: Scope, rules: [rulebook.Rule]) -> List<Rule> {
   claim if succeeds {
-    result.size == rules.size and every i in 0..rules.size {
-      result[i].name == rules[i].name.text and result[i].priority == rules[i].priority
-    }
+    result.size == rules.size
+      and every i in 0..rules.size { result[i].is_compiled_from(rules[i], scope) }
   }
 
   var compiled = List<Rule>()
@@ -132,6 +172,8 @@ fn compile_rules(scope: Scope, rules: [rulebook.Rule]) -> List<Rule> {
 }
 
 fn compile_rule(scope: Scope, rule: rulebook.Rule) -> Rule {
+  claim if succeeds { result.is_compiled_from(rule, scope) }
+
   Rule {
     name: rule.name.text,
     priority: rule.priority,
