@@ -43,7 +43,27 @@ pub table Operator | symbol: Str | strength: Int {
   divided_by       | "/"         | 5
 }
 
+// Whether today's value of a name appears anywhere in an expression.
+pub spec fn Expression.uses_today(self, wanted: Str) -> Bool {
+  match @form {
+    :number(_) | :truth(_) | :curve(_) | :during(_, _) => false
+    :name(name) => name.text == wanted
+    :earlier(_, _) => false
+    :span(name, span) => name.text == wanted and span.newest == 0
+    :negative(inner) | :opposite(inner) => inner.uses_today(wanted)
+    :choice(condition, yes, no) =>
+      condition.uses_today(wanted) or yes.uses_today(wanted) or no.uses_today(wanted)
+    :call(_, arguments) => any argument in arguments { argument.uses_today(wanted) }
+    :chain(first, steps) => first.uses_today(wanted)
+      or any step in steps { step.operand.uses_today(wanted) }
+  }
+}
+
 pub fn Expression.add_names_used_today(self, edit names: List<Text>) {
+  claim every name: Text {
+    names.has(name) == ((old names).has(name) or @uses_today(name))
+  }
+
   match @form {
     :number(_) | :truth(_) | :earlier(_, _) | :curve(_) | :during(_, _) => {}
     :name(name) => names.push(name.text)

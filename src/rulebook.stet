@@ -31,7 +31,16 @@ pub data Rule { name: Name, priority: Int, condition: Expression?, bounds: List<
 // A ramp's amount is a change from yesterday's release, and any other's is a flow.
 pub data Bound { side: Side, amount: Expression, is_ramp: Bool = false }
 
+pub spec fn Rule.uses_today(self, name: Str) -> Bool {
+  (@condition is some(condition) and condition.uses_today(name))
+    or any bound in @bounds { bound.amount.uses_today(name) }
+}
+
 pub fn Rule.expressions(self) -> List<Expression> {
+  claim every name: Text {
+    @uses_today(name) == any expression in result { expression.uses_today(name) }
+  }
+
   var all = @bounds.map(bound => bound.amount)
   if @condition is some(condition) { all.push(condition) }
   all
