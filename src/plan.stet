@@ -83,6 +83,12 @@ pub spec fn Plan.is_compiled_from(self, book: Rulebook) -> Bool {
 
 pub fn compile(text: Str) -> Plan {
   claim if succeeds and rulebook.parse(text) returns book { result.is_compiled_from(book) }
+
+  // A file with a circle is never accepted.
+  claim if succeeds and rulebook.parse(text) returns book {
+    every names: List<Text> { not order.is_circle(book, names) }
+  }
+
   claim if succeeds {
     every i in 1..result.rules.size { result.rules[i - 1].priority < result.rules[i].priority }
   }
@@ -93,6 +99,10 @@ pub fn compile(text: Str) -> Plan {
   var scope = declarations(book)
 
   names = order.of_values(book)
+  prove every circle: List<Text> { not order.is_circle(book, circle) } by {
+    order.order_rules_out_circles(book, names, circle)
+  }
+
   release_at = names.find("release") else panic("the release is always worked out")
   before_release = compile_definitions(edit scope, book, names[..release_at])
   after_release = compile_definitions(edit scope, book, names[release_at..])
@@ -109,13 +119,22 @@ pub fn compile(text: Str) -> Plan {
 }
 
 fn declarations(book: Rulebook) -> Scope {
+  claim if succeeds { order.has_distinct_names(book.definitions) }
+
   var scope = Scope {}
   for builtin in Builtin.all {
     scope.values[builtin.name] = Value { slot: builtin.slot(), type: :number }
   }
 
   for name in book.inputs { scope.declare(name, :number) }
-  for definition in book.definitions { scope.declare(definition.name, none) }
+  for at, definition in book.definitions {
+    invariant scope.values.has("release") and scope.values.has("end_storage")
+    invariant every done in book.definitions[..at] { scope.values.has(done.name.text) }
+    invariant order.has_distinct_names(book.definitions[..at])
+
+    scope.declare(definition.name, none)
+  }
+
   for (name, table) in book.tables { scope.add_table(name, table) }
   for before in book.befores { scope.set_before(before) }
   scope
