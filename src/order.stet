@@ -1,81 +1,13 @@
 // The order in which a day's values are worked out. The release is one of them: it depends on every
 // rule and on the preference, so a rule can't use anything that needs today's release.
 import graph
+import ./dependence { decides_with, depends_on, has_distinct_names, is_in_order, is_worked_out }
 import ./expression { Expression }
-import ./rulebook { Definition, Rulebook }
+import ./rulebook { Rulebook }
 import ./tokens { Mistake }
 
 // A value, a rule or the preference. `at` is none for a value that's built in.
 data Node { label: Text, at: Size?, needs: List<Text> }
-
-// Whether a name's value is worked out in the course of a day, and isn't given at its start.
-pub spec fn is_worked_out(book: Rulebook, name: Str) -> Bool {
-  name == "release"
-    or name == "end_storage"
-    or any definition in book.definitions { definition.name.text == name }
-}
-
-pub spec fn has_distinct_names(definitions: [Definition]) -> Bool {
-  every i, definition in definitions {
-    definition.name.text != "release"
-      and definition.name.text != "end_storage"
-      and every j in 0..i { definitions[j].name.text != definition.name.text }
-  }
-}
-
-// Whether the preferred flow or any rule uses today's value of a name.
-pub spec fn decides_with(book: Rulebook, name: Str) -> Bool {
-  (book.preferred is some(flow) and flow.uses_today(name))
-    or any rule in book.rules { rule.uses_today(name) }
-}
-
-// Whether one value needs another's from the same day.
-pub spec fn depends_on(book: Rulebook, user: Str, used: Str) -> Bool {
-  (user == "end_storage" and used == "release")
-    or (user == "release" and decides_with(book, used))
-    or any definition in book.definitions {
-      definition.name.text == user and definition.expression.uses_today(used)
-    }
-}
-
-// Whether each of these depends on the next, and the last is the first again.
-pub spec fn is_circle(book: Rulebook, names: [Text]) -> Bool {
-  names.size > 1
-    and names[0] == names[names.size - 1]
-    and every i in 1..names.size { depends_on(book, names[i - 1], names[i]) }
-}
-
-// Whether each of these comes after all of the worked-out values that it depends on.
-pub spec fn follow_what_they_use(book: Rulebook, names: [Text]) -> Bool {
-  every i in 0..names.size {
-    every used: Text {
-      if depends_on(book, names[i], used) and is_worked_out(book, used) { names[..i].has(used) }
-    }
-  }
-}
-
-// Whether these are the values to be worked out, in an order that they can be.
-pub spec fn is_in_order(book: Rulebook, names: [Text]) -> Bool {
-  follow_what_they_use(book, names)
-    and every name: Text { names.has(name) == is_worked_out(book, name) }
-}
-
-// Values that can be put in order have no circle.
-pub proof fn order_rules_out_circles(book: Rulebook, order: [Text], names: [Text]) {
-  require is_in_order(book, order)
-  claim not is_circle(book, names)
-
-  if is_circle(book, names) {
-    prove every i in 0..names.size { is_worked_out(book, names[i]) }
-    prove every i in 1..names.size {
-      (order.find(names[i]) else 0) < (order.find(names[i - 1]) else 0)
-    }
-
-    prove every i in 1..names.size {
-      (order.find(names[i]) else 0) < (order.find(names[0]) else 0)
-    }
-  }
-}
 
 // Returns the names of the defined values, `release` and `end_storage`, each after all that it uses
 // on the same day. It fails if there's a circle.
@@ -97,38 +29,23 @@ pub fn of_values(book: Rulebook) -> List<Text> {
       }
     }
   } by {
-    spec user = order[at]
-    if user < values.size and depends_on(book, values[user].label, values[used].label) {
-      if values[user].needs.has(values[used].label) {
-        prove links.has((user, used))
-      } else {
-        prove values[user].label == "release" and decides_with(book, values[used].label)
-        if deciders.find_where(decider => decider.needs.has(values[used].label)) is some(d) {
-          prove nodes[values.size + d] == deciders[d]
-          prove links.has((user, values.size + d)) and links.has((values.size + d, used))
-          prove order[..at].has(values.size + d)
-        }
-      }
+    if deciders.find_where(decider => decider.needs.has(values[used].label)) is some(position) {
+      spec decider = values.size + position
+      prove links.has((decider, used))
+      prove if values.get(order[at])?.label == "release" { order[..at].has(decider) }
     }
   }
 
   // The values come first, so a number below their count is a value's.
   var names = List<Text>()
   for at, number in order {
-    invariant every name in names { is_worked_out(book, name) }
     invariant every value in 0..values.size {
       if order[..at].has(value) { names.has(values[value].label) }
     }
 
-    invariant follow_what_they_use(book, names)
-
     if values.get(number) is some(value) {
       prove every used: Text {
         if depends_on(book, value.label, used) and is_worked_out(book, used) { names.has(used) }
-      } by {
-        if values.find_where(other => other.label == used) is some(position) {
-          prove order[..at].has(position)
-        }
       }
 
       names.push(value.label)
@@ -220,9 +137,7 @@ fn links_among(nodes: [Node], value_count: Size) -> List<(Int, Int)> {
       }
     }
 
-    spec earlier = links
     for at, name in node.needs {
-      invariant every link in earlier { links.has(link) }
       invariant every used in 0..value_count {
         if node.needs[..at].has(nodes[used].label) { links.has((user, used)) }
       }
@@ -231,10 +146,8 @@ fn links_among(nodes: [Node], value_count: Size) -> List<(Int, Int)> {
     }
   }
 
-  spec by_name = links
   release = numbers["release"]
   for decider in value_count..nodes.size {
-    invariant every link in by_name { links.has(link) }
     invariant every done in value_count..decider { links.has((release, done)) }
 
     links.push((release, decider))

@@ -1,4 +1,5 @@
 // A rules file that has passed every check, ready to run.
+import ./dependence
 import ./expression { Expression }
 import ./formula { Formula }
 import ./history { Slot }
@@ -86,7 +87,7 @@ pub fn compile(text: Str) -> Plan {
 
   // A file with a circle is never accepted.
   claim if succeeds and rulebook.parse(text) returns book {
-    every names: List<Text> { not order.is_circle(book, names) }
+    every names: List<Text> { not dependence.is_circle(book, names) }
   }
 
   claim if succeeds {
@@ -99,8 +100,8 @@ pub fn compile(text: Str) -> Plan {
   var scope = declarations(book)
 
   names = order.of_values(book)
-  prove every circle: List<Text> { not order.is_circle(book, circle) } by {
-    order.order_rules_out_circles(book, names, circle)
+  prove every circle: List<Text> { not dependence.is_circle(book, circle) } by {
+    dependence.order_rules_out_circles(book, names, circle)
   }
 
   release_at = names.find("release") else panic("the release is always worked out")
@@ -119,7 +120,7 @@ pub fn compile(text: Str) -> Plan {
 }
 
 fn declarations(book: Rulebook) -> Scope {
-  claim if succeeds { order.has_distinct_names(book.definitions) }
+  claim if succeeds { dependence.has_distinct_names(book.definitions) }
 
   var scope = Scope {}
   for builtin in Builtin.all {
@@ -130,7 +131,7 @@ fn declarations(book: Rulebook) -> Scope {
   for at, definition in book.definitions {
     invariant scope.values.has("release") and scope.values.has("end_storage")
     invariant every done in book.definitions[..at] { scope.values.has(done.name.text) }
-    invariant order.has_distinct_names(book.definitions[..at])
+    invariant dependence.has_distinct_names(book.definitions[..at])
 
     scope.declare(definition.name, none)
   }

@@ -212,10 +212,6 @@ pub fn decide(possible: Range, demands: [Demand], preferred: Number) -> Decision
     invariant holder(:at_least, range.low.flow, possible, demands[..at]) == range.low.source
     invariant holder(:at_most, range.high.flow, possible, demands[..at]) == range.high.source
     invariant first_obstacle?.source == conflicts.first()?.blocked_by
-    invariant every conflict in conflicts {
-      conflict.blocked_by
-        == if conflict.demand.side == :at_least { range.high.source } else { range.low.source }
-    }
 
     invariant every i in 0..at {
       if demands[i].shortfall(range.low.flow) > 0 {
