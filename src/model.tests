@@ -141,3 +141,82 @@ test "a file is refused just when it has a circle with no delay, and otherwise r
     expect history.today(slot) == Number(worth(uses, node, 2))
   }
 }
+
+// The places where a value can be mentioned. Each mention in a rule's limits is a limit of its own.
+table Place       | label: Str {
+  let_a           | "a"
+  let_b           | "b"
+  preference      | "prefer"
+  upper_condition | "rule upper"
+  upper_limit     | "rule upper"
+  lower_condition | "rule lower"
+  lower_limit     | "rule lower"
+}
+
+type Mentioned = a | b | release | end_storage
+type Days = today | yesterday | up_to_today | up_to_yesterday
+data Mention { place: Place, name: Mentioned, days: Days, kind: Kind }
+
+fn Mention.text(self) -> Text {
+  match @days {
+    :today => @name.name
+    :yesterday => "{@name.name}[-1]"
+    :up_to_today => "max({@name.name}[-2..0])"
+    :up_to_yesterday => "max({@name.name}[-2..-1])"
+  }
+}
+
+fn file_with(mentions: [Mention]) -> Text {
+  var parts = Map.of(Place.all, place => (place, Text("")))
+  for mention in mentions {
+    joint = if mention.place is :upper_limit | :lower_limit { mention.kind.words } else { "+" }
+    parts[mention.place].add(" {joint} {mention.text()}")
+  }
+
+  """
+    {site}  before end_storage = 6  before a = 0  before b = 0
+    rule lower priority 2 \{ when 0 < 1 {parts[:lower_condition]} at most 9 {parts[:lower_limit]} }
+    rule upper priority 1 \{ when 0 < 1 {parts[:upper_condition]} at most 9 {parts[:upper_limit]} }
+    let a = 1 {parts[:let_a]}
+    let b = 1 {parts[:let_b]}
+    prefer 1 {parts[:preference]}
+    """
+}
+
+// Lists what needs what on the same day, by the names that a refusal gives them.
+fn needs_of(mentions: [Mention]) -> List<(Text, Text)> {
+  var needs: List<(Text, Text)> = [("end_storage", "release")]
+  for decider in ["prefer", "rule upper", "rule lower"] { needs.push(("release", decider)) }
+  for mention in mentions {
+    if mention.days is :today | :up_to_today {
+      needs.push((mention.place.label, mention.name.name))
+    }
+  }
+
+  needs
+}
+
+// Strikes out each need for something that needs nothing, until only circles and ways in are left.
+fn has_circle(take needs: List<(Text, Text)>) -> Bool {
+  while needs.find_where(((_, used)) => needs.all(((user, _)) => user != used)) is some(dead_end) {
+    needs.remove(dead_end)
+  }
+
+  not needs.is_empty()
+}
+
+test "a circle through any part of a rule is refused and named, and a file without one runs" (
+  drawn: List<Mention>,
+) {
+  mentions = drawn.first_items(6)
+  needs = needs_of(mentions)
+  if not has_circle(needs) {
+    expect run_file(file_with(mentions), [1, 2, 3]).days.size == 3
+    return
+  }
+
+  named = refusal(file_with(mentions)).cut(';').0.cut_text("in a circle: ").1 else "no circle"
+  labels = named.split_text(" -> ").map(label => Text(label))
+  expect labels.size > 1 and labels.first() == labels.last()
+  for i in 1..labels.size { expect needs.has((labels[i - 1], labels[i])) }
+}

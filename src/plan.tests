@@ -76,6 +76,13 @@ test "a rule can't depend on the release that it decides" {
   expect refusal("let river = release + end_storage") == "accepted"
 }
 
+test "a circle is found through any of a rule's limits" {
+  limit = each("at least", "at most", "exactly", "ramp up", "ramp down")
+  earlier = "at most 9 ".repeat(each(0..4))
+  expect circle("before release = 0  rule r priority 1 \{ when true {earlier} {limit} release }")
+    == "rule r -> release -> rule r"
+}
+
 test "a delay breaks a circle, but only the one that it's in" {
   expect refusal("let a = b let b = a[-1] before a = 0") == "accepted"
   expect refusal("prefer river[-1] let river = release before river = 0") == "accepted"
