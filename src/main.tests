@@ -147,6 +147,18 @@ test "a conflict isn't blamed on a rule that narrowed nothing" with scenarios {
   })
 }
 
+test "a rule that misses several limits has a conflict for each, but is unmet once" with scenarios {
+  with_tool(() => {
+    write_file("rules", site + `rule a priority 1 { at most 1  at least 2  at least 3 }`)
+    lines = run_command("run rules flows").stdout.lines()
+    expect lines[1] == "2027-01-01   20.00     1.00       538.00  a           a"
+    expect lines[6..8] == [
+      "2027-01-01  a asked for at least 2 but got 1 because of its own earlier limit",
+      "2027-01-01  a asked for at least 3 but got 1 because of its own earlier limit",
+    ]
+  })
+}
+
 test "a mistake in the rules is pointed at" with scenarios {
   with_tool(() => {
     expect run_command("check rules") == printed("No mistakes found in 3 rules.")

@@ -4,15 +4,20 @@ import time { Date }
 import ./inflows { Row }
 import ./number { Number }
 import ./plan
+import ./report
+import ./sheet
 import ./simulation { Run }
 
 type Small = Int where 0 <= it <= 9
 
+fn date_of(offset: Int) -> Date {
+  Date { year: 2027, month: 1, day: 1 }.plus_days(offset) else panic("a run is short")
+}
+
 fn run_file(text: Str, flows: [Small]) -> Run {
   var rows = List<Row>()
   for offset, flow in flows {
-    date = Date { year: 2027, month: 1, day: 1 }.plus_days(offset) else panic("a run is short")
-    rows.push(Row { date, inflow: Number(flow) })
+    rows.push(Row { date: date_of(offset), inflow: Number(flow) })
   }
 
   simulation.run(plan.compile(text), rows)
@@ -29,63 +34,158 @@ table Kind  | words: Str {
   ramp_down | "ramp down"
 }
 
-data ModelRule { rank: Small, kind: Kind, amount: Small, only_above: Small? }
+data ModelLimit { kind: Kind, amount: Small }
+type ModelLimits = List<ModelLimit> where 1 <= it.size <= 4
+data ModelRule { rank: Small, limits: ModelLimits, only_above: Small? }
 
-fn ModelRule.miss(self, flow: Int, yesterday: Int) -> Int {
-  over = match @kind {
-    :at_least => @amount - flow
-    :at_most => flow - @amount
-    :exactly => (flow - @amount).abs()
-    :ramp_up => flow - yesterday - @amount
-    :ramp_down => yesterday - flow - @amount
-  }
+fn ModelRule.name(self) -> Text { "r{@rank}" }
 
-  max(over, 0)
+fn ModelRule.text(self) -> Text {
+  when = @only_above.map(level => "when storage > {level}") else ""
+  limits = @limits.map(limit => "{limit.kind.words} {limit.amount}").join(" ")
+  "rule {@name()} priority {@rank + 1} \{ {when} {limits} }\n"
 }
 
-test "a run agrees with trying every whole flow" (
-  drawn: List<ModelRule>,
-  preferred: Small,
-  flows: List<Small>,
-) {
-  var text = "{site} prefer {preferred}\n", by_rank = Map<Int, ModelRule>()
-  for rule in drawn {
-    if by_rank.has(rule.rank) { continue }
-    by_rank[rule.rank] = rule
-    when = rule.only_above.map(level => "when storage > {level}") else ""
-    text.add(
-      "rule r{rule.rank} priority {rule.rank + 1} \{ {when} {rule.kind.words} {rule.amount} }\n"
+data Ask { is_floor: Bool, flow: Int }
+
+fn ModelLimit.asks(self, yesterday: Int) -> List<Ask> {
+  match @kind {
+    :at_least => [Ask { is_floor: true, flow: @amount }]
+    :at_most => [Ask { is_floor: false, flow: @amount }]
+    :exactly => [Ask { is_floor: true, flow: @amount }, Ask { is_floor: false, flow: @amount }]
+    :ramp_up => [Ask { is_floor: false, flow: yesterday + @amount }]
+    :ramp_down => [Ask { is_floor: true, flow: yesterday - @amount }]
+  }
+}
+
+fn Ask.miss(self, flow: Int) -> Int {
+  max(0, if @is_floor { @flow - flow } else { flow - @flow })
+}
+
+fn Ask.text(self) -> Text { "at {if @is_floor { "least" } else { "most" }} {@flow}" }
+
+data Miss { rule: Text, ask: Ask, cause: Text }
+
+// The whole flows that are left on a day, and who last struck any out at each end.
+data Choices { flows: List<Int>, bottom: Text, top: Text, misses: List<Miss> = [] }
+
+fn Choices.new(water: Int) -> Choices {
+  flows = List.filled_by(water + 1, flow => Int(flow)).filter(flow => water - flow <= 12)
+  Choices { flows, bottom: if flows.has(0) { "(zero)" } else { "(full)" }, top: "(empty)" }
+}
+
+fn Choices.strike(edit self, rule: Str, ask: Ask) {
+  least = @flows.map(flow => ask.miss(flow)).min()
+  if least != 0 {
+    @misses.push(Miss { rule, ask, cause: if ask.is_floor { @top } else { @bottom } })
+  }
+
+  kept = @flows.filter(flow => ask.miss(flow) == least)
+  if kept.first() != @flows.first() { @bottom = rule }
+  if kept.last() != @flows.last() { @top = rule }
+  @flows = kept
+}
+
+fn Choices.decider(self, preferred: Int) -> Text {
+  if @misses.first() is some(miss) { return miss.cause }
+  if @flows.all(flow => flow <= preferred) { return @top }
+  if @flows.all(flow => flow >= preferred) { return @bottom }
+  "(preferred)"
+}
+
+fn Miss.text(self, release: Int) -> Text {
+  reason = match @cause {
+    "(full)" => "the reservoir is full"
+    "(empty)" => "the reservoir is empty"
+    "(zero)" => "a release can't be negative"
+    else => if @cause == @rule { "of its own earlier limit" } else { "of {@cause}" }
+  }
+
+  "{@rule} asked for {@ask.text()} but got {release} because {reason}"
+}
+
+data ModelDay { start: Int, inflow: Int, release: Int, decider: Text, misses: List<Miss> }
+
+fn ModelDay.end(self) -> Int { @start + @inflow - @release }
+
+fn model_run(rules: [ModelRule], preferred: Int, inflows: [Small]) -> List<ModelDay> {
+  var days = List<ModelDay>()
+  for inflow in inflows {
+    start = days.last()?.end() else 6
+    yesterday = days.last()?.release else 3
+    var choices = Choices.new(start + inflow)
+    for rule in rules.sorted_by(rule => rule.rank) {
+      if rule.only_above is some(level) and start <= level { continue }
+      for ask in rule.limits.flat_map(limit => limit.asks(yesterday)) {
+        choices.strike(rule.name(), ask)
+      }
+    }
+
+    release = choices.flows.min_by(flow => (flow - preferred).abs()) else panic("one flow remains")
+    decider = choices.decider(preferred)
+    days.push(ModelDay { start, inflow, release, decider, misses: choices.misses })
+  }
+
+  days
+}
+
+// Writes the CSV below its header.
+fn model_sheet(days: [ModelDay]) -> Text {
+  var lines = ""
+  for offset, day in days {
+    flows = "{day.inflow},{day.release}"
+    conflicts = day.misses.map(miss => miss.text(day.release)).join("; ")
+    lines.add(
+      "{date_of(offset)},{flows},{day.decider},{day.start},{flows},{day.end()},{conflicts}\n"
     )
   }
 
-  ranked = by_rank.values().sorted_by(rule => rule.rank)
-  days = run_file(text, flows).days
-  var storage = 6, yesterday = 3
-  for index, inflow in flows {
-    var left = List.filled_by(storage + inflow + 1, flow => Int(flow))
-    left.retain(flow => storage + inflow - flow <= 12)
+  lines
+}
 
-    var unmet = List<Int>()
-    for position, rule in ranked {
-      if rule.only_above is some(level) and storage <= level { continue }
-      least = left.map(flow => rule.miss(flow, yesterday)).min()
-      left.retain(flow => rule.miss(flow, yesterday) == least)
-      if least != 0 { unmet.push(position) }
+fn model_report(rules: [ModelRule], days: [ModelDay]) -> Text {
+  var table = "date inflow release end storage decided by unmet\n", conflicts = ""
+  var tally = Map.of(rules.sorted_by(rule => rule.rank), rule => (rule.name(), 0))
+  for offset, day in days {
+    unmet = Set.of(day.misses.map(miss => miss.rule)).keys().join(", ")
+    table.add("{date_of(offset)} {day.inflow} {day.release} {day.end()} {day.decider} {unmet}\n")
+    for miss in day.misses {
+      conflicts.add("{date_of(offset)} {miss.text(day.release)}\n")
     }
 
-    release = left.min_by(flow => (flow - preferred).abs()) else panic("one flow always remains")
-    decision = days[index].decision
-    expect decision.release == Number(release)
-    expect decision.conflicts.map(conflict => Int(conflict.demand.rule)) == unmet
-    if decision.decided_by is some(:rule(position)) {
-      expect ranked[position].miss(release, yesterday) == 0
-      expect [-1, 1].any(step => ranked[position].miss(release + step, yesterday) > 0)
-    }
-
-    storage += inflow - release
-    yesterday = release
-    expect days[index].account.end == Number(storage)
+    tally.increment(day.decider)
   }
+
+  """
+    {table}
+    {if conflicts.is_empty() { "No conflicts.\n" } else { "Conflicts\n{conflicts}" }}
+    Days decided
+    {tally.map((name, count) => "{name} {count}\n").join("")}
+    Water account, in volumes
+    start storage 6
+    + inflow {days.sum(day => day.inflow)}
+    - release {days.sum(day => day.release)}
+    = end storage {days[days.size - 1].end()}
+    """
+}
+
+// Leaves out the spaces that line up columns.
+fn unspaced(text: Str) -> List<Text> { text.lines().map(line => line.words().list().join(" ")) }
+
+type Inflows = List<Small> where not it.is_empty()
+
+test "all that a run prints agrees with trying every whole flow" (
+  drawn: List<ModelRule>,
+  preferred: Small,
+  inflows: Inflows,
+) {
+  rules = Map.of(drawn, rule => (rule.rank, rule)).values()
+  text = "{site} prefer {preferred}\n{rules.map(rule => rule.text()).join("")}"
+  compiled = plan.compile(text)
+  run = run_file(text, inflows)
+  days = model_run(rules, preferred, inflows)
+  expect sheet.text(compiled, run, []).cut('\n').1 == model_sheet(days)
+  expect unspaced(report.text(compiled, run, [], 0)) == unspaced(model_report(rules, days))
 }
 
 // Each of these is 1 plus the sum of those that it uses, and the release prefers to be just that.
