@@ -1,6 +1,7 @@
 // Compares the whole path from a rules file to a run with slow models, which are written from the
 // spec and share no code with the program.
 import time { Date }
+import ./explanation
 import ./inflows { Row }
 import ./number { Number }
 import ./plan
@@ -69,6 +70,10 @@ data Miss { rule: Text, ask: Ask, cause: Text }
 // The whole flows that are left on a day, and who last struck any out at each end.
 data Choices { flows: List<Int>, bottom: Text, top: Text, misses: List<Miss> = [] }
 
+fn Choices.text(self) -> Text {
+  if @flows.size == 1 { "{@flows[0]}" } else { "{@flows[0]} to {@flows[@flows.size - 1]}" }
+}
+
 fn Choices.new(water: Int) -> Choices {
   flows = List.filled_by(water + 1, flow => Int(flow)).filter(flow => water - flow <= 12)
   Choices { flows, bottom: if flows.has(0) { "(zero)" } else { "(full)" }, top: "(empty)" }
@@ -104,7 +109,14 @@ fn Miss.text(self, release: Int) -> Text {
   "{@rule} asked for {@ask.text()} but got {release} because {reason}"
 }
 
-data ModelDay { start: Int, inflow: Int, release: Int, decider: Text, misses: List<Miss> }
+data ModelDay {
+  start: Int,
+  inflow: Int,
+  release: Int,
+  decider: Text,
+  misses: List<Miss>,
+  steps: Text,  // A line for the reservoir, for each limit and for the preference.
+}
 
 fn ModelDay.end(self) -> Int { @start + @inflow - @release }
 
@@ -114,16 +126,25 @@ fn model_run(rules: [ModelRule], preferred: Int, inflows: [Small]) -> List<Model
     start = days.last()?.end() else 6
     yesterday = days.last()?.release else 3
     var choices = Choices.new(start + inflow)
+    var steps = "(reservoir) {choices.text()}\n"
     for rule in rules.sorted_by(rule => rule.rank) {
-      if rule.only_above is some(level) and start <= level { continue }
+      heading = "{rule.rank + 1} {rule.name()}"
+      if rule.only_above is some(level) and start <= level {
+        steps.add("{heading} nothing today\n")
+        continue
+      }
+
       for ask in rule.limits.flat_map(limit => limit.asks(yesterday)) {
         choices.strike(rule.name(), ask)
+        note = if ask.miss(choices.flows[0]) > 0 { "conflict" } else { "" }
+        steps.add("{heading} {ask.text()} {choices.text()} {note}\n")
       }
     }
 
     release = choices.flows.min_by(flow => (flow - preferred).abs()) else panic("one flow remains")
+    steps.add("(preferred) {preferred} {release}\n")
     decider = choices.decider(preferred)
-    days.push(ModelDay { start, inflow, release, decider, misses: choices.misses })
+    days.push(ModelDay { start, inflow, release, decider, misses: choices.misses, steps })
   }
 
   days
@@ -169,6 +190,21 @@ fn model_report(rules: [ModelRule], days: [ModelDay]) -> Text {
     """
 }
 
+fn model_explanation(days: [ModelDay]) -> Text {
+  day = days[days.size - 1]
+  conflicts = day.misses.map(miss => "{miss.text(day.release)}\n").join("")
+  """
+    On {date_of(days.size - 1)} the release is {day.release}, decided by {day.decider}.
+
+    inflow {day.inflow}
+    storage {day.start}
+    end_storage {day.end()}
+
+    priority rule asks for leaves
+    {day.steps}{if conflicts.is_empty() { "" } else { "\nConflicts\n{conflicts}" }}
+    """
+}
+
 // Leaves out the spaces that line up columns.
 fn unspaced(text: Str) -> List<Text> { text.lines().map(line => line.words().list().join(" ")) }
 
@@ -186,6 +222,7 @@ test "all that a run prints agrees with trying every whole flow" (
   days = model_run(rules, preferred, inflows)
   expect sheet.text(compiled, run, []).cut('\n').1 == model_sheet(days)
   expect unspaced(report.text(compiled, run, [], 0)) == unspaced(model_report(rules, days))
+  expect unspaced(explanation.text(compiled, run)) == unspaced(model_explanation(days))
 }
 
 // Each of these is 1 plus the sum of those that it uses, and the release prefers to be just that.
