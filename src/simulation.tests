@@ -125,6 +125,18 @@ fn flow_on(date: Str, flow: Str) -> Number {
   run(plan.compile("prefer {flow} {site}"), [row]).days[0].decision.release
 }
 
+test "each part of today's date" {
+  (date, parts) = each(
+    ("2027-01-01", "2027 1 1 5 1"),
+    ("2027-10-31", "2027 10 31 7 304"),
+    ("2028-02-29", "2028 2 29 2 59"),
+    ("2028-03-01", "2028 3 1 3 60"),
+    ("2028-12-25", "2028 12 25 1 359"),
+  )
+  names = ["year", "month", "day", "weekday", "season_day"]
+  expect names.map(name => number.show(flow_on(date, "{name} / 10") * 10)).join(" ") == parts
+}
+
 test "a curve runs between its dates, and on over the new year" {
   curve = `c  curve c { jan 11: 40, feb 20: 0, mar 2: 10, dec 22: 20 }`
   expect flow_on("2027-01-11", curve) == 40 and flow_on("2027-01-21", curve) == 30

@@ -50,6 +50,22 @@ def check_each_day_of_a_century(rules, expected_deciders):
     assert expected_deciders <= {row["decided_by"] for row in rows}
 
 
+def check_the_dates_of_four_centuries():
+    """The calendar repeats every 400 years, and Python's is the reference."""
+    write_inflows("cycle.csv", 146_097)
+    names = ["year", "month", "day", "weekday", "season_day"]
+    options = [f"--show={name}" for name in names]
+    lines = sluice("run", "drain.rules", "cycle.csv", "--csv", *options).splitlines()
+    assert len(lines) == 1 + 146_097
+
+    for ordinal, row in enumerate(csv.DictReader(lines), start=1):
+        date = datetime.date.fromordinal(ordinal)
+        day = 28 if (date.month, date.day) == (2, 29) else date.day
+        season_day = datetime.date(1, date.month, day).toordinal()
+        expected = [date.year, date.month, date.day, date.isoweekday(), season_day]
+        assert row["date"] == str(date) and [int(row[name]) for name in names] == expected, row
+
+
 def check_the_whole_calendar():
     write_inflows("all.csv", datetime.date.max.toordinal())
     account = sluice("run", EXAMPLE, "all.csv")[-500:].splitlines()[-4:]
@@ -74,5 +90,6 @@ pathlib.Path("drain.rules").write_text("""
 """)
 check_each_day_of_a_century("drain.rules", {"(full)", "(empty)", "mill"})
 check_each_day_of_a_century(EXAMPLE, {"(full)", "fish", "town"})
+check_the_dates_of_four_centuries()
 check_the_whole_calendar()
 check_a_large_rules_file()
