@@ -168,6 +168,14 @@ test "a mistake in the rules is pointed at" with scenarios {
   })
 }
 
+test "a mistake on the first line is pointed at" with scenarios {
+  with_tool(() => {
+    write_file("rules", "prefer rain\n{site}")
+    expect run_command("check rules")
+      == refused("rules:1:8: 'rain' isn't defined\n  prefer rain\n         ^")
+  })
+}
+
 test "a run that stops names the day, and prints no results" with scenarios {
   with_tool(() => {
     write_file("rules", site + "prefer 1 / (3 - day)")
@@ -229,6 +237,18 @@ test "a missing file or a wrong command exits with 2" with scenarios {
       == CommandResult { exit_code: 2, stderr: "sluice: \"x\": no such file or folder\n" }
     expect run_command("run rules").exit_code == 2
     expect run_command("--help").stdout.contains("usage")
+  })
+}
+
+test "either file may begin with a byte-order mark, but has to be UTF-8" with scenarios {
+  (name, text) = each(("rules", site + rules), ("flows", flows))
+  with_tool(() => {
+    plain = run_command("run rules flows")
+    write_file(name, "\u{feff}{text}")
+    expect run_command("run rules flows") == plain and plain.exit_code == 0
+    write_file(name, concat([text, [u8(0xff)]]))
+    expect run_command("run rules flows")
+      == CommandResult { exit_code: 2, stderr: "sluice: \"{name}\": it isn't UTF-8 text\n" }
   })
 }
 

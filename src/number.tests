@@ -13,7 +13,7 @@ test "a long fraction can be rounded instead" {
   expect read_rounded("12.300000000000001") == 12.3 and read_rounded("0.99999950") == 1
   expect read_rounded("-5e-7") == -0.000001 and read_rounded("4e-7") == 0
   expect read_rounded("9e-30") == 0 and read_rounded("0") == 0 and read_rounded("7") == 7
-  expect read_rounded("99999999999999.1234567") fails :too_large
+  expect read_rounded(each("99999999999999.1234567", "9223372036854.7758075")) fails :too_large
 }
 
 test "a number is shown without spare zeros" {

@@ -41,6 +41,15 @@ test "a malformed rule is refused" {
     == "31: a rule has one 'when', before its limits"
 }
 
+test "a word that isn't understood is refused, and never skipped" {
+  expect refusal("prefer 1 rules")
+    == "9: expected 'reservoir', 'input', 'let', 'before', 'table', 'curve', 'rule' or 'prefer', but found 'rules'"
+  expect refusal(`reservoir { volume = 1 }`)
+    == "12: expected 'capacity', 'start_storage', 'volume_per_flow' or '}', but found 'volume'"
+  expect refusal(`rule a priority 1 { at most 5 never 3 }`)
+    == "30: expected 'at least', 'at most', 'exactly', 'ramp' or '}', but found 'never'"
+}
+
 test "a second preference or reservoir is refused" {
   expect refusal("prefer 1 prefer 2") == "9: there's already a 'prefer'"
   expect refusal(`reservoir { capacity = 1 start_storage = 0 volume_per_flow = 1 } reservoir`)

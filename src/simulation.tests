@@ -59,6 +59,17 @@ test "a day that can't be worked out stops the run" {
   }
 }
 
+test "every let and the preference are worked out, but a rule's limits only when it applies" {
+  statements = each(
+    "let unused = 1 / inflow",
+    "let unused = release / inflow",
+    `prefer 1 / inflow  rule fixed priority 1 { exactly 5 }`,
+    `rule fixed priority 1 { exactly 5 }  rule low priority 2 { at most 1 / inflow }`,
+  )
+  expect days_of(statements, [0]) fails Stop { message: "division by zero", .. }
+  expect releases(`rule wet priority 1 { when inflow > 0  at least 8 / inflow }`, [0, 2]) == "0 4"
+}
+
 test "named values can be used before they're defined" {
   statements = "prefer if wet then half else 0  let wet = half > 10  let half = inflow / 2"
   expect releases(statements, [20, 30]) == "0 15"
@@ -95,6 +106,13 @@ test "a higher rule can break a ramp, which then starts from what was really rel
   days = days_of(gentle + `rule flush priority 1 { when day == 1  at least 100 }`, [0, 0])
   expect days.map(day => day.decision.release) == [100, 95]
   expect days.map(day => day.decision.conflicts.size) == [1, 0]
+}
+
+test "a ramp starts from yesterday's overflow" { expect releases(gentle, [400, 0]) == "150 145" }
+
+test "a ramp of 0 holds the release where it is" {
+  expect releases(`before release = 7  rule r priority 1 { ramp up 0  ramp down 0 }`, [0, 9])
+    == "7 7"
 }
 
 test "a negative ramp stops the run" {
@@ -175,4 +193,11 @@ test "a function can cover a span of days" {
 
 test "a span may reach far before the first day" {
   expect releases("before inflow = 6  prefer mean(inflow[-1e12..0])", [1]) == "6"
+}
+
+test "a span whose sum is too large stops the run" {
+  expect days_of("before inflow = 9e12  prefer sum(inflow[-2..-1])", [0]) fails Stop {
+    message: "the result is too large",
+    ..,
+  }
 }

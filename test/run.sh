@@ -26,6 +26,14 @@ printf 'date,inflow\n2027-01-01,25\n' > flows
 expect_exit 0 run rules flows --csv
 expect_text out '2027-01-01,25,10,fish,500,50,20,530,'
 
+# Every write to /dev/full fails, as on a full disk.
+if [ -c /dev/full ]; then
+  code=0
+  "$PROGRAM" run rules flows > /dev/full 2> err || code=$?
+  [ "$code" = 3 ] || { echo "expected exit code 3 for lost output, but got $code"; exit 1; }
+  expect_text err 'the output is incomplete'
+fi
+
 expect_exit 2 run rules missing
 expect_text err 'no such file or folder'
 
