@@ -12,6 +12,20 @@ test "columns are found by name, as a spreadsheet would save them" {
   expect inflows.rounded_count == 0
 }
 
+test "every number is read as it's written, from its own column" (
+  first: (Number, Number, Number),
+  more: List<(Number, Number, Number)>,
+) {
+  var text = "Order,date,rain,inflow\n", expected = List<Row>()
+  for offset, (inflow, rain, order) in [first] + more {
+    date = Date { year: 2028, month: 2, day: 27 }.plus_days(offset) else panic("a file is short")
+    text.add("{order},{date},{rain},{inflow}\n")
+    expected.push(Row { date, inflow, inputs: [rain, order] })
+  }
+
+  expect read(text, ["rain", "order"]) == Inflows { rows: expected, rounded_count: 0 }
+}
+
 test "long fractions are rounded, and counted" {
   inflows = read("date,inflow\n2027-01-01,12.300000000000001\n2027-01-02,1.5\n")
   expect inflows.rows[0].inflow == 12.3 and inflows.rounded_count == 1

@@ -30,6 +30,8 @@ pub fn Table.at(self, key: Number) -> Number? {
     }
   }
 
+  claim if @style == :step and key > @last_key() { result == @points[@points.size - 1].value }
+
   next = @points.partition_point(point => point.key <= key)
   if next == 0 { return none }
 

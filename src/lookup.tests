@@ -9,6 +9,11 @@ test "a linear table draws straight lines, and stops at its ends" {
   expect levels.at(each(-0.000001, 40.000001)) is none
 }
 
+test "a value halfway between two numbers goes away from 0" {
+  slope = table_of(:linear, [(-2, -0.000001), (2, 0.000001)])
+  expect slope.at(-1) == -0.000001 and slope.at(1) == 0.000001
+}
+
 test "a step table holds each value until the next key" {
   bands = table_of(:step, [(0, 5), (30, 9)])
   expect bands.at(29.999999) == 5 and bands.at(30) == 9 and bands.at(1000) == 9

@@ -42,6 +42,9 @@ pub fn read_rounded(text: Str) -> Number {
 pub fn quotient(total: i128, divisor: i128) -> Number {
   require divisor > 0
   claim 2 * (result.units * divisor - total).abs() <= divisor
+  claim if 2 * (result.units * divisor - total).abs() == divisor {
+    (result.units * divisor > total) == (total > 0)
+  }
 
   half = if total < 0 { -(divisor / 2) } else { divisor / 2 }
   Number.units(Int((total + half) / divisor))

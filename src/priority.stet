@@ -208,7 +208,7 @@ pub fn decide(possible: Range, demands: [Demand], preferred: Number) -> Decision
       }
     }
 
-    // Each end is credited to the first limit that reached it, and no limit reaches inside.
+    // Each end is credited to the first limit that reached it.
     invariant holder(:at_least, range.low.flow, possible, demands[..at]) == range.low.source
     invariant holder(:at_most, range.high.flow, possible, demands[..at]) == range.high.source
     invariant first_obstacle?.source == conflicts.first()?.blocked_by

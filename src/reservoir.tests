@@ -10,6 +10,13 @@ test "a day's flows are entered as volumes" {
   expect plain.settle(900, 80, 100) == Account { start: 900, inflow: 160, release: 200, end: 860 }
 }
 
+test "a volume is rounded to the nearest number, and a tie goes away from 0" {
+  tenth = Reservoir { capacity: 1000, volume_per_flow: 0.1 }
+  expect tenth.settle(1, 0.000005, 0.000004)
+    == Account { start: 1, inflow: 0.000001, release: 0, end: 1.000001 }
+  expect tenth.settle(1, -0.000005, 0).inflow == -0.000001
+}
+
 test "a negative inflow is a loss, but can't take more than there is" {
   expect plain.settle(10, -5, 0) == Account { start: 10, inflow: -10, release: 0, end: 0 }
   expect plain.possible_releases(10, -5.000001) fails :overdrawn

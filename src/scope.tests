@@ -26,6 +26,7 @@ test "arithmetic is exact, and rounds at the sixth place" {
   expect answer("x - 4 - -1.5 * 2") == "9"
   expect answer("2 / 3") == "0.666667" and answer("2 / -3") == "-0.666667"
   expect answer("0.000001 * 0.5") == "0.000001"
+  expect answer("mean(0.000001, 0)") == "0.000001" and answer("mean(-0.000001, 0)") == "-0.000001"
 }
 
 test "each comparison, below, at and above its limit" {

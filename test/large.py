@@ -83,6 +83,19 @@ def check_a_large_rules_file():
     assert first_line == "On 0001-01-07 the release is 110000, decided by r10000.", first_line
 
 
+def check_a_rule_with_many_limits():
+    """Each limit is tighter than the one before, so `explain` shows if any is dropped or moved."""
+    limits = [f"at least {n}" for n in range(1, 10_001)]
+    pathlib.Path("long.rules").write_text(
+        "reservoir { capacity = 1e9  start_storage = 1e8  volume_per_flow = 1 }"
+        f"rule long priority 1 {{ {' '.join(limits)} }}"
+    )
+    write_inflows("day.csv", 1)
+    lines = sluice("explain", "long.rules", "day.csv", "0001-01-01").splitlines()
+    assert lines[0] == "On 0001-01-01 the release is 10000, decided by long.", lines[0]
+    assert [" ".join(line.split()[2:5]) for line in lines if " long " in line] == limits
+
+
 # The example's outlets close as the level falls, so it takes other rules to empty the reservoir.
 pathlib.Path("drain.rules").write_text("""
     reservoir { capacity = 120  start_storage = 84  volume_per_flow = 0.0864 }
@@ -93,3 +106,4 @@ check_each_day_of_a_century(EXAMPLE, {"(full)", "fish", "town"})
 check_the_dates_of_four_centuries()
 check_the_whole_calendar()
 check_a_large_rules_file()
+check_a_rule_with_many_limits()
