@@ -43,13 +43,7 @@ pub fn of_values(book: Rulebook) -> List<Text> {
       if order[..at].has(value) { names.has(values[value].label) }
     }
 
-    if values.get(number) is some(value) {
-      prove every used: Text {
-        if depends_on(book, value.label, used) and is_worked_out(book, used) { names.has(used) }
-      }
-
-      names.push(value.label)
-    }
+    if values.get(number) is some(value) { names.push(value.label) }
   }
 
   names
