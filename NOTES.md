@@ -11,7 +11,8 @@
 1. No water appears or vanishes. Each day ends with what it began with, plus the inflow, less the
    release, and the next day begins with just that.
 2. The reservoir never holds more than its capacity, and never lets out water that it doesn't have.
-3. A rule never gives way to a lower one. A lower rule can only narrow what higher ones allow.
+3. Every limit of every rule that applies is counted. A rule never gives way to a lower one, and a
+   lower rule can only narrow what higher ones allow.
 4. A rule that can't be met gets the nearest permitted flow, and I'm told of it. I'm never told of
    a conflict for a rule that was met. Its cause is the reservoir or the earlier limit that put that
   end of the range where it is, and never a limit that narrowed nothing.
@@ -31,12 +32,14 @@
   one decides.
 - A rule that's out of reach pulls the release as near as it can. So if it moved an end of the range,
   it's the cause of a lower rule's conflict with that end, although it wasn't met itself.
+- A rule that misses several limits has a conflict for each, but is listed once under `unmet`.
 - A ramp starts from what was really released yesterday, including any overflow.
 - A negative ramp, or a negative inflow that takes more than is stored, stops the run.
 - A run that stops prints no results. `explain` still works for the days before it.
 - Every `let` and the `prefer` are worked out every day, whether or not they matter. A rule's limits
   are only worked out when it applies, and `if`, `and` and `or` skip what they don't need.
-- Products, quotients, means and lookups are rounded to 6 places, with ties going away from 0.
+- Products, quotients, means, lookups and volumes are rounded to 6 places, with ties going away
+  from 0.
 - A number with more than 6 places is refused in the rules. In the inflows it's rounded, and a note
   on standard error says how many were.
 - A comma between a number and three digits, as in `max(0,100)`, is refused, since it may be a

@@ -89,25 +89,49 @@ seasons and `season_day`, 29 February counts as the 28th.
 
 The deciding rule is the one whose limit the release sits on. After a conflict, that's the limit
 that the first conflict ran into. If it isn't a rule's, it's shown as `(full)`, `(empty)` or `(zero)`,
-and if no limit was reached, as `(preferred)`.
+and if no limit was reached, as `(preferred)`. A conflict's cause is the limit that put that end of
+the range where it is. One that narrowed nothing is never the cause.
 
 ## What's proved
 
-- **Water.** In every run that finishes, each row of inflows has its day, which begins with what the
-  last one left, and ends with exactly that plus its inflow volume less its release volume. So the
-  totals add up too. Storage stays between 0 and the capacity. Each volume is a day of its flow, to
-  within the last decimal place of each.
-- **Priority.** Given a day's limits in order, the release is a possible one, and no other possible
-  flow serves a limit better without serving a higher one worse. Of those that serve them all as
-  well, it's the nearest to the preferred flow. Rules are ranked by their priorities.
-- **Conflicts.** The conflicts found are exactly the limits that the release doesn't meet.
-- **The deciding rule** has the release as one of its own limits. If no limit decides a day, its
-  release is the preferred flow.
-- **Lookups.** A table gives each point's own value, and between points the step's value or the
-  nearest number to the straight line. A curve has a value for each of the 365 days.
+The proofs begin once the two files have been parsed, and end before anything is printed. They're
+about files that are accepted and runs that finish.
 
-The rest is only tested: reading the files, working out values and so each day's limits, refusing
-circles, which rule is named in a tie or as a conflict's cause, dates, and printing. Whole runs and
-circles are compared with slow models, and test/large.py runs every day from the year 1 to 9999. That
-takes about 5 seconds and 2 GB, and a century takes under a tenth of a second. Overflow, division by
-zero and keys outside a table are checked as it runs.
+- **Water.** Each row of inflows has its day, which begins with what the last one left, and ends with
+  exactly that plus its inflow volume less its release volume. So the totals add up too. Storage
+  stays between 0 and the capacity. Each volume is a day of its flow, to within the last decimal
+  place of each. A day that's decided by `(full)` ends exactly full, one by `(empty)` ends with
+  nothing, and one by `(zero)` releases nothing.
+- **No rule is left out.** Each day is decided from every limit of every rule whose condition holds,
+  and from no other, by priority and then in the order they're written. The `inflow`, `storage`,
+  `release` and `end_storage` that rules look at, today or earlier, are recorded as the run's own.
+  What a condition, a limit or the preferred flow comes to is only tested, and that includes ramps
+  and finding the right value for a name.
+- **Priority.** The release is a possible one, and no other possible flow serves a limit better
+  without serving a higher one worse. Of those that serve them all as well, it's the nearest to the
+  preferred flow.
+- **Conflicts** are exactly the limits that the release doesn't meet. Each one's cause is the highest
+  limit that leaves no room to move toward it, which is the reservoir's or an earlier one.
+- **The deciding rule** has the release as one of its own limits. It's the cause of the first
+  conflict, or else has the highest limit that holds back or just meets the preferred flow. A day is
+  `(preferred)` just when the preferred flow is inside every limit, with room to spare.
+- **Circles.** A file is never accepted if its values depend on each other in a circle on the same
+  day, whether through a `let`, the `prefer`, or any condition or limit of any rule. That a file
+  with no circle is accepted, and that a refusal names a real circle, are only tested.
+- **Lookups.** A table gives each point's own value, and between points the step's value or the
+  nearest number to the straight line. A step table's last value holds from there up, and any other
+  key outside a table has no value. A curve has a value for each of the 365 days, but which value
+  is only tested.
+
+## What's only tested
+
+- Reading the two files, working out values, dates and printing, and that a valid run does finish.
+- Slow models are compared with the program on generated input. src/model.tests has one for all
+  that `run`, `run --csv` and `explain` print, and two for circles. src/formula.tests has one for
+  expressions, apart from tables, curves and seasons, which have examples.
+- test/large.py compares 400 years of dates with Python's, and runs very large rules files and every
+  day from the year 1 to 9999. That last run takes about 5 seconds and 2 GB, and a century takes
+  under a tenth of a second.
+
+Overflow, division by zero, negative ramps and keys outside a table are checked as it runs, and so
+is that no value is used before it has been worked out.
