@@ -14,8 +14,8 @@
 3. Every limit of every rule that applies is counted. A rule never gives way to a lower one, and a
    lower rule can only narrow what higher ones allow.
 4. A rule that can't be met gets the nearest permitted flow, and I'm told of it. I'm never told of
-   a conflict for a rule that was met. Its cause is the reservoir or the earlier limit that put that
-  end of the range where it is, and never a limit that narrowed nothing.
+   a conflict for a rule that was met. A conflict's cause is the reservoir or the earlier limit that
+   put that end of the range where it is, and never a limit that narrowed nothing.
 5. The rule that's shown as deciding a day is one whose own limit is that day's release.
    `(preferred)` is shown just when no limit was reached.
 6. Values that depend on each other in a circle are refused before the run, unless the circle goes
