@@ -176,6 +176,16 @@ test "a mistake on the first line is pointed at" with scenarios {
   })
 }
 
+test "rules aren't lost in a comment when the lines end with CR alone" with scenarios {
+  with_tool(() => {
+    write_file("rules", "# Fish\rrule fish priority 1 \{ at least 10 }\n{site}")
+    result = run_command(each("check rules", "run rules flows"))
+    expect result.exit_code == 1 and result.stdout == ""
+    expect result.stderr.lines()[0]
+      == "sluice: rules:1:7: this line break would hide what follows it in the comment; end lines with LF or CR LF"
+  })
+}
+
 test "a run that stops names the day, and prints no results" with scenarios {
   with_tool(() => {
     write_file("rules", site + "prefer 1 / (3 - day)")
