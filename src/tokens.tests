@@ -21,3 +21,38 @@ test "what isn't a token is refused" {
   expect refusal("0.0000001") == "0: '0.0000001' has more than 6 decimal places"
   expect refusal("max(1,500, x)") == "4: write thousands as 1_500, or put a space after the comma"
 }
+
+// Unicode's mandatory line breaks. Some editor starts a new line at each of them.
+table Ending          | text: Str {
+  lf                  | "\n"
+  cr_lf               | "\r\n"
+  cr                  | "\r"
+  vertical_tab        | "\u{b}"
+  form_feed           | "\u{c}"
+  next_line           | "\u{85}"
+  line_separator      | "\u{2028}"
+  paragraph_separator | "\u{2029}"
+}
+
+data Line { has_word: Bool, comment: Text?, ending: Ending }
+
+fn on_one_line(take text: Text) -> Text {
+  for ending in Ending.all { text = text.replace(ending.text, "") }
+  text
+}
+
+test "no word outside a comment is lost, however the lines end" (lines: List<Line>) {
+  var text = "", words = ""
+  for i, line in lines {
+    if line.has_word {
+      text.add("w{i} ")
+      words.add("w{i}|")
+    }
+
+    if line.comment is some(comment) { text.add("#{on_one_line(comment)}") }
+    text.add(line.ending.text)
+  }
+
+  is_ordinary = lines.all(line => line.ending is :lf | :cr_lf)
+  if is_ordinary or refusal(text) == "accepted" { expect texts(text) == words }
+}
