@@ -44,6 +44,8 @@
   on standard error says how many were.
 - A comma between a number and three digits, as in `max(0,100)`, is refused, since it may be a
   thousands separator. A space after the comma mends it.
+- A comment ends at LF or CR LF. One with text after any other line break, such as CR alone, is
+  refused, since that text may be a rule.
 - `feb 29` can't be written in a curve or a season.
 - An expression can nest 1,000 levels deep.
 - The inflows' column names ignore case and surrounding spaces, and other columns are ignored.

@@ -19,8 +19,13 @@ const symbols: List<Text> =
   `<= >= == != < > = + - * / ( ) [ ] { } , : ..`.words().map(word => Text(word))
 
 pub fn split(text: Str) -> Tokens {
-  var input = scan.new(text, scan.Comments { line: "#" }), list = List<Token>()
+  var input = scan.new(text), list = List<Token>()
   while input.skip_to_token() is some(first) {
+    if first == '#' {
+      skip_comment(edit input)
+      continue
+    }
+
     at = input.offset()
     kind: Kind = if first.is_digit() {
       :number(scan_number(edit input))
@@ -36,6 +41,21 @@ pub fn split(text: Str) -> Tokens {
 
   list.push(Token { kind: :end, text: "", at: text.trim_end().size })
   Tokens { list }
+}
+
+// Editors disagree on where a line ends, unless it's at an LF. So what follows any other line break
+// may be meant as a rule or as more of the comment, and is refused.
+fn skip_comment(edit input: scan.Scanner) {
+  _ = input.eat_chars_while(c => not is_line_break(c))
+  at = input.offset()
+  if input.eat_until('\n').chars.any(c => not (c.is_space() or is_line_break(c))) {
+    message = "this line break would hide what follows it in the comment"
+    fail Mistake { at, message: "{message}; end lines with LF or CR LF" }
+  }
+}
+
+fn is_line_break(c: Char) -> Bool {
+  c is '\n' | '\r' | '\u{b}' | '\u{c}' | '\u{85}' | '\u{2028}' | '\u{2029}'
 }
 
 fn scan_symbol(edit input: scan.Scanner) {

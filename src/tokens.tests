@@ -11,6 +11,11 @@ test "space and comments separate tokens" {
   expect texts("") == ""
 }
 
+test "a comment may end the file, or have stray line breaks that hide nothing" {
+  expect texts("a # why") == "a|"
+  expect texts("a # why{each("\r\r", "\u{c} ", "\u{2028}")}\nb") == "a|b|"
+}
+
 test "a number may have separators or an exponent" {
   expect split(each("1_500", "1500.0", "1.5e3", "15000e-1")).peek().kind == :number(1500)
 }
