@@ -31,6 +31,11 @@ test "long fractions are rounded, and counted" {
   expect inflows.rows[0].inflow == 12.3 and inflows.rounded_count == 1
 }
 
+test "an exponent may have four digits, as some programs write it" {
+  inflows = read("date,inflow\n2027-01-01,1.50000000000000E+0003\n")
+  expect inflows.rows[0].inflow == 1500 and inflows.rounded_count == 0
+}
+
 test "a day that's skipped, repeated or out of order is refused" {
   date = each("2027-01-04", "2027-01-02", "2027-01-01")
   expect refusal("date,inflow\n2027-01-02,1\n{date},1\n")
