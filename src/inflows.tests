@@ -36,6 +36,26 @@ test "an exponent may have four digits, as some programs write it" {
   expect inflows.rows[0].inflow == 1500 and inflows.rounded_count == 0
 }
 
+type Zeros = Int where 0 <= it <= 1200
+
+// Each zero that's added to the digits is made up for in the exponent.
+test "a number that can be held is read exactly, however it's spelled" (
+  value: Number,
+  leading: Zeros,
+  trailing: Zeros,
+  exponent_width: Zeros,
+) {
+  sign = if value < 0 { "-" } else { each("", "+") }
+  digits = "{"0".repeat(leading)}{i128(value.units).abs()}{"0".repeat(trailing)}"
+  point = each(0, digits.size / 2, digits.size)
+  power = digits.size - point - trailing - 6
+  exponent = "{if power < 0 { "-" } else { "+" }}{power.abs().zero_pad(exponent_width)}"
+  cell = "{sign}{digits[..point]}.{digits[point..]}{each("e", "E")}{exponent}"
+  inflows = read("date,inflow\n2027-01-01,{cell}")
+  expect inflows.rows[0].inflow == value and inflows.rounded_count == 0
+  expect number.read(cell) == value
+}
+
 test "a day that's skipped, repeated or out of order is refused" {
   date = each("2027-01-04", "2027-01-02", "2027-01-01")
   expect refusal("date,inflow\n2027-01-02,1\n{date},1\n")
