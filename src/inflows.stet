@@ -78,8 +78,12 @@ fn read_date(reader: csv.Reader, column: Int, previous: Date?) -> Date {
 fn read_number(reader: csv.Reader, column: Int, name: Str, edit rounded_count: Size) -> Number {
   cell = reader.row[column].trim()
   if cell.is_empty() { fail bad_line(reader, "the {name} is missing") }
-  if Number.read(cell) is some(exact) { return exact }
-
-  rounded_count += 1
-  number.read_rounded(cell) catch e { fail bad_line(reader, "the {name} '{cell}' {e.message}") }
+  {
+    number.read(cell) catch :too_precise {
+      rounded_count += 1
+      number.read_rounded(cell)
+    }
+  } catch e {
+    fail bad_line(reader, "the {name} '{cell}' {e.message}")
+  }
 }

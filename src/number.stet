@@ -19,8 +19,12 @@ pub fn read(text: Str) -> Number {
   if Number.read(text) is some(exact) { return exact }
 
   written = decimal.split(text) else fail Unreadable.not_a_number
-  (_, last_digit_power) = written.significant()
-  fail if last_digit_power < -places { Unreadable.too_precise } else { Unreadable.too_large }
+  (digits, last_digit_power) = written.significant()
+  if last_digit_power < -places { fail Unreadable.too_precise }
+
+  // `Number.read` also turns down a long exponent, so only the shortest spelling shows the size.
+  sign = if written.is_negative { "-" } else { "" }
+  Number.read("{sign}0{digits}e{last_digit_power}") else fail Unreadable.too_large
 }
 
 // Reads a number to the nearest one that can be held. A tie goes away from 0.

@@ -6,7 +6,7 @@ test "a number is read exactly" {
 test "a number that can't be held exactly is refused, with the reason" {
   expect read(each("", "ten", "1,000", "NaN", "1.2.3")) fails :not_a_number
   expect read("0.0000001") fails :too_precise
-  expect read(each("10000000000000", "-1e40")) fails :too_large
+  expect read(each("10000000000000", "-1e40", "1e0013", "1e1000")) fails :too_large
 }
 
 test "a long fraction can be rounded instead" {
