@@ -5,6 +5,7 @@ import datetime
 import os
 import pathlib
 import random
+import resource
 import subprocess
 from decimal import Decimal
 
@@ -73,6 +74,24 @@ def check_the_whole_calendar():
     assert start == 84 and inflow > 0 and start + inflow - release == end, account
 
 
+def seconds_to_run(flow):
+    """Counts processor time, which a busy machine doesn't change much."""
+    pathlib.Path("span.rules").write_text(
+        "reservoir { capacity = 120  start_storage = 84  volume_per_flow = 0.0864 }"
+        f"before inflow = 18  prefer {flow}"
+    )
+    start = resource.getrusage(resource.RUSAGE_CHILDREN).ru_utime
+    sluice("run", "span.rules", "millennium.csv", "--csv")
+    return resource.getrusage(resource.RUSAGE_CHILDREN).ru_utime - start
+
+
+def check_that_long_spans_are_quick():
+    write_inflows("millennium.csv", 365_242)
+    usual = seconds_to_run("inflow[-1]")
+    seconds = seconds_to_run("mean(inflow[-1e6..0])")
+    assert seconds < 5 * usual, f"it took {seconds:.1f} s, and {usual:.1f} s without the span"
+
+
 def check_a_large_rules_file():
     lines = ["reservoir { capacity = 1e9  start_storage = 1e8  volume_per_flow = 1 }"]
     lines += [f"let v{n} = v{n + 1} + 1" for n in range(100_000)] + ["let v100000 = 0"]
@@ -105,5 +124,6 @@ check_each_day_of_a_century("drain.rules", {"(full)", "(empty)", "mill"})
 check_each_day_of_a_century(EXAMPLE, {"(full)", "fish", "town"})
 check_the_dates_of_four_centuries()
 check_the_whole_calendar()
+check_that_long_spans_are_quick()
 check_a_large_rules_file()
 check_a_rule_with_many_limits()
