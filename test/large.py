@@ -88,8 +88,11 @@ def seconds_to_run(flow):
 def check_that_long_spans_are_quick():
     write_inflows("millennium.csv", 365_242)
     usual = seconds_to_run("inflow[-1]")
-    seconds = seconds_to_run("mean(inflow[-1e6..0])")
-    assert seconds < 5 * usual, f"it took {seconds:.1f} s, and {usual:.1f} s without the span"
+    for function in ["min", "max", "sum", "mean"]:
+        for days in ["-1e6..0", "-1e6..-1000", "-100_000..-1"]:
+            flow = f"{function}(inflow[{days}])"
+            seconds = seconds_to_run(flow)
+            assert seconds < 5 * usual, f"{flow} took {seconds:.1f} s, against {usual:.1f} s"
 
 
 def check_a_large_rules_file():
