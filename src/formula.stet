@@ -4,6 +4,7 @@ import ./history { History, Slot }
 import ./lookup { Table }
 import ./number { Number }
 import ./season
+import ./series { Aggregate }
 import ./tokens { Mistake }
 
 // A condition is worked out as 1 or 0. `at` is where to point in the rules file if that fails.
@@ -39,12 +40,15 @@ pub fn Formula.value(self, history: History) -> Number {
     } else {
       no.value(history)
     }
-    :call(function, arguments, at) =>
-      function.apply(arguments.map(argument => argument.value(history))) else fail too_large(at)
+    :call(function, arguments, at) => {
+      var all = Aggregate {}
+      for argument in arguments { all = all.plus(Aggregate.of(argument.value(history))) }
+      function.apply(all) else fail too_large(at)
+    }
     :over_span(function, slot, span, before, at) => {
       known = history.span(slot, span.oldest, span.newest)
-      before_count = span.oldest - span.newest + 1 - known.size
-      function.apply(known, before, before_count) else fail too_large(at)
+      before_count = span.oldest - span.newest + 1 - known.count
+      function.apply(known.plus(Aggregate.of(before, before_count))) else fail too_large(at)
     }
     :lookup(table, key, at) => look_up(table, key.value(history), at)
     :during(first, last, day) => from_truth(season.includes(first, last, history.today(day)))
@@ -100,21 +104,15 @@ fn Step.apply(self, left: Number, history: History) -> Number {
   }
 }
 
-// Applies a function to some numbers and `repeats` copies of one more, which aren't listed since a
-// span may reach any distance before the first day. Returns none if the result is too large.
-fn Function.apply(self, numbers: [Number], repeated: Number = 0, repeats: Size = 0) -> Number? {
-  require numbers.size + repeats > 0
+// Returns none if the result is too large.
+fn Function.apply(self, numbers: Aggregate) -> Number? {
+  require numbers.count > 0
 
-  one_of_them = if repeats > 0 { repeated } else { numbers[0] }
   match self {
-    :min => min(numbers.min() else one_of_them, one_of_them)
-    :max => max(numbers.max() else one_of_them, one_of_them)
-    :sum => Number.units(try Int.of(total(numbers, repeated, repeats)))
-    :mean => number.quotient(total(numbers, repeated, repeats), numbers.size + repeats)
-    :abs => if one_of_them < 0 { Number(0).checked_sub(one_of_them) } else { one_of_them }
+    :min => numbers.least
+    :max => numbers.most
+    :sum => Number.units(try Int.of(numbers.total))
+    :mean => number.quotient(numbers.total, numbers.count)
+    :abs => Number.units(try Int.of(numbers.total.abs()))  // It takes just one number.
   }
-}
-
-fn total(numbers: [Number], repeated: Number, repeats: Size) -> i128 {
-  numbers.sum(value => i128(value.units)) + i128(repeated.units) * repeats
 }

@@ -1,28 +1,32 @@
 // Each named value on each day of the run so far.
 import ./number { Number }
+import ./series { Series, Aggregate }
 
 // A named value's position among all of them.
 pub type Slot = Size
 
-pub type History { series: List<List<Number>>, pub readonly day: Size = 0 }
+pub type History { series: List<Series>, pub readonly day: Size = 0 }
 
 // Whether this was recorded as a value on a day.
 pub spec fn History.has(self, slot: Slot, day: Int, value: Number) -> Bool {
-  slot < @series.size and 0 <= day < @series[slot].size and @series[slot][day] == value
+  slot < @series.size
+    and 0 <= day < @series[slot].values.size
+    and @series[slot].values[day] == value
 }
 
 // Whether all that an earlier history held is still here, unchanged.
 pub spec fn History.extends(self, earlier: History) -> Bool {
-  @series.size == earlier.series.size
-    and every slot in 0..@series.size { earlier.series[slot].is_prefix_of(@series[slot]) }
+  @series.size == earlier.series.size and every slot in 0..@series.size {
+    earlier.series[slot].values.is_prefix_of(@series[slot].values)
+  }
 }
 
 pub fn History.new(slot_count: Size) -> History {
-  History { series: List.filled(slot_count, List<Number>()) }
+  History { series: List.filled(slot_count, Series.new()) }
 }
 
 pub fn History.record(edit self, slot: Slot, value: Number) {
-  require @series[slot].size == @day
+  require @series[slot].values.size == @day
   claim @has(slot, @day, value) and @extends(old self)
 
   @series[slot].push(value)
@@ -30,19 +34,19 @@ pub fn History.record(edit self, slot: Slot, value: Number) {
 
 // Asking for a value that hasn't been recorded yet is a bug, and panics. It never gives a stale
 // one.
-pub fn History.today(self, slot: Slot) -> Number { @series[slot][@day] }
+pub fn History.today(self, slot: Slot) -> Number { @series[slot].values[@day] }
 
 // Returns none for a day before the first.
 pub fn History.earlier(self, slot: Slot, days: Size) -> Number? {
-  if days > @day { none } else { @series[slot][@day - days] }
+  if days > @day { none } else { @series[slot].values[@day - days] }
 }
 
-// Returns the values from `oldest` to `newest` days ago, leaving out any days before the first.
-pub fn History.span(self, slot: Slot, oldest: Size, newest: Size) -> [Number] {
-  @series[slot][max(@day - oldest, 0)..max(@day - newest + 1, 0)]
+// Sums up the values from `oldest` to `newest` days ago, leaving out any days before the first.
+pub fn History.span(self, slot: Slot, oldest: Size, newest: Size) -> Aggregate {
+  @series[slot].aggregate(max(@day - oldest, 0), max(@day - newest + 1, 0))
 }
 
 // The first day is day 0.
-pub fn History.on_day(self, slot: Slot, day: Size) -> Number { @series[slot][day] }
+pub fn History.on_day(self, slot: Slot, day: Size) -> Number { @series[slot].values[day] }
 
 pub fn History.next_day(edit self) { @day += 1 }
