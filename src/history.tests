@@ -1,0 +1,66 @@
+// Checks that each name gives its own value from the right day, all the way to what's printed.
+import time { Date }
+import ./inflows { Row }
+import ./plan
+import ./report
+import ./sheet
+import ./simulation
+
+const day_count = 90
+const input_count = 6
+
+type Column = Int where 0 <= it < input_count
+type Ago = Int where 1 <= it <= 100
+
+// No two of these are the same, and they both rise and fall.
+fn input_on(column: Int, day: Int) -> Int {
+  if day < 0 { -column } else { 1000 * (column + 1) + day * 37 % 101 }
+}
+
+// Returns the column for `answer`, which has to be the same in the CSV and in the table.
+fn shown(statements: Str) -> List<Text> {
+  var text = Text(`reservoir { capacity = 1  start_storage = 0  volume_per_flow = 1 }`)
+  for n in 0..input_count { text.add(" input x{n}  before x{n} = {input_on(n, -1)}") }
+
+  compiled = plan.compile("{text} {statements}")
+  rows = List.filled_by(day_count, day => Row {
+    date: Date { year: 2027, month: 1, day: 1 }.plus_days(day) else panic("a run is short"),
+    inflow: 0,
+    inputs: List.filled_by(input_count, column => Number(input_on(column, day))),
+  })
+
+  run = simulation.run(compiled, rows)
+  sheet_lines = sheet.text(compiled, run, ["x0", "answer"])
+  table_lines = report.text(compiled, run, ["x0", "answer"], 0)
+  cells = sheet_lines.lines()[1..].map(line => Text(line.split(',').list()[10]))
+  expect table_lines.lines()[1..day_count + 1].map(line => Text(line.words().list()[5])) == cells
+  cells
+}
+
+test "a look back gives that input's value on that day" (column: Column, ago: Ago) {
+  expect shown("let answer = x{column}[-{ago}]")
+    == List.filled_by(day_count, day => "{input_on(column, day - ago)}")
+}
+
+test "a span has each of its days once, and so does a list of them" (
+  column: Column,
+  newest: Ago,
+  length: Ago,
+) {
+  agos = List.filled_by(length, more => newest + more)
+  arguments = each(
+    "x{column}[-{newest + length - 1}..-{newest}]",
+    agos.map(ago => "x{column}[-{ago}]").join(", "),
+  )
+  days = List.filled_by(day_count, day => agos.map(ago => input_on(column, day - ago)))
+  expect shown("let answer = sum({arguments})") == days.map(values => "{values.sum()}")
+  expect shown("let answer = min({arguments})") == days.map(values => "{values.min() else 0}")
+  expect shown("let answer = max({arguments})") == days.map(values => "{values.max() else 0}")
+}
+
+test "a condition's 'before' is used until there's a day to look back on" (before: Bool, ago: Ago) {
+  expect shown("let high = x0 > 1050  before high = {before}  let answer = high[-{ago}]")
+    == List.filled_by(day_count, day => {
+      "{if day < ago { before } else { input_on(0, day - ago) > 1050 }}"
+    })
+}
