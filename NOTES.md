@@ -3,9 +3,14 @@
 ## Open questions
 - **What happens when the reservoir would overflow?** The spec says only that all water is
   accounted for. The overflow is counted in the day's release, above every rule, so a rule that
-  caps the release is reported as a conflict. There's no separate spillway.
+  caps the release is reported as a conflict. There's no separate spillway. So a `ramp down`
+  starts from the overflow too, and after a one-day flood it can draw the reservoir far down.
 - **May two rules share a priority?** The spec doesn't say who would win, so it's refused.
 - **Is a conflict a failure?** It's reported with its day, and the run still succeeds.
+- **Should `mean(inflow[-7])` be refused?** It's taken as the mean of one number, a week ago's,
+  although its writer may have meant `mean(inflow[-7..-1])`. The same goes for `min`, `max` and `sum`.
+- **Should `--show` refuse a name that the CSV already has?** With `let release_volume = …`, it adds a
+  second column of that name, and a program that reads the file may take either.
 
 ## Rules that must always hold
 1. No water appears or vanishes. Each day ends with what it began with, plus the inflow, less the
@@ -40,6 +45,8 @@
   are only worked out when it applies, and `if`, `and` and `or` skip what they don't need.
 - Products, quotients, means, lookups and volumes are rounded to 6 places, with ties going away
   from 0.
+- On a day that just fills or empties the reservoir, the release's volume makes that exact. It can be
+  off by a day of 0.000001 of flow, so a release of 0 may have a trace of volume, with no conflict.
 - A number with more than 6 places is refused in the rules. In the inflows it's rounded, and a note
   on standard error says how many were.
 - A comma between a number and three digits, as in `max(0,100)`, is refused, since it may be a
@@ -47,6 +54,7 @@
 - A comment ends at LF or CR LF. One with text after any other line break, such as CR alone, is
   refused, since that text may be a rule.
 - `feb 29` can't be written in a curve or a season.
-- An expression can nest 1,000 levels deep.
+- An expression can have 1,000 levels. It's the first itself, and each bracket, argument, part of an
+  `if` and operand after an operator is one deeper.
 - The inflows' column names ignore case and surrounding spaces, and other columns are ignored.
 - Both files have to be UTF-8, and may begin with a byte-order mark.

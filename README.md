@@ -21,7 +21,8 @@ the water account. The table is rounded, and `--csv` has every number exactly, w
 
 `explain` shows one day's values and how each rule narrowed the range. `check` only reads the rules.
 The exit code is 0 even if there are conflicts, 1 for a mistake in a file or a day that can't be
-worked out, 2 for a wrong command line or an unreadable file, and 3 if output was lost.
+worked out, 2 for a wrong command line or an unreadable file, and 3 if output was lost. A closed
+pipe, as with `| head`, ends it quietly with 141.
 
 ## The inflows
 
@@ -101,7 +102,7 @@ about files that are accepted and runs that finish.
   exactly that plus its inflow volume less its release volume. So the totals add up too. Storage
   stays between 0 and the capacity. Each volume is a day of its flow, to within the last decimal
   place of each. A day that's decided by `(full)` ends exactly full, one by `(empty)` ends with
-  nothing, and one by `(zero)` releases nothing.
+  nothing, and one by `(zero)` has a release of 0 as a flow, though its volume may be a trace more.
 - **No rule is left out.** Each day is decided from every limit of every rule whose condition holds,
   and from no other, by priority and then in the order they're written. The `inflow`, `storage`,
   `release` and `end_storage` that rules look at, today or earlier, are recorded as the run's own.
@@ -122,16 +123,20 @@ about files that are accepted and runs that finish.
   nearest number to the straight line. A step table's last value holds from there up, and any other
   key outside a table has no value. A curve has a value for each of the 365 days, but which value
   is only tested.
+- **Spans.** The count, total, least and most of any run of recorded days are those of the days
+  themselves, although they're pieced together from saved ones. Which days a span covers, and the
+  days before the first, are only tested.
 
 ## What's only tested
 
 - Reading the two files, working out values, dates and printing, and that a valid run does finish.
 - Slow models are compared with the program on generated input. src/model.tests has one for all
   that `run`, `run --csv` and `explain` print, and two for circles. src/formula.tests has one for
-  expressions, apart from tables, curves and seasons, which have examples.
+  expressions, src/season.tests for tables, curves and seasons, and src/history.tests for inputs,
+  earlier days and `--show`.
 - test/large.py compares 400 years of dates with Python's, and runs very large rules files and every
-  day from the year 1 to 9999. That last run takes about 5 seconds and 2 GB, and a century takes
-  under a tenth of a second.
+  day from the year 1 to 9999. That last run takes about 6 seconds and 2.5 GB, and a century takes
+  about a tenth of a second. It also checks that long spans don't slow a run much.
 
 Overflow, division by zero, negative ramps and keys outside a table are checked as it runs, and so
 is that no value is used before it has been worked out.

@@ -54,6 +54,11 @@ test "endless nesting is refused" {
   expect parsed(each("(", "-", "not ", "if ", "f(").repeat(5000)).ends_with("nested too deeply")
 }
 
+test "an expression has up to 1,000 levels, counting itself" {
+  expect parsed("(".repeat(999) + "1" + ")".repeat(999)) == "1"
+  expect parsed("(".repeat(1000) + "1" + ")".repeat(1000)).ends_with("nested too deeply")
+}
+
 test "only earlier days can be named" {
   expect parsed("a[-7] - 1") == "(a[-7] - 1)"
   expect parsed("a[1]") == "2: expected an earlier day, as in a[-1], but found '1'"

@@ -17,6 +17,13 @@ test "a volume is rounded to the nearest number, and a tie goes away from 0" {
   expect tenth.settle(1, -0.000005, 0).inflow == -0.000001
 }
 
+test "an overflow of less than a flow's last place has a volume, although the release is 0" {
+  lake = Reservoir { capacity: 1_000_000, volume_per_flow: 86_400 }
+  expect lake.possible_releases(136_000.05, 10).low == Limit { flow: 0, source: :zero }
+  expect lake.settle(136_000.05, 10, 0)
+    == Account { start: 136_000.05, inflow: 864_000, release: 0.05, end: 1_000_000 }
+}
+
 test "a negative inflow is a loss, but can't take more than there is" {
   expect plain.settle(10, -5, 0) == Account { start: 10, inflow: -10, release: 0, end: 0 }
   expect plain.possible_releases(10, -5.000001) fails :overdrawn
