@@ -65,6 +65,7 @@ pub fn Series.aggregate(self, start: Size, end: Size) -> Aggregate {
 
   var all = Aggregate {}, at = end
   while at > start {
+    // It works back from the end, and has summed up all the days that it has passed.
     invariant start <= at <= end and all.is_of(@values[at..end])
 
     part = @last_part(start, at)
