@@ -1,16 +1,10 @@
 # Notes
 
 ## Open questions
-- **What happens when the reservoir would overflow?** The spec says only that all water is
-  accounted for. The overflow is counted in the day's release, above every rule, so a rule that
-  caps the release is reported as a conflict. There's no separate spillway. So a `ramp down`
-  starts from the overflow too, and after a one-day flood it can draw the reservoir far down.
-- **May two rules share a priority?** The spec doesn't say who would win, so it's refused.
-- **Is a conflict a failure?** It's reported with its day, and the run still succeeds.
-- **Should `mean(inflow[-7])` be refused?** It's taken as the mean of one number, a week ago's,
-  although its writer may have meant `mean(inflow[-7..-1])`. The same goes for `min`, `max` and `sum`.
-- **Should `--show` refuse a name that the CSV already has?** With `let release_volume = …`, it adds a
-  second column of that name, and a program that reads the file may take either.
+- **Should an impossible `before spill` be refused?** A day's spill is never negative or more than its
+  release, but `before spill` is taken as it's written, like every other `before`. So a negative one
+  raises what `ramp down` asks for on the first day, and one above `before release` makes it ask for
+  less than 0.
 
 ## Rules that must always hold
 1. No water appears or vanishes. Each day ends with what it began with, plus the inflow, less the
@@ -27,8 +21,12 @@
    through an earlier day.
 7. Every number is mine. If one is missing or can't be worked out, the run stops and says where,
    and doesn't guess.
+8. A day's spill is never negative or more than its release, and it's 0 on any day that `(full)`
+   didn't decide.
+9. Water that only spilled never raises what `ramp down` asks for the next day.
 
 ## Other rules
+- Two rules can't share a priority.
 - A rule's limits apply in the order they're written. If they contradict each other, the earlier one
   wins, and the later one is reported as a conflict.
 - Of several rules with the same limit on the same side, the highest is the deciding one. The
@@ -38,7 +36,15 @@
 - A rule that's out of reach pulls the release as near as it can. So if it moved an end of the range,
   it's the cause of a lower rule's conflict with that end, although it wasn't met itself.
 - A rule that misses several limits has a conflict for each, but is listed once under `unmet`.
-- A ramp starts from what was really released yesterday, including any overflow.
+- Overflow is part of the release. Limits, conflicts, the deciding rule, the water account and
+  `release[-1]` all go by the whole release.
+- `spill` is the release, less what the same limits and preferred flow would have given had the range
+  begun at 0. It's built in, and like `release` it depends on the rules.
+- `ramp up` starts from yesterday's whole release, and `ramp down` from that less yesterday's spill.
+  A ramp doesn't need `before spill`, but a look back at `spill` does.
+- `explain` lists `spill` just after `end_storage`, on days when it isn't 0.
+- `min`, `max`, `sum` and `mean` need a span, which may be of one day, or two or more numbers.
+- With `--csv`, a `--show` with exactly the name of another column is refused, with exit code 2.
 - A negative ramp, or a negative inflow that takes more than is stored, stops the run.
 - A run that stops prints no results. `explain` still works for the days before it.
 - Every `let` and the `prefer` are worked out every day, whether or not they matter. A rule's limits
