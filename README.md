@@ -67,9 +67,10 @@ Statements may come in any order, line breaks don't matter, and `#` begins a com
 |-|-|
 | `1_500`, `0.25`, `1e6` | Numbers have 6 decimal places, and go up to about 9 trillion. |
 | `+ - * /`, `< <= == != >= >`, `and or not`, `true false`, `if C then A else B` | As usual. |
-| `min(…)`, `max(…)`, `sum(…)`, `mean(…)`, `abs(X)` | Functions of numbers. |
+| `min(…)`, `max(…)`, `sum(…)`, `mean(…)` | Functions of two or more numbers, or of a span of days. One number, as in `mean(inflow[-7])`, is refused. |
+| `abs(X)` | X without its sign. |
 | `NAME[-1]` | Its value yesterday, and `[-7]` a week ago. |
-| `mean(NAME[-6..0])` | Its mean from six days ago to today. Also for `min`, `max` and `sum`. |
+| `mean(NAME[-6..0])` | Its mean over a span, from six days ago to today. Also for `min`, `max` and `sum`. `[-1..-1]` is a span of one day. |
 | `during nov 1 to feb 28` | Whether today is in that season, including both ends. |
 | `inflow`, `release` | Today's flows. |
 | `storage`, `end_storage` | The volume at the start of today, and at its end. |

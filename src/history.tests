@@ -5,6 +5,7 @@ import ./plan
 import ./report
 import ./sheet
 import ./simulation
+import ./tokens { Mistake }
 
 const day_count = 90
 const input_count = 6
@@ -48,10 +49,22 @@ test "a span has each of its days once, and so does a list of them" (
   length: Ago,
 ) {
   agos = List.filled_by(length, more => newest + more)
-  arguments = each(
-    "x{column}[-{newest + length - 1}..-{newest}]",
-    agos.map(ago => "x{column}[-{ago}]").join(", "),
-  )
+  is_span = each(true, false)
+  arguments = if is_span {
+    "x{column}[-{newest + length - 1}..-{newest}]"
+  } else {
+    agos.map(ago => "x{column}[-{ago}]").join(", ")
+  }
+
+  if length == 1 and not is_span {
+    expect shown("let answer = sum({arguments})") fails Mistake {
+      message: "'sum' needs a span, such as inflow[-7..-1], or two or more numbers",
+      ..,
+    }
+
+    return
+  }
+
   days = List.filled_by(day_count, day => agos.map(ago => input_on(column, day - ago)))
   expect shown("let answer = sum({arguments})") == days.map(values => "{values.sum()}")
   expect shown("let answer = min({arguments})") == days.map(values => "{values.min() else 0}")

@@ -168,6 +168,19 @@ test "a mistake in the rules is pointed at" with scenarios {
   })
 }
 
+test "a mean of one day's value is refused" with scenarios {
+  message = """
+    rules:3:8: 'mean' needs a span, such as inflow[-7..-1], or two or more numbers
+      prefer mean(inflow[-7])
+             ^
+    """
+  with_tool(() => {
+    write_file("rules", site + "before inflow = 10\nprefer mean(inflow[-7])\n")
+    expect run_command(each("check rules", "run rules flows", "explain rules flows 2027-01-01"))
+      == refused(message)
+  })
+}
+
 test "a mistake on the first line is pointed at" with scenarios {
   with_tool(() => {
     write_file("rules", "prefer rain\n{site}")

@@ -118,6 +118,25 @@ test "a span that includes today isn't a delay" {
   expect refusal("let a = mean(a[-2..-1]) before a = 0") == "accepted"
 }
 
+test "a function of several numbers isn't given just one, wherever it's written" {
+  function = each("min", "max", "sum", "mean")
+  call = "{function}( {each("inflow[-7]", "inflow", "3", "(1 + 2)", "max(inflow[-7..-1])")})"
+  statement = each(
+    "prefer {call}",
+    "let unused = if true then 1 else {call}",
+    "rule r priority 1 \{ when {call} > 1  at most 1 }",
+    "rule r priority 1 \{ at most max(1, {call}) }",
+  )
+  expect refusal("before inflow = 1  {statement}")
+    == "{function}(: '{function}' needs a span, such as inflow[-7..-1], or two or more numbers"
+}
+
+test "a span of one day is enough for a function, and so are two numbers" {
+  arguments = each("inflow[-1..-1]", "(inflow[-7..-7])", "inflow[-7], 1")
+  expect refusal("before inflow = 1  prefer {each("min", "max", "sum", "mean")}({arguments})")
+    == "accepted"
+}
+
 test "a span is of numbers, and goes by itself inside a function" {
   expect refusal(
     "before day = 0 prefer {each("day[-2..0]", "abs( day[-2..0])", "max(1, day[-2..0])")}"

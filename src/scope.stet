@@ -185,7 +185,13 @@ fn Scope.compile_call(self, name: Name, arguments: [Expression]) -> Formula {
     return :call(:abs, [@compile_only_argument(name, arguments)], name.at)
   }
 
-  if arguments is [only] and only.form is :span(value, span) {
+  if arguments is [only] {
+    // One number would be its own answer, so `mean(inflow[-7])` is surely a slip for a span.
+    :span(value, span) = only.form else fail Mistake {
+      at: name.at,
+      message: "'{name.text}' needs a span, such as inflow[-7..-1], or two or more numbers",
+    }
+
     before = @before(value)
     check_type(:number, @value(value).known_type(), value.at)
     return :over_span(function, @value(value).slot, span, before, name.at)
