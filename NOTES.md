@@ -43,7 +43,6 @@
 - `ramp up` starts from yesterday's whole release, and `ramp down` from that less yesterday's spill.
   A ramp doesn't need `before spill`, but a look back at `spill` does.
 - `explain` lists `spill` just after `end_storage`, on days when it isn't 0.
-- With `--csv`, a `--show` with exactly the name of another column is refused, with exit code 2.
 - A negative ramp, or a negative inflow that takes more than is stored, stops the run.
 - A run that stops prints no results. `explain` still works for the days before it.
 - Every `let` and the `prefer` are worked out every day, whether or not they matter. A rule's limits

@@ -19,6 +19,9 @@ the water account. The table is rounded, and `--csv` has every number exactly, w
     2027-04-06  240.00    65.00       105.60  town
     2027-04-07  285.00   118.31       120.00  (full)       town, riverbanks
 
+`--show` adds a column for a named value. With `--csv`, it's refused if the name is exactly that of
+another column, whether a standard one or an earlier `--show`.
+
 `explain` shows one day's values and how each rule narrowed the range. `check` only reads the rules.
 The exit code is 0 even if there are conflicts, 1 for a mistake in a file or a day that can't be
 worked out, 2 for a wrong command line or an unreadable file, and 3 if output was lost. A closed

@@ -79,6 +79,10 @@ fn run(rules_file: cli.File, inflows_file: cli.File, options: RunOptions) -> Tex
     fail Failure { cause: :usage, message: "--show: there's no value named '{unknown}'" }
   }
 
+  if options.csv and sheet.repeated_column(options.show) is some(name) {
+    fail Failure { cause: :usage, message: "--show: the CSV already has a column named '{name}'" }
+  }
+
   result = simulate_days(rules, compiled, read_inflows(read(inflows_file), compiled).rows)
   if options.csv { return sheet.text(compiled, result, options.show) }
   report.text(compiled, result, options.show, options.places)

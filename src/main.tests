@@ -85,6 +85,34 @@ test "named values can be shown" with scenarios {
   })
 }
 
+test "a CSV can't have two columns of one name, though the table can" with scenarios {
+  (options, name) = each(
+    ("--show release_volume", "release_volume"),
+    ("--show date", "date"),
+    ("--show conflicts", "conflicts"),
+    ("--show storage --show inflow", "inflow"),
+    ("--show storage --show day --show storage", "storage"),
+  )
+  with_tool(() => {
+    write_file("rules", site + "let release_volume = release * 2  let date = 1  let conflicts = 0")
+    expect run_command("run rules flows --csv {options}") == CommandResult {
+      exit_code: 2,
+      stderr: "sluice: --show: the CSV already has a column named '{name}'\n",
+    }
+
+    expect run_command("run rules flows {options}").exit_code == 0
+  })
+}
+
+test "a column's name may be nearly that of another" with scenarios {
+  with_tool(() => {
+    write_file("rules", site + "let Release = 1  let release_volume = 2")
+    expect run_command("run rules flows --csv --show Release --show storage").stdout
+      .lines()[0]
+      .ends_with(",release_volume,end_storage,conflicts,Release,storage")
+  })
+}
+
 test "a day explained" with scenarios {
   expected = """
     On 2027-01-02 the release is 100, decided by channel.

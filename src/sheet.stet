@@ -17,6 +17,17 @@ const header: List<Text> = [
   "conflicts",
 ]
 
+// Returns the first of these names that would give the CSV two columns of one name.
+pub fn repeated_column(shown: [Text]) -> Text? {
+  var taken = Set.of(header)
+  for name in shown {
+    if taken.has(name) { return name }
+    taken.add(name)
+  }
+
+  none
+}
+
 // `shown` names values that get a column each, after the usual ones.
 pub fn text(plan: Plan, run: Run, shown: [Text]) -> Text {
   // Every cell is a number, a date or made of names, so none can be a spreadsheet's formula.
