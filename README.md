@@ -76,13 +76,14 @@ Statements may come in any order, line breaks don't matter, and `#` begins a com
 | `mean(NAME[-6..0])` | Its mean over a span, from six days ago to today. Also for `min`, `max` and `sum`. `[-1..-1]` is a span of one day. |
 | `during nov 1 to feb 28` | Whether today is in that season, including both ends. |
 | `inflow`, `release` | Today's flows. |
+| `spill` | The part of today's release that only left because it wouldn't fit. See below. |
 | `storage`, `end_storage` | The volume at the start of today, and at its end. |
 | `capacity`, `volume_per_flow` | The reservoir's numbers. |
 | `year`, `month`, `day`, `weekday`, `season_day` | Today's date. Monday is 1, and `season_day` runs from 1 to 365. |
 
-Values can't depend on each other in a circle, unless it goes through an earlier day. `release` and
-`end_storage` depend on the rules, so a rule can use `release[-1]` but not `release`. In curves,
-seasons and `season_day`, 29 February counts as the 28th.
+Values can't depend on each other in a circle, unless it goes through an earlier day. `release`,
+`spill` and `end_storage` depend on the rules, so a rule can use `release[-1]` but not `release`. In
+curves, seasons and `season_day`, 29 February counts as the 28th.
 
 ## How a day is decided
 
@@ -96,6 +97,15 @@ The deciding rule is the one whose limit the release sits on. After a conflict, 
 that the first conflict ran into. If it isn't a rule's, it's shown as `(full)`, `(empty)` or `(zero)`,
 and if no limit was reached, as `(preferred)`. A conflict's cause is the limit that put that end of
 the range where it is. One that narrowed nothing is never the cause.
+
+## Spills
+
+Overflow is part of the release, since the river gets all of it. Limits, conflicts, the deciding rule,
+the water account and `release[-1]` all go by the whole release.
+
+`spill` is the day's release, less the release that the same limits and preferred flow would have
+given had the range begun at 0, and not at what wouldn't fit. So if the rules would have let the
+flood through anyway, it's 0. `--show spill` shows it, and `explain` lists it on days when it isn't 0.
 
 ## What's proved
 

@@ -6,6 +6,7 @@ import ./rulebook { Definition, Rulebook }
 pub spec fn is_worked_out(book: Rulebook, name: Str) -> Bool {
   name == "release"
     or name == "end_storage"
+    or name == "spill"
     or any definition in book.definitions { definition.name.text == name }
 }
 
@@ -14,6 +15,7 @@ pub spec fn has_distinct_names(definitions: [Definition]) -> Bool {
   every i, definition in definitions {
     definition.name.text != "release"
       and definition.name.text != "end_storage"
+      and definition.name.text != "spill"
       and every j in 0..i { definitions[j].name.text != definition.name.text }
   }
 }
@@ -27,6 +29,7 @@ pub spec fn decides_with(book: Rulebook, name: Str) -> Bool {
 // Whether one value needs another's from the same day.
 pub spec fn depends_on(book: Rulebook, user: Str, used: Str) -> Bool {
   (user == "end_storage" and used == "release")
+    or (user == "spill" and used == "release")
     or (user == "release" and decides_with(book, used))
     or any definition in book.definitions {
       definition.name.text == user and definition.expression.uses_today(used)

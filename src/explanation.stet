@@ -25,10 +25,14 @@ pub fn text(plan: Plan, run: Run) -> Text {
 fn values(plan: Plan, history: History) -> Text {
   var rows = List<List<Text>>()
   for name, value in plan.scope.values {
-    // The other built-in values are plain from the date or the rules file.
-    if Builtin.from_name(name) is none | some(:inflow | :storage | :end_storage) {
-      rows.push([name, wording.value(value, history.today(value.slot), show)])
+    amount = history.today(value.slot)
+    is_listed = match Builtin.from_name(name) {
+      none | some(:inflow | :storage | :end_storage) => true
+      some(:spill) => amount != 0
+      else => false  // The other built-in values are plain from the date or the rules file.
     }
+
+    if is_listed { rows.push([name, wording.value(value, amount, show)]) }
   }
 
   unicode.format_table(rows, [])

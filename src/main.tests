@@ -146,6 +146,46 @@ test "a day explained" with scenarios {
   })
 }
 
+const flooded = `
+  reservoir { capacity = 1000  start_storage = 1000  volume_per_flow = 1 }
+  before release = 40
+  rule fish priority 1 { at least 20 }
+  rule banks priority 2 { ramp down 10 }
+  `
+
+// Writes a file of inflows that begins on 1 March 2027.
+fn write_flows(inflows: [Int]) {
+  var text = "date,inflow\n"
+  for offset, inflow in inflows { text.add("2027-03-0{offset + 1},{inflow}\n") }
+  write_file("flows", text)
+}
+
+test "a day's spill is explained, unless it's 0" with scenarios {
+  expected = """
+    On 2027-03-01 the release is 300, decided by (full).
+
+    inflow       300
+    storage      1000
+    end_storage  1000
+    spill        270
+
+    priority  rule         asks for     leaves
+              (reservoir)               300 to 1300
+           1  fish         at least 20  300 to 1300
+           2  banks        at least 30  300 to 1300
+              (preferred)  0            300
+    """
+  with_tool(() => {
+    write_file("rules", flooded)
+    write_flows([300, 5])
+    expect run_command("explain rules flows 2027-03-01") == printed(expected)
+    expect not run_command("explain rules flows 2027-03-02").stdout.contains("spill")
+    write_file("rules", flooded + " let gates = release - spill")
+    expect run_command("explain rules flows 2027-03-01").stdout.lines()[4..7]
+      == ["end_storage  1000", "spill        270", "gates        30"]
+  })
+}
+
 test "each other reason for a conflict" with scenarios {
   (limits, reason) = each(
     ("at least 900", "at least 900 but got 270 because the reservoir is empty"),

@@ -74,8 +74,8 @@ fn Choices.text(self) -> Text {
   if @flows.size == 1 { "{@flows[0]}" } else { "{@flows[0]} to {@flows[@flows.size - 1]}" }
 }
 
-fn Choices.new(water: Int) -> Choices {
-  flows = List.filled_by(water + 1, flow => Int(flow)).filter(flow => water - flow <= 12)
+fn Choices.new(water: Int, capacity: Int) -> Choices {
+  flows = List.filled_by(water + 1, flow => Int(flow)).filter(flow => water - flow <= capacity)
   Choices { flows, bottom: if flows.has(0) { "(zero)" } else { "(full)" }, top: "(empty)" }
 }
 
@@ -89,6 +89,10 @@ fn Choices.strike(edit self, rule: Str, ask: Ask) {
   if kept.first() != @flows.first() { @bottom = rule }
   if kept.last() != @flows.last() { @top = rule }
   @flows = kept
+}
+
+fn Choices.nearest(self, preferred: Int) -> Int {
+  @flows.min_by(flow => (flow - preferred).abs()) else panic("one flow remains")
 }
 
 fn Choices.decider(self, preferred: Int) -> Text {
@@ -113,6 +117,7 @@ data ModelDay {
   start: Int,
   inflow: Int,
   release: Int,
+  spill: Int,
   decider: Text,
   misses: List<Miss>,
   steps: Text,  // A line for the reservoir, for each limit and for the preference.
@@ -125,7 +130,8 @@ fn model_run(rules: [ModelRule], preferred: Int, inflows: [Small]) -> List<Model
   for inflow in inflows {
     start = days.last()?.end() else 6
     yesterday = days.last()?.release else 3
-    var choices = Choices.new(start + inflow)
+    water = start + inflow
+    var choices = Choices.new(water, capacity: 12), if_all_fit = Choices.new(water, capacity: water)
     var steps = "(reservoir) {choices.text()}\n"
     for rule in rules.sorted_by(rule => rule.rank) {
       heading = "{rule.rank + 1} {rule.name()}"
@@ -136,15 +142,17 @@ fn model_run(rules: [ModelRule], preferred: Int, inflows: [Small]) -> List<Model
 
       for ask in rule.limits.flat_map(limit => limit.asks(yesterday)) {
         choices.strike(rule.name(), ask)
+        if_all_fit.strike(rule.name(), ask)
         note = if ask.miss(choices.flows[0]) > 0 { "conflict" } else { "" }
         steps.add("{heading} {ask.text()} {choices.text()} {note}\n")
       }
     }
 
-    release = choices.flows.min_by(flow => (flow - preferred).abs()) else panic("one flow remains")
+    release = choices.nearest(preferred)
+    spill = release - if_all_fit.nearest(preferred)
     steps.add("(preferred) {preferred} {release}\n")
     decider = choices.decider(preferred)
-    days.push(ModelDay { start, inflow, release, decider, misses: choices.misses, steps })
+    days.push(ModelDay { start, inflow, release, spill, decider, misses: choices.misses, steps })
   }
 
   days
@@ -199,7 +207,7 @@ fn model_explanation(days: [ModelDay]) -> Text {
     inflow {day.inflow}
     storage {day.start}
     end_storage {day.end()}
-
+    {if day.spill == 0 { "" } else { "spill {day.spill}\n" }}
     priority rule asks for leaves
     {day.steps}{if conflicts.is_empty() { "" } else { "\nConflicts\n{conflicts}" }}
     """
@@ -221,6 +229,10 @@ test "all that a run prints agrees with trying every whole flow" (
   run = run_file(text, inflows)
   days = model_run(rules, preferred, inflows)
   expect sheet.text(compiled, run, []).cut('\n').1 == model_sheet(days)
+  expect sheet.text(compiled, run, ["spill"])
+      .lines()[1..]
+      .map(line => line.cut_last(',').1?.to_int())
+    == days.map(day => some(day.spill))
   expect unspaced(report.text(compiled, run, [], 0)) == unspaced(model_report(rules, days))
   expect unspaced(explanation.text(compiled, run)) == unspaced(model_explanation(days))
 }
@@ -290,7 +302,7 @@ table Place       | label: Str {
   lower_limit     | "rule lower"
 }
 
-type Mentioned = a | b | release | end_storage
+type Mentioned = a | b | release | end_storage | spill
 type Days = today | yesterday | up_to_today | up_to_yesterday
 data Mention { place: Place, name: Mentioned, days: Days, kind: Kind }
 
@@ -311,7 +323,7 @@ fn file_with(mentions: [Mention]) -> Text {
   }
 
   """
-    {site}  before end_storage = 6  before a = 0  before b = 0
+    {site}  before end_storage = 6  before spill = 0  before a = 0  before b = 0
     rule lower priority 2 \{ when 0 < 1 {parts[:lower_condition]} at most 9 {parts[:lower_limit]} }
     rule upper priority 1 \{ when 0 < 1 {parts[:upper_condition]} at most 9 {parts[:upper_limit]} }
     let a = 1 {parts[:let_a]}
@@ -322,7 +334,7 @@ fn file_with(mentions: [Mention]) -> Text {
 
 // Lists what needs what on the same day, by the names that a refusal gives them.
 fn needs_of(mentions: [Mention]) -> List<(Text, Text)> {
-  var needs: List<(Text, Text)> = [("end_storage", "release")]
+  var needs: List<(Text, Text)> = [("end_storage", "release"), ("spill", "release")]
   for decider in ["prefer", "rule upper", "rule lower"] { needs.push(("release", decider)) }
   for mention in mentions {
     if mention.days is :today | :up_to_today {

@@ -9,8 +9,8 @@ import ./tokens { Mistake }
 // A value, a rule or the preference. `at` is none for a value that's built in.
 data Node { label: Text, at: Size?, needs: List<Text> }
 
-// Returns the names of the defined values, `release` and `end_storage`, each after all that it uses
-// on the same day. It fails if there's a circle.
+// Returns the names of the defined values, `release`, `end_storage` and `spill`, each after all
+// that it uses on the same day. It fails if there's a circle.
 pub fn of_values(book: Rulebook) -> List<Text> {
   proved require has_distinct_names(book.definitions)
   claim if succeeds { is_in_order(book, result) }
@@ -69,6 +69,7 @@ fn value_nodes(book: Rulebook) -> List<Node> {
     book.definitions.map(value => node(value.name.text, value.name.at, [value.expression]))
   values.push(Node { label: "release", at: none, needs: [] })
   values.push(Node { label: "end_storage", at: none, needs: ["release"] })
+  values.push(Node { label: "spill", at: none, needs: ["release"] })
   values
 }
 

@@ -22,6 +22,7 @@ pub type Builtin =
   | season_day
   | release
   | end_storage
+  | spill
 
 pub fn Builtin.slot(self) -> Slot { Int(self) }
 
@@ -129,7 +130,9 @@ fn declarations(book: Rulebook) -> Scope {
 
   for name in book.inputs { scope.declare(name, :number) }
   for at, definition in book.definitions {
-    invariant scope.values.has("release") and scope.values.has("end_storage")
+    invariant scope.values.has("release")
+      and scope.values.has("end_storage")
+      and scope.values.has("spill")
     invariant every done in book.definitions[..at] { scope.values.has(done.name.text) }
     invariant dependence.has_distinct_names(book.definitions[..at])
 

@@ -38,6 +38,9 @@ test "a rule's condition has to be a condition, and a flow has to be a number" {
 test "a name is defined once, and has one type" {
   expect refusal("let a = 1 let a = 2") == "a: 'a' is already defined"
   expect refusal("let release = 1") == "release: 'release' is already defined"
+  expect refusal(
+    each("let spill = 1", "input spill", `table spill { 0: 1 }`, `curve spill { jan 1: 1 }`)
+  ) == "spill: 'spill' is already defined"
   expect refusal("let a = b") == "b: 'b' isn't defined"
   expect refusal("prefer a let a = b let b = inflow > 1")
     == "a: expected a number, but this is a condition"
@@ -74,6 +77,14 @@ test "a rule can't depend on the release that it decides" {
     == "rule r -> end_storage -> release -> rule r"
   expect circle("prefer release") == "prefer -> release -> prefer"
   expect refusal("let river = release + end_storage") == "accepted"
+}
+
+test "a rule can't depend on today's spill" {
+  expect circle(`let wet = spill > 0  rule flood priority 1 { when wet  at least 50 }`)
+    == "wet -> spill -> release -> rule flood -> wet"
+  expect circle("before spill = 0  prefer {each("spill", "max(spill[-1..0])")}")
+    == "prefer -> spill -> release -> prefer"
+  expect refusal("let gates = release - spill  before spill = 0  prefer spill[-1]") == "accepted"
 }
 
 test "a circle is found through any of a rule's limits" {

@@ -231,3 +231,13 @@ pub fn decide(possible: Range, demands: [Demand], preferred: Number) -> Decision
   deciding = first_obstacle else range.binding_end(preferred)
   Decision { release: deciding?.flow else preferred, decided_by: deciding?.source, conflicts }
 }
+
+// Returns the part of a release that nobody chose: what it has over the one that the same demands
+// and preferred flow would give if the range began at 0.
+pub fn Decision.spill(self, possible: Range, demands: [Demand], preferred: Number) -> Number {
+  // On any other day the two are the same, so there's no need to decide twice.
+  if @decided_by != :full { return 0 }
+
+  from_zero = Range { low: Limit { flow: 0, source: :zero }, high: possible.high }
+  @release - decide(from_zero, demands, preferred).release
+}

@@ -135,9 +135,11 @@ fn run_day(plan: Plan, row: Row, storage: Number, edit history: History) -> Day 
   asked = question(plan, storage, row.inflow, history)
   basis: ProofOnly<Basis> = proof_only(Basis { known: history, asked })
   decision = priority.decide(asked.possible, asked.demands, asked.preferred)
+  spill = decision.spill(asked.possible, asked.demands, asked.preferred)
   account = plan.site.reservoir.settle(storage, row.inflow, decision.release)
   history.record(Builtin.release.slot(), decision.release)
   history.record(Builtin.end_storage.slot(), account.end)
+  history.record(Builtin.spill.slot(), spill)
 
   work_out(plan.after_release, edit history)
   Day { date: row.date, inflow: row.inflow, decision, account, basis }
@@ -159,7 +161,7 @@ fn record_givens(plan: Plan, row: Row, storage: Number, edit history: History) {
       :day => Number(row.date.day)
       :weekday => Number(row.date.weekday())
       :season_day => season.day_of(row.date)
-      :release | :end_storage => continue
+      :release | :end_storage | :spill => continue
     }
 
     history.record(builtin.slot(), value)

@@ -1,14 +1,23 @@
 const site = ` reservoir { capacity = 1000 start_storage = 500 volume_per_flow = 2 }`
 
 // Runs some statements from Friday, 1 January 2027.
-fn days_of(statements: Str, inflows: [Int]) -> List<Day> {
+fn run_of(statements: Str, inflows: [Int]) -> Run {
   var rows = List<Row>()
   for offset, inflow in inflows {
     date = Date { year: 2027, month: 1, day: 1 }.plus_days(offset) else panic("a run is short")
     rows.push(Row { date, inflow: Number(inflow) })
   }
 
-  run(plan.compile(statements + site), rows).days
+  run(plan.compile(statements + site), rows)
+}
+
+fn days_of(statements: Str, inflows: [Int]) -> List<Day> { run_of(statements, inflows).days }
+
+fn spills(statements: Str, inflows: [Int]) -> Text {
+  history = run_of(statements, inflows).history
+  List
+    .filled_by(inflows.size, day => number.show(history.on_day(Builtin.spill.slot(), day)))
+    .join(" ")
 }
 
 fn releases(statements: Str, inflows: [Int]) -> Text {
@@ -20,6 +29,26 @@ test "with no rules, the reservoir fills and then passes its inflow" {
   expect days.map(day => day.decision.release) == [0, 150, 200]
   expect days.map(day => day.account.end) == [900, 1000, 1000]
   expect days.map(day => day.decision.decided_by) == [:zero, :full, :full]
+}
+
+test "the spill is what the rules and the preferred flow wouldn't have let through" {
+  // The releases are 0, 150 and 200 unless the rules ask for more.
+  (statements, expected) = each(
+    ("", "0 150 200"),
+    ("prefer 0.000001", "0 149.999998 199.999999"),
+    (`prefer if day > 1 then 500 else 0  rule cap priority 1 { at most 30 }`, "0 120 170"),
+    (`rule flood priority 1 { when day > 1  at least 150 }`, "0 0 50"),
+    (`rule r priority 1 { when day > 1  at most 30  at least 170 }`, "0 120 170"),
+    (`rule r priority 1 { at most -5 }`, "0 150 200"),
+    ("prefer -5", "0 150 200"),
+  )
+  expect spills(statements, [200, 200, 200]) == expected
+}
+
+test "a rule can look back on the spill, and on a value that needs it" {
+  expect releases("before spill = 7  prefer spill[-1]", [400, 0, 0]) == "150 143 0"
+  statements = "let gates = release - spill  before gates = 7  prefer gates[-1] + 1"
+  expect releases(statements, [400, 0, 0]) == "150 9 10"
 }
 
 test "a rule gets what water there is" {
