@@ -36,8 +36,6 @@
 - A rule that's out of reach pulls the release as near as it can. So if it moved an end of the range,
   it's the cause of a lower rule's conflict with that end, although it wasn't met itself.
 - A rule that misses several limits has a conflict for each, but is listed once under `unmet`.
-- `ramp up` starts from yesterday's whole release, and `ramp down` from that less yesterday's spill.
-  A ramp doesn't need `before spill`, but a look back at `spill` does.
 - A negative ramp, or a negative inflow that takes more than is stored, stops the run.
 - A run that stops prints no results. `explain` still works for the days before it.
 - Every `let` and the `prefer` are worked out every day, whether or not they matter. A rule's limits

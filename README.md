@@ -63,8 +63,8 @@ Statements may come in any order, line breaks don't matter, and `#` begins a com
 | Limit | The release has to be |
 |-|-|
 | `at least X`, `at most X`, `exactly X` | just that |
-| `ramp up X` | at most yesterday's plus X |
-| `ramp down X` | at least yesterday's less X |
+| `ramp up X` | at most yesterday's release plus X |
+| `ramp down X` | at least yesterday's release, less yesterday's spill, less X |
 
 | In a value | Meaning |
 |-|-|
@@ -98,7 +98,7 @@ that the first conflict ran into. If it isn't a rule's, it's shown as `(full)`, 
 and if no limit was reached, as `(preferred)`. A conflict's cause is the limit that put that end of
 the range where it is. One that narrowed nothing is never the cause.
 
-## Spills
+## Spills and ramps
 
 Overflow is part of the release, since the river gets all of it. Limits, conflicts, the deciding rule,
 the water account and `release[-1]` all go by the whole release.
@@ -106,6 +106,14 @@ the water account and `release[-1]` all go by the whole release.
 `spill` is the day's release, less the release that the same limits and preferred flow would have
 given had the range begun at 0, and not at what wouldn't fit. So if the rules would have let the
 flood through anyway, it's 0. `--show spill` shows it, and `explain` lists it on days when it isn't 0.
+
+Nobody chose a spill, so `ramp down` leaves it out, while `ramp up` starts from the whole release.
+Say a full reservoir with `ramp down 10` released 40 yesterday, and gets 300 today. It releases all
+300, of which the rules asked for 30, so the spill is 270. Tomorrow `ramp down 10` asks for at least
+20, and a `ramp up 10` would allow up to 310.
+
+On the first day, `ramp down` starts from `before release`, less `before spill` if that's given. A
+ramp doesn't need `before spill`, but a look back such as `spill[-1]` does.
 
 ## What's proved
 

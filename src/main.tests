@@ -160,6 +160,88 @@ fn write_flows(inflows: [Int]) {
   write_file("flows", text)
 }
 
+test "a spill doesn't drain the reservoir" with scenarios {
+  expected = """
+    date,inflow,release,decided_by,start_storage,inflow_volume,release_volume,end_storage,conflicts,spill
+    2027-03-01,300,300,(full),1000,300,300,1000,,270
+    2027-03-02,5,20,fish,1000,5,20,985,,0
+    2027-03-03,5,20,fish,985,5,20,970,,0
+    2027-03-04,5,20,fish,970,5,20,955,,0
+    """
+  with_tool(() => {
+    write_file("rules", flooded)
+    write_flows([300, 5, 5, 5])
+    expect run_command("run rules flows --csv --show spill") == printed(expected)
+  })
+}
+
+test "conflicts and a ramp up go by the whole release" with scenarios {
+  statements = `
+    reservoir { capacity = 1000  start_storage = 940  volume_per_flow = 2 }
+    before release = 50
+    rule town priority 1 { at most 90 }
+    rule banks priority 2 { ramp up 30  ramp down 10 }
+    prefer if inflow > 140 then 500 else 0
+    `
+  expected = """
+    date,inflow,release,decided_by,start_storage,inflow_volume,release_volume,end_storage,conflicts,spill
+    2027-03-01,150,120,(full),940,300,240,1000,town asked for at most 90 but got 120 because the reservoir is full; banks asked for at most 80 but got 120 because the reservoir is full,40
+    2027-03-02,130,130,(full),1000,260,260,1000,town asked for at most 90 but got 130 because the reservoir is full,60
+    2027-03-03,130,130,(full),1000,260,260,1000,town asked for at most 90 but got 130 because the reservoir is full,70
+    2027-03-04,10,50,banks,1000,20,100,920,,0
+    2027-03-05,10,40,banks,920,20,80,860,,0
+    """
+  with_tool(() => {
+    write_file("rules", statements)
+    write_flows([150, 130, 130, 10, 10])
+    expect run_command("run rules flows --csv --show spill") == printed(expected)
+  })
+}
+
+test "a flood that the rules let through is ramped down from" with scenarios {
+  statements = `
+    reservoir { capacity = 1000  start_storage = 1000  volume_per_flow = 1 }
+    before release = 20
+    rule safety priority 1 { when inflow > 100  at least inflow }
+    rule banks priority 2 { ramp down 100 }
+    `
+  expected = """
+    date,inflow,release,decided_by,start_storage,inflow_volume,release_volume,end_storage,conflicts,spill
+    2027-03-01,300,300,(full),1000,300,300,1000,,0
+    2027-03-02,5,200,banks,1000,5,200,805,,0
+    2027-03-03,5,100,banks,805,5,100,710,,0
+    2027-03-04,5,0,(zero),710,5,0,715,,0
+    """
+  with_tool(() => {
+    write_file("rules", statements)
+    write_flows([300, 5, 5, 5])
+    expect run_command("run rules flows --csv --show spill") == printed(expected)
+  })
+}
+
+test "the spill before the run, and values that use the spill" with scenarios {
+  statements = `
+    reservoir { capacity = 500  start_storage = 400  volume_per_flow = 0.5 }
+    before release = 200
+    before spill = 150
+    let gates = release - spill
+    rule banks priority 1 { ramp down 10 }
+    rule make_room priority 2 { when max(spill[-1..-1]) > 160  at least 75.5 }
+    `
+  expected = """
+    date,inflow,release,decided_by,start_storage,inflow_volume,release_volume,end_storage,conflicts,spill,gates
+    2027-03-01,10,40,banks,400,5,20,385,,0,40
+    2027-03-02,500,270,(full),385,250,135,500,,240,30
+    2027-03-03,10,75.5,make_room,500,5,37.75,467.25,,0,75.5
+    2027-03-04,10,65.5,banks,467.25,5,32.75,439.5,,0,65.5
+    """
+  with_tool(() => {
+    write_file("rules", statements)
+    write_flows([10, 500, 10, 10])
+    expect run_command("run rules flows --csv --show spill --show gates") == printed(expected)
+  })
+}
+
 test "a day's spill is explained, unless it's 0" with scenarios {
   expected = """
     On 2027-03-01 the release is 300, decided by (full).

@@ -49,13 +49,13 @@ fn ModelRule.text(self) -> Text {
 
 data Ask { is_floor: Bool, flow: Int }
 
-fn ModelLimit.asks(self, yesterday: Int) -> List<Ask> {
+fn ModelLimit.asks(self, yesterday: Int, spilled: Int) -> List<Ask> {
   match @kind {
     :at_least => [Ask { is_floor: true, flow: @amount }]
     :at_most => [Ask { is_floor: false, flow: @amount }]
     :exactly => [Ask { is_floor: true, flow: @amount }, Ask { is_floor: false, flow: @amount }]
     :ramp_up => [Ask { is_floor: false, flow: yesterday + @amount }]
-    :ramp_down => [Ask { is_floor: true, flow: yesterday - @amount }]
+    :ramp_down => [Ask { is_floor: true, flow: yesterday - spilled - @amount }]
   }
 }
 
@@ -125,11 +125,17 @@ data ModelDay {
 
 fn ModelDay.end(self) -> Int { @start + @inflow - @release }
 
-fn model_run(rules: [ModelRule], preferred: Int, inflows: [Small]) -> List<ModelDay> {
+fn model_run(
+  rules: [ModelRule],
+  preferred: Int,
+  before_spill: Int?,
+  inflows: [Small],
+) -> List<ModelDay> {
   var days = List<ModelDay>()
   for inflow in inflows {
     start = days.last()?.end() else 6
     yesterday = days.last()?.release else 3
+    spilled = days.last()?.spill else before_spill else 0
     water = start + inflow
     var choices = Choices.new(water, capacity: 12), if_all_fit = Choices.new(water, capacity: water)
     var steps = "(reservoir) {choices.text()}\n"
@@ -140,7 +146,7 @@ fn model_run(rules: [ModelRule], preferred: Int, inflows: [Small]) -> List<Model
         continue
       }
 
-      for ask in rule.limits.flat_map(limit => limit.asks(yesterday)) {
+      for ask in rule.limits.flat_map(limit => limit.asks(yesterday, spilled)) {
         choices.strike(rule.name(), ask)
         if_all_fit.strike(rule.name(), ask)
         note = if ask.miss(choices.flows[0]) > 0 { "conflict" } else { "" }
@@ -221,13 +227,15 @@ type Inflows = List<Small> where not it.is_empty()
 test "all that a run prints agrees with trying every whole flow" (
   drawn: List<ModelRule>,
   preferred: Small,
+  before_spill: Small?,
   inflows: Inflows,
 ) {
   rules = Map.of(drawn, rule => (rule.rank, rule)).values()
-  text = "{site} prefer {preferred}\n{rules.map(rule => rule.text()).join("")}"
+  before = before_spill.map(spill => "before spill = {spill}") else ""
+  text = "{site} {before} prefer {preferred}\n{rules.map(rule => rule.text()).join("")}"
   compiled = plan.compile(text)
   run = run_file(text, inflows)
-  days = model_run(rules, preferred, inflows)
+  days = model_run(rules, preferred, before_spill, inflows)
   expect sheet.text(compiled, run, []).cut('\n').1 == model_sheet(days)
   expect sheet.text(compiled, run, ["spill"])
       .lines()[1..]

@@ -117,6 +117,13 @@ test "a ramp needs the release before the first day" {
     == "5: say what 'release' was before the first day, with 'before release = ...'"
 }
 
+test "a ramp doesn't need the spill before the first day, but a look back does" {
+  ramp = `before release = 0  rule r priority 1 { ramp down 5 }`
+  expect refusal(ramp) == "accepted"
+  expect refusal("{ramp}  prefer {each("spill[-1]", "max(spill[-1..-1])")}")
+    .ends_with("say what 'spill' was before the first day, with 'before spill = ...'")
+}
+
 test "a table has a name of its own, and is given one key" {
   expect refusal(`table t { 0: 1 } let t = 1`) == "t: 't' is already defined"
   expect refusal(`table max { 0: 1 }`) == "max: 'max' is a built-in function"

@@ -28,7 +28,7 @@ pub type Given = number(Number) | truth(Bool)
 
 pub data Rule { name: Name, priority: Int, condition: Expression?, bounds: List<Bound> }
 
-// A ramp's amount is a change from yesterday's release, and any other's is a flow.
+// A ramp's amount is a change from yesterday, and any other's is a flow.
 pub data Bound { side: Side, amount: Expression, is_ramp: Bool = false }
 
 pub spec fn Rule.uses_today(self, name: Str) -> Bool {

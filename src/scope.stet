@@ -111,8 +111,19 @@ pub fn Scope.compile_bound(self, bound: Bound) -> Formula {
 
   at = bound.amount.at
   yesterday = @compile(Expression { form: :earlier(Name { text: "release", at }, 1), at })
-  operator: Operator = if bound.side == :at_most { :plus } else { :minus }
-  :chain(yesterday.formula, [formula.Step { operator, at, operand: :ramp_amount(amount, at) }])
+  change = Formula.ramp_amount(amount, at)
+  if bound.side == :at_most {
+    return :chain(yesterday.formula, [formula.Step { operator: :plus, at, operand: change }])
+  }
+
+  // Nobody chose the spill, so there's nothing to ramp down from in it. Unlike a look back, a ramp
+  // takes it that there was none before the first day, unless it's told otherwise.
+  spill = @values["spill"]
+  spilled = Formula.earlier(spill.slot, 1, spill.before else 0)
+  :chain(yesterday.formula, [
+    formula.Step { operator: :minus, at, operand: spilled },
+    formula.Step { operator: :minus, at, operand: change },
+  ])
 }
 
 fn check_type(wanted: Type, found: Type, at: Size) {

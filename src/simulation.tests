@@ -137,7 +137,34 @@ test "a higher rule can break a ramp, which then starts from what was really rel
   expect days.map(day => day.decision.conflicts.size) == [1, 0]
 }
 
-test "a ramp starts from yesterday's overflow" { expect releases(gentle, [400, 0]) == "150 145" }
+test "a ramp down leaves out yesterday's spill, and a ramp up doesn't" {
+  expect releases(gentle, [400, 0]) == "150 0"
+  expect releases(gentle + "prefer if day == 1 then 25 else 0", [400, 0, 0]) == "150 20 15"
+  expect releases(gentle + "prefer if day == 1 then 0 else 300", [400, 0]) == "150 170"
+}
+
+test "'before spill' is left out of the first day's ramp down, and of no other ramp" {
+  expect releases(gentle + "before spill = 3", [0, 0]) == "2 0"
+  expect releases(gentle + "before spill = 1  prefer 100", [0, 0]) == "30 50"
+  expect releases(`before release = 9  before spill = 3  rule r priority 1 { ramp down 1 }`, [0, 0])
+    == "5 4"
+}
+
+type Flood = Int where 400 <= it <= 1_000_000
+type Gentle = Int where 0 <= it <= 100
+
+test "the size of a flood that spills makes no difference to the next day's ramp down" (
+  flood: Flood,
+  chosen: Gentle,
+  ramp: Gentle,
+) {
+  statements = """
+    before release = 0
+    rule gates priority 1 \{ when day == 1  {each("at least", "exactly")} {chosen} }
+    rule banks priority 2 \{ ramp down {ramp} }
+    """
+  expect days_of(statements, [flood, 0])[1].decision.release == Number(max(chosen - ramp, 0))
+}
 
 test "a ramp of 0 holds the release where it is" {
   expect releases(`before release = 7  rule r priority 1 { ramp up 0  ramp down 0 }`, [0, 9])
