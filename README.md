@@ -127,9 +127,9 @@ about files that are accepted and runs that finish.
   nothing, and one by `(zero)` has a release of 0 as a flow, though its volume may be a trace more.
 - **No rule is left out.** Each day is decided from every limit of every rule whose condition holds,
   and from no other, by priority and then in the order they're written. The `inflow`, `storage`,
-  `release` and `end_storage` that rules look at, today or earlier, are recorded as the run's own.
-  What a condition, a limit or the preferred flow comes to is only tested, and that includes ramps
-  and finding the right value for a name.
+  `release`, `spill` and `end_storage` that rules look at, today or earlier, are recorded as the run's
+  own. What a condition, a limit or the preferred flow comes to is only tested, and that includes
+  ramps and finding the right value for a name.
 - **Priority.** The release is a possible one, and no other possible flow serves a limit better
   without serving a higher one worse. Of those that serve them all as well, it's the nearest to the
   preferred flow.
@@ -138,6 +138,10 @@ about files that are accepted and runs that finish.
 - **The deciding rule** has the release as one of its own limits. It's the cause of the first
   conflict, or else has the highest limit that holds back or just meets the preferred flow. A day is
   `(preferred)` just when the preferred flow is inside every limit, with room to spare.
+- **Spills.** Each day's spill is its release, less the one that the same limits and preferred flow
+  give from a range that begins at 0. It's never negative or more than the release, and it's 0 unless
+  `(full)` decided the day. That `ramp down` leaves it out is only tested. A `before spill` is taken
+  as it's written, and isn't checked.
 - **Circles.** A file is never accepted if its values depend on each other in a circle on the same
   day, whether through a `let`, the `prefer`, or any condition or limit of any rule. That a file
   with no circle is accepted, and that a refusal names a real circle, are only tested.
@@ -152,6 +156,7 @@ about files that are accepted and runs that finish.
 ## What's only tested
 
 - Reading the two files, working out values, dates and printing, and that a valid run does finish.
+- Refusing a function of one number, and a repeated column in the CSV.
 - Slow models are compared with the program on generated input. src/model.tests has one for all
   that `run`, `run --csv` and `explain` print, and two for circles. src/formula.tests has one for
   expressions, src/season.tests for tables, curves and seasons, and src/history.tests for inputs,

@@ -232,9 +232,34 @@ pub fn decide(possible: Range, demands: [Demand], preferred: Number) -> Decision
   Decision { release: deciding?.flow else preferred, decided_by: deciding?.source, conflicts }
 }
 
+// Whether a range begins at 0, or else at what wouldn't fit.
+pub spec fn Range.begins_at_zero_or_full(self) -> Bool {
+  @low.flow == 0 or (@low.flow > 0 and @low.source == :full)
+}
+
+// Whether a spill is all that a release has over the one from a range that began at 0.
+pub spec fn is_spill_of(
+  spill: Number,
+  release: Number,
+  possible: Range,
+  demands: [Demand],
+  preferred: Number,
+) -> Bool {
+  possible.high.flow >= 0
+    and decide(
+      Range { low: Limit { flow: 0, source: :zero }, high: possible.high },
+      demands,
+      preferred,
+    ).release.units == release.units - spill.units
+}
+
 // Returns the part of a release that nobody chose: what it has over the one that the same demands
 // and preferred flow would give if the range began at 0.
 pub fn Decision.spill(self, possible: Range, demands: [Demand], preferred: Number) -> Number {
+  proved require possible.begins_at_zero_or_full() and self == decide(possible, demands, preferred)
+  claim is_spill_of(result, @release, possible, demands, preferred)
+  claim 0 <= result <= @release and (result == 0 or @decided_by == :full)
+
   // On any other day the two are the same, so there's no need to decide twice.
   if @decided_by != :full { return 0 }
 

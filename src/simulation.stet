@@ -13,6 +13,7 @@ pub data Day {
   date: Date,
   inflow: Number,
   decision: Decision,
+  spill: Number,
   account: Account,
   basis: ProofOnly<Basis>,
 }
@@ -64,7 +65,7 @@ pub spec fn adds_up(plan: Plan, days: [Day]) -> Bool {
 }
 
 // Whether a day's decision is what `decide` makes of all that the reservoir could release, every
-// limit of every rule that applied, and the preferred flow.
+// limit of every rule that applied, and the preferred flow, and its spill comes from the same ones.
 pub spec fn Day.follows(self, plan: Plan) -> Bool {
   known = @basis.known
   asked = @basis.asked
@@ -72,6 +73,12 @@ pub spec fn Day.follows(self, plan: Plan) -> Bool {
     and are_demands_of(plan.rules, known, asked.demands)
     and plan.preferred.value(known) returns preferred
     and @decision == priority.decide(asked.possible, asked.demands, preferred)
+    and priority.is_spill_of(@spill, @decision.release, asked.possible, asked.demands, preferred)
+}
+
+// Whether a day's spill is a part of its release, and is nothing unless the reservoir was full.
+pub spec fn Day.spills_only_overflow(self) -> Bool {
+  0 <= @spill <= @decision.release and (@spill == 0 or @decision.decided_by == :full)
 }
 
 // Whether the rules saw the values that a history has for this day and those before it, and the
@@ -83,6 +90,7 @@ pub spec fn Day.is_recorded(self, index: Int, history: History) -> Bool {
     and history.has(Builtin.storage.slot(), index, @account.start)
     and history.has(Builtin.release.slot(), index, @decision.release)
     and history.has(Builtin.end_storage.slot(), index, @account.end)
+    and history.has(Builtin.spill.slot(), index, @spill)
 }
 
 pub fn run(plan: Plan, rows: [Row]) -> Run {
@@ -94,6 +102,10 @@ pub fn run(plan: Plan, rows: [Row]) -> Run {
     every index, day in result.days { day.follows(plan) and day.is_recorded(index, result.history) }
   }
 
+  claim if succeeds {
+    every day in result.days { day.spills_only_overflow() }
+  }
+
   var history = History.new(plan.scope.values.size), days = List<Day>()
   var storage = plan.site.start_storage
   for index, row in rows {
@@ -102,6 +114,7 @@ pub fn run(plan: Plan, rows: [Row]) -> Run {
     invariant storage == storage_after(plan, days)
     invariant history.day == max(index - 1, 0)
     invariant every i, day in days { day.follows(plan) and day.is_recorded(i, history) }
+    invariant every day in days { day.spills_only_overflow() }
 
     if index > 0 { history.next_day() }
     day = run_day(plan, row, storage, edit history) catch e {
@@ -124,7 +137,9 @@ fn run_day(plan: Plan, row: Row, storage: Number, edit history: History) -> Day 
   }
 
   claim if succeeds {
-    result.follows(plan) and result.is_recorded(history.day, history)
+    result.follows(plan)
+      and result.is_recorded(history.day, history)
+      and result.spills_only_overflow()
   }
 
   claim history.day == old history.day and history.extends(old history)
@@ -142,7 +157,7 @@ fn run_day(plan: Plan, row: Row, storage: Number, edit history: History) -> Day 
   history.record(Builtin.spill.slot(), spill)
 
   work_out(plan.after_release, edit history)
-  Day { date: row.date, inflow: row.inflow, decision, account, basis }
+  Day { date: row.date, inflow: row.inflow, decision, spill, account, basis }
 }
 
 fn record_givens(plan: Plan, row: Row, storage: Number, edit history: History) {
