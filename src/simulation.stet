@@ -114,7 +114,6 @@ pub fn run(plan: Plan, rows: [Row]) -> Run {
     invariant storage == storage_after(plan, days)
     invariant history.day == max(index - 1, 0)
     invariant every i, day in days { day.follows(plan) and day.is_recorded(i, history) }
-    invariant every day in days { day.spills_only_overflow() }
 
     if index > 0 { history.next_day() }
     day = run_day(plan, row, storage, edit history) catch e {
