@@ -1,14 +1,14 @@
 # Notes
 
 ## Open questions
-- **Should an impossible `before spill` be refused?** A day's spill is never negative or more than its
-  release, but `before spill` is taken as it's written, like every other `before`. So a negative one
-  raises what `ramp down` asks for on the first day, and one above `before release` makes it ask for
-  less than 0.
+- **Should a low withdrawal change what a higher rule's conflict is put down to?** The release is
+  worked out afresh after the withdrawals, and the reservoir's own limit wins a tie. Say `outlets`
+  holds `fish` to 15, and a canal below them both takes all the rest. The day is then decided by
+  `(empty)`, and `fish` is short "because the reservoir is empty", though more water wouldn't help it.
 
 ## Rules that must always hold
 1. No water appears or vanishes. Each day ends with what it began with, plus the inflow, less the
-   release, and the next day begins with just that.
+   release, the losses and the withdrawals, and the next day begins with just that.
 2. The reservoir never holds more than its capacity, and never lets out water that it doesn't have.
 3. Every limit of every rule that applies is counted. A rule never gives way to a lower one, and a
    lower rule can only narrow what higher ones allow.
@@ -24,6 +24,10 @@
 8. A day's spill is never negative or more than its release, and it's 0 on any day that `(full)`
    didn't decide.
 9. Water that only spilled never raises what `ramp down` asks for the next day.
+10. A withdrawal gets between 0 and what it asked for, and I'm told just when it's short.
+11. A withdrawal never takes water that a higher withdrawal could have had, or that higher rules have
+    settled on releasing.
+12. No withdrawal goes short on a day when water spills.
 
 ## Other rules
 - Two rules can't share a priority.
@@ -36,14 +40,25 @@
 - A rule that's out of reach pulls the release as near as it can. So if it moved an end of the range,
   it's the cause of a lower rule's conflict with that end, although it wasn't met itself.
 - A rule that misses several limits has a conflict for each, but is listed once under `unmet`.
-- A negative ramp, or a negative inflow that takes more than is stored, stops the run.
+- A negative ramp, or a negative inflow that takes more than is stored and gained, stops the run.
+- A `before spill` is refused if it's negative, or above a `before release` that's given.
+- A withdrawal's parts come in the order `when`, `take`, `above`.
+- A loss may share its name with a rule, as a `let` may.
+- `check` counts only the rules, and `explain` has no row for a withdrawal among the limits.
 - A run that stops prints no results. `explain` still works for the days before it.
-- Every `let` and the `prefer` are worked out every day, whether or not they matter. A rule's limits
-  are only worked out when it applies, and `if`, `and` and `or` skip what they don't need.
+- Every `let`, every loss and the `prefer` are worked out every day, whether or not they matter. A
+  rule's limits are only worked out when it applies, and `if`, `and` and `or` skip what they don't need.
 - Products, quotients, means, lookups and volumes are rounded to 6 places, with ties going away
   from 0.
 - On a day that just fills or empties the reservoir, the release's volume makes that exact. It can be
   off by a day of 0.000001 of flow, so a release of 0 may have a trace of volume, with no conflict.
+- The volume of a loss or a withdrawal is the difference that it makes to the rounded volume of the
+  day's water, with gains counted first. So roundings never pile up, but the same flow's volume can
+  differ in the last place from day to day. One that empties the reservoir has just what was left.
+- The storage and an `above` are both rounded up to make flows. So a withdrawal can stop short of its
+  intake, or pass it, by a day of 0.000001 of flow.
+- The volume that a withdrawal asked for is the one that it got, on any day when it wasn't short. A
+  total of more than about 1e32 is shown as `too large`.
 - A number with more than 6 places is refused in the rules. In the inflows it's rounded, and a note
   on standard error says how many were.
 - A comma between a number and three digits, as in `max(0,100)`, is refused, since it may be a
