@@ -113,7 +113,8 @@ Say a full reservoir with `ramp down 10` released 40 yesterday, and gets 300 tod
 20, and a `ramp up 10` would allow up to 310.
 
 On the first day, `ramp down` starts from `before release`, less `before spill` if that's given. A
-ramp doesn't need `before spill`, but a look back such as `spill[-1]` does.
+ramp doesn't need `before spill`, but a look back such as `spill[-1]` does. It's refused if it's
+negative, or above `before release`.
 
 ## What's proved
 
@@ -140,8 +141,7 @@ about files that are accepted and runs that finish.
   `(preferred)` just when the preferred flow is inside every limit, with room to spare.
 - **Spills.** Each day's spill is its release, less the one that the same limits and preferred flow
   give from a range that begins at 0. It's never negative or more than the release, and it's 0 unless
-  `(full)` decided the day. That `ramp down` leaves it out is only tested. A `before spill` is taken
-  as it's written, and isn't checked.
+  `(full)` decided the day. That `ramp down` leaves it out is only tested.
 - **Circles.** A file is never accepted if its values depend on each other in a circle on the same
   day, whether through a `let`, the `prefer`, or any condition or limit of any rule. That a file
   with no circle is accepted, and that a refusal names a real circle, are only tested.
@@ -156,7 +156,7 @@ about files that are accepted and runs that finish.
 ## What's only tested
 
 - Reading the two files, working out values, dates and printing, and that a valid run does finish.
-- Refusing a function of one number, and a repeated column in the CSV.
+- Refusing a function of one number, an impossible `before spill`, and a repeated column in the CSV.
 - Slow models are compared with the program on generated input. src/model.tests has one for all
   that `run`, `run --csv` and `explain` print, and two for circles. src/formula.tests has one for
   expressions, src/season.tests for tables, curves and seasons, and src/history.tests for inputs,

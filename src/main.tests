@@ -331,6 +331,14 @@ test "a mean of one day's value is refused" with scenarios {
   })
 }
 
+test "a negative spill before the run is refused" with scenarios {
+  with_tool(() => {
+    write_file("rules", "before spill = -300\n{flooded}")
+    expect run_command("check rules")
+      == refused("rules:1:8: 'before spill' can't be negative\n  before spill = -300\n         ^")
+  })
+}
+
 test "a mistake on the first line is pointed at" with scenarios {
   with_tool(() => {
     write_file("rules", "prefer rain\n{site}")

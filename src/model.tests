@@ -227,12 +227,22 @@ type Inflows = List<Small> where not it.is_empty()
 test "all that a run prints agrees with trying every whole flow" (
   drawn: List<ModelRule>,
   preferred: Small,
-  before_spill: Small?,
+  drawn_spill: Small?,
   inflows: Inflows,
 ) {
   rules = Map.of(drawn, rule => (rule.rank, rule)).values()
-  before = before_spill.map(spill => "before spill = {spill}") else ""
-  text = "{site} {before} prefer {preferred}\n{rules.map(rule => rule.text()).join("")}"
+  var text = "{site} prefer {preferred}\n{rules.map(rule => rule.text()).join("")}"
+  var before_spill: Int? = none
+  if drawn_spill is some(spill) {
+    with_spill = "{text} before spill = {spill}"
+    if spill > 3 {
+      expect refusal(with_spill) == "'before spill' can't be above 'before release'"
+    } else {
+      text = with_spill
+      before_spill = spill
+    }
+  }
+
   compiled = plan.compile(text)
   run = run_file(text, inflows)
   days = model_run(rules, preferred, before_spill, inflows)

@@ -141,7 +141,21 @@ fn declarations(book: Rulebook) -> Scope {
 
   for (name, table) in book.tables { scope.add_table(name, table) }
   for before in book.befores { scope.set_before(before) }
+  check_before_spill(book, scope)
   scope
+}
+
+// A spill is a part of the release, before the run as much as in it.
+fn check_before_spill(book: Rulebook, scope: Scope) {
+  before = book.befores.first_where(given => given.name.text == "spill") else return
+  :number(spill) = before.value else panic("its type has been checked")
+  if spill < 0 {
+    fail Mistake { at: before.name.at, message: "'before spill' can't be negative" }
+  }
+
+  if scope.values["release"].before is some(release) and spill > release {
+    fail Mistake { at: before.name.at, message: "'before spill' can't be above 'before release'" }
+  }
 }
 
 // Compiles the definitions of those of the names that have one, in the order given.

@@ -124,6 +124,21 @@ test "a ramp doesn't need the spill before the first day, but a look back does" 
     .ends_with("say what 'spill' was before the first day, with 'before spill = ...'")
 }
 
+test "the spill before the first day is from 0 to the release, if that's given" {
+  expect refusal("before spill = -0.000001 {each("", "before release = 40")}")
+    == "spill: 'before spill' can't be negative"
+  expect refusal(
+    each(
+      "before release = 40  before spill = 40.000001",
+      "before spill = 41  before release = 40",
+      "before release = -1  before spill = 0",
+    )
+  ) == "spill: 'before spill' can't be above 'before release'"
+  expect refusal("before spill = {each(0, 40)} {each("", "before release = 40")}") == "accepted"
+  expect refusal("before spill = true")
+    == "spill: 'spill' is a number, but its 'before' is a condition"
+}
+
 test "a table has a name of its own, and is given one key" {
   expect refusal(`table t { 0: 1 } let t = 1`) == "t: 't' is already defined"
   expect refusal(`table max { 0: 1 }`) == "max: 'max' is a built-in function"
