@@ -26,13 +26,25 @@ pub spec fn decides_with(book: Rulebook, name: Str) -> Bool {
     or any rule in book.rules { rule.uses_today(name) }
 }
 
+pub spec fn is_loss(book: Rulebook, name: Str) -> Bool {
+  any definition in book.definitions {
+    definition.name.text == name and definition.body is :loss(_)
+  }
+}
+
+// Whether any loss uses today's value of a name.
+pub spec fn loses_with(book: Rulebook, name: Str) -> Bool {
+  any definition in book.definitions { definition.body is :loss(flow) and flow.uses_today(name) }
+}
+
 // Whether one value needs another's from the same day.
 pub spec fn depends_on(book: Rulebook, user: Str, used: Str) -> Bool {
   (user == "end_storage" and used == "release")
     or (user == "spill" and used == "release")
-    or (user == "release" and decides_with(book, used))
+    or (user == "release" and (decides_with(book, used) or is_loss(book, used)))
+    or (is_loss(book, user) and loses_with(book, used))
     or any definition in book.definitions {
-      definition.name.text == user and definition.expression.uses_today(used)
+      definition.name.text == user and definition.body is :value(value) and value.uses_today(used)
     }
 }
 

@@ -3,6 +3,7 @@ import unicode
 import ./number { show }
 import ./plan { Builtin, Plan }
 import ./priority { Range }
+import ./reservoir
 import ./simulation { Day, Run }
 import ./history { History }
 import ./wording
@@ -39,7 +40,8 @@ fn values(plan: Plan, history: History) -> Text {
 }
 
 fn narrowing(plan: Plan, day: Day, history: History) -> Text {
-  again = simulation.question(plan, day.account.start, day.inflow, history) catch _ {
+  net = reservoir.net_inflow(day.inflow, day.draws)
+  again = simulation.question(plan, day.account.start, net, history) catch _ {
     panic("this day has already been worked out")
   }
 

@@ -83,6 +83,7 @@ pub fn Expression.add_names_used_today(self, edit names: List<Text>) {
 }
 
 // These can't be names, so an unfinished expression never takes in the start of the next statement.
+// Words that came later, such as `loss`, aren't among them, since files already use those as names.
 const keywords: List<Text> = (
   "and or not if then else true false during "
     + "reservoir input let before table curve prefer rule when at exactly ramp"

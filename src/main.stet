@@ -79,7 +79,7 @@ fn run(rules_file: cli.File, inflows_file: cli.File, options: RunOptions) -> Tex
     fail Failure { cause: :usage, message: "--show: there's no value named '{unknown}'" }
   }
 
-  if options.csv and sheet.repeated_column(options.show) is some(name) {
+  if options.csv and sheet.repeated_column(compiled, options.show) is some(name) {
     fail Failure { cause: :usage, message: "--show: the CSV already has a column named '{name}'" }
   }
 

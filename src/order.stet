@@ -1,13 +1,22 @@
 // The order in which a day's values are worked out. The release is one of them: it depends on every
-// rule and on the preference, so a rule can't use anything that needs today's release.
+// rule and on the preference, so a rule can't use anything that needs today's release. The losses
+// are settled together before it, so each depends on all that any of them uses.
 import graph
-import ./dependence { decides_with, depends_on, has_distinct_names, is_in_order, is_worked_out }
+import ./dependence { has_distinct_names, is_in_order }
 import ./expression { Expression }
-import ./rulebook { Rulebook }
+import ./rulebook { Definition, Rulebook }
 import ./tokens { Mistake }
 
-// A value, a rule or the preference. `at` is none for a value that's built in.
-data Node { label: Text, at: Size?, needs: List<Text> }
+// What a node is to those that need it. To need a role is to need every node that has it.
+type Role =
+  | value(Text)
+  | loss    // What one loss would take.
+  | losses  // Settling them all. It saves linking each loss to every other.
+  | rule
+  | preference
+
+// `at` is none for a node that isn't written in the file.
+data Node { role: Role, label: Text, at: Size? = none, needs: List<Role> }
 
 // Returns the names of the defined values, `release`, `end_storage` and `spill`, each after all
 // that it uses on the same day. It fails if there's a circle.
@@ -15,137 +24,85 @@ pub fn of_values(book: Rulebook) -> List<Text> {
   proved require has_distinct_names(book.definitions)
   claim if succeeds { is_in_order(book, result) }
 
-  values = value_nodes(book)
-  nodes = values + decider_nodes(book)
-  spec deciders = nodes[values.size..]
-  links = links_among(nodes, values.size)
-  order = sorted(nodes, links)
-
-  // Whatever a value depends on is linked to it, directly or through a decider, so it comes first.
-  prove every at in 0..order.size {
-    every used in 0..values.size {
-      if order[at] < values.size and depends_on(book, values[order[at]].label, values[used].label) {
-        order[..at].has(used)
-      }
-    }
-  } by {
-    if deciders.find_where(decider => decider.needs.has(values[used].label)) is some(position) {
-      spec decider = values.size + position
-      prove links.has((decider, used))
-      prove if values.get(order[at])?.label == "release" { order[..at].has(decider) }
-    }
-  }
-
-  // The values come first, so a number below their count is a value's.
+  nodes = value_nodes(book) + decider_nodes(book) + loss_nodes(book)
   var names = List<Text>()
-  for at, number in order {
-    invariant every value in 0..values.size {
-      if order[..at].has(value) { names.has(values[value].label) }
-    }
-
-    if values.get(number) is some(value) { names.push(value.label) }
+  for number in sorted(nodes, links_among(nodes)) {
+    if nodes[number].role is :value(name) { names.push(name) }
   }
 
   names
 }
 
-// The release needs no names of its own, since its deciders have them.
 fn value_nodes(book: Rulebook) -> List<Node> {
-  proved require has_distinct_names(book.definitions)
-  claim have_distinct_labels(result)
-  claim every name: Text {
-    is_worked_out(book, name) == any value in result { value.label == name }
-  }
-
-  claim every value in result {
-    every used: Text {
-      if depends_on(book, value.label, used) {
-        value.needs.has(used) or (value.label == "release" and decides_with(book, used))
-      }
-    }
-  }
-
-  var values =
-    book.definitions.map(value => node(value.name.text, value.name.at, [value.expression]))
-  values.push(Node { label: "release", at: none, needs: [] })
-  values.push(Node { label: "end_storage", at: none, needs: ["release"] })
-  values.push(Node { label: "spill", at: none, needs: ["release"] })
+  draws = book.definitions
+    .filter(definition => definition.body is not :value(_))
+    .map(definition => Role.value(definition.name.text))
+  var values = book.definitions.map(value_node)
+  values.push(outcome("release", [Role.rule, Role.preference] + draws))
+  values.push(outcome("end_storage", [:value("release")]))
+  values.push(outcome("spill", [:value("release")]))
   values
 }
 
-fn decider_nodes(book: Rulebook) -> List<Node> {
-  claim every used: Text {
-    decides_with(book, used) == any decider in result { decider.needs.has(used) }
+fn value_node(definition: Definition) -> Node {
+  name = definition.name
+  match definition.body {
+    :value(expression) => node(:value(name.text), name.text, name.at, [expression])
+    :loss(_) => outcome(name.text, [:losses])
   }
+}
 
+fn decider_nodes(book: Rulebook) -> List<Node> {
   var deciders =
-    book.rules.map(rule => node("rule {rule.name.text}", rule.name.at, rule.expressions()))
-  if book.preferred is some(flow) { deciders.push(node("prefer", flow.at, [flow])) }
+    book.rules.map(rule => node(:rule, "rule {rule.name.text}", rule.name.at, rule.expressions()))
+  if book.preferred is some(flow) { deciders.push(node(:preference, "prefer", flow.at, [flow])) }
   deciders
 }
 
-fn node(label: Str, at: Size, expressions: [Expression]) -> Node {
-  claim result.label == label
+fn loss_nodes(book: Rulebook) -> List<Node> {
+  var nodes: List<Node> = [Node { role: :losses, label: "(losses)", needs: [:loss] }]
+  for definition in book.definitions {
+    :loss(flow) = definition.body else continue
+    nodes.push(node(:loss, "loss {definition.name.text}", definition.name.at, [flow]))
+  }
+
+  nodes
+}
+
+// A value that the run settles, and that has no expression of its own.
+fn outcome(name: Str, take needs: List<Role>) -> Node {
+  Node { role: :value(name), label: name, needs }
+}
+
+fn node(role: Role, label: Str, at: Size, expressions: [Expression]) -> Node {
+  claim result.role == role
   claim every name: Text {
-    result.needs.has(name) == any expression in expressions { expression.uses_today(name) }
+    result.needs.has(:value(name)) == any expression in expressions { expression.uses_today(name) }
   }
 
-  var needs = List<Text>()
-  for expression in expressions { expression.add_names_used_today(edit needs) }
-  Node { label, at, needs }
+  var names = List<Text>()
+  for expression in expressions { expression.add_names_used_today(edit names) }
+  Node { role, label, at, needs: names.map(name => Role.value(name)) }
 }
 
-spec fn have_distinct_labels(nodes: [Node]) -> Bool {
-  every i in 0..nodes.size {
-    every j in 0..i { nodes[i].label != nodes[j].label }
-  }
-}
-
-// Links each node's number to those of the values that it needs, and the release to each decider.
-// A name that isn't a value's is given before the day starts, or else is refused later as unknown.
-fn links_among(nodes: [Node], value_count: Size) -> List<(Int, Int)> {
-  proved require value_count <= nodes.size and have_distinct_labels(nodes[..value_count])
+// Links each node's number to those of the nodes that it needs. A name that no node has is given
+// before the day starts, or else is refused later as unknown.
+fn links_among(nodes: [Node]) -> List<(Int, Int)> {
   claim every user in 0..nodes.size {
-    every used in 0..value_count {
-      if nodes[user].needs.has(nodes[used].label) { result.has((user, used)) }
+    every used in 0..nodes.size {
+      if nodes[user].needs.has(nodes[used].role) { result.has((user, used)) }
     }
   }
 
-  claim every user in 0..value_count {
-    every decider in value_count..nodes.size {
-      if nodes[user].label == "release" { result.has((user, decider)) }
-    }
-  }
-
-  var numbers = Map<Text, Int>()
-  for number in 0..value_count {
-    invariant every done in 0..number { numbers.get(nodes[done].label) == done }
-
-    numbers[nodes[number].label] = number
-  }
+  var numbers = Map<Role, List<Int>>()
+  for number, node in nodes { numbers.get_or_insert(node.role, []).push(number) }
 
   var links = List<(Int, Int)>()
   for user, node in nodes {
-    invariant every done in 0..user {
-      every used in 0..value_count {
-        if nodes[done].needs.has(nodes[used].label) { links.has((done, used)) }
-      }
+    for role in node.needs {
+      all_used = numbers.get(role) else continue
+      for used in all_used { links.push((user, used)) }
     }
-
-    for at, name in node.needs {
-      invariant every used in 0..value_count {
-        if node.needs[..at].has(nodes[used].label) { links.has((user, used)) }
-      }
-
-      if numbers.get(name) is some(used) { links.push((user, used)) }
-    }
-  }
-
-  release = numbers["release"]
-  for decider in value_count..nodes.size {
-    invariant every done in value_count..decider { links.has((release, done)) }
-
-    links.push((release, decider))
   }
 
   links

@@ -34,15 +34,24 @@ pub data Input { name: Text, slot: Slot }
 
 pub data Definition { slot: Slot, formula: Formula }
 
+// A loss or a withdrawal. Its slot has the flow that it really took.
+pub data Draw { name: Text, slot: Slot, wanted: Formula }
+
+// The definitions are in groups, between the stages of a day. Each comes after all that it uses.
 pub data Plan {
   site: Site,
   scope: Scope,
   inputs: List<Input>,
-  before_release: List<Definition>,  // Each comes after all that it uses.
-  rules: List<Rule>,                 // The highest priority comes first.
+  before_losses: List<Definition>,
+  losses: List<Draw>,  // These are in written order.
+  before_release: List<Definition>,
+  rules: List<Rule>,  // The highest priority comes first.
   preferred: Formula,
   after_release: List<Definition>,
 }
+
+// Returns the draws in the order that a day's account has them.
+pub fn Plan.draws(self) -> List<Draw> { @losses }
 
 // Whether a rule is just the one that was written, with its condition and each limit in order.
 pub spec fn Rule.is_compiled_from(self, written: rulebook.Rule, scope: Scope) -> Bool {
@@ -106,11 +115,16 @@ pub fn compile(text: Str) -> Plan {
   }
 
   release_at = names.find("release") else panic("the release is always worked out")
-  before_release = compile_definitions(edit scope, book, names[..release_at])
-  after_release = compile_definitions(edit scope, book, names[release_at..])
+  by_name = Map.of(book.definitions, definition => (definition.name.text, definition))
+  losses_at = names.find_where(name => by_name.get(name)?.body is some(:loss(_))) else release_at
+  before_losses = compile_definitions(edit scope, by_name, names[..losses_at])
+  before_release = compile_definitions(edit scope, by_name, names[losses_at..release_at])
+  after_release = compile_definitions(edit scope, by_name, names[release_at..])
   Plan {
     site,
     inputs: book.inputs.map(name => Input { name: name.text, slot: scope.value(name).slot }),
+    before_losses,
+    losses: compile_losses(scope, book),
     before_release,
     rules: compile_rules(scope, rules),
     // Unless it's told otherwise, the reservoir keeps all the water that it may.
@@ -136,7 +150,7 @@ fn declarations(book: Rulebook) -> Scope {
     invariant every done in book.definitions[..at] { scope.values.has(done.name.text) }
     invariant dependence.has_distinct_names(book.definitions[..at])
 
-    scope.declare(definition.name, none)
+    scope.declare(definition.name, if definition.body is :value(_) { none } else { :number })
   }
 
   for (name, table) in book.tables { scope.add_table(name, table) }
@@ -158,14 +172,30 @@ fn check_before_spill(book: Rulebook, scope: Scope) {
   }
 }
 
-// Compiles the definitions of those of the names that have one, in the order given.
-fn compile_definitions(edit scope: Scope, book: Rulebook, names: [Text]) -> List<Definition> {
-  by_name = Map.of(book.definitions, definition => (definition.name.text, definition))
+// Compiles those of the names that are lets or curves, in the order given.
+fn compile_definitions(
+  edit scope: Scope,
+  by_name: Map<Text, rulebook.Definition>,
+  names: [Text],
+) -> List<Definition> {
   var compiled = List<Definition>()
   for name in names {
     definition = by_name.get(name) else continue
-    formula = scope.define(definition.name, definition.expression)
+    :value(expression) = definition.body else continue
+    formula = scope.define(definition.name, expression)
     compiled.push(Definition { slot: scope.value(definition.name).slot, formula })
+  }
+
+  compiled
+}
+
+fn compile_losses(scope: Scope, book: Rulebook) -> List<Draw> {
+  var compiled = List<Draw>()
+  for definition in book.definitions {
+    :loss(flow) = definition.body else continue
+    name = definition.name
+    wanted = scope.compile_as(:number, flow)
+    compiled.push(Draw { name: name.text, slot: scope.value(name).slot, wanted })
   }
 
   compiled

@@ -177,3 +177,22 @@ test "a span is of numbers, and goes by itself inside a function" {
   expect refusal("let a = true before a = true prefer sum(a[-2..0])")
     == "a[-2..0]): expected a number, but this is a condition"
 }
+
+test "a loss is a number with a name of its own, though a rule may share it" {
+  expect refusal("loss a = true") == "true: expected a number, but this is a condition"
+  expect refusal("loss a = 1  before a = true")
+    == "a: 'a' is a number, but its 'before' is a condition"
+  expect refusal("{each("let", "loss")} a = 1  loss a = 2") == "a: 'a' is already defined"
+  expect refusal("loss inflow = 1") == "inflow: 'inflow' is already defined"
+  expect refusal(`loss loss = 1  rule loss priority 1 { at most loss }`) == "accepted"
+}
+
+test "a loss can't depend on today's losses or release" {
+  expect circle("loss a = a") == "loss a -> a -> (losses) -> loss a"
+  expect circle("loss a = 1  loss b = half  let half = a / 2")
+    == "loss b -> half -> a -> (losses) -> loss b"
+  expect circle("loss a = end_storage")
+    == "loss a -> end_storage -> release -> a -> (losses) -> loss a"
+  expect refusal("loss a = a[-1] + release[-1]  before a = 0  before release = 0  prefer a")
+    == "accepted"
+}

@@ -16,13 +16,15 @@ pub fn text(plan: Plan, run: Run, shown: [Text], places: Places) -> Text {
     day_table(plan, run, shown, places),
     conflicts(plan, run.days),
     tally(plan, run.days),
-    balance(run.days),
+    balance(plan, run.days),
   ]
   sections.join("\n")
 }
 
 fn day_table(plan: Plan, run: Run, shown: [Text], places: Places) -> Text {
-  var header: List<Text> = ["date", "inflow", "release", "end storage"]
+  var header: List<Text> = ["date", "inflow", "release"]
+  for draw in plan.draws() { header.push(draw.name) }
+  header.push("end storage")
   header.extend(shown)
   var alignments = List.filled(header.size, unicode.Align.right)
   alignments[0] = :left
@@ -30,9 +32,9 @@ fn day_table(plan: Plan, run: Run, shown: [Text], places: Places) -> Text {
   var rows: List<List<Text>> = [header + ["decided by", "unmet"]]
   for index, day in run.days {
     var cells: List<Text> = ["{day.date}"]
-    for amount in [day.inflow, day.decision.release, day.account.end] {
-      cells.push(rounded(amount, places))
-    }
+    for flow in [day.inflow, day.decision.release] { cells.push(rounded(flow, places)) }
+    for flow in day.draws { cells.push(rounded(flow, places)) }
+    cells.push(rounded(day.account.end, places))
 
     for name in shown {
       value = plan.scope.values[name]
@@ -78,14 +80,18 @@ fn tally(plan: Plan, days: [Day]) -> Text {
   "Days decided\n{unicode.format_table(rows, [:left, :right])}"
 }
 
-fn balance(days: [Day]) -> Text {
+fn balance(plan: Plan, days: [Day]) -> Text {
   require not days.is_empty()
 
-  rows: List<List<Text>> = [
+  var rows: List<List<Text>> = [
     ["  start storage", show(days[0].account.start)],
     ["+ inflow", show_units(days.sum(day => i128(day.account.inflow.units)))],
     ["- release", show_units(days.sum(day => i128(day.account.release.units)))],
-    ["= end storage", show(days[days.size - 1].account.end)],
   ]
+  for i, draw in plan.draws() {
+    rows.push(["- {draw.name}", show_units(days.sum(day => i128(day.account.draws[i].units)))])
+  }
+
+  rows.push(["= end storage", show(days[days.size - 1].account.end)])
   "Water account, in volumes\n{unicode.format_table(rows, [:left, :right])}"
 }

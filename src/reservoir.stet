@@ -1,5 +1,6 @@
 // The water account. Rules speak of flows, but the account is kept in volumes: each day's flows are
-// turned into volumes once, and from there on nothing is rounded.
+// turned into volumes once, and from there on nothing is rounded. A draw is a flow that leaves the
+// lake without going down the river: a loss or a withdrawal. A negative one is a gain.
 import ./number { Number, scale }
 import ./priority { Limit, Range }
 
@@ -14,7 +15,13 @@ pub table Problem | message: Str {
 }
 
 // One day's volumes.
-pub data Account { start: Number, inflow: Number, release: Number, end: Number }
+pub data Account {
+  start: Number,
+  inflow: Number,
+  release: Number,
+  draws: List<Number> = [],
+  end: Number,
+}
 
 pub spec fn Reservoir.can_hold(self, storage: Number) -> Bool { 0 <= storage <= @capacity }
 
@@ -24,30 +31,36 @@ pub spec fn Reservoir.is_day_of(self, volume: Number, flow: Number) -> Bool {
     <= scale + @volume_per_flow.units
 }
 
+pub spec fn total(amounts: [Number]) -> Int { amounts.sum(amount => amount.units) }
+
+// What the negative ones among some draws add, in smallest units.
+pub spec fn gains(draws: [Number]) -> Int { draws.sum(draw => max(-draw.units, 0)) }
+
 // What a day would leave in the reservoir if nothing were rounded, in millionths of a smallest
-// unit.
-pub spec fn Reservoir.left_after(self, storage: Number, inflow: Number, release: Number) -> Int {
-  storage.units * scale + (inflow.units - release.units) * @volume_per_flow.units
+// unit. `net` is the inflow less the draws, in smallest units.
+pub spec fn Reservoir.left_after(self, storage: Number, net: Int, release: Number) -> Int {
+  storage.units * scale + (net - release.units) * @volume_per_flow.units
 }
 
 // Whether a release would leave the reservoir between empty and full, or outside that by less than
 // the flow's last decimal place.
-pub spec fn Reservoir.can_release(self, storage: Number, inflow: Number, release: Number) -> Bool {
-  left = @left_after(storage, inflow, release)
+pub spec fn Reservoir.can_release(self, storage: Number, net: Int, release: Number) -> Bool {
+  left = @left_after(storage, net, release)
   release >= 0 and -@volume_per_flow.units < left < @capacity.units * scale + @volume_per_flow.units
 }
 
 // Whether a range is just the flows that can be released, with each end named for what sets it.
-pub spec fn Reservoir.offers(self, storage: Number, inflow: Number, range: Range) -> Bool {
+pub spec fn Reservoir.offers(self, storage: Number, net: Int, range: Range) -> Bool {
   range.high.source == :empty
     and range.low.source == (if range.low.flow == 0 { :zero } else { :full })
     and every release: Number {
-      range.permits(release) == @can_release(storage, inflow, release)
+      range.permits(release) == @can_release(storage, net, release)
     }
 }
 
 pub spec fn Reservoir.balances(self, account: Account) -> Bool {
-  account.end.units == account.start.units + account.inflow.units - account.release.units
+  account.end.units
+      == account.start.units + account.inflow.units - account.release.units - total(account.draws)
     and account.release >= 0
     and @can_hold(account.end)
 }
@@ -70,8 +83,8 @@ fn Reservoir.flow_of(self, volume: Number) -> Number {
 // through is always possible.
 pub fn Reservoir.possible_releases(self, storage: Number, inflow: Number) -> Range {
   require 0 <= storage <= @capacity
-  claim if succeeds { @offers(storage, inflow, result) }
-  claim if fails :overdrawn { @left_after(storage, inflow, 0) < 0 }
+  claim if succeeds { @offers(storage, inflow.units, result) }
+  claim if fails :overdrawn { @left_after(storage, inflow.units, 0) < 0 }
 
   most = inflow.checked_add(@flow_of(storage)) else fail Problem.too_large
   if most < 0 { fail Problem.overdrawn }
@@ -86,37 +99,81 @@ pub fn Reservoir.possible_releases(self, storage: Number, inflow: Number) -> Ran
   Range { low, high: Limit { flow: most, source: :empty } }
 }
 
+// Returns an inflow with the gains among some draws added to it.
+pub fn with_gains(inflow: Number, draws: [Number]) -> Number {
+  var gained = inflow
+  for draw in draws {
+    gained = gained.checked_sub(min(draw, 0)) else fail Problem.too_large
+  }
+
+  gained
+}
+
+// Returns the storage plus a day of a flow, which may be below 0 or above the capacity.
+fn Reservoir.level(self, storage: Number, flow: Number) -> Number {
+  storage.checked_add(@volume_of(flow)) else fail Problem.too_large
+}
+
+// Returns the difference that each draw makes to the level, with the gains going first. It's the
+// level that's rounded, and not each draw, so however many there are, they leave the same water as
+// a smaller inflow would.
+fn Reservoir.volumes_drawn(self, storage: Number, inflow: Number, draws: [Number]) -> List<Number> {
+  var rising = inflow, falling = with_gains(inflow, draws), volumes = List<Number>()
+  for draw in draws {
+    if draw < 0 {
+      before = @level(storage, rising)
+      rising -= draw
+      volumes.push(before.checked_sub(@level(storage, rising)) else fail Problem.too_large)
+    } else {
+      // The storage was rounded up to make a flow, so the last of it can go a trace below 0.
+      before = max(@level(storage, falling), 0)
+      falling -= draw
+      volumes.push(before - max(@level(storage, falling), 0))
+    }
+  }
+
+  volumes
+}
+
+// Returns the inflow less the draws, which together mustn't take more than there is.
+pub fn net_inflow(inflow: Number, draws: [Number]) -> Number {
+  Number.units(Int(inflow.units - draws.sum(draw => i128(draw.units))))
+}
+
 // Moves a day's water.
-pub fn Reservoir.settle(self, storage: Number, inflow: Number, release: Number) -> Account {
+pub fn Reservoir.settle(
+  self,
+  storage: Number,
+  inflow: Number,
+  release: Number,
+  draws: [Number] = [],
+) -> Account {
   require 0 <= storage <= @capacity
-  proved require @can_release(storage, inflow, release)
+  proved require @can_release(storage, inflow.units - total(draws), release)
   claim if succeeds { result.start == storage and @balances(result) }
   claim if succeeds {
     @is_day_of(result.inflow, inflow) and @is_day_of(result.release, release)
   }
 
-  claim if fails :overdrawn { @left_after(storage, inflow, 0) < 0 }
+  claim if fails :overdrawn { @left_after(storage, inflow.units + gains(draws), 0) < 0 }
 
   // The most that can be released leaves it exactly empty, and the least, unless that's nothing,
   // exactly full.
-  claim if succeeds and @left_after(storage, inflow, release) <= 0 { result.end == 0 }
-  claim if succeeds
-      and release > 0
-      and @left_after(storage, inflow, release) >= @capacity.units * scale {
-    result.end == @capacity
-  }
+  spec left = @left_after(storage, inflow.units - total(draws), release)
+  claim if succeeds and left <= 0 { result.end == 0 }
+  claim if succeeds and release > 0 and left >= @capacity.units * scale { result.end == @capacity }
 
-  inflow_volume = @volume_of(inflow)
-  available = storage.checked_add(inflow_volume) else fail Problem.too_large
-  if available < 0 { fail Problem.overdrawn }
+  if @level(storage, with_gains(inflow, draws)) < 0 { fail Problem.overdrawn }
 
   // The ends of the possible range are rounded outward, by less than a flow's last decimal place.
   // Taking that back here leaves a reservoir that fills exactly full, and one that drains at 0.
+  available = max(@level(storage, net_inflow(inflow, draws)), 0)
   release_volume = @volume_of(release).clamp(available - @capacity, available)
   Account {
     start: storage,
-    inflow: inflow_volume,
+    inflow: @volume_of(inflow),
     release: release_volume,
+    draws: @volumes_drawn(storage, inflow, draws),
     end: available - release_volume,
   }
 }

@@ -65,3 +65,53 @@ test "whatever the units, the reservoir fills and drains exactly" (
   expect lake.possible_releases(0, flow).high.flow == flow
   expect lake.settle(start, flow, flow).end == start
 }
+
+test "draws are entered as volumes, and a gain is there for those written before it" {
+  expect plain.settle(900, 80, 100, [5, -1, 0, 30])
+    == Account { start: 900, inflow: 160, release: 200, draws: [10, -2, 0, 60], end: 792 }
+  expect plain.settle(0, -2, 0, [3, -1, -4])
+    == Account { start: 0, inflow: -4, release: 0, draws: [6, -2, -8], end: 0 }
+}
+
+test "a draw that empties the reservoir has just the volume that was left" {
+  lake = Reservoir { capacity: 100, volume_per_flow: 3 }
+  expect lake.possible_releases(10, 0).high.flow == 3.333334
+  expect lake.settle(10, 0, 0, [1, 2.333334, 0])
+    == Account { start: 10, inflow: 0, release: 0, draws: [3, 7, 0], end: 0 }
+}
+
+test "the roundings of many small draws don't pile up" {
+  tenth = Reservoir { capacity: 1000, volume_per_flow: 0.1 }
+  expect tenth.settle(1, 0, 0, List.filled(100, Number.units(4))).end == 0.99996
+}
+
+test "gains that are too much to count are refused" {
+  expect with_gains(1, [-9_000_000_000_000, -9_000_000_000_000]) fails :too_large
+  expect plain.settle(0, -4_000_000_000_000, 4_000_000_000_000, [
+    -8_000_000_000_000,
+  ]) fails :too_large
+}
+
+test "whatever the units, draws leave the same water as a smaller inflow" (
+  storage: Millionths,
+  room: Millionths,
+  net: Millionths,
+  amounts: List<(Bool, Millionths)>,
+) {
+  lake = Reservoir {
+    capacity: Number.units(storage + room),
+    volume_per_flow: each(0.0864, 1, 1.983471, 86_400),
+  }
+
+  draws = amounts.first_items(20)
+    .map(((is_gain, units)) => Number.units(if is_gain { -units } else { units }))
+  start = Number.units(storage)
+  inflow = Number.units(net + draws.sum(draw => draw.units))
+  possible = lake.possible_releases(start, Number.units(net))
+  for release in [possible.low.flow, Number.units(net), possible.high.flow] {
+    account = lake.settle(start, inflow, release, draws)
+    without = lake.settle(start, Number.units(net), release)
+    expect account.end == without.end and account.release == without.release
+    expect account.inflow.units - account.draws.sum(volume => volume.units) == without.inflow.units
+  }
+}

@@ -20,7 +20,8 @@ pub data Rulebook {
 pub data Site { reservoir: Reservoir, start_storage: Number }
   where 0 <= start_storage <= reservoir.capacity
 
-pub data Definition { name: Name, expression: Expression }
+pub data Definition { name: Name, body: Body }
+pub type Body = value(Expression) | loss(Expression)
 
 // What a value is taken to have been on every day before the first.
 pub data Before { name: Name, value: Given }
@@ -68,7 +69,11 @@ fn Rulebook.parse_statement(edit self, edit input: Tokens) {
   } else if input.eat("let") {
     name = parse_name(edit input)
     input.need("=")
-    @definitions.push(Definition { name, expression: expression.parse(edit input) })
+    @definitions.push(Definition { name, body: :value(expression.parse(edit input)) })
+  } else if input.eat("loss") {
+    name = parse_name(edit input)
+    input.need("=")
+    @definitions.push(Definition { name, body: :loss(expression.parse(edit input)) })
   } else if input.eat("before") {
     name = parse_name(edit input)
     input.need("=")
@@ -79,12 +84,12 @@ fn Rulebook.parse_statement(edit self, edit input: Tokens) {
   } else if input.eat("curve") {
     name = parse_name(edit input)
     curve = season.year_round(parse_table(edit input, season.parse_day))
-    @definitions.push(Definition { name, expression: Expression { form: :curve(curve), at } })
+    @definitions.push(Definition { name, body: :value(Expression { form: :curve(curve), at }) })
   } else if input.eat("rule") {
     @rules.push(parse_rule(edit input))
   } else {
     fail input.expected(
-      "'reservoir', 'input', 'let', 'before', 'table', 'curve', 'rule' or 'prefer'"
+      "'reservoir', 'input', 'let', 'before', 'table', 'curve', 'loss', 'rule' or 'prefer'"
     )
   }
 }

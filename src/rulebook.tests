@@ -43,7 +43,7 @@ test "a malformed rule is refused" {
 
 test "a word that isn't understood is refused, and never skipped" {
   expect refusal("prefer 1 rules")
-    == "9: expected 'reservoir', 'input', 'let', 'before', 'table', 'curve', 'rule' or 'prefer', but found 'rules'"
+    == "9: expected 'reservoir', 'input', 'let', 'before', 'table', 'curve', 'loss', 'rule' or 'prefer', but found 'rules'"
   expect refusal(`reservoir { volume = 1 }`)
     == "12: expected 'capacity', 'start_storage', 'volume_per_flow' or '}', but found 'volume'"
   expect refusal(`rule a priority 1 { at most 5 never 3 }`)

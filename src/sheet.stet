@@ -5,21 +5,17 @@ import ./plan { Plan }
 import ./simulation { Day, Run }
 import ./wording
 
-const header: List<Text> = [
-  "date",
-  "inflow",
-  "release",
-  "decided_by",
-  "start_storage",
-  "inflow_volume",
-  "release_volume",
-  "end_storage",
-  "conflicts",
-]
+fn header(plan: Plan) -> List<Text> {
+  var names: List<Text> = [
+    "date", "inflow", "release", "decided_by", "start_storage", "inflow_volume", "release_volume",
+  ]
+  for draw in plan.draws() { names.push("{draw.name}_volume") }
+  names + ["end_storage", "conflicts"]
+}
 
 // Returns the first of these names that would give the CSV two columns of one name.
-pub fn repeated_column(shown: [Text]) -> Text? {
-  var taken = Set.of(header)
+pub fn repeated_column(plan: Plan, shown: [Text]) -> Text? {
+  var taken = Set.of(header(plan))
   for name in shown {
     if taken.has(name) { return name }
     taken.add(name)
@@ -32,7 +28,7 @@ pub fn repeated_column(shown: [Text]) -> Text? {
 pub fn text(plan: Plan, run: Run, shown: [Text]) -> Text {
   // Every cell is a number, a date or made of names, so none can be a spreadsheet's formula.
   var writer = csv.Writer.for_programs(',', line_ending: :lf)
-  writer.write_row(header + shown)
+  writer.write_row(header(plan) + shown)
   for index, day in run.days {
     var cells = usual_cells(plan, day)
     for name in shown {
@@ -47,7 +43,7 @@ pub fn text(plan: Plan, run: Run, shown: [Text]) -> Text {
 }
 
 fn usual_cells(plan: Plan, day: Day) -> List<Text> {
-  [
+  var cells: List<Text> = [
     "{day.date}",
     show(day.inflow),
     show(day.decision.release),
@@ -55,7 +51,9 @@ fn usual_cells(plan: Plan, day: Day) -> List<Text> {
     show(day.account.start),
     show(day.account.inflow),
     show(day.account.release),
-    show(day.account.end),
-    wording.conflicts(plan, day.decision).join("; "),
   ]
+  for volume in day.account.draws { cells.push(show(volume)) }
+  cells.push(show(day.account.end))
+  cells.push(wording.conflicts(plan, day.decision).join("; "))
+  cells
 }

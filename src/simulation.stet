@@ -2,16 +2,18 @@
 import time { Date }
 import ./history { History }
 import ./inflows { Row }
+import ./losses
 import ./number { Number }
 import ./plan { Bound, Builtin, Definition, Plan, Rule }
 import ./priority { Decision, Demand, Range }
-import ./reservoir { Account, Reservoir }
+import ./reservoir { Account, Reservoir, total }
 import ./season
 import ./tokens
 
 pub data Day {
   date: Date,
   inflow: Number,
+  draws: List<Number>,  // The flows that were really taken, in the order of the plan's draws.
   decision: Decision,
   spill: Number,
   account: Account,
@@ -61,7 +63,8 @@ pub spec fn is_accounted_for(plan: Plan, rows: [Row], days: [Day]) -> Bool {
 // What was there and what came in is what went out and what's left.
 pub spec fn adds_up(plan: Plan, days: [Day]) -> Bool {
   plan.site.start_storage.units + days.sum(day => day.account.inflow.units)
-    == days.sum(day => day.account.release.units) + storage_after(plan, days).units
+    == days.sum(day => day.account.release.units + total(day.account.draws))
+      + storage_after(plan, days).units
 }
 
 // Whether a day's decision is what `decide` makes of all that the reservoir could release, every
@@ -69,7 +72,7 @@ pub spec fn adds_up(plan: Plan, days: [Day]) -> Bool {
 pub spec fn Day.follows(self, plan: Plan) -> Bool {
   known = @basis.known
   asked = @basis.asked
-  plan.site.reservoir.offers(@account.start, @inflow, asked.possible)
+  plan.site.reservoir.offers(@account.start, @inflow.units - total(@draws), asked.possible)
     and are_demands_of(plan.rules, known, asked.demands)
     and plan.preferred.value(known) returns preferred
     and @decision == priority.decide(asked.possible, asked.demands, preferred)
@@ -144,19 +147,27 @@ fn run_day(plan: Plan, row: Row, storage: Number, edit history: History) -> Day 
   claim history.day == old history.day and history.extends(old history)
 
   record_givens(plan, row, storage, edit history)
+  work_out(plan.before_losses, edit history)
+
+  wanted = plan.losses.map(loss => loss.wanted.value(history))
+  gained = reservoir.with_gains(row.inflow, wanted)
+  var water = plan.site.reservoir.possible_releases(storage, gained).high.flow
+  draws = losses.take_from(edit water, wanted)
+  for i, loss in plan.losses { history.record(loss.slot, draws[i]) }
+
   work_out(plan.before_release, edit history)
 
-  asked = question(plan, storage, row.inflow, history)
+  asked = question(plan, storage, reservoir.net_inflow(row.inflow, draws), history)
   basis: ProofOnly<Basis> = proof_only(Basis { known: history, asked })
   decision = priority.decide(asked.possible, asked.demands, asked.preferred)
   spill = decision.spill(asked.possible, asked.demands, asked.preferred)
-  account = plan.site.reservoir.settle(storage, row.inflow, decision.release)
+  account = plan.site.reservoir.settle(storage, row.inflow, decision.release, draws)
   history.record(Builtin.release.slot(), decision.release)
   history.record(Builtin.end_storage.slot(), account.end)
   history.record(Builtin.spill.slot(), spill)
 
   work_out(plan.after_release, edit history)
-  Day { date: row.date, inflow: row.inflow, decision, spill, account, basis }
+  Day { date: row.date, inflow: row.inflow, draws, decision, spill, account, basis }
 }
 
 fn record_givens(plan: Plan, row: Row, storage: Number, edit history: History) {

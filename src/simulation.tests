@@ -257,3 +257,43 @@ test "a span whose sum is too large stops the run" {
     ..,
   }
 }
+
+// Returns each day's losses and withdrawals.
+fn draws(statements: Str, inflows: [Int]) -> Text {
+  days_of(statements, inflows).map(day => day.draws.map(number.show).join(" ")).join(", ")
+}
+
+test "losses go in written order, after every gain, and have no conflict" {
+  statements = "loss b = 200  loss a = 100  loss rain = -20"
+  expect draws(statements, [0, 5]) == "200 70 -20, 25 0 -20"
+  expect days_of(statements, [0, 5]).all(day => day.decision.conflicts.is_empty())
+}
+
+test "a gain can make up for a negative inflow" {
+  expect draws("loss seepage = 9  loss rain = -20", [-270]) == "0 -20"
+  expect days_of("loss rain = -20", [-271]) fails Stop {
+    message: "the negative inflow takes more water than the reservoir holds",
+    ..,
+  }
+}
+
+test "a loss's name gives what was really lost, today or earlier" {
+  statements = `
+    let river = release + half  prefer half  let half = a / 2
+    loss a = more  let more = a[-1] * 2  before a = 25
+    `
+  expect draws(statements, [0, 0, 0, 90]) == "50, 100, 25, 50"
+  expect releases(statements, [0, 0, 0, 90]) == "25 50 0 25"
+}
+
+test "a loss lessens an overflow, and leaves 'inflow' as it was" {
+  expect spills("loss a = 30  prefer inflow / 100", [400]) == "116"
+}
+
+test "a loss may be as large as a number can be, but not a gain" {
+  expect draws("loss a = 9e12  loss b = 9e12", [0]) == "250 0"
+  expect days_of("loss a = -9e12  loss b = {each("9e12", "-9e12")}", [0]) fails Stop {
+    message: "the water is too much to count, so use larger units",
+    ..,
+  }
+}
