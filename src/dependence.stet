@@ -37,11 +37,26 @@ pub spec fn loses_with(book: Rulebook, name: Str) -> Bool {
   any definition in book.definitions { definition.body is :loss(flow) and flow.uses_today(name) }
 }
 
+pub spec fn is_withdrawal(book: Rulebook, name: Str) -> Bool {
+  any definition in book.definitions {
+    definition.name.text == name and definition.body is :withdrawal(_)
+  }
+}
+
+// Whether any withdrawal or any rule uses today's value of a name.
+pub spec fn withdraws_with(book: Rulebook, name: Str) -> Bool {
+  (any rule in book.rules { rule.uses_today(name) }) or any definition in book.definitions {
+    definition.body is :withdrawal(written) and written.uses_today(name)
+  }
+}
+
 // Whether one value needs another's from the same day.
 pub spec fn depends_on(book: Rulebook, user: Str, used: Str) -> Bool {
   (user == "end_storage" and used == "release")
     or (user == "spill" and used == "release")
-    or (user == "release" and (decides_with(book, used) or is_loss(book, used)))
+    or (user == "release" and decides_with(book, used))
+    or (user == "release" and (is_loss(book, used) or is_withdrawal(book, used)))
+    or (is_withdrawal(book, user) and (withdraws_with(book, used) or is_loss(book, used)))
     or (is_loss(book, user) and loses_with(book, used))
     or any definition in book.definitions {
       definition.name.text == user and definition.body is :value(value) and value.uses_today(used)

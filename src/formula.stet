@@ -18,7 +18,14 @@ pub type Formula =
   | lookup(Frozen<Table>, key: Formula, at: Size)
   | during(first_day: Number, last_day: Number, day: Slot)
   | chain(Formula, List<Step>)
-  | ramp_amount(Formula, at: Size)
+  | not_negative(Formula, Unsigned, at: Size)
+
+// What stops the run if it's negative. Such a ramp would force the release to move, which is never
+// what a limit means, and such a withdrawal would add water.
+pub table Unsigned | words: Str {
+  ramp             | "a ramp"
+  withdrawal       | "a take"
+}
 
 pub data Step { operator: Operator, at: Size, operand: Formula }
 
@@ -57,11 +64,11 @@ pub fn Formula.value(self, history: History) -> Number {
       for step in steps { left = step.apply(left, history) }
       left
     }
-    // A negative ramp would force the release to move, which is never what a limit means.
-    :ramp_amount(inner, at) => {
+    :not_negative(inner, kind, at) => {
       amount = inner.value(history)
       if amount < 0 {
-        fail Mistake { at, message: "a ramp can't be negative, but this is {number.show(amount)}" }
+        message = "{kind.words} can't be negative, but this is {number.show(amount)}"
+        fail Mistake { at, message }
       }
 
       amount

@@ -1,6 +1,7 @@
 // The order in which a day's values are worked out. The release is one of them: it depends on every
 // rule and on the preference, so a rule can't use anything that needs today's release. The losses
-// are settled together before it, so each depends on all that any of them uses.
+// are settled together, so each depends on all that any of them uses. So are the withdrawals, which
+// come between the losses and the release, and also depend on every rule.
 import graph
 import ./dependence { has_distinct_names, is_in_order }
 import ./expression { Expression }
@@ -10,8 +11,10 @@ import ./tokens { Mistake }
 // What a node is to those that need it. To need a role is to need every node that has it.
 type Role =
   | value(Text)
-  | loss    // What one loss would take.
-  | losses  // Settling them all. It saves linking each loss to every other.
+  | loss         // What one loss would take.
+  | losses       // Settling them all. It saves linking each loss to every other.
+  | withdrawal   // What one withdrawal asks for.
+  | withdrawals  // Settling them all.
   | rule
   | preference
 
@@ -24,7 +27,7 @@ pub fn of_values(book: Rulebook) -> List<Text> {
   proved require has_distinct_names(book.definitions)
   claim if succeeds { is_in_order(book, result) }
 
-  nodes = value_nodes(book) + decider_nodes(book) + loss_nodes(book)
+  nodes = value_nodes(book) + decider_nodes(book) + draw_nodes(book) + stage_nodes(book)
   var names = List<Text>()
   for number in sorted(nodes, links_among(nodes)) {
     if nodes[number].role is :value(name) { names.push(name) }
@@ -49,6 +52,7 @@ fn value_node(definition: Definition) -> Node {
   match definition.body {
     :value(expression) => node(:value(name.text), name.text, name.at, [expression])
     :loss(_) => outcome(name.text, [:losses])
+    :withdrawal(_) => outcome(name.text, [:withdrawals])
   }
 }
 
@@ -59,14 +63,26 @@ fn decider_nodes(book: Rulebook) -> List<Node> {
   deciders
 }
 
-fn loss_nodes(book: Rulebook) -> List<Node> {
-  var nodes: List<Node> = [Node { role: :losses, label: "(losses)", needs: [:loss] }]
-  for definition in book.definitions {
-    :loss(flow) = definition.body else continue
-    nodes.push(node(:loss, "loss {definition.name.text}", definition.name.at, [flow]))
-  }
+fn draw_nodes(book: Rulebook) -> List<Node> { book.definitions.filter_map(draw_node) }
 
-  nodes
+fn draw_node(definition: Definition) -> Node? {
+  name = definition.name
+  match definition.body {
+    :value(_) => none
+    :loss(flow) => node(:loss, "loss {name.text}", name.at, [flow])
+    :withdrawal(written) =>
+      node(:withdrawal, "withdrawal {name.text}", name.at, written.expressions())
+  }
+}
+
+fn stage_nodes(book: Rulebook) -> List<Node> {
+  lost = book.definitions
+    .filter(definition => definition.body is :loss(_))
+    .map(definition => Role.value(definition.name.text))
+  [
+    Node { role: :losses, label: "(losses)", needs: [:loss] },
+    Node { role: :withdrawals, label: "(withdrawals)", needs: [Role.withdrawal, Role.rule] + lost },
+  ]
 }
 
 // A value that the run settles, and that has no expression of its own.

@@ -1,8 +1,9 @@
 // A rules file that has passed every check, ready to run.
 import ./dependence
-import ./expression { Expression }
+import ./expression { Expression, Name }
 import ./formula { Formula }
 import ./history { Slot }
+import ./number { Number }
 import ./order
 import ./priority { Side }
 import ./rulebook { Rulebook, Site }
@@ -37,6 +38,13 @@ pub data Definition { slot: Slot, formula: Formula }
 // A loss or a withdrawal. Its slot has the flow that it really took.
 pub data Draw { name: Text, slot: Slot, wanted: Formula }
 
+pub data Withdrawal {
+  draw: Draw,
+  priority: Int,
+  above: Number,
+  higher_rules: Size,  // How many of the rules outrank it.
+}
+
 // The definitions are in groups, between the stages of a day. Each comes after all that it uses.
 pub data Plan {
   site: Site,
@@ -44,14 +52,16 @@ pub data Plan {
   inputs: List<Input>,
   before_losses: List<Definition>,
   losses: List<Draw>,  // These are in written order.
+  before_withdrawals: List<Definition>,
+  rules: List<Rule>,              // The highest priority comes first.
+  withdrawals: List<Withdrawal>,  // It does here too.
   before_release: List<Definition>,
-  rules: List<Rule>,  // The highest priority comes first.
   preferred: Formula,
   after_release: List<Definition>,
 }
 
 // Returns the draws in the order that a day's account has them.
-pub fn Plan.draws(self) -> List<Draw> { @losses }
+pub fn Plan.draws(self) -> List<Draw> { @losses + @withdrawals.map(withdrawal => withdrawal.draw) }
 
 // Whether a rule is just the one that was written, with its condition and each limit in order.
 pub spec fn Rule.is_compiled_from(self, written: rulebook.Rule, scope: Scope) -> Bool {
@@ -107,6 +117,8 @@ pub fn compile(text: Str) -> Plan {
   book = rulebook.parse(text)
   site = book.site else fail Mistake { at: 0, message: "there's no 'reservoir' statement" }
   rules = ranked(book.rules)
+  withdrawals = ranked_withdrawals(book)
+  check_withdrawals(withdrawals, rules, site.reservoir.capacity)
   var scope = declarations(book)
 
   names = order.of_values(book)
@@ -116,17 +128,25 @@ pub fn compile(text: Str) -> Plan {
 
   release_at = names.find("release") else panic("the release is always worked out")
   by_name = Map.of(book.definitions, definition => (definition.name.text, definition))
-  losses_at = names.find_where(name => by_name.get(name)?.body is some(:loss(_))) else release_at
+  withdrawals_at =
+    names.find_where(name => by_name.get(name)?.body is some(:withdrawal(_))) else release_at
+  losses_at =
+    names.find_where(name => by_name.get(name)?.body is some(:loss(_))) else withdrawals_at
   before_losses = compile_definitions(edit scope, by_name, names[..losses_at])
-  before_release = compile_definitions(edit scope, by_name, names[losses_at..release_at])
+  before_withdrawals = compile_definitions(edit scope, by_name, names[losses_at..withdrawals_at])
+  before_release = compile_definitions(edit scope, by_name, names[withdrawals_at..release_at])
   after_release = compile_definitions(edit scope, by_name, names[release_at..])
   Plan {
     site,
     inputs: book.inputs.map(name => Input { name: name.text, slot: scope.value(name).slot }),
     before_losses,
     losses: compile_losses(scope, book),
-    before_release,
+    before_withdrawals,
     rules: compile_rules(scope, rules),
+    withdrawals: withdrawals.map(
+      ((name, written)) => compile_withdrawal(scope, name, written, rules)
+    ),
+    before_release,
     // Unless it's told otherwise, the reservoir keeps all the water that it may.
     preferred: book.preferred.map(flow => scope.compile_as(:number, flow)) else :constant(0),
     after_release,
@@ -246,5 +266,57 @@ fn compile_rule(scope: Scope, rule: rulebook.Rule) -> Rule {
     priority: rule.priority,
     condition: rule.condition.map(condition => scope.compile_as(:condition, condition)),
     bounds: rule.bounds.map(bound => Bound { side: bound.side, flow: scope.compile_bound(bound) }),
+  }
+}
+
+fn ranked_withdrawals(book: Rulebook) -> List<(Name, rulebook.Withdrawal)> {
+  var all = List<(Name, rulebook.Withdrawal)>()
+  for definition in book.definitions {
+    if definition.body is :withdrawal(written) { all.push((definition.name, written)) }
+  }
+
+  all.sorted_by(((_, written)) => written.priority)
+}
+
+// Two withdrawals of one name are refused later, like any other two values.
+fn check_withdrawals(
+  withdrawals: [(Name, rulebook.Withdrawal)],
+  rules: [rulebook.Rule],
+  capacity: Number,
+) {
+  rule_names = Set.of(rules.map(rule => rule.name.text))
+  var holders: Map<Int, Text> = Map.of(rules, rule => (rule.priority, "rule '{rule.name.text}'"))
+  for (name, written) in withdrawals {
+    if rule_names.has(name.text) {
+      fail Mistake { at: name.at, message: "there's a rule named '{name.text}'" }
+    }
+
+    if holders.get(written.priority) is some(holder) {
+      fail Mistake { at: name.at, message: "{holder} already has priority {written.priority}" }
+    }
+
+    if not 0 <= written.above <= capacity {
+      fail Mistake { at: written.above_at, message: "'above' must be from 0 to the capacity" }
+    }
+
+    holders[written.priority] = "withdrawal '{name.text}'"
+  }
+}
+
+fn compile_withdrawal(
+  scope: Scope,
+  name: Name,
+  written: rulebook.Withdrawal,
+  ranked_rules: [rulebook.Rule],
+) -> Withdrawal {
+  Withdrawal {
+    draw: Draw {
+      name: name.text,
+      slot: scope.value(name).slot,
+      wanted: scope.compile_request(written),
+    },
+    priority: written.priority,
+    above: written.above,
+    higher_rules: ranked_rules.partition_point(rule => rule.priority < written.priority),
   }
 }

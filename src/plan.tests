@@ -196,3 +196,41 @@ test "a loss can't depend on today's losses or release" {
   expect refusal("loss a = a[-1] + release[-1]  before a = 0  before release = 0  prefer a")
     == "accepted"
 }
+
+test "a withdrawal has a name and a priority of its own" {
+  (other, message) = each(
+    (`rule fish priority 1 { at least 20 }`, "rule 'fish' already has priority 1"),
+    (`withdrawal canal priority 1 { take 1 }`, "withdrawal 'canal' already has priority 1"),
+    (`rule city priority 2 { at least 20 }`, "there's a rule named 'city'"),
+    (`withdrawal city priority 2 { take 1 }`, "'city' is already defined"),
+    ("loss city = 1", "'city' is already defined"),
+  )
+  expect refusal("{other}  withdrawal city priority 1 \{ take 30 }") == "city: {message}"
+}
+
+test "an intake is from 0 to the capacity" {
+  above = each("-0.000001", "1_000.000001")
+  expect refusal("withdrawal w priority 1 \{ take 1  above {above} }")
+    == "{above}: 'above' must be from 0 to the capacity"
+  expect refusal("withdrawal w priority 1 \{ take 1  above {each(0, 1000)} }") == "accepted"
+}
+
+test "a withdrawal's 'when' is a condition, and its 'take' is a number" {
+  expect refusal(`withdrawal w priority 1 { when 7 take 1 }`)
+    == "7: expected a condition, but this is a number"
+  expect refusal(`withdrawal w priority 1 { take true }`)
+    == "true: expected a number, but this is a condition"
+}
+
+test "only the preference can depend on today's withdrawals" {
+  city = `withdrawal city priority 1 { take 30 } `
+  expect circle(city + `let returned = city / 2  rule fish priority 2 { at least 20 - returned }`)
+    == "returned -> city -> (withdrawals) -> rule fish -> returned"
+  expect circle(city + "withdrawal w priority 2 \{ {each("take city", "when city > 1  take 1")} }")
+    == "withdrawal w -> city -> (withdrawals) -> withdrawal w"
+  expect circle(city + "loss a = city")
+    == "loss a -> city -> (withdrawals) -> a -> (losses) -> loss a"
+  expect circle(`withdrawal w priority 1 { take spill }`)
+    == "withdrawal w -> spill -> release -> w -> (withdrawals) -> withdrawal w"
+  expect refusal(city + "prefer city") == "accepted"
+}

@@ -72,7 +72,7 @@ fn Reservoir.volume_of(self, flow: Number) -> Number {
 }
 
 // Returns the least flow that carries at least this volume in a day.
-fn Reservoir.flow_of(self, volume: Number) -> Number {
+pub fn Reservoir.flow_of(self, volume: Number) -> Number {
   Number.units(
     volume.units.mul_div(scale, @volume_per_flow.units, :ceiling) else fail Problem.too_large
   )

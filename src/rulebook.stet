@@ -21,7 +21,15 @@ pub data Site { reservoir: Reservoir, start_storage: Number }
   where 0 <= start_storage <= reservoir.capacity
 
 pub data Definition { name: Name, body: Body }
-pub type Body = value(Expression) | loss(Expression)
+pub type Body = value(Expression) | loss(Expression) | withdrawal(Withdrawal)
+
+pub data Withdrawal {
+  priority: Int,
+  condition: Expression?,
+  amount: Expression,
+  above: Number,
+  above_at: Size,
+}
 
 // What a value is taken to have been on every day before the first.
 pub data Before { name: Name, value: Given }
@@ -45,6 +53,18 @@ pub fn Rule.expressions(self) -> List<Expression> {
   var all = @bounds.map(bound => bound.amount)
   if @condition is some(condition) { all.push(condition) }
   all
+}
+
+pub spec fn Withdrawal.uses_today(self, name: Str) -> Bool {
+  (@condition is some(condition) and condition.uses_today(name)) or @amount.uses_today(name)
+}
+
+pub fn Withdrawal.expressions(self) -> List<Expression> {
+  claim every name: Text {
+    @uses_today(name) == any expression in result { expression.uses_today(name) }
+  }
+
+  if @condition is some(condition) { [@amount, condition] } else { [@amount] }
 }
 
 pub fn parse(text: Str) -> Rulebook {
@@ -74,6 +94,9 @@ fn Rulebook.parse_statement(edit self, edit input: Tokens) {
     name = parse_name(edit input)
     input.need("=")
     @definitions.push(Definition { name, body: :loss(expression.parse(edit input)) })
+  } else if input.eat("withdrawal") {
+    name = parse_name(edit input)
+    @definitions.push(Definition { name, body: :withdrawal(parse_withdrawal(edit input)) })
   } else if input.eat("before") {
     name = parse_name(edit input)
     input.need("=")
@@ -89,7 +112,8 @@ fn Rulebook.parse_statement(edit self, edit input: Tokens) {
     @rules.push(parse_rule(edit input))
   } else {
     fail input.expected(
-      "'reservoir', 'input', 'let', 'before', 'table', 'curve', 'loss', 'rule' or 'prefer'"
+      "'reservoir', 'input', 'let', 'before', 'table', 'curve', 'loss', 'withdrawal', "
+        + "'rule' or 'prefer'"
     )
   }
 }
@@ -165,12 +189,29 @@ fn parse_settings(edit input: Tokens) -> Map<Setting, (Number, Size)> {
   settings
 }
 
-fn parse_rule(edit input: Tokens) -> Rule {
-  name = parse_name(edit input)
+// Parses what a rule and a withdrawal both have after their names: a priority and any condition.
+fn parse_heading(edit input: Tokens) -> (Int, Expression?) {
   input.need("priority")
   priority = input.need_count()
   input.need("\{")
   condition: Expression? = if input.eat("when") { expression.parse(edit input) } else { none }
+  (priority, condition)
+}
+
+fn parse_withdrawal(edit input: Tokens) -> Withdrawal {
+  (priority, condition) = parse_heading(edit input)
+  input.need("take")
+  amount = expression.parse(edit input)
+  has_intake = input.eat("above")
+  above_at = input.peek().at
+  above: Number = if has_intake { parse_number(edit input) } else { 0 }
+  input.need("}")
+  Withdrawal { priority, condition, amount, above, above_at }
+}
+
+fn parse_rule(edit input: Tokens) -> Rule {
+  name = parse_name(edit input)
+  (priority, condition) = parse_heading(edit input)
 
   var bounds = List<Bound>()
   while not input.eat("}") { bounds.append(parse_bounds(edit input)) }

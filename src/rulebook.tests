@@ -43,7 +43,7 @@ test "a malformed rule is refused" {
 
 test "a word that isn't understood is refused, and never skipped" {
   expect refusal("prefer 1 rules")
-    == "9: expected 'reservoir', 'input', 'let', 'before', 'table', 'curve', 'loss', 'rule' or 'prefer', but found 'rules'"
+    == "9: expected 'reservoir', 'input', 'let', 'before', 'table', 'curve', 'loss', 'withdrawal', 'rule' or 'prefer', but found 'rules'"
   expect refusal(`reservoir { volume = 1 }`)
     == "12: expected 'capacity', 'start_storage', 'volume_per_flow' or '}', but found 'volume'"
   expect refusal(`rule a priority 1 { at most 5 never 3 }`)
@@ -60,4 +60,14 @@ test "a table needs points, in order" {
   expect refusal(`table t { }`) == "10: expected a number, but found '}'"
   expect refusal("table t \{ 2: 5, {each(1, 2)}: 6 }")
     == "16: this point has to come after the one before it"
+}
+
+test "a malformed withdrawal is refused" {
+  expect refusal(`withdrawal a priority 1 { }`) == "26: expected 'take', but found '}'"
+  expect refusal(`withdrawal a priority 1 { take 1 when true }`)
+    == "33: expected '}', but found 'when'"
+  expect refusal(`withdrawal a priority 1 { take 1 above low }`)
+    == "39: expected a number, but found 'low'"
+  expect refusal(`withdrawal a priority 1 { take 1 above 2 * 3 }`)
+    == "41: expected '}', but found '*'"
 }

@@ -5,7 +5,7 @@ import ./formula { Formula, Function }
 import ./history { Slot }
 import ./lookup { Table }
 import ./number { Number }
-import ./rulebook { Before, Bound }
+import ./rulebook { Before, Bound, Withdrawal }
 import ./tokens { Mistake }
 
 pub table Type | words: Str {
@@ -111,7 +111,7 @@ pub fn Scope.compile_bound(self, bound: Bound) -> Formula {
 
   at = bound.amount.at
   yesterday = @compile(Expression { form: :earlier(Name { text: "release", at }, 1), at })
-  change = Formula.ramp_amount(amount, at)
+  change = Formula.not_negative(amount, :ramp, at)
   if bound.side == :at_most {
     return :chain(yesterday.formula, [formula.Step { operator: :plus, at, operand: change }])
   }
@@ -124,6 +124,14 @@ pub fn Scope.compile_bound(self, bound: Bound) -> Formula {
     formula.Step { operator: :minus, at, operand: spilled },
     formula.Step { operator: :minus, at, operand: change },
   ])
+}
+
+// Returns the flow that a withdrawal asks for.
+pub fn Scope.compile_request(self, withdrawal: Withdrawal) -> Formula {
+  condition = withdrawal.condition.map(written => @compile_as(:condition, written))
+  amount = @compile_as(:number, withdrawal.amount)
+  flow = Formula.not_negative(amount, :withdrawal, withdrawal.amount.at)
+  if condition is some(test) { :choice(test, flow, :constant(0)) } else { flow }
 }
 
 fn check_type(wanted: Type, found: Type, at: Size) {

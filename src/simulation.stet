@@ -9,11 +9,13 @@ import ./priority { Decision, Demand, Range }
 import ./reservoir { Account, Reservoir, total }
 import ./season
 import ./tokens
+import ./withdrawals { Request, Supply }
 
 pub data Day {
   date: Date,
   inflow: Number,
-  draws: List<Number>,  // The flows that were really taken, in the order of the plan's draws.
+  draws: List<Number>,     // The flows that were really taken, in the order of the plan's draws.
+  supplies: List<Supply>,  // There's one for each withdrawal.
   decision: Decision,
   spill: Number,
   account: Account,
@@ -152,12 +154,27 @@ fn run_day(plan: Plan, row: Row, storage: Number, edit history: History) -> Day 
   wanted = plan.losses.map(loss => loss.wanted.value(history))
   gained = reservoir.with_gains(row.inflow, wanted)
   var water = plan.site.reservoir.possible_releases(storage, gained).high.flow
-  draws = losses.take_from(edit water, wanted)
+  var draws = losses.take_from(edit water, wanted)
   for i, loss in plan.losses { history.record(loss.slot, draws[i]) }
 
-  work_out(plan.before_release, edit history)
+  work_out(plan.before_withdrawals, edit history)
+  limits = demands(plan, history)
+  supplies = withdrawals.take_from(edit water, limits, requests(plan, history))
+  for i, withdrawal in plan.withdrawals {
+    history.record(withdrawal.draw.slot, supplies[i].got)
+    draws.push(supplies[i].got)
+  }
 
-  asked = question(plan, storage, reservoir.net_inflow(row.inflow, draws), history)
+  work_out(plan.before_release, edit history)
+  asked = Question {
+    possible: plan.site.reservoir.possible_releases(
+      storage,
+      reservoir.net_inflow(row.inflow, draws),
+    ),
+    demands: limits,
+    preferred: plan.preferred.value(history),
+  }
+
   basis: ProofOnly<Basis> = proof_only(Basis { known: history, asked })
   decision = priority.decide(asked.possible, asked.demands, asked.preferred)
   spill = decision.spill(asked.possible, asked.demands, asked.preferred)
@@ -167,7 +184,7 @@ fn run_day(plan: Plan, row: Row, storage: Number, edit history: History) -> Day 
   history.record(Builtin.spill.slot(), spill)
 
   work_out(plan.after_release, edit history)
-  Day { date: row.date, inflow: row.inflow, draws, decision, spill, account, basis }
+  Day { date: row.date, inflow: row.inflow, draws, supplies, decision, spill, account, basis }
 }
 
 fn record_givens(plan: Plan, row: Row, storage: Number, edit history: History) {
@@ -201,6 +218,14 @@ fn work_out(definitions: [Definition], edit history: History) {
   for definition in definitions {
     history.record(definition.slot, definition.formula.value(history))
   }
+}
+
+fn requests(plan: Plan, history: History) -> List<Request> {
+  plan.withdrawals.map(withdrawal => Request {
+    flow: withdrawal.draw.wanted.value(history),
+    below_intake: plan.site.reservoir.flow_of(withdrawal.above),
+    higher_rules: withdrawal.higher_rules,
+  })
 }
 
 // All that a day's release is decided from.

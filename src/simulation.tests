@@ -297,3 +297,41 @@ test "a loss may be as large as a number can be, but not a gain" {
     ..,
   }
 }
+
+test "a withdrawal's 'take' is worked out only when it applies, and can't be negative" {
+  expect draws(`withdrawal w priority 1 { when inflow > 0  take 8 / inflow }`, [0, 2, -2])
+    == "0, 4, 0"
+  expect days_of(`withdrawal w priority 1 { take inflow }`, [0, -2]) fails Stop {
+    date: Date { year: 2027, month: 1, day: 2 },
+    at: 31,
+    message: "a take can't be negative, but this is -2",
+  }
+}
+
+test "values are worked out between each stage of a day and the next" {
+  statements = `
+    let all = release + d  prefer d  let d = c + 1
+    withdrawal c priority 1 { take b + 1 }  let b = a + 1
+    loss a = first  let first = all[-1] + 1  before all = 0
+    `
+  expect draws(statements, [0, 0]) == "1 3, 9 11" and releases(statements, [0, 0]) == "4 12"
+}
+
+test "the words of a loss and a withdrawal can be names" {
+  statements = `
+    let take = loss  loss loss = above  let above = 3
+    withdrawal withdrawal priority 1 { when 0 < take take above above 1 }
+    prefer withdrawal
+    `
+  expect draws(statements, [0]) == "3 3" and releases(statements, [0]) == "3"
+}
+
+test "at its intake, a withdrawal gets just the inflow, whatever the units" {
+  text = """
+    reservoir \{ capacity = 1e9  start_storage = 20_000  volume_per_flow = {each("0.0864", "1.983471", "86_400")} }
+    withdrawal city priority 1 \{ take 45  above 20_000 }
+    """
+  row = Row { date: Date { year: 2027, month: 1, day: 1 }, inflow: 7.654321 }
+  day = run(plan.compile(text), [row]).days[0]
+  expect day.draws == [7.654321] and day.account.end == 20_000
+}
