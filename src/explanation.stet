@@ -18,7 +18,7 @@ pub fn text(plan: Plan, run: Run) -> Text {
     narrowing(plan, day, run.history),
   ]
 
-  conflicts = wording.conflicts(plan, day.decision)
+  conflicts = wording.conflicts(plan, day)
   if not conflicts.is_empty() { sections.push("Conflicts\n{conflicts.join("\n")}\n") }
   sections.join("\n")
 }

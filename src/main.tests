@@ -319,6 +319,107 @@ test "a loss has a column in the table and a line in the water account" with sce
   })
 }
 
+test "the lowest withdrawal lessens an overflow" with scenarios {
+  statements = `
+    reservoir { capacity = 1000  start_storage = 1000  volume_per_flow = 1 }
+    before release = 40
+    rule town priority 1 { at most 100 }
+    rule banks priority 2 { ramp down 10 }
+    withdrawal recharge priority 9 { when inflow > 20  take 60  above 950 }
+    prefer (inflow - recharge) / 2
+    `
+  inflows = """
+    date,inflow
+    2027-08-01,150
+    2027-08-02,200
+    2027-08-03,30
+    2027-08-04,10
+    """
+  expected = """
+    date,inflow,release,decided_by,start_storage,inflow_volume,release_volume,recharge_volume,end_storage,conflicts,spill,recharge
+    2027-08-01,150,90,(full),1000,150,90,60,1000,,45,60
+    2027-08-02,200,140,(full),1000,200,140,60,1000,town asked for at most 100 but got 140 because the reservoir is full,70,60
+    2027-08-03,30,60,banks,1000,30,60,20,950,recharge asked for 60 but got 20 because of banks,0,20
+    2027-08-04,10,50,banks,950,10,50,0,910,,0,0
+    """
+  with_tool(() => {
+    write_file("rules", statements)
+    write_file("flows", inflows)
+    expect run_command("run rules flows --csv --show spill --show recharge") == printed(expected)
+  })
+}
+
+test "shortages are listed among the rules' conflicts, by priority" with scenarios {
+  statements = `
+    reservoir { capacity = 1000  start_storage = 150  volume_per_flow = 1 }
+    before city = 20
+    let take = city[-1] + 10
+    withdrawal city priority 1 { take take }
+    rule outlets priority 2 { at most 15 }
+    rule fish priority 3 { at least 25 }
+    withdrawal canal priority 4 { take 100  above 10 }
+    `
+  inflows = """
+    date,inflow
+    2027-08-01,0
+    2027-08-02,40
+    2027-08-03,20
+    2027-08-04,100
+    """
+  expected = """
+    date,inflow,release,decided_by,start_storage,inflow_volume,release_volume,city_volume,canal_volume,end_storage,conflicts,city
+    2027-08-01,0,15,outlets,150,0,15,30,95,10,fish asked for at least 25 but got 15 because of outlets; canal asked for 100 but got 95 because of fish,30
+    2027-08-02,40,10,(empty),10,40,10,40,0,0,fish asked for at least 25 but got 10 because the reservoir is empty; canal asked for 100 but got 0 because the water is too low,40
+    2027-08-03,20,0,(empty),0,20,0,20,0,0,city asked for 50 but got 20 because the reservoir is empty; fish asked for at least 25 but got 0 because the reservoir is empty; canal asked for 100 but got 0 because the water is too low,20
+    2027-08-04,100,15,outlets,0,100,15,30,45,10,fish asked for at least 25 but got 15 because of outlets; canal asked for 100 but got 45 because of fish,30
+    """
+  with_tool(() => {
+    write_file("rules", statements)
+    write_file("flows", inflows)
+    expect run_command("run rules flows --csv --show city") == printed(expected)
+  })
+}
+
+test "a day with a loss and a withdrawal explained" with scenarios {
+  statements = `
+    reservoir { capacity = 1000  start_storage = 100  volume_per_flow = 2 }
+    withdrawal city priority 2 { take 40  above 30 }
+    let lake_use = evaporation + city
+    loss evaporation = 4
+    rule fish priority 1 { at least 20 }
+    rule boats priority 3 { at least 50 }
+    `
+  inflows = """
+    date,inflow
+    2027-08-01,10
+    """
+  expected = """
+    On 2027-08-01 the release is 35, decided by (empty).
+
+    inflow       10
+    storage      100
+    end_storage  0
+    city         21
+    lake_use     25
+    evaporation  4
+
+    priority  rule         asks for     leaves
+              (reservoir)               0 to 35
+           1  fish         at least 20  20 to 35
+           3  boats        at least 50  35        conflict
+              (preferred)  0            35
+
+    Conflicts
+    city asked for 40 but got 21 because of fish
+    boats asked for at least 50 but got 35 because the reservoir is empty
+    """
+  with_tool(() => {
+    write_file("rules", statements)
+    write_file("flows", inflows)
+    expect run_command("explain rules flows 2027-08-01") == printed(expected)
+  })
+}
+
 test "each other reason for a conflict" with scenarios {
   (limits, reason) = each(
     ("at least 900", "at least 900 but got 270 because the reservoir is empty"),

@@ -42,16 +42,11 @@ fn day_table(plan: Plan, run: Run, shown: [Text], places: Places) -> Text {
       cells.push(wording.value(value, amount, exact => rounded(exact, places)))
     }
 
-    rows.push(cells + [wording.source_name(plan, day.decision.decided_by), unmet_rules(plan, day)])
+    decider = wording.source_name(plan, day.decision.decided_by)
+    rows.push(cells + [decider, wording.unmet_names(plan, day)])
   }
 
   unicode.format_table(rows, alignments)
-}
-
-fn unmet_rules(plan: Plan, day: Day) -> Text {
-  var names = day.decision.conflicts.map(conflict => plan.rules[conflict.demand.rule].name)
-  names.dedup()
-  names.join(", ")
 }
 
 fn rounded(value: Number, places: Places) -> Text {
@@ -63,7 +58,7 @@ fn rounded(value: Number, places: Places) -> Text {
 fn conflicts(plan: Plan, days: [Day]) -> Text {
   var lines = ""
   for day in days {
-    for conflict in wording.conflicts(plan, day.decision) { lines.add("{day.date}  {conflict}\n") }
+    for conflict in wording.conflicts(plan, day) { lines.add("{day.date}  {conflict}\n") }
   }
 
   if lines.is_empty() { "No conflicts.\n" } else { "Conflicts\n{lines}" }

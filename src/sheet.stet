@@ -54,6 +54,6 @@ fn usual_cells(plan: Plan, day: Day) -> List<Text> {
   ]
   for volume in day.account.draws { cells.push(show(volume)) }
   cells.push(show(day.account.end))
-  cells.push(wording.conflicts(plan, day.decision).join("; "))
+  cells.push(wording.conflicts(plan, day).join("; "))
   cells
 }
