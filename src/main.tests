@@ -420,6 +420,90 @@ test "a day with a loss and a withdrawal explained" with scenarios {
   })
 }
 
+test "a drought with a loss and two withdrawals, as a report" with scenarios {
+  statements = `
+    reservoir { capacity = 1000  start_storage = 440  volume_per_flow = 2 }
+    withdrawal canal priority 4 { take 25  above 200 }
+    withdrawal city priority 2 { take 30 }
+    loss evaporation = 5
+    rule fish priority 1 { at least 20 }
+    rule boats priority 3 { at least 30 }
+    `
+  inflows = """
+    date,inflow
+    2027-08-01,10
+    2027-08-02,10
+    2027-08-03,10
+    2027-08-04,10
+    2027-08-05,10
+    """
+  expected = """
+    date        inflow  release  evaporation   city  canal  end storage  decided by  unmet
+    2027-08-01   10.00    30.00         5.00  30.00  25.00       280.00  boats
+    2027-08-02   10.00    30.00         5.00  30.00   0.00       170.00  boats       canal
+    2027-08-03   10.00    30.00         5.00  30.00   0.00        60.00  boats       canal
+    2027-08-04   10.00    20.00         5.00  15.00   0.00         0.00  (empty)     city, boats, canal
+    2027-08-05   10.00     5.00         5.00   0.00   0.00         0.00  (empty)     fish, city, boats, canal
+
+    Conflicts
+    2027-08-02  canal asked for 25 but got 0 because of boats
+    2027-08-03  canal asked for 25 but got 0 because the water is too low
+    2027-08-04  city asked for 30 but got 15 because of fish
+    2027-08-04  boats asked for at least 30 but got 20 because the reservoir is empty
+    2027-08-04  canal asked for 25 but got 0 because the water is too low
+    2027-08-05  fish asked for at least 20 but got 5 because the reservoir is empty
+    2027-08-05  city asked for 30 but got 0 because of fish
+    2027-08-05  boats asked for at least 30 but got 5 because the reservoir is empty
+    2027-08-05  canal asked for 25 but got 0 because the water is too low
+
+    Days decided
+    fish     0
+    boats    3
+    (empty)  2
+
+    Withdrawals, in volumes
+    name   asked  got  days short
+    city     300  210           2
+    canal    250   50           4
+
+    Water account, in volumes
+      start storage  440
+    + inflow         100
+    - release        230
+    - evaporation     50
+    - city           210
+    - canal           50
+    = end storage      0
+    """
+  with_tool(() => {
+    write_file("rules", statements)
+    write_file("flows", inflows)
+    expect run_command("run rules flows") == printed(expected)
+  })
+}
+
+test "the volume asked for is the one got unless a day was short, and may be vast" with scenarios {
+  (volume_per_flow, asked, line) = each(
+    ("0.1", "0.000005", "city 0.000003 0.000003 0"),
+    ("0.1", "0.000004", "city 0.000003 0.000003 0"),
+    ("3", "5", "city 45 9.999997 3"),
+    ("86_400", "9e12", "city 2332800000000000000 9.9136 3"),
+  )
+  with_tool(() => {
+    write_file(
+      "rules",
+      """
+        reservoir \{ capacity = 10  start_storage = 10  volume_per_flow = {volume_per_flow} }
+        loss seepage = 0.000001
+        withdrawal city priority 1 \{ take {asked} }
+        """,
+    )
+    write_flows([0, 0, 0])
+    lines = run_command("run rules flows").stdout.lines().map(row => row.words().list().join(" "))
+    expect lines.filter(row => row.starts_with("city")) == [line]
+  })
+}
+
 test "each other reason for a conflict" with scenarios {
   (limits, reason) = each(
     ("at least 900", "at least 900 but got 270 because the reservoir is empty"),

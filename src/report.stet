@@ -1,23 +1,26 @@
-// A run as a person reads it: the days, the conflicts, who decided how often, and the water
-// account.
+// A run as a person reads it: the days, the conflicts, who decided how often, how the withdrawals
+// fared, and the water account.
 import decimal
 import unicode
 import ./number { Number, show, show_units }
 import ./plan { Plan }
 import ./priority { Source }
+import ./reservoir { Reservoir }
 import ./simulation { Day, Run }
+import ./withdrawals { Supply }
 import ./wording
 
 pub type Places = Int where 0 <= it <= number.places
 
 // `shown` names values that get a column each. Only the table of days is rounded to `places`.
 pub fn text(plan: Plan, run: Run, shown: [Text], places: Places) -> Text {
-  sections = [
+  var sections: List<Text> = [
     day_table(plan, run, shown, places),
     conflicts(plan, run.days),
     tally(plan, run.days),
-    balance(plan, run.days),
   ]
+  if not plan.withdrawals.is_empty() { sections.push(withdrawal_totals(plan, run.days)) }
+  sections.push(balance(plan, run.days))
   sections.join("\n")
 }
 
@@ -75,6 +78,40 @@ fn tally(plan: Plan, days: [Day]) -> Text {
   "Days decided\n{unicode.format_table(rows, [:left, :right])}"
 }
 
+fn withdrawal_totals(plan: Plan, days: [Day]) -> Text {
+  var rows: List<List<Text>> = [["name", "asked", "got", "days short"]]
+  for position, withdrawal in plan.withdrawals {
+    draw = plan.losses.size + position
+    var asked: i128? = 0
+    for day in days {
+      volume = volume_asked(plan.site.reservoir, day.supplies[position], day.account.draws[draw])
+      asked = asked?.checked_add(volume)
+    }
+
+    rows.push([
+      withdrawal.draw.name,
+      asked.map(show_units) else "too large",
+      total_drawn(days, draw),
+      "{days.count(day => day.supplies[position].shortage is not none)}",
+    ])
+  }
+
+  "Withdrawals, in volumes\n{unicode.format_table(rows, [:left, :right, :right, :right])}"
+}
+
+// Returns smallest units, since a withdrawal may ask for more than a Number holds. Rounding never
+// makes one that was met look short, or one that was short look more than met.
+fn volume_asked(reservoir: Reservoir, supply: Supply, volume_got: Number) -> i128 {
+  if supply.shortage is none { return volume_got.units }
+
+  exact = i128(supply.asked.units) * reservoir.volume_per_flow.units
+  max((exact + number.scale / 2) / number.scale, volume_got.units)
+}
+
+fn total_drawn(days: [Day], draw: Size) -> Text {
+  show_units(days.sum(day => i128(day.account.draws[draw].units)))
+}
+
 fn balance(plan: Plan, days: [Day]) -> Text {
   require not days.is_empty()
 
@@ -83,9 +120,7 @@ fn balance(plan: Plan, days: [Day]) -> Text {
     ["+ inflow", show_units(days.sum(day => i128(day.account.inflow.units)))],
     ["- release", show_units(days.sum(day => i128(day.account.release.units)))],
   ]
-  for i, draw in plan.draws() {
-    rows.push(["- {draw.name}", show_units(days.sum(day => i128(day.account.draws[i].units)))])
-  }
+  for i, draw in plan.draws() { rows.push(["- {draw.name}", total_drawn(days, i)]) }
 
   rows.push(["= end storage", show(days[days.size - 1].account.end)])
   "Water account, in volumes\n{unicode.format_table(rows, [:left, :right])}"
