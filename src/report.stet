@@ -34,7 +34,9 @@ fn day_table(plan: Plan, run: Run, shown: [Text], places: Places) -> Text {
 
   var rows: List<List<Text>> = [header + ["decided by", "unmet"]]
   for index, day in run.days {
-    var cells: List<Text> = ["{day.date}"]
+    var cells = List<Text>()
+    cells.reserve(rows[0].size)
+    cells.push("{day.date}")
     for flow in [day.inflow, day.decision.release] { cells.push(rounded(flow, places)) }
     for flow in day.draws { cells.push(rounded(flow, places)) }
     cells.push(rounded(day.account.end, places))
@@ -45,8 +47,9 @@ fn day_table(plan: Plan, run: Run, shown: [Text], places: Places) -> Text {
       cells.push(wording.value(value, amount, exact => rounded(exact, places)))
     }
 
-    decider = wording.source_name(plan, day.decision.decided_by)
-    rows.push(cells + [decider, wording.unmet_names(plan, day)])
+    cells.push(wording.source_name(plan, day.decision.decided_by))
+    cells.push(wording.unmet_names(plan, day))
+    rows.push(cells)
   }
 
   unicode.format_table(rows, alignments)

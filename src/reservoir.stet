@@ -163,7 +163,8 @@ pub fn Reservoir.settle(
   claim if succeeds and left <= 0 { result.end == 0 }
   claim if succeeds and release > 0 and left >= @capacity.units * scale { result.end == @capacity }
 
-  if @level(storage, with_gains(inflow, draws)) < 0 { fail Problem.overdrawn }
+  gained = with_gains(inflow, draws)
+  if gained < 0 and @level(storage, gained) < 0 { fail Problem.overdrawn }
 
   // The ends of the possible range are rounded outward, by less than a flow's last decimal place.
   // Taking that back here leaves a reservoir that fills exactly full, and one that drains at 0.

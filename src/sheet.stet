@@ -29,8 +29,10 @@ pub fn text(plan: Plan, run: Run, shown: [Text]) -> Text {
   // Every cell is a number, a date or made of names, so none can be a spreadsheet's formula.
   var writer = csv.Writer.for_programs(',', line_ending: :lf)
   writer.write_row(header(plan) + shown)
+  var cells = List<Text>()
   for index, day in run.days {
-    var cells = usual_cells(plan, day)
+    cells.clear()
+    add_usual_cells(edit cells, plan, day)
     for name in shown {
       value = plan.scope.values[name]
       cells.push(wording.value(value, run.history.on_day(value.slot, index), show))
@@ -42,18 +44,14 @@ pub fn text(plan: Plan, run: Run, shown: [Text]) -> Text {
   writer.take_text()
 }
 
-fn usual_cells(plan: Plan, day: Day) -> List<Text> {
-  var cells: List<Text> = [
-    "{day.date}",
-    show(day.inflow),
-    show(day.decision.release),
-    wording.source_name(plan, day.decision.decided_by),
-    show(day.account.start),
-    show(day.account.inflow),
-    show(day.account.release),
-  ]
-  for volume in day.account.draws { cells.push(show(volume)) }
-  cells.push(show(day.account.end))
+fn add_usual_cells(edit cells: List<Text>, plan: Plan, day: Day) {
+  cells.push("{day.date}")
+  for flow in [day.inflow, day.decision.release] { cells.push(show(flow)) }
+  cells.push(wording.source_name(plan, day.decision.decided_by))
+
+  account = day.account
+  for volume in [account.start, account.inflow, account.release] { cells.push(show(volume)) }
+  for volume in account.draws { cells.push(show(volume)) }
+  cells.push(show(account.end))
   cells.push(wording.conflicts(plan, day).join("; "))
-  cells
 }

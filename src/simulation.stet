@@ -153,7 +153,8 @@ fn run_day(plan: Plan, row: Row, storage: Number, edit history: History) -> Day 
 
   wanted = plan.losses.map(loss => loss.wanted.value(history))
   gained = reservoir.with_gains(row.inflow, wanted)
-  var water = plan.site.reservoir.possible_releases(storage, gained).high.flow
+  var possible = plan.site.reservoir.possible_releases(storage, gained)
+  var water = possible.high.flow
   var draws = losses.take_from(edit water, wanted)
   for i, loss in plan.losses { history.record(loss.slot, draws[i]) }
 
@@ -165,16 +166,13 @@ fn run_day(plan: Plan, row: Row, storage: Number, edit history: History) -> Day 
     draws.push(supplies[i].got)
   }
 
-  work_out(plan.before_release, edit history)
-  asked = Question {
-    possible: plan.site.reservoir.possible_releases(
-      storage,
-      reservoir.net_inflow(row.inflow, draws),
-    ),
-    demands: limits,
-    preferred: plan.preferred.value(history),
+  net = reservoir.net_inflow(row.inflow, draws)
+  if net != gained {
+    possible = plan.site.reservoir.possible_releases(storage, net)
   }
 
+  work_out(plan.before_release, edit history)
+  asked = Question { possible, demands: limits, preferred: plan.preferred.value(history) }
   basis: ProofOnly<Basis> = proof_only(Basis { known: history, asked })
   decision = priority.decide(asked.possible, asked.demands, asked.preferred)
   spill = decision.spill(asked.possible, asked.demands, asked.preferred)
