@@ -113,9 +113,97 @@ fn Miss.text(self, release: Int) -> Text {
   "{@rule} asked for {@ask.text()} but got {release} because {reason}"
 }
 
+type Loss = Int where -4 <= it <= 5
+type Intake = Int where 0 <= it <= 12
+data ModelWithdrawal { rank: Small, amount: Small, intake: Intake?, only_above: Small? }
+
+fn ModelWithdrawal.name(self) -> Text { "w{@rank}" }
+
+fn ModelWithdrawal.text(self) -> Text {
+  when = @only_above.map(level => "when storage > {level}") else ""
+  above = @intake.map(level => "above {level}") else ""
+  "withdrawal {@name()} priority {@rank + 1} \{ {when} take {@amount} {above} }\n"
+}
+
+// A line under "Conflicts".
+data Complaint { name: Text, sentence: Text }
+
+data Share { name: Text, asked: Int, got: Int, complaint: Complaint? }
+
+// Pumps one unit at a time, for as long as that leaves enough.
+fn pumped(asked: Int, water: Int, to_leave: Int) -> Int {
+  var got = 0
+  while got < asked and water - got > to_leave { got += 1 }
+  got
+}
+
+fn ModelWithdrawal.share(self, start: Int, water: Int, choices: Choices) -> Share {
+  asked: Int = if @only_above is some(level) and start <= level { 0 } else { @amount }
+  above = @intake else 0
+  got = pumped(asked, water, choices.flows[0] + above)
+  reason: Text = if pumped(asked, water, above) > got {
+    "of {choices.bottom}"
+  } else if above != 0 {
+    "the water is too low"
+  } else {
+    "the reservoir is empty"
+  }
+
+  name = @name()
+  complaint = Complaint {
+    name,
+    sentence: "{name} asked for {asked} but got {got} because {reason}",
+  }
+
+  Share { name, asked, got, complaint: if got < asked { complaint } else { none } }
+}
+
+// No two of the rules and withdrawals have one rank.
+data ModelFile { rules: List<ModelRule>, losses: List<Loss>, withdrawals: List<ModelWithdrawal> }
+
+fn ModelFile.text(self) -> Text {
+  var text = @withdrawals.map(withdrawal => withdrawal.text()).join("")
+  for n, loss in @losses { text.add("loss e{n} = {loss}\n") }
+  text + @rules.map(rule => rule.text()).join("")
+}
+
+fn ModelFile.lost(self, water: Int) -> List<Int> {
+  var left = water - @losses.filter(loss => loss < 0).sum(loss => Int(loss)), lost = List<Int>()
+  for loss in @losses {
+    taken = pumped(loss, left, 0)
+    left -= taken
+    lost.push(if loss < 0 { loss } else { taken })
+  }
+
+  lost
+}
+
+fn ModelFile.shares(self, start: Int, water: Int, yesterday: Int, spilled: Int) -> List<Share> {
+  var left = water, choices = Choices.new(water, capacity: water), shares = List<Share>()
+  for rank in 0..=9 {
+    for rule in @rules.filter(rule => rule.rank == rank) {
+      if rule.only_above is some(level) and start <= level { continue }
+      for ask in rule.limits.flat_map(limit => limit.asks(yesterday, spilled)) {
+        choices.strike(rule.name(), ask)
+      }
+    }
+
+    for withdrawal in @withdrawals.filter(withdrawal => withdrawal.rank == rank) {
+      share = withdrawal.share(start, left, choices)
+      left -= share.got
+      choices.flows.retain(flow => flow <= left)
+      shares.push(share)
+    }
+  }
+
+  shares
+}
+
 data ModelDay {
   start: Int,
   inflow: Int,
+  lost: List<Int>,
+  shares: List<Share>,
   release: Int,
   spill: Int,
   decider: Text,
@@ -123,10 +211,22 @@ data ModelDay {
   steps: Text,  // A line for the reservoir, for each limit and for the preference.
 }
 
-fn ModelDay.end(self) -> Int { @start + @inflow - @release }
+fn ModelDay.draws(self) -> List<Int> { @lost + @shares.map(share => share.got) }
+
+fn ModelDay.draw_names(self) -> List<Text> {
+  List.filled_by(@lost.size, n => "e{n}") + @shares.map(share => share.name)
+}
+
+fn ModelDay.end(self) -> Int { @start + @inflow - @release - @draws().sum() }
+
+// Each name is a letter and then its rank.
+fn ModelDay.complaints(self) -> List<Complaint> {
+  of_rules = @misses.map(miss => Complaint { name: miss.rule, sentence: miss.text(@release) })
+  (of_rules + @shares.filter_map(share => share.complaint)).sorted_by(one => one.name[1])
+}
 
 fn model_run(
-  rules: [ModelRule],
+  file: ModelFile,
   preferred: Int,
   before_spill: Int?,
   inflows: [Small],
@@ -136,10 +236,12 @@ fn model_run(
     start = days.last()?.end() else 6
     yesterday = days.last()?.release else 3
     spilled = days.last()?.spill else before_spill else 0
-    water = start + inflow
+    lost = file.lost(start + inflow)
+    shares = file.shares(start, start + inflow - lost.sum(), yesterday, spilled)
+    water = start + inflow - lost.sum() - shares.sum(share => share.got)
     var choices = Choices.new(water, capacity: 12), if_all_fit = Choices.new(water, capacity: water)
     var steps = "(reservoir) {choices.text()}\n"
-    for rule in rules.sorted_by(rule => rule.rank) {
+    for rule in file.rules.sorted_by(rule => rule.rank) {
       heading = "{rule.rank + 1} {rule.name()}"
       if rule.only_above is some(level) and start <= level {
         steps.add("{heading} nothing today\n")
@@ -158,7 +260,8 @@ fn model_run(
     spill = release - if_all_fit.nearest(preferred)
     steps.add("(preferred) {preferred} {release}\n")
     decider = choices.decider(preferred)
-    days.push(ModelDay { start, inflow, release, spill, decider, misses: choices.misses, steps })
+    misses = choices.misses
+    days.push(ModelDay { start, inflow, lost, shares, release, spill, decider, misses, steps })
   }
 
   days
@@ -169,51 +272,70 @@ fn model_sheet(days: [ModelDay]) -> Text {
   var lines = ""
   for offset, day in days {
     flows = "{day.inflow},{day.release}"
-    conflicts = day.misses.map(miss => miss.text(day.release)).join("; ")
+    conflicts = day.complaints().map(one => one.sentence).join("; ")
+    volumes = flows + day.draws().map(draw => ",{draw}").join("")
     lines.add(
-      "{date_of(offset)},{flows},{day.decider},{day.start},{flows},{day.end()},{conflicts}\n"
+      "{date_of(offset)},{flows},{day.decider},{day.start},{volumes},{day.end()},{conflicts}\n"
     )
   }
 
   lines
 }
 
+fn model_withdrawals(days: [ModelDay]) -> Text {
+  if days[0].shares.is_empty() { return "" }
+
+  var lines = "\nWithdrawals, in volumes\nname asked got days short\n"
+  for name, shares in days.flat_map(day => day.shares).group_by(share => share.name) {
+    totals = "{shares.sum(share => share.asked)} {shares.sum(share => share.got)}"
+    lines.add("{name} {totals} {shares.count(share => share.got < share.asked)}\n")
+  }
+
+  lines
+}
+
 fn model_report(rules: [ModelRule], days: [ModelDay]) -> Text {
-  var table = "date inflow release end storage decided by unmet\n", conflicts = ""
+  names = days[0].draw_names()
+  var table = "date inflow release {names.join(" ")} end storage decided by unmet\n", conflicts = ""
   var tally = Map.of(rules.sorted_by(rule => rule.rank), rule => (rule.name(), 0))
   for offset, day in days {
-    unmet = Set.of(day.misses.map(miss => miss.rule)).keys().join(", ")
-    table.add("{date_of(offset)} {day.inflow} {day.release} {day.end()} {day.decider} {unmet}\n")
-    for miss in day.misses {
-      conflicts.add("{date_of(offset)} {miss.text(day.release)}\n")
-    }
-
+    unmet = Set.of(day.complaints().map(one => one.name)).keys().join(", ")
+    flows = "{day.inflow} {day.release} {day.draws().map(draw => "{draw}").join(" ")}"
+    table.add("{date_of(offset)} {flows} {day.end()} {day.decider} {unmet}\n")
+    for one in day.complaints() { conflicts.add("{date_of(offset)} {one.sentence}\n") }
     tally.increment(day.decider)
   }
+
+  var drawn = ""
+  for i, name in names { drawn.add("\n- {name} {days.sum(day => day.draws()[i])}") }
 
   """
     {table}
     {if conflicts.is_empty() { "No conflicts.\n" } else { "Conflicts\n{conflicts}" }}
     Days decided
-    {tally.map((name, count) => "{name} {count}\n").join("")}
+    {tally.map((name, count) => "{name} {count}\n").join("")}{model_withdrawals(days)}
     Water account, in volumes
     start storage 6
     + inflow {days.sum(day => day.inflow)}
-    - release {days.sum(day => day.release)}
+    - release {days.sum(day => day.release)}{drawn}
     = end storage {days[days.size - 1].end()}
     """
 }
 
-fn model_explanation(days: [ModelDay]) -> Text {
+fn model_explanation(file: ModelFile, days: [ModelDay]) -> Text {
   day = days[days.size - 1]
-  conflicts = day.misses.map(miss => "{miss.text(day.release)}\n").join("")
+  got = Map.of(day.shares, share => (share.name, share.got))
+  var values = file.withdrawals.map(one => "{one.name()} {got[one.name()]}\n").join("")
+  for n, flow in day.lost { values.add("e{n} {flow}\n") }
+
+  conflicts = day.complaints().map(one => "{one.sentence}\n").join("")
   """
     On {date_of(days.size - 1)} the release is {day.release}, decided by {day.decider}.
 
     inflow {day.inflow}
     storage {day.start}
     end_storage {day.end()}
-    {if day.spill == 0 { "" } else { "spill {day.spill}\n" }}
+    {if day.spill == 0 { "" } else { "spill {day.spill}\n" }}{values}
     priority rule asks for leaves
     {day.steps}{if conflicts.is_empty() { "" } else { "\nConflicts\n{conflicts}" }}
     """
@@ -224,14 +346,8 @@ fn unspaced(text: Str) -> List<Text> { text.lines().map(line => line.words().lis
 
 type Inflows = List<Small> where not it.is_empty()
 
-test "all that a run prints agrees with trying every whole flow" (
-  drawn: List<ModelRule>,
-  preferred: Small,
-  drawn_spill: Small?,
-  inflows: Inflows,
-) {
-  rules = Map.of(drawn, rule => (rule.rank, rule)).values()
-  var text = "{site} prefer {preferred}\n{rules.map(rule => rule.text()).join("")}"
+fn compare(file: ModelFile, preferred: Small, drawn_spill: Small?, inflows: Inflows) {
+  var text = "{site} prefer {preferred}\n{file.text()}"
   var before_spill: Int? = none
   if drawn_spill is some(spill) {
     with_spill = "{text} before spill = {spill}"
@@ -245,14 +361,42 @@ test "all that a run prints agrees with trying every whole flow" (
 
   compiled = plan.compile(text)
   run = run_file(text, inflows)
-  days = model_run(rules, preferred, before_spill, inflows)
+  days = model_run(file, preferred, before_spill, inflows)
   expect sheet.text(compiled, run, []).cut('\n').1 == model_sheet(days)
   expect sheet.text(compiled, run, ["spill"])
       .lines()[1..]
       .map(line => line.cut_last(',').1?.to_int())
     == days.map(day => some(day.spill))
-  expect unspaced(report.text(compiled, run, [], 0)) == unspaced(model_report(rules, days))
-  expect unspaced(explanation.text(compiled, run)) == unspaced(model_explanation(days))
+  expect unspaced(report.text(compiled, run, [], 0)) == unspaced(model_report(file.rules, days))
+  expect unspaced(explanation.text(compiled, run)) == unspaced(model_explanation(file, days))
+}
+
+test "all that a run prints agrees with trying every whole flow" (
+  drawn: List<ModelRule>,
+  preferred: Small,
+  before_spill: Small?,
+  inflows: Inflows,
+) {
+  rules = Map.of(drawn, rule => (rule.rank, rule)).values()
+  compare(ModelFile { rules, losses: [], withdrawals: [] }, preferred, before_spill, inflows)
+}
+
+type Losses = List<Loss> where it.size <= 3
+
+test "so does all that it prints with losses and withdrawals" (
+  drawn_rules: List<ModelRule>,
+  losses: Losses,
+  drawn_withdrawals: List<ModelWithdrawal>,
+  preferred: Small,
+  inflows: Inflows,
+) {
+  // With many of either, the reservoir would seldom be anything but empty.
+  by_rank = Map.of(drawn_withdrawals.first_items(each(1, 4)), one => (one.rank, one))
+  rules = Map
+    .of(drawn_rules.first_items(each(1, 5)), rule => (rule.rank, rule))
+    .values()
+    .filter(rule => not by_rank.has(rule.rank))
+  compare(ModelFile { rules, losses, withdrawals: by_rank.values() }, preferred, none, inflows)
 }
 
 // Each of these is 1 plus the sum of those that it uses, and the release prefers to be just that.
@@ -318,9 +462,14 @@ table Place       | label: Str {
   upper_limit     | "rule upper"
   lower_condition | "rule lower"
   lower_limit     | "rule lower"
+  first_loss      | "loss e"
+  second_loss     | "loss f"
+  pump_condition  | "withdrawal pump"
+  pump_amount     | "withdrawal pump"
+  canal_amount    | "withdrawal canal"
 }
 
-type Mentioned = a | b | release | end_storage | spill
+type Mentioned = a | b | release | end_storage | spill | e | f | pump | canal
 type Days = today | yesterday | up_to_today | up_to_yesterday
 data Mention { place: Place, name: Mentioned, days: Days, kind: Kind }
 
@@ -347,6 +496,11 @@ fn file_with(mentions: [Mention]) -> Text {
     let a = 1 {parts[:let_a]}
     let b = 1 {parts[:let_b]}
     prefer 1 {parts[:preference]}
+    before e = 0  before f = 0  before pump = 0  before canal = 0
+    withdrawal pump priority 3 \{ when 0 < 1 {parts[:pump_condition]} take 1 {parts[:pump_amount]} }
+    withdrawal canal priority 4 \{ take 1 {parts[:canal_amount]} }
+    loss e = 1 {parts[:first_loss]}
+    loss f = 1 {parts[:second_loss]}
     """
 }
 
@@ -354,6 +508,19 @@ fn file_with(mentions: [Mention]) -> Text {
 fn needs_of(mentions: [Mention]) -> List<(Text, Text)> {
   var needs: List<(Text, Text)> = [("end_storage", "release"), ("spill", "release")]
   for decider in ["prefer", "rule upper", "rule lower"] { needs.push(("release", decider)) }
+  for rule in ["rule upper", "rule lower"] { needs.push(("(withdrawals)", rule)) }
+  for loss in ["e", "f"] {
+    for user in ["release", "(withdrawals)"] { needs.push((user, loss)) }
+    needs.push((loss, "(losses)"))
+    needs.push(("(losses)", "loss {loss}"))
+  }
+
+  for withdrawal in ["pump", "canal"] {
+    needs.push(("release", withdrawal))
+    needs.push((withdrawal, "(withdrawals)"))
+    needs.push(("(withdrawals)", "withdrawal {withdrawal}"))
+  }
+
   for mention in mentions {
     if mention.days is :today | :up_to_today {
       needs.push((mention.place.label, mention.name.name))
@@ -372,7 +539,7 @@ fn has_circle(take needs: List<(Text, Text)>) -> Bool {
   not needs.is_empty()
 }
 
-test "a circle through any part of a rule is refused and named, and a file without one runs" (
+test "a circle through any part of a file is refused and named, and a file without one runs" (
   drawn: List<Mention>,
 ) {
   mentions = drawn.first_items(6)
