@@ -58,7 +58,7 @@ pub data Plan {
   before_release: List<Definition>,
   preferred: Formula,
   after_release: List<Definition>,
-}
+} where every withdrawal in withdrawals { 0 <= withdrawal.above <= site.reservoir.capacity }
 
 // Returns the draws in the order that a day's account has them.
 pub fn Plan.draws(self) -> List<Draw> { @losses + @withdrawals.map(withdrawal => withdrawal.draw) }

@@ -76,6 +76,39 @@ pub spec fn serves_alike(other: Number, chosen: Number, demands: [Demand]) -> Bo
   every demand in demands { demand.shortfall(other) == demand.shortfall(chosen) }
 }
 
+// The ends of the range that some demands leave of the flows from 0 to `water`, in smallest units.
+pub spec fn ends(water: Int, demands: [Demand]) -> (Int, Int) {
+  claim if water >= 0 { 0 <= result.0 <= result.1 <= water }
+
+  last = demands.last() else return (0, water)
+  (low, high) = ends(water, demands[..demands.size - 1])
+  nearest = min(max(last.flow.units, low), high)
+  if last.side == :at_least { (nearest, high) } else { (low, nearest) }
+}
+
+// How much of the water some demands have settled on releasing, whatever comes below them.
+pub spec fn settled(water: Int, demands: [Demand]) -> Int { ends(water, demands).0 }
+
+// Cutting a range to the water that's left is the same as starting afresh with that water.
+pub proof fn less_water_cuts_the_ends(water: Int, left: Int, demands: [Demand]) {
+  require 0 <= left <= water
+  claim ends(left, demands).0 == min(ends(water, demands).0, left)
+  claim ends(left, demands).1 == min(ends(water, demands).1, left)
+
+  if demands.size > 0 {
+    less_water_cuts_the_ends(water, left, demands[..demands.size - 1])
+  }
+}
+
+pub proof fn lower_demands_keep_what_is_settled(water: Int, demands: [Demand], count: Int) {
+  require water >= 0, 0 <= count <= demands.size
+  claim settled(water, demands[..count]) <= settled(water, demands)
+
+  if count < demands.size {
+    lower_demands_keep_what_is_settled(water, demands[..demands.size - 1], count)
+  }
+}
+
 // Returns the end of the range that puts a demand out of reach, if one does.
 pub fn Range.obstacle(self, demand: Demand) -> Limit? {
   match demand.side {
@@ -127,6 +160,9 @@ fn Range.binding_end(self, preferred: Number) -> Limit? {
 // preferred one.
 pub fn decide(possible: Range, demands: [Demand], preferred: Number) -> Decision {
   claim possible.permits(result.release)
+  claim if possible.low.flow == 0 {
+    result.release.units >= settled(possible.high.flow.units, demands)
+  }
 
   // No demand gives way to a lower one, or to the preference: any other possible flow is worse for
   // the highest demand that can tell them apart, or else is no nearer to the preferred flow.
@@ -194,6 +230,10 @@ pub fn decide(possible: Range, demands: [Demand], preferred: Number) -> Decision
         and is_genuine(range.high.flow, range.high.source, possible, demands)
     }
 
+    invariant if possible.low.flow == 0 {
+      ends(possible.high.flow.units, demands[..at]) == (range.low.flow.units, range.high.flow.units)
+    }
+
     invariant serves_alike(range.high.flow, range.low.flow, demands[..at])
     invariant every other: Number, chosen: Number {
       if possible.permits(other) and not range.permits(other) and range.permits(chosen) {
@@ -259,6 +299,7 @@ pub fn Decision.spill(self, possible: Range, demands: [Demand], preferred: Numbe
   proved require possible.begins_at_zero_or_full() and self == decide(possible, demands, preferred)
   claim is_spill_of(result, @release, possible, demands, preferred)
   claim 0 <= result <= @release and (result == 0 or @decided_by == :full)
+  claim @release.units - result.units >= settled(possible.high.flow.units, demands)
 
   // On any other day the two are the same, so there's no need to decide twice.
   if @decided_by != :full { return 0 }

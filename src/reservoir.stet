@@ -31,6 +31,31 @@ pub spec fn Reservoir.is_day_of(self, volume: Number, flow: Number) -> Bool {
     <= scale + @volume_per_flow.units
 }
 
+// Whether each volume is a day of its flow, and is 0 or else goes the same way.
+pub spec fn Reservoir.are_days_of(self, volumes: [Number], flows: [Number]) -> Bool {
+  volumes.size == flows.size and every i, flow in flows {
+    @is_day_of(volumes[i], flow) and (flow > 0 or volumes[i] <= 0) and (flow < 0 or volumes[i] >= 0)
+  }
+}
+
+// The storage plus a day of a flow, to the nearest smallest unit.
+spec fn Reservoir.rounded_level(self, storage: Number, flow: Int) -> Int {
+  exact = flow * @volume_per_flow.units
+  storage.units + (exact + (if exact < 0 { -scale } else { scale }) / 2) / scale
+}
+
+// The least flow that carries a volume in a day. Both are in smallest units.
+pub spec fn Reservoir.as_flow(self, volume: Int) -> Int {
+  (volume * scale).ceil_div(@volume_per_flow.units)
+}
+
+// Whether a range ends at all of some water, and begins above 0 only if that water would still fill
+// the reservoir.
+pub spec fn Reservoir.spans(self, water: Int, range: Range) -> Bool {
+  range.high.flow.units == water
+    and (range.low.flow == 0 or water - range.low.flow.units >= @as_flow(@capacity.units))
+}
+
 pub spec fn total(amounts: [Number]) -> Int { amounts.sum(amount => amount.units) }
 
 // What the negative ones among some draws add, in smallest units.
@@ -53,6 +78,10 @@ pub spec fn Reservoir.can_release(self, storage: Number, net: Int, release: Numb
 pub spec fn Reservoir.offers(self, storage: Number, net: Int, range: Range) -> Bool {
   range.high.source == :empty
     and range.low.source == (if range.low.flow == 0 { :zero } else { :full })
+    and @left_after(storage, net, range.high.flow) <= 0
+    and (range.low.flow == 0
+      or @left_after(storage, net, range.low.flow) >= @capacity.units * scale)
+    and range.low.flow >= 0
     and every release: Number {
       range.permits(release) == @can_release(storage, net, release)
     }
@@ -73,9 +102,22 @@ fn Reservoir.volume_of(self, flow: Number) -> Number {
 
 // Returns the least flow that carries at least this volume in a day.
 pub fn Reservoir.flow_of(self, volume: Number) -> Number {
+  claim if succeeds { result.units == @as_flow(volume.units) }
+
   Number.units(
     volume.units.mul_div(scale, @volume_per_flow.units, :ceiling) else fail Problem.too_large
   )
+}
+
+// Returns all the water that a day has, as a flow.
+pub fn Reservoir.water(self, storage: Number, inflow: Number) -> Number {
+  claim if succeeds {
+    result >= 0 and result.units == @as_flow(storage.units) + inflow.units
+  }
+
+  all = inflow.checked_add(@flow_of(storage)) else fail Problem.too_large
+  if all < 0 { fail Problem.overdrawn }
+  all
 }
 
 // Returns the releases that neither overfill the reservoir nor take more than it has. They're
@@ -84,11 +126,10 @@ pub fn Reservoir.flow_of(self, volume: Number) -> Number {
 pub fn Reservoir.possible_releases(self, storage: Number, inflow: Number) -> Range {
   require 0 <= storage <= @capacity
   claim if succeeds { @offers(storage, inflow.units, result) }
+  claim if succeeds { @spans(@as_flow(storage.units) + inflow.units, result) }
   claim if fails :overdrawn { @left_after(storage, inflow.units, 0) < 0 }
 
-  most = inflow.checked_add(@flow_of(storage)) else fail Problem.too_large
-  if most < 0 { fail Problem.overdrawn }
-
+  most = @water(storage, inflow)
   room = @flow_of(@capacity - storage)
   low = if inflow > room {
     Limit { flow: inflow - room, source: :full }
@@ -101,6 +142,9 @@ pub fn Reservoir.possible_releases(self, storage: Number, inflow: Number) -> Ran
 
 // Returns an inflow with the gains among some draws added to it.
 pub fn with_gains(inflow: Number, draws: [Number]) -> Number {
+  claim if succeeds { result.units == inflow.units + gains(draws) }
+  claim never fails :overdrawn
+
   var gained = inflow
   for draw in draws {
     gained = gained.checked_sub(min(draw, 0)) else fail Problem.too_large
@@ -111,6 +155,8 @@ pub fn with_gains(inflow: Number, draws: [Number]) -> Number {
 
 // Returns the storage plus a day of a flow, which may be below 0 or above the capacity.
 fn Reservoir.level(self, storage: Number, flow: Number) -> Number {
+  claim if succeeds { result.units == @rounded_level(storage, flow.units) }
+
   storage.checked_add(@volume_of(flow)) else fail Problem.too_large
 }
 
@@ -118,8 +164,27 @@ fn Reservoir.level(self, storage: Number, flow: Number) -> Number {
 // level that's rounded, and not each draw, so however many there are, they leave the same water as
 // a smaller inflow would.
 fn Reservoir.volumes_drawn(self, storage: Number, inflow: Number, draws: [Number]) -> List<Number> {
+  proved require @left_after(storage, inflow.units - total(draws), 0) > -@volume_per_flow.units
+  claim never fails :overdrawn
+  claim if succeeds { @are_days_of(result, draws) }
+  spec top = @rounded_level(storage, inflow.units + gains(draws))
+  claim if succeeds and top >= 0 {
+    total(result)
+      == @rounded_level(storage, inflow.units)
+        - max(@rounded_level(storage, inflow.units - total(draws)), 0)
+  }
+
   var rising = inflow, falling = with_gains(inflow, draws), volumes = List<Number>()
-  for draw in draws {
+  for at, draw in draws {
+    invariant rising.units == inflow.units + gains(draws[..at])
+    invariant falling.units == inflow.units + gains(draws) - gains(draws[..at]) - total(draws[..at])
+    invariant @are_days_of(volumes, draws[..at])
+    invariant total(volumes)
+      == @rounded_level(storage, inflow.units)
+        - @rounded_level(storage, rising.units)
+        + max(top, 0)
+        - max(@rounded_level(storage, falling.units), 0)
+
     if draw < 0 {
       before = @level(storage, rising)
       rising -= draw
@@ -137,6 +202,8 @@ fn Reservoir.volumes_drawn(self, storage: Number, inflow: Number, draws: [Number
 
 // Returns the inflow less the draws, which together mustn't take more than there is.
 pub fn net_inflow(inflow: Number, draws: [Number]) -> Number {
+  claim result.units == inflow.units - total(draws)
+
   Number.units(Int(inflow.units - draws.sum(draw => i128(draw.units))))
 }
 
@@ -152,7 +219,9 @@ pub fn Reservoir.settle(
   proved require @can_release(storage, inflow.units - total(draws), release)
   claim if succeeds { result.start == storage and @balances(result) }
   claim if succeeds {
-    @is_day_of(result.inflow, inflow) and @is_day_of(result.release, release)
+    @is_day_of(result.inflow, inflow)
+      and @is_day_of(result.release, release)
+      and @are_days_of(result.draws, draws)
   }
 
   claim if fails :overdrawn { @left_after(storage, inflow.units + gains(draws), 0) < 0 }

@@ -22,8 +22,12 @@ pub data Day {
   basis: ProofOnly<Basis>,
 }
 
-// What a day's release was decided from: the values that were known by then, and what they came to.
-pub data Basis { known: History, asked: Question }
+// What each stage of a day was decided from: the values that were known by then, and what they came
+// to.
+pub data Basis { losses: LossBasis, withdrawals: WithdrawalBasis, release: ReleaseBasis }
+pub data LossBasis { known: History, wanted: List<Number>, lost: List<Number> }
+pub data WithdrawalBasis { known: History, water: Number, requests: List<Request> }
+pub data ReleaseBasis { known: History, asked: Question }
 
 // The history's "today" is the last day.
 pub data Run { days: List<Day>, history: History }
@@ -31,13 +35,14 @@ pub data Run { days: List<Day>, history: History }
 // Why a day couldn't be worked out. `at` is the place in the rules file, if it's to do with one.
 pub data Stop { date: Date, at: Size?, message: Text }
 
-// Whether a day's account balances, and is of that row's inflow and the release that was decided.
+// Whether a day's account balances, and is of that row's inflow and the flows that were decided.
 pub spec fn Day.is_accounted_for(self, row: Row, reservoir: Reservoir) -> Bool {
   @date == row.date
     and @inflow == row.inflow
     and reservoir.balances(@account)
     and reservoir.is_day_of(@account.inflow, row.inflow)
     and reservoir.is_day_of(@account.release, @decision.release)
+    and reservoir.are_days_of(@account.draws, @draws)
     and @names_the_reservoir_rightly(reservoir)
 }
 
@@ -69,14 +74,66 @@ pub spec fn adds_up(plan: Plan, days: [Day]) -> Bool {
       + storage_after(plan, days).units
 }
 
-// Whether a day's decision is what `decide` makes of all that the reservoir could release, every
-// limit of every rule that applied, and the preferred flow, and its spill comes from the same ones.
+// Whether each loss took what it came to, or else what was left of the storage, the inflow and the
+// gains, and `left` is what they all left.
+pub spec fn LossBasis.follows(
+  self,
+  plan: Plan,
+  storage: Number,
+  inflow: Number,
+  left: Number,
+) -> Bool {
+  water = plan.site.reservoir.as_flow(storage.units) + inflow.units
+  @wanted.size == plan.losses.size
+    and (every i, loss in plan.losses {
+      loss.wanted.value(@known) returns flow and flow == @wanted[i]
+    })
+    and losses.are_cut_in_order(@lost, water + reservoir.gains(@wanted), @wanted)
+    and left.units == water - total(@lost)
+}
+
+// Whether these are what all of the withdrawals ask for.
+pub spec fn are_requests_of(plan: Plan, history: History, requests: [Request]) -> Bool {
+  requests.size == plan.withdrawals.size and every i, withdrawal in plan.withdrawals {
+    withdrawal.draw.wanted.value(history) returns flow
+      and requests[i].flow == flow
+      and requests[i].below_intake.units == plan.site.reservoir.as_flow(withdrawal.above.units)
+      and requests[i].higher_rules == withdrawal.higher_rules
+  }
+}
+
+// Whether a day's draws are its losses, and then its withdrawals' shares of what those left.
+pub spec fn Day.draws_by(self, plan: Plan) -> Bool {
+  sharing = @basis.withdrawals
+  @basis.losses.follows(plan, @account.start, @inflow, sharing.water)
+    and are_requests_of(plan, sharing.known, sharing.requests)
+    and withdrawals.are_shared(
+      @supplies, sharing.water.units, @basis.release.asked.demands, sharing.requests,
+    )
+    and @draws == @basis.losses.lost + @supplies.map(supply => supply.got)
+}
+
+// Whether no withdrawal took what a higher rule or withdrawal could have had, and none was short if
+// water spilled.
+pub spec fn Day.wrongs_nobody(self) -> Bool {
+  sharing = @basis.withdrawals
+  chosen = @decision.release.units - @spill.units
+  withdrawals.are_harmless(
+    @supplies, sharing.water.units, @basis.release.asked.demands, sharing.requests, chosen,
+  )
+    and if @spill > 0 {
+      every supply in @supplies { supply.got == supply.asked }
+    }
+}
+
+// Whether a day's decision is what `decide` makes of all that the reservoir could release after the
+// draws, every limit of every rule that applied, and the preferred flow, and its spill comes from
+// the same ones.
 pub spec fn Day.follows(self, plan: Plan) -> Bool {
-  known = @basis.known
-  asked = @basis.asked
+  asked = @basis.release.asked
   plan.site.reservoir.offers(@account.start, @inflow.units - total(@draws), asked.possible)
-    and are_demands_of(plan.rules, known, asked.demands)
-    and plan.preferred.value(known) returns preferred
+    and are_demands_of(plan.rules, @basis.withdrawals.known, asked.demands)
+    and plan.preferred.value(@basis.release.known) returns preferred
     and @decision == priority.decide(asked.possible, asked.demands, preferred)
     and priority.is_spill_of(@spill, @decision.release, asked.possible, asked.demands, preferred)
 }
@@ -89,13 +146,37 @@ pub spec fn Day.spills_only_overflow(self) -> Bool {
 // Whether the rules saw the values that a history has for this day and those before it, and the
 // flows and volumes there are the day's own.
 pub spec fn Day.is_recorded(self, index: Int, history: History) -> Bool {
-  @basis.known.day == index
-    and history.extends(@basis.known)
+  @basis.losses.known.day == @basis.withdrawals.known.day == @basis.release.known.day == index
+    and history.extends(@basis.losses.known)
+    and history.extends(@basis.withdrawals.known)
+    and history.extends(@basis.release.known)
     and history.has(Builtin.inflow.slot(), index, @inflow)
     and history.has(Builtin.storage.slot(), index, @account.start)
     and history.has(Builtin.release.slot(), index, @decision.release)
     and history.has(Builtin.end_storage.slot(), index, @account.end)
     and history.has(Builtin.spill.slot(), index, @spill)
+}
+
+// Whether the name of each loss and withdrawal has the flow that it really took on this day.
+pub spec fn Day.has_draws_recorded(self, plan: Plan, index: Int, history: History) -> Bool {
+  are_losses_recorded(plan, @basis.losses.lost, index, history)
+    and are_supplies_recorded(plan, @supplies, index, history)
+}
+
+spec fn are_losses_recorded(plan: Plan, lost: [Number], index: Int, history: History) -> Bool {
+  lost.size == plan.losses.size
+    and every i, loss in plan.losses { history.has(loss.slot, index, lost[i]) }
+}
+
+spec fn are_supplies_recorded(
+  plan: Plan,
+  supplies: [Supply],
+  index: Int,
+  history: History,
+) -> Bool {
+  supplies.size == plan.withdrawals.size and every i, withdrawal in plan.withdrawals {
+    history.has(withdrawal.draw.slot, index, supplies[i].got)
+  }
 }
 
 pub fn run(plan: Plan, rows: [Row]) -> Run {
@@ -108,7 +189,13 @@ pub fn run(plan: Plan, rows: [Row]) -> Run {
   }
 
   claim if succeeds {
-    every day in result.days { day.spills_only_overflow() }
+    every day in result.days { day.spills_only_overflow() and day.wrongs_nobody() }
+  }
+
+  claim if succeeds {
+    every index, day in result.days {
+      day.draws_by(plan) and day.has_draws_recorded(plan, index, result.history)
+    }
   }
 
   var history = History.new(plan.scope.values.size), days = List<Day>()
@@ -119,6 +206,11 @@ pub fn run(plan: Plan, rows: [Row]) -> Run {
     invariant storage == storage_after(plan, days)
     invariant history.day == max(index - 1, 0)
     invariant every i, day in days { day.follows(plan) and day.is_recorded(i, history) }
+    invariant every i, day in days {
+      day.draws_by(plan) and day.has_draws_recorded(plan, i, history)
+    }
+
+    invariant every day in days { day.spills_only_overflow() and day.wrongs_nobody() }
 
     if index > 0 { history.next_day() }
     day = run_day(plan, row, storage, edit history) catch e {
@@ -146,42 +238,151 @@ fn run_day(plan: Plan, row: Row, storage: Number, edit history: History) -> Day 
       and result.spills_only_overflow()
   }
 
+  claim if succeeds {
+    result.draws_by(plan)
+      and result.has_draws_recorded(plan, history.day, history)
+      and result.wrongs_nobody()
+  }
+
   claim history.day == old history.day and history.extends(old history)
 
   record_givens(plan, row, storage, edit history)
   work_out(plan.before_losses, edit history)
-
-  wanted = plan.losses.map(loss => loss.wanted.value(history))
-  gained = reservoir.with_gains(row.inflow, wanted)
-  var possible = plan.site.reservoir.possible_releases(storage, gained)
-  var water = possible.high.flow
-  var draws = losses.take_from(edit water, wanted)
-  for i, loss in plan.losses { history.record(loss.slot, draws[i]) }
+  (lost, water, of_losses) = lose(plan, storage, row.inflow, edit history)
 
   work_out(plan.before_withdrawals, edit history)
   limits = demands(plan, history)
-  supplies = withdrawals.take_from(edit water, limits, requests(plan, history))
-  for i, withdrawal in plan.withdrawals {
-    history.record(withdrawal.draw.slot, supplies[i].got)
-    draws.push(supplies[i].got)
-  }
-
-  net = reservoir.net_inflow(row.inflow, draws)
-  if net != gained {
-    possible = plan.site.reservoir.possible_releases(storage, net)
-  }
+  (supplies, of_withdrawals) = withdraw(plan, water, limits, edit history)
+  draws = lost + supplies.map(supply => supply.got)
 
   work_out(plan.before_release, edit history)
-  asked = Question { possible, demands: limits, preferred: plan.preferred.value(history) }
-  basis: ProofOnly<Basis> = proof_only(Basis { known: history, asked })
-  decision = priority.decide(asked.possible, asked.demands, asked.preferred)
-  spill = decision.spill(asked.possible, asked.demands, asked.preferred)
-  account = plan.site.reservoir.settle(storage, row.inflow, decision.release, draws)
-  history.record(Builtin.release.slot(), decision.release)
-  history.record(Builtin.end_storage.slot(), account.end)
-  history.record(Builtin.spill.slot(), spill)
+  asked = Question {
+    possible: plan.site.reservoir.possible_releases(
+      storage,
+      reservoir.net_inflow(row.inflow, draws),
+    ),
+    demands: limits,
+    preferred: plan.preferred.value(history),
+  }
+
+  basis: ProofOnly<Basis> = proof_only(
+    Basis {
+      losses: of_losses,
+      withdrawals: of_withdrawals,
+      release: ReleaseBasis { known: history, asked },
+    }
+  )
+  day = release(plan.site.reservoir, row, storage, draws, supplies, asked, basis)
+  history.record(Builtin.release.slot(), day.decision.release)
+  history.record(Builtin.end_storage.slot(), day.account.end)
+  history.record(Builtin.spill.slot(), day.spill)
 
   work_out(plan.after_release, edit history)
+  day
+}
+
+// Returns the flows lost, and the water that's left.
+fn lose(
+  plan: Plan,
+  storage: Number,
+  inflow: Number,
+  edit history: History,
+) -> (List<Number>, Number, ProofOnly<LossBasis>) {
+  claim history.day == old history.day and history.extends(old history)
+  claim if succeeds {
+    identical(result.2.known, old history) and result.2.lost == result.0
+  }
+
+  claim if succeeds { result.2.follows(plan, storage, inflow, result.1) }
+  claim if succeeds { are_losses_recorded(plan, result.0, history.day, history) }
+
+  wanted = plan.losses.map(loss => loss.wanted.value(history))
+  var water = plan.site.reservoir.water(storage, reservoir.with_gains(inflow, wanted))
+  lost = losses.take_from(edit water, wanted)
+  basis: ProofOnly<LossBasis> = proof_only(LossBasis { known: history, wanted, lost })
+  for i, loss in plan.losses {
+    invariant history.day == old history.day and history.extends(old history)
+    invariant every done in 0..i { history.has(plan.losses[done].slot, history.day, lost[done]) }
+
+    history.record(loss.slot, lost[i])
+  }
+
+  (lost, water, basis)
+}
+
+fn withdraw(
+  plan: Plan,
+  water: Number,
+  limits: [Demand],
+  edit history: History,
+) -> (List<Supply>, ProofOnly<WithdrawalBasis>) {
+  claim history.day == old history.day and history.extends(old history)
+  claim if succeeds {
+    identical(result.1.known, old history) and result.1.water == water
+  }
+
+  claim if succeeds { are_requests_of(plan, old history, result.1.requests) }
+  claim if succeeds { result.1.gives(result.0, plan.site.reservoir, limits) }
+  claim if succeeds { are_supplies_recorded(plan, result.0, history.day, history) }
+
+  asks = requests(plan, history)
+  var left = water
+  supplies = withdrawals.take_from(edit left, limits, asks)
+  basis: ProofOnly<WithdrawalBasis> =
+    proof_only(WithdrawalBasis { known: history, water, requests: asks })
+  for i, withdrawal in plan.withdrawals {
+    invariant history.day == old history.day and history.extends(old history)
+    invariant every done in 0..i {
+      history.has(plan.withdrawals[done].draw.slot, history.day, supplies[done].got)
+    }
+
+    history.record(withdrawal.draw.slot, supplies[i].got)
+  }
+
+  (supplies, basis)
+}
+
+// All that's known of some supplies before the release is decided.
+spec fn WithdrawalBasis.gives(
+  self,
+  supplies: [Supply],
+  lake: Reservoir,
+  demands: [Demand],
+) -> Bool {
+  kept = priority.settled(withdrawals.left_after(@water.units, supplies), demands)
+  withdrawals.are_shared(supplies, @water.units, demands, @requests)
+    and withdrawals.are_harmless(supplies, @water.units, demands, @requests, kept)
+    and every request in @requests {
+      request.below_intake.units <= lake.as_flow(lake.capacity.units)
+    }
+}
+
+// Decides the release from the water that the draws have left, and moves all of the day's water.
+fn release(
+  lake: Reservoir,
+  row: Row,
+  storage: Number,
+  take draws: List<Number>,
+  take supplies: List<Supply>,
+  asked: Question,
+  basis: ProofOnly<Basis>,
+) -> Day {
+  proved require lake.offers(storage, row.inflow.units - total(draws), asked.possible)
+  proved require basis.withdrawals.gives(supplies, lake, asked.demands)
+    and basis.release.asked == asked
+  proved require lake.spans(
+    withdrawals.left_after(basis.withdrawals.water.units, supplies),
+    asked.possible,
+  )
+  claim if succeeds {
+    result.account.start == storage and result.is_accounted_for(row, lake)
+  }
+
+  claim if succeeds { result.spills_only_overflow() and result.wrongs_nobody() }
+
+  decision = priority.decide(asked.possible, asked.demands, asked.preferred)
+  spill = decision.spill(asked.possible, asked.demands, asked.preferred)
+  account = lake.settle(storage, row.inflow, decision.release, draws)
   Day { date: row.date, inflow: row.inflow, draws, supplies, decision, spill, account, basis }
 }
 
@@ -219,6 +420,14 @@ fn work_out(definitions: [Definition], edit history: History) {
 }
 
 fn requests(plan: Plan, history: History) -> List<Request> {
+  claim if succeeds { are_requests_of(plan, history, result) }
+  spec lake = plan.site.reservoir
+  claim if succeeds {
+    every request in result {
+      request.below_intake.units <= lake.as_flow(lake.capacity.units)
+    }
+  }
+
   plan.withdrawals.map(withdrawal => Request {
     flow: withdrawal.draw.wanted.value(history),
     below_intake: plan.site.reservoir.flow_of(withdrawal.above),
