@@ -43,11 +43,16 @@ pub spec fn is_withdrawal(book: Rulebook, name: Str) -> Bool {
   }
 }
 
-// Whether any withdrawal or any rule uses today's value of a name.
-pub spec fn withdraws_with(book: Rulebook, name: Str) -> Bool {
-  (any rule in book.rules { rule.uses_today(name) }) or any definition in book.definitions {
+// Whether any withdrawal uses today's value of a name.
+pub spec fn asks_with(book: Rulebook, name: Str) -> Bool {
+  any definition in book.definitions {
     definition.body is :withdrawal(written) and written.uses_today(name)
   }
+}
+
+// What the withdrawals get also depends on the rules.
+pub spec fn withdraws_with(book: Rulebook, name: Str) -> Bool {
+  asks_with(book, name) or any rule in book.rules { rule.uses_today(name) }
 }
 
 // Whether one value needs another's from the same day.

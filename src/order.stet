@@ -3,7 +3,7 @@
 // are settled together, so each depends on all that any of them uses. So are the withdrawals, which
 // come between the losses and the release, and also depend on every rule.
 import graph
-import ./dependence { has_distinct_names, is_in_order }
+import ./dependence { depends_on, has_distinct_names, is_in_order, is_worked_out }
 import ./expression { Expression }
 import ./rulebook { Definition, Rulebook }
 import ./tokens { Mistake }
@@ -27,20 +27,131 @@ pub fn of_values(book: Rulebook) -> List<Text> {
   proved require has_distinct_names(book.definitions)
   claim if succeeds { is_in_order(book, result) }
 
-  nodes = value_nodes(book) + decider_nodes(book) + draw_nodes(book) + stage_nodes(book)
+  nodes = nodes_of(book)
+  order = sorted(nodes, links_among(nodes))
+
+  // Whatever a node leads to comes before it, one link at a time.
+  prove every at in 0..order.size {
+    every used in 0..nodes.size {
+      if nodes[order[at]].needs.has(nodes[used].role) { order[..at].has(used) }
+    }
+  }
+
+  prove every at in 0..order.size {
+    every used in 0..nodes.size {
+      if nodes[order[at]].leads_to(nodes[used].role, nodes) { order[..at].has(used) }
+    }
+  } by {
+    what_is_led_to_comes_first(nodes, order, at, used)
+  }
+
   var names = List<Text>()
-  for number in sorted(nodes, links_among(nodes)) {
+  for at, number in order {
+    invariant dependence.follow_what_they_use(book, names)
+    invariant every name in names { is_worked_out(book, name) }
+    invariant every done in 0..nodes.size {
+      if order[..at].has(done) and nodes[done].role is :value(name) { names.has(name) }
+    }
+
     if nodes[number].role is :value(name) { names.push(name) }
   }
 
   names
 }
 
+// Whether some node of one role needs another.
+spec fn has_need(nodes: [Node], user: Role, used: Role) -> Bool {
+  any node in nodes { node.role == user and node.needs.has(used) }
+}
+
+// Whether a node needs a role, directly or through one or two other nodes.
+spec fn Node.leads_to(self, used: Role, nodes: [Node]) -> Bool {
+  @needs.has(used) or any next in nodes {
+    @needs.has(next.role)
+      and (next.needs.has(used)
+        or any last in nodes { next.needs.has(last.role) and last.needs.has(used) })
+  }
+}
+
+proof fn what_is_led_to_comes_first(nodes: [Node], order: [Int], at: Int, used: Int) {
+  require 0 <= at < order.size, 0 <= used < nodes.size
+  require every number in order { 0 <= number < nodes.size }
+  require every i in 0..order.size {
+    every other in 0..nodes.size {
+      if nodes[order[i]].needs.has(nodes[other].role) { order[..i].has(other) }
+    }
+  }
+
+  claim if nodes[order[at]].leads_to(nodes[used].role, nodes) { order[..at].has(used) }
+
+  prove every user in 0..nodes.size {
+    every other in 0..nodes.size {
+      if order[..at].has(user) and nodes[user].needs.has(nodes[other].role) {
+        order[..at].has(other)
+      }
+    }
+  }
+}
+
+fn nodes_of(book: Rulebook) -> List<Node> {
+  proved require has_distinct_names(book.definitions)
+  claim every name: Text {
+    is_worked_out(book, name) == any node in result { node.role == :value(name) }
+  }
+
+  claim every node in result {
+    every used: Text {
+      if node.role is :value(user) and depends_on(book, user, used) {
+        node.leads_to(:value(used), result)
+      }
+    }
+  }
+
+  values = value_nodes(book)
+  others = decider_nodes(book) + draw_nodes(book) + stage_nodes(book)
+  prove every other in others { other.role is not :value(_) }
+  prove every value in values {
+    every used: Text {
+      if value.role is :value(user) and depends_on(book, user, used) {
+        value.leads_to(:value(used), others)
+      }
+    }
+  }
+
+  values + others
+}
+
+// Whether a value's node needs the stage that settles it, or else all that it depends on.
+spec fn Node.stands_for(self, user: Str, book: Rulebook) -> Bool {
+  if dependence.is_loss(book, user) { return @needs.has(:losses) }
+  if dependence.is_withdrawal(book, user) { return @needs.has(:withdrawals) }
+
+  (user != "release" or (@needs.has(:rule) and @needs.has(:preference))) and every used: Text {
+    if depends_on(book, user, used) {
+      @needs.has(:value(used)) or (user == "release" and dependence.decides_with(book, used))
+    }
+  }
+}
+
 fn value_nodes(book: Rulebook) -> List<Node> {
+  proved require has_distinct_names(book.definitions)
+  claim every name: Text {
+    is_worked_out(book, name) == any value in result { value.role == :value(name) }
+  }
+
+  claim every value in result { value.role is :value(name) and value.stands_for(name, book) }
+
   draws = book.definitions
     .filter(definition => definition.body is not :value(_))
     .map(definition => Role.value(definition.name.text))
+  prove every name: Text {
+    if dependence.is_loss(book, name) or dependence.is_withdrawal(book, name) {
+      draws.has(:value(name))
+    }
+  }
+
   var values = book.definitions.map(value_node)
+  prove every value in values { value.role is :value(name) and value.stands_for(name, book) }
   values.push(outcome("release", [Role.rule, Role.preference] + draws))
   values.push(outcome("end_storage", [:value("release")]))
   values.push(outcome("spill", [:value("release")]))
@@ -57,13 +168,35 @@ fn value_node(definition: Definition) -> Node {
 }
 
 fn decider_nodes(book: Rulebook) -> List<Node> {
+  claim every decider in result { decider.role is :rule | :preference }
+  claim every used: Text {
+    if any rule in book.rules { rule.uses_today(used) } { has_need(result, :rule, :value(used)) }
+  }
+
+  claim every used: Text {
+    if book.preferred is some(flow) and flow.uses_today(used) {
+      has_need(result, :preference, :value(used))
+    }
+  }
+
   var deciders =
     book.rules.map(rule => node(:rule, "rule {rule.name.text}", rule.name.at, rule.expressions()))
   if book.preferred is some(flow) { deciders.push(node(:preference, "prefer", flow.at, [flow])) }
   deciders
 }
 
-fn draw_nodes(book: Rulebook) -> List<Node> { book.definitions.filter_map(draw_node) }
+fn draw_nodes(book: Rulebook) -> List<Node> {
+  claim every draw in result { draw.role is :loss | :withdrawal }
+  claim every used: Text {
+    if dependence.loses_with(book, used) { has_need(result, :loss, :value(used)) }
+  }
+
+  claim every used: Text {
+    if dependence.asks_with(book, used) { has_need(result, :withdrawal, :value(used)) }
+  }
+
+  book.definitions.filter_map(draw_node)
+}
 
 fn draw_node(definition: Definition) -> Node? {
   name = definition.name
@@ -76,6 +209,14 @@ fn draw_node(definition: Definition) -> Node? {
 }
 
 fn stage_nodes(book: Rulebook) -> List<Node> {
+  claim result.size == 2 and result[0].role == :losses and result[0].needs.has(:loss)
+  claim result[1].role == :withdrawals
+    and result[1].needs.has(:withdrawal)
+    and result[1].needs.has(:rule)
+  claim every name: Text {
+    if dependence.is_loss(book, name) { result[1].needs.has(:value(name)) }
+  }
+
   lost = book.definitions
     .filter(definition => definition.body is :loss(_))
     .map(definition => Role.value(definition.name.text))
@@ -111,13 +252,33 @@ fn links_among(nodes: [Node]) -> List<(Int, Int)> {
   }
 
   var numbers = Map<Role, List<Int>>()
-  for number, node in nodes { numbers.get_or_insert(node.role, []).push(number) }
+  for number, node in nodes {
+    invariant every done in 0..number {
+      numbers.get(nodes[done].role) is some(all) and all.has(done)
+    }
+
+    numbers.get_or_insert(node.role, []).push(number)
+  }
 
   var links = List<(Int, Int)>()
   for user, node in nodes {
-    for role in node.needs {
+    invariant every done in 0..user {
+      every used in 0..nodes.size {
+        if nodes[done].needs.has(nodes[used].role) { links.has((done, used)) }
+      }
+    }
+
+    for at, role in node.needs {
+      invariant every used in 0..nodes.size {
+        if node.needs[..at].has(nodes[used].role) { links.has((user, used)) }
+      }
+
       all_used = numbers.get(role) else continue
-      for used in all_used { links.push((user, used)) }
+      for i, used in all_used {
+        invariant every done in all_used[..i] { links.has((user, done)) }
+
+        links.push((user, used))
+      }
     }
   }
 

@@ -114,6 +114,20 @@ pub fn compile(text: Str) -> Plan {
     every i in 1..result.rules.size { result.rules[i - 1].priority < result.rules[i].priority }
   }
 
+  claim if succeeds {
+    every withdrawal in result.withdrawals {
+      every position, rule in result.rules {
+        (position < withdrawal.higher_rules) == (rule.priority < withdrawal.priority)
+      }
+    }
+  }
+
+  claim if succeeds {
+    every i in 1..result.withdrawals.size {
+      result.withdrawals[i - 1].priority <= result.withdrawals[i].priority
+    }
+  }
+
   book = rulebook.parse(text)
   site = book.site else fail Mistake { at: 0, message: "there's no 'reservoir' statement" }
   rules = ranked(book.rules)
@@ -143,9 +157,7 @@ pub fn compile(text: Str) -> Plan {
     losses: compile_losses(scope, book),
     before_withdrawals,
     rules: compile_rules(scope, rules),
-    withdrawals: withdrawals.map(
-      ((name, written)) => compile_withdrawal(scope, name, written, rules)
-    ),
+    withdrawals: compile_withdrawals(scope, withdrawals, rules),
     before_release,
     // Unless it's told otherwise, the reservoir keeps all the water that it may.
     preferred: book.preferred.map(flow => scope.compile_as(:number, flow)) else :constant(0),
@@ -270,6 +282,8 @@ fn compile_rule(scope: Scope, rule: rulebook.Rule) -> Rule {
 }
 
 fn ranked_withdrawals(book: Rulebook) -> List<(Name, rulebook.Withdrawal)> {
+  claim every i in 1..result.size { result[i - 1].1.priority <= result[i].1.priority }
+
   var all = List<(Name, rulebook.Withdrawal)>()
   for definition in book.definitions {
     if definition.body is :withdrawal(written) { all.push((definition.name, written)) }
@@ -303,20 +317,33 @@ fn check_withdrawals(
   }
 }
 
-fn compile_withdrawal(
+fn compile_withdrawals(
   scope: Scope,
-  name: Name,
-  written: rulebook.Withdrawal,
+  withdrawals: [(Name, rulebook.Withdrawal)],
   ranked_rules: [rulebook.Rule],
-) -> Withdrawal {
-  Withdrawal {
-    draw: Draw {
-      name: name.text,
-      slot: scope.value(name).slot,
-      wanted: scope.compile_request(written),
-    },
-    priority: written.priority,
-    above: written.above,
-    higher_rules: ranked_rules.partition_point(rule => rule.priority < written.priority),
+) -> List<Withdrawal> {
+  proved require every i in 1..ranked_rules.size {
+    ranked_rules[i - 1].priority < ranked_rules[i].priority
   }
+
+  claim if succeeds {
+    result.size == withdrawals.size and every i, withdrawal in result {
+      withdrawal.priority == withdrawals[i].1.priority and every position, rule in ranked_rules {
+        (position < withdrawal.higher_rules) == (rule.priority < withdrawal.priority)
+      }
+    }
+  }
+
+  var compiled = List<Withdrawal>()
+  for (name, written) in withdrawals {
+    wanted = scope.compile_request(written)
+    compiled.push(Withdrawal {
+      draw: Draw { name: name.text, slot: scope.value(name).slot, wanted },
+      priority: written.priority,
+      above: written.above,
+      higher_rules: ranked_rules.partition_point(rule => rule.priority < written.priority),
+    })
+  }
+
+  compiled
 }
