@@ -30,7 +30,7 @@ pipe, as with `| head`, ends it quietly with 141.
 ## The inflows
 
 This is a CSV file with a header. It needs the columns `date`, as in 2027-04-01, and `inflow`, and a
-row for every day, in order. A negative inflow is a net loss, such as evaporation.
+row for every day, in order. A negative inflow takes water out.
 
 ## The rules
 
@@ -52,6 +52,8 @@ Statements may come in any order, line breaks don't matter, and `#` begins a com
 |-|-|
 | `reservoir { … }` | All three numbers are required. `volume_per_flow` is the volume that one unit of flow carries in a day: 86400 for m³/s and m³, or 1.983471 for cfs and acre-feet. |
 | `rule NAME priority N { … }` | Priority 1 is the highest. It may begin with `when CONDITION`, and then has one or more limits. |
+| `loss NAME = FLOW` | Water that leaves before any rule has its say, such as evaporation. See below. |
+| `withdrawal NAME priority N { … }` | Water that's pumped from the lake. It has `when CONDITION`, `take FLOW` and `above STORAGE`, of which only `take` is required. |
 | `prefer FLOW` | The release to aim for within what the rules leave. Without it, that's 0, which saves water. |
 | `let NAME = VALUE` | A named number or condition, worked out each day. |
 | `input NAME` | A named number from that column of the inflows. |
@@ -88,7 +90,7 @@ curves, seasons and `season_day`, 29 February counts as the 28th.
 ## How a day is decided
 
 1. The range starts as what's possible: at least what wouldn't fit in the reservoir, and at most all
-   the water there is.
+   the water there is, once any losses and withdrawals have had theirs.
 2. Each limit narrows it, from the highest priority down. One that's out of reach gets the nearest
    permitted flow, which is then the only one left, and is reported as a conflict.
 3. The release is the flow in the range that's nearest to the preferred one.
@@ -116,15 +118,67 @@ On the first day, `ramp down` starts from `before release`, less `before spill` 
 ramp doesn't need `before spill`, but a look back such as `spill[-1]` does. It's refused if it's
 negative, or above `before release`.
 
+## Losses and withdrawals
+
+    reservoir { capacity = 1000  start_storage = 440  volume_per_flow = 2 }
+    loss evaporation = 5
+    rule       fish  priority 1 { at least 20 }
+    withdrawal city  priority 2 { take 30 }
+    rule       boats priority 3 { at least 30 }
+    withdrawal canal priority 4 { take 25  above 200 }
+
+With an inflow of 10 a day, that gives these days, and these conflicts among others:
+
+    date        inflow  release  evaporation   city  canal  end storage  decided by  unmet
+    2027-08-01   10.00    30.00         5.00  30.00  25.00       280.00  boats
+    2027-08-02   10.00    30.00         5.00  30.00   0.00       170.00  boats       canal
+    2027-08-03   10.00    30.00         5.00  30.00   0.00        60.00  boats       canal
+    2027-08-04   10.00    20.00         5.00  15.00   0.00         0.00  (empty)     city, boats, canal
+
+    2027-08-02  canal asked for 25 but got 0 because of boats
+    2027-08-03  canal asked for 25 but got 0 because the water is too low
+    2027-08-04  city asked for 30 but got 15 because of fish
+
+A loss and a `take` are flows, and can be any value, such as `area(storage) * pan / volume_per_flow`.
+A negative loss is a gain, such as rain, and a negative `take` stops the run. While its `when` is
+false, a withdrawal asks for 0, and `take` isn't worked out. `above` is the storage at its intake: a
+plain number from 0 to the capacity, or 0 if it's left out. A withdrawal can't share a priority or a
+name with a rule or another withdrawal. `loss`, `withdrawal`, `take` and `above` can still be names.
+
+1. The day's water is the storage, as a flow, plus the inflow and the gains. If that's below 0, the
+   run stops. The other losses take theirs in written order, each cut to what's left, with no conflict.
+2. A range from 0 to the water left goes down the priorities, and rules narrow it as usual. A
+   withdrawal gets as much as it can of what it asks, while leaving the range's lower end plus its
+   `above`, as a flow. The upper end is then cut to the water left.
+3. The release, its deciding rule, the rules' conflicts and the spill are worked out afresh, as if the
+   inflow were less the losses and withdrawals. So even the lowest withdrawal lessens an overflow.
+   `inflow` itself doesn't change.
+
+Each name stands for the flow that was really lost or got, and works with `before`, look backs,
+`--show` and `explain` as a `let` does. Rules and withdrawals may use today's losses, and `prefer` may
+also use today's withdrawals. It's a circle if a loss needs any of today's losses, or if a loss, a
+rule or a withdrawal needs today's withdrawals or release. In the refusal, `(losses)` and
+`(withdrawals)` stand for steps 1 and 2.
+
+A withdrawal that gets less than it asked for has a conflict, but never decides the day. Its reason is
+the rule that set the lower end, if it would have got more with that end at 0. Otherwise it's
+`the water is too low` if its `above` isn't 0, and `the reservoir is empty` if it is.
+
+The losses, in written order, and then the withdrawals, by priority, each get a column in the table, a
+column `NAME_volume` in the CSV and a line in the water account. Before the account, a section gives
+each withdrawal's volumes asked for and got, and its days short. Volumes may be rounded in the last
+places, but the account is exact.
+
 ## What's proved
 
 The proofs begin once the two files have been parsed, and end before anything is printed. They're
 about files that are accepted and runs that finish.
 
 - **Water.** Each row of inflows has its day, which begins with what the last one left, and ends with
-  exactly that plus its inflow volume less its release volume. So the totals add up too. Storage
-  stays between 0 and the capacity. Each volume is a day of its flow, to within the last decimal
-  place of each. A day that's decided by `(full)` ends exactly full, one by `(empty)` ends with
+  exactly that plus its inflow volume less the volumes of its release, losses and withdrawals. So the
+  totals add up too. Storage stays between 0 and the capacity. Each volume is a day of its flow, to
+  within the last decimal place of each, and a loss or a withdrawal of 0 has no volume.
+  A day that's decided by `(full)` ends exactly full, one by `(empty)` ends with
   nothing, and one by `(zero)` has a release of 0 as a flow, though its volume may be a trace more.
 - **No rule is left out.** Each day is decided from every limit of every rule whose condition holds,
   and from no other, by priority and then in the order they're written. The `inflow`, `storage`,
@@ -134,17 +188,25 @@ about files that are accepted and runs that finish.
 - **Priority.** The release is a possible one, and no other possible flow serves a limit better
   without serving a higher one worse. Of those that serve them all as well, it's the nearest to the
   preferred flow.
-- **Conflicts** are exactly the limits that the release doesn't meet. Each one's cause is the highest
-  limit that leaves no room to move toward it, which is the reservoir's or an earlier one.
+- **Rules' conflicts** are exactly the limits that the release doesn't meet. Each one's cause is the
+  highest limit that leaves no room to move toward it, which is the reservoir's or an earlier one.
 - **The deciding rule** has the release as one of its own limits. It's the cause of the first
   conflict, or else has the highest limit that holds back or just meets the preferred flow. A day is
   `(preferred)` just when the preferred flow is inside every limit, with room to spare.
 - **Spills.** Each day's spill is its release, less the one that the same limits and preferred flow
   give from a range that begins at 0. It's never negative or more than the release, and it's 0 unless
   `(full)` decided the day. That `ramp down` leaves it out is only tested.
+- **Losses.** Each takes what it came to, or else all that the earlier ones left of the storage, the
+  inflow and the gains. The flow that a loss or a withdrawal really took is recorded as its value.
+- **Withdrawals.** They're served by priority, and each gets the most that step 2 above allows, from 0
+  to what it asked for. It's marked as short just when it gets less, with the first reason that fits.
+  The release, even without its spill, is at least what the rules above each withdrawal had settled
+  on. One that's short leaves nothing above its intake but that, so no lower one gets water that it
+  could have had. None is short on a day with a spill. That the losses and withdrawals which are run
+  are just those in the file, with the losses in its order, and what each asks for, are only tested.
 - **Circles.** A file is never accepted if its values depend on each other in a circle on the same
-  day, whether through a `let`, the `prefer`, or any condition or limit of any rule. That a file
-  with no circle is accepted, and that a refusal names a real circle, are only tested.
+  day, whether through a `let`, the `prefer`, a loss, a withdrawal, or any condition or limit of any
+  rule. That a file with no circle is accepted, and that a refusal names a real circle, are only tested.
 - **Lookups.** A table gives each point's own value, and between points the step's value or the
   nearest number to the straight line. A step table's last value holds from there up, and any other
   key outside a table has no value. A curve has a value for each of the 365 days, but which value
@@ -157,13 +219,15 @@ about files that are accepted and runs that finish.
 
 - Reading the two files, working out values, dates and printing, and that a valid run does finish.
 - Refusing a function of one number, an impossible `before spill`, and a repeated column in the CSV.
+- The order of a day's conflicts when withdrawals are among them, and the withdrawals' totals.
 - Slow models are compared with the program on generated input. src/model.tests has one for all
   that `run`, `run --csv` and `explain` print, and two for circles. src/formula.tests has one for
   expressions, src/season.tests for tables, curves and seasons, and src/history.tests for inputs,
   earlier days and `--show`.
 - test/large.py compares 400 years of dates with Python's, and runs very large rules files and every
   day from the year 1 to 9999. That last run takes about 6 seconds and 2.5 GB, and a century takes
-  about a tenth of a second. It also checks that long spans don't slow a run much.
+  about a tenth of a second. It also checks that long spans don't slow a run much, and each day of a
+  century of losses and withdrawals in three sets of units.
 
-Overflow, division by zero, negative ramps and keys outside a table are checked as it runs, and so
-is that no value is used before it has been worked out.
+Overflow, division by zero, negative ramps and takes, and keys outside a table are checked as it runs,
+and so is that no value is used before it has been worked out.

@@ -51,6 +51,52 @@ def check_each_day_of_a_century(rules, expected_deciders):
     assert expected_deciders <= {row["decided_by"] for row in rows}
 
 
+def check_a_century_of_draws(volume_per_flow):
+    """None of these flows has an exact volume, and the lake both spills and dries up."""
+    capacity = 1400 * volume_per_flow + LAST_PLACE
+    pathlib.Path("draws.rules").write_text(f"""
+        reservoir {{ capacity = {capacity}  start_storage = 0  volume_per_flow = {volume_per_flow} }}
+        input tributary  input farm_order
+        loss evaporation = 1 / 3 + storage / capacity
+        loss rain = -tributary / 70
+        rule fish priority 2 {{ at least 10 / 7 }}
+        let city_order = 50 / 9
+        withdrawal city priority 1 {{ take city_order }}
+        withdrawal farm priority 3 {{ take farm_order  above {capacity / 3:.6f} }}
+        let pond_order = 20 / 3
+        withdrawal pond priority 4 {{ take pond_order  above {capacity} }}
+    """)
+    withdrawals = ["city", "farm", "pond"]
+    draws = ["evaporation", "rain", *withdrawals]
+    shown = ["spill", *draws, *(name + "_order" for name in withdrawals)]
+    write_inflows("century.csv", 36_525)
+    sheet = sluice("run", "draws.rules", "century.csv", "--csv", *(f"--show={n}" for n in shown))
+
+    storage, spill_days, empty_days = 0, 0, 0
+    for row in csv.DictReader(sheet.splitlines()):
+        words = ["date", "decided_by", "conflicts"]
+        day = {name: Decimal(cell) for name, cell in row.items() if name not in words}
+        assert day["start_storage"] == storage, row
+        storage += day["inflow_volume"] - sum(day[n + "_volume"] for n in ["release", *draws])
+        assert day["end_storage"] == storage and 0 <= storage <= capacity, row
+        for flow in ["inflow", "release", *draws]:
+            error = day[flow] * volume_per_flow - day[flow + "_volume"]
+            assert abs(error) <= LAST_PLACE * (1 + volume_per_flow), row
+        for name in withdrawals:
+            is_short = day[name] < day[name + "_order"]
+            assert 0 <= day[name] <= day[name + "_order"], row
+            assert is_short == (f"{name} asked" in row["conflicts"]), row
+            assert not (is_short and day["spill"] > 0), row
+        if day["spill"] > 0:
+            assert storage == capacity, row
+            spill_days += 1
+        if row["decided_by"] == "(empty)":
+            assert storage == 0, row
+            empty_days += 1
+
+    assert spill_days > 1000 and empty_days > 1000, (spill_days, empty_days)
+
+
 def check_the_dates_of_four_centuries():
     """The calendar repeats every 400 years, and Python's is the reference."""
     write_inflows("cycle.csv", 146_097)
@@ -105,6 +151,19 @@ def check_a_large_rules_file():
     assert first_line == "On 0001-01-07 the release is 110000, decided by r10000.", first_line
 
 
+def check_many_losses_and_withdrawals():
+    """After the losses, there's just enough for the release and all but the lowest withdrawal."""
+    lines = ["reservoir { capacity = 1e9  start_storage = 29_999  volume_per_flow = 1 }"]
+    for n in range(1, 10_001):
+        lines.append(f"loss e{n} = 1  rule r{n} priority {2 * n} {{ at least {n} * e{n} }}")
+        lines.append(f"withdrawal w{n} priority {2 * n + 1} {{ take e{n} }}")
+    pathlib.Path("many.rules").write_text("\n".join(lines))
+    pathlib.Path("dry.csv").write_text("date,inflow\n2027-08-01,0\n")
+    (row,) = csv.DictReader(sluice("run", "many.rules", "dry.csv", "--csv").splitlines())
+    assert (row["release"], row["end_storage"]) == ("10000", "0")
+    assert row["conflicts"] == "w10000 asked for 1 but got 0 because of r10000", row["conflicts"]
+
+
 def check_a_rule_with_many_limits():
     """Each limit is tighter than the one before, so `explain` shows if any is dropped or moved."""
     limits = [f"at least {n}" for n in range(1, 10_001)]
@@ -125,8 +184,11 @@ pathlib.Path("drain.rules").write_text("""
 """)
 check_each_day_of_a_century("drain.rules", {"(full)", "(empty)", "mill"})
 check_each_day_of_a_century(EXAMPLE, {"(full)", "fish", "town"})
+for volume in ["0.0864", "1.983471", "86400"]:
+    check_a_century_of_draws(Decimal(volume))
 check_the_dates_of_four_centuries()
 check_the_whole_calendar()
 check_that_long_spans_are_quick()
 check_a_large_rules_file()
+check_many_losses_and_withdrawals()
 check_a_rule_with_many_limits()
