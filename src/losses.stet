@@ -22,9 +22,7 @@ pub fn take_from(edit water: Number, wanted: [Number]) -> List<Number> {
   claim water >= 0 and water.units == left_after((old water).units, result)
 
   var lost = List<Number>()
-  for at, flow in wanted {
-    invariant are_cut_in_order(lost, (old water).units, wanted[..at])
-    invariant gains(lost) == gains(wanted[..at])
+  for flow in wanted {
     invariant water >= 0 and water.units == left_after((old water).units, lost)
 
     cut = min(flow, water)

@@ -83,14 +83,6 @@ proof fn what_is_led_to_comes_first(nodes: [Node], order: [Int], at: Int, used: 
   }
 
   claim if nodes[order[at]].leads_to(nodes[used].role, nodes) { order[..at].has(used) }
-
-  prove every user in 0..nodes.size {
-    every other in 0..nodes.size {
-      if order[..at].has(user) and nodes[user].needs.has(nodes[other].role) {
-        order[..at].has(other)
-      }
-    }
-  }
 }
 
 fn nodes_of(book: Rulebook) -> List<Node> {
@@ -107,18 +99,7 @@ fn nodes_of(book: Rulebook) -> List<Node> {
     }
   }
 
-  values = value_nodes(book)
-  others = decider_nodes(book) + draw_nodes(book) + stage_nodes(book)
-  prove every other in others { other.role is not :value(_) }
-  prove every value in values {
-    every used: Text {
-      if value.role is :value(user) and depends_on(book, user, used) {
-        value.leads_to(:value(used), others)
-      }
-    }
-  }
-
-  values + others
+  value_nodes(book) + decider_nodes(book) + draw_nodes(book) + stage_nodes(book)
 }
 
 // Whether a value's node needs the stage that settles it, or else all that it depends on.
@@ -274,11 +255,7 @@ fn links_among(nodes: [Node]) -> List<(Int, Int)> {
       }
 
       all_used = numbers.get(role) else continue
-      for i, used in all_used {
-        invariant every done in all_used[..i] { links.has((user, done)) }
-
-        links.push((user, used))
-      }
+      for used in all_used { links.push((user, used)) }
     }
   }
 

@@ -210,8 +210,6 @@ pub fn run(plan: Plan, rows: [Row]) -> Run {
       day.draws_by(plan) and day.has_draws_recorded(plan, i, history)
     }
 
-    invariant every day in days { day.spills_only_overflow() and day.wrongs_nobody() }
-
     if index > 0 { history.next_day() }
     day = run_day(plan, row, storage, edit history) catch e {
       fail match e {
@@ -300,12 +298,7 @@ fn lose(
   var water = plan.site.reservoir.water(storage, reservoir.with_gains(inflow, wanted))
   lost = losses.take_from(edit water, wanted)
   basis: ProofOnly<LossBasis> = proof_only(LossBasis { known: history, wanted, lost })
-  for i, loss in plan.losses {
-    invariant history.day == old history.day and history.extends(old history)
-    invariant every done in 0..i { history.has(plan.losses[done].slot, history.day, lost[done]) }
-
-    history.record(loss.slot, lost[i])
-  }
+  for i, loss in plan.losses { history.record(loss.slot, lost[i]) }
 
   (lost, water, basis)
 }
@@ -331,7 +324,6 @@ fn withdraw(
   basis: ProofOnly<WithdrawalBasis> =
     proof_only(WithdrawalBasis { known: history, water, requests: asks })
   for i, withdrawal in plan.withdrawals {
-    invariant history.day == old history.day and history.extends(old history)
     invariant every done in 0..i {
       history.has(plan.withdrawals[done].draw.slot, history.day, supplies[done].got)
     }

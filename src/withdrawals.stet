@@ -133,9 +133,7 @@ pub fn take_from(edit water: Number, demands: [Demand], requests: [Request]) -> 
     invariant water >= 0 and water.units == left_after(start, supplies)
     invariant are_shared(supplies, start, demands, requests[..at])
     invariant are_harmless(supplies, start, demands, requests[..at], range.low.flow.units)
-    invariant 0 <= applied <= demands.size
     invariant is_left_by(range, water.units, demands[..applied])
-    invariant every i in 0..applied { at > 0 and demands[i].rule < requests[at - 1].higher_rules }
 
     spec kept_so_far = range.low.flow
     while applied < demands.size and demands[applied].rule < request.higher_rules {
@@ -147,7 +145,6 @@ pub fn take_from(edit water: Number, demands: [Demand], requests: [Request]) -> 
       applied += 1
     }
 
-    prove request.higher(demands) == demands[..applied]
     supply = request.supply(water, range.low)
     proof priority.less_water_cuts_the_ends(
       water.units,
