@@ -177,9 +177,9 @@ about files that are accepted and runs that finish.
 - **Water.** Each row of inflows has its day, which begins with what the last one left, and ends with
   exactly that plus its inflow volume less the volumes of its release, losses and withdrawals. So the
   totals add up too. Storage stays between 0 and the capacity. Each volume is a day of its flow, to
-  within the last decimal place of each, and a loss or a withdrawal of 0 has no volume.
-  A day that's decided by `(full)` ends exactly full, one by `(empty)` ends with
-  nothing, and one by `(zero)` has a release of 0 as a flow, though its volume may be a trace more.
+  within the last decimal place of each, and a loss or a withdrawal of 0 has no volume. A day that's
+  decided by `(full)` ends exactly full, one by `(empty)` ends with nothing, and one by `(zero)` has a
+  release of 0 as a flow, though its volume may be a trace more.
 - **No rule is left out.** Each day is decided from every limit of every rule whose condition holds,
   and from no other, by priority and then in the order they're written. The `inflow`, `storage`,
   `release`, `spill` and `end_storage` that rules look at, today or earlier, are recorded as the run's
@@ -225,7 +225,7 @@ about files that are accepted and runs that finish.
   expressions, src/season.tests for tables, curves and seasons, and src/history.tests for inputs,
   earlier days and `--show`.
 - test/large.py compares 400 years of dates with Python's, and runs very large rules files and every
-  day from the year 1 to 9999. That last run takes about 6 seconds and 2.5 GB, and a century takes
+  day from the year 1 to 9999. That last run takes about 8 seconds and 2.7 GB, and a century takes
   about a tenth of a second. It also checks that long spans don't slow a run much, and each day of a
   century of losses and withdrawals in three sets of units.
 

@@ -151,13 +151,12 @@ fn value_node(definition: Definition) -> Node {
 fn decider_nodes(book: Rulebook) -> List<Node> {
   claim every decider in result { decider.role is :rule | :preference }
   claim every used: Text {
-    if any rule in book.rules { rule.uses_today(used) } { has_need(result, :rule, :value(used)) }
+    has_need(result, :rule, :value(used)) == any rule in book.rules { rule.uses_today(used) }
   }
 
   claim every used: Text {
-    if book.preferred is some(flow) and flow.uses_today(used) {
-      has_need(result, :preference, :value(used))
-    }
+    has_need(result, :preference, :value(used))
+      == (book.preferred is some(flow) and flow.uses_today(used))
   }
 
   var deciders =
