@@ -1,10 +1,13 @@
 # Notes
 
 ## Open questions
-- **Should a low withdrawal change what a higher rule's conflict is put down to?** The release is
-  worked out afresh after the withdrawals, and the reservoir's own limit wins a tie. Say `outlets`
-  holds `fish` to 15, and a canal below them both takes all the rest. The day is then decided by
-  `(empty)`, and `fish` is short "because the reservoir is empty", though more water wouldn't help it.
+- **May the gate's step break a limit?** I took it that it may not, since rules 2 to 4 outrank
+  rounding to the nearest multiple. With a step of 5, `at least 12` gives 15 and not 10. Where no
+  multiple is permitted, as on most days with a rule's conflict, the release isn't rounded, so it
+  can't be dialed in. And a ramp that's smaller than the step never lets the gate move that way.
+- **Should a rule still decide a day when the step moves the release off its limit?** I took "shown
+  as it is today" to mean so, and rule 5 now says "before rounding". `at most 62` decides a release
+  of 60, and a day that's `(full)` or `(empty)` can end less than a day of one step from that.
 
 ## Rules that must always hold
 1. No water appears or vanishes. Each day ends with what it began with, plus the inflow, less the
@@ -15,8 +18,8 @@
 4. A rule that can't be met gets the nearest permitted flow, and I'm told of it. I'm never told of
    a conflict for a rule that was met. A conflict's cause is the reservoir or the earlier limit that
    put that end of the range where it is, and never a limit that narrowed nothing.
-5. The rule that's shown as deciding a day is one whose own limit is that day's release.
-   `(preferred)` is shown just when no limit was reached.
+5. The rule that's shown as deciding a day is one whose own limit is that day's release, before
+   rounding. `(preferred)` is shown just when that reached no limit.
 6. Values that depend on each other in a circle are refused before the run, unless the circle goes
    through an earlier day.
 7. Every number is mine. If one is missing or can't be worked out, the run stops and says where,
@@ -28,6 +31,9 @@
 11. A withdrawal never takes water that a higher withdrawal could have had, or that higher rules have
     settled on releasing.
 12. No withdrawal goes short on a day when water spills.
+13. A release that's already a multiple of the `release_step` isn't moved, and no other is moved by a
+    whole step or more.
+14. With no `release_step`, the release isn't rounded, and nothing else is changed by a step.
 
 ## Other rules
 - Two rules can't share a priority.
@@ -39,6 +45,8 @@
   one decides.
 - A rule that's out of reach pulls the release as near as it can. So if it moved an end of the range,
   it's the cause of a lower rule's conflict with that end, although it wasn't met itself.
+- When a withdrawal drains the lake, a rule's conflict may be put down to the empty reservoir, even
+  if a higher rule would have held it back anyway. The owner has settled that.
 - A rule that misses several limits has a conflict for each, but is listed once under `unmet`.
 - A negative ramp, or a negative inflow that takes more than is stored and gained, stops the run.
 - A `before spill` is refused if it's negative, or above a `before release` that's given.
