@@ -23,8 +23,12 @@ pub data Demand { rule: Size, side: Side, flow: Number }
 
 pub data Conflict { demand: Demand, blocked_by: Source }
 
+// The gate is set in multiples of this flow.
+pub type Step = Number where it > 0
+
 pub data Decision {
   release: Number,
+  unrounded: Number,    // The release before it was rounded to a step.
   decided_by: Source?,  // This is none if nothing stood in the way of the preferred flow.
   conflicts: List<Conflict>,
 }
@@ -156,9 +160,25 @@ fn Range.binding_end(self, preferred: Number) -> Limit? {
   if preferred >= @high.flow { @high } else if preferred <= @low.flow { @low } else { none }
 }
 
-// Applies the demands, highest priority first, and picks the permitted flow that's nearest to the
-// preferred one.
-pub fn decide(possible: Range, demands: [Demand], preferred: Number) -> Decision {
+// Returns the permitted multiple of the step that's nearest to a flow, and a tie goes up. The
+// limits outrank the step, so if they permit no multiple, the flow stays as it is.
+fn Range.rounded(self, flow: Number, step: Step) -> Number {
+  down = Number.units(flow.units.floor_mod(step.units))
+  up = step - down
+  can_fall = down <= flow - @low.flow
+  can_rise = up <= @high.flow - flow
+  if can_rise and (up <= down or not can_fall) { return flow + up }
+  if can_fall { flow - down } else { flow }
+}
+
+// Applies the demands, highest priority first, picks the permitted flow that's nearest to the
+// preferred one, and rounds that to any step.
+pub fn decide(
+  possible: Range,
+  demands: [Demand],
+  preferred: Number,
+  step: Step? = none,
+) -> Decision {
   claim possible.permits(result.release)
   claim if possible.low.flow == 0 {
     result.release.units >= settled(possible.high.flow.units, demands)
@@ -269,7 +289,9 @@ pub fn decide(possible: Range, demands: [Demand], preferred: Number) -> Decision
   }
 
   deciding = first_obstacle else range.binding_end(preferred)
-  Decision { release: deciding?.flow else preferred, decided_by: deciding?.source, conflicts }
+  unrounded = deciding?.flow else preferred
+  release = if step is some(size) { range.rounded(unrounded, size) } else { unrounded }
+  Decision { release, unrounded, decided_by: deciding?.source, conflicts }
 }
 
 // Whether a range begins at 0, or else at what wouldn't fit.

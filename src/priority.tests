@@ -9,16 +9,17 @@ fn at_most(rule: Size, flow: Number) -> Demand { Demand { rule, side: :at_most, 
 test "the release is the permitted flow that's nearest to the preferred one" {
   demands = [at_least(0, 100), at_most(1, 500), at_least(2, 200)]
   expect decide(up_to_1000, demands, 0)
-    == Decision { release: 200, decided_by: :rule(2), conflicts: [] }
+    == Decision { release: 200, unrounded: 200, decided_by: :rule(2), conflicts: [] }
   expect decide(up_to_1000, demands, 300)
-    == Decision { release: 300, decided_by: none, conflicts: [] }
+    == Decision { release: 300, unrounded: 300, decided_by: none, conflicts: [] }
   expect decide(up_to_1000, demands, 900)
-    == Decision { release: 500, decided_by: :rule(1), conflicts: [] }
+    == Decision { release: 500, unrounded: 500, decided_by: :rule(1), conflicts: [] }
 }
 
 test "a lower rule that asks for too much gets the nearest flow, which rules below can't undo" {
   expect decide(up_to_1000, [at_most(0, 500), at_least(1, 800), at_most(2, 100)], 0) == Decision {
     release: 500,
+    unrounded: 500,
     decided_by: :rule(0),
     conflicts: [
       Conflict { demand: at_least(1, 800), blocked_by: :rule(0) },
@@ -49,7 +50,7 @@ test "a rule with the same limit as the reservoir doesn't decide" {
 
 test "a rule that leaves just one flow isn't in conflict" {
   expect decide(up_to_1000, [at_most(0, 500), at_least(1, 500)], 0)
-    == Decision { release: 500, decided_by: :rule(1), conflicts: [] }
+    == Decision { release: 500, unrounded: 500, decided_by: :rule(1), conflicts: [] }
 }
 
 test "once one flow is left, a rule that's out of reach takes over neither end" {
@@ -78,4 +79,28 @@ test "agrees with striking flows from a list" (asks: List<(Side, Small)>, prefer
 
   nearest = flows.min_by(f => (f - preferred).abs()) else panic("one flow always remains")
   expect decide(possible, demands, Number(preferred)).release == Number(nearest)
+}
+
+test "a step rounds the release to its nearest multiple, and a tie goes up" {
+  expect decide(up_to_1000, [], each(32.5, 35, 37.499999), step: 5).release == 35
+  expect decide(up_to_1000, [], 37.5, step: 5)
+    == Decision { release: 40, unrounded: 37.5, decided_by: none, conflicts: [] }
+  expect decide(up_to_1000, [], each(0.000002, 0.000004), step: 0.000003).release == 0.000003
+}
+
+test "rounding goes the other way rather than past a limit, which still decides" {
+  expect decide(up_to_1000, [at_least(0, 12)], 0, step: 5)
+    == Decision { release: 15, unrounded: 12, decided_by: :rule(0), conflicts: [] }
+  expect decide(up_to_1000, [at_most(0, 64)], each(63, 90), step: 5).release == 60
+  expect decide(up_to_1000, [], 2000, step: 600).release == 600
+}
+
+test "a release isn't rounded if no multiple is permitted" {
+  expect decide(up_to_1000, [at_least(0, 11), at_most(1, 14)], 12, step: 5).release == 12
+  expect decide(up_to_1000, [at_most(0, 62), at_least(1, 80)], 0, step: 5).release == 62
+}
+
+test "a multiple that's too large to count isn't permitted" {
+  vast = Range { ..up_to_1000, high: Limit { flow: 9_000_000_000_000, source: :empty } }
+  expect decide(vast, [], vast.high.flow, step: 5_000_000_000_000).release == 5_000_000_000_000
 }
