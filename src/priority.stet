@@ -316,7 +316,7 @@ pub spec fn is_spill_of(
 }
 
 // Returns the part of a release that nobody chose: what it has over the one that the same demands
-// and preferred flow would give if the range began at 0.
+// and preferred flow would give if the range began at 0. Neither is rounded to a step.
 pub fn Decision.spill(self, possible: Range, demands: [Demand], preferred: Number) -> Number {
   proved require possible.begins_at_zero_or_full() and self == decide(possible, demands, preferred)
   claim is_spill_of(result, @release, possible, demands, preferred)
@@ -327,5 +327,5 @@ pub fn Decision.spill(self, possible: Range, demands: [Demand], preferred: Numbe
   if @decided_by != :full { return 0 }
 
   from_zero = Range { low: Limit { flow: 0, source: :zero }, high: possible.high }
-  @release - decide(from_zero, demands, preferred).release
+  @unrounded - decide(from_zero, demands, preferred).release
 }

@@ -2,7 +2,7 @@
 import ./expression { Expression, Name, parse_name, parse_number }
 import ./lookup { Point, Style, Table }
 import ./number { Number }
-import ./priority { Side }
+import ./priority { Side, Step }
 import ./reservoir { Reservoir }
 import ./season
 import ./tokens { Mistake, Tokens }
@@ -17,7 +17,7 @@ pub data Rulebook {
   preferred: Expression? = none,
 }
 
-pub data Site { reservoir: Reservoir, start_storage: Number }
+pub data Site { reservoir: Reservoir, start_storage: Number, release_step: Step? = none }
   where 0 <= start_storage <= reservoir.capacity
 
 pub data Definition { name: Name, body: Body }
@@ -144,12 +144,13 @@ fn parse_table(edit input: Tokens, parse_key: fn(edit Tokens) -> Number fails Mi
   Table { style, points }
 }
 
-type Setting = capacity | start_storage | volume_per_flow
+type Setting = capacity | start_storage | volume_per_flow | release_step
 
 fn parse_site(edit input: Tokens) -> Site {
   at = input.peek().at
   settings = parse_settings(edit input)
-  if Setting.all.first_where(setting => not settings.has(setting)) is some(missing) {
+  required = Setting.all.filter(setting => setting != :release_step)
+  if required.first_where(setting => not settings.has(setting)) is some(missing) {
     fail Mistake { at, message: "the reservoir's '{missing.name}' is missing" }
   }
 
@@ -168,7 +169,11 @@ fn parse_site(edit input: Tokens) -> Site {
     fail Mistake { at: storage_at, message: "the start_storage must be from 0 to the capacity" }
   }
 
-  Site { reservoir: Reservoir { capacity, volume_per_flow }, start_storage }
+  release_step = settings.get(:release_step).map(((step, step_at)) => {
+    Step.of(step) else fail Mistake { at: step_at, message: "the release_step must be above 0" }
+  })
+
+  Site { reservoir: Reservoir { capacity, volume_per_flow }, start_storage, release_step }
 }
 
 // Returns each setting's number, and where it's written.
@@ -176,8 +181,9 @@ fn parse_settings(edit input: Tokens) -> Map<Setting, (Number, Size)> {
   var settings = Map<Setting, (Number, Size)>()
   input.need("\{")
   while not input.eat("}") {
-    setting = Setting.from_name(input.peek().text)
-      else fail input.expected("'capacity', 'start_storage', 'volume_per_flow' or '}'")
+    setting = Setting.from_name(input.peek().text) else fail input.expected(
+      "'capacity', 'start_storage', 'volume_per_flow', 'release_step' or '}'"
+    )
     if settings.has(setting) { fail input.mistake("'{setting.name}' is already set") }
 
     input.advance()

@@ -28,6 +28,18 @@ test "a reservoir needs all of its numbers, and they have to make sense" {
     == "28: the start_storage must be from 0 to the capacity"
 }
 
+test "a release_step is one plain number above 0" {
+  (step, expected) = each(
+    ("0.000001", "accepted"),
+    ("0", "27: the release_step must be above 0"),
+    ("-5", "27: the release_step must be above 0"),
+    ("5 release_step = 5", "29: 'release_step' is already set"),
+    ("inflow", "27: expected a number, but found 'inflow'"),
+  )
+  others = "capacity = 1 start_storage = 0 volume_per_flow = 1"
+  expect refusal("reservoir \{ release_step = {step} {others} }") == expected
+}
+
 test "a malformed rule is refused" {
   expect refusal(`rule a priority 1 { }`) == "5: rule 'a' sets no limit"
   expect refusal(`rule ramp priority 1`) == "5: 'ramp' is a keyword, so choose another name"
@@ -45,7 +57,7 @@ test "a word that isn't understood is refused, and never skipped" {
   expect refusal("prefer 1 rules")
     == "9: expected 'reservoir', 'input', 'let', 'before', 'table', 'curve', 'loss', 'withdrawal', 'rule' or 'prefer', but found 'rules'"
   expect refusal(`reservoir { volume = 1 }`)
-    == "12: expected 'capacity', 'start_storage', 'volume_per_flow' or '}', but found 'volume'"
+    == "12: expected 'capacity', 'start_storage', 'volume_per_flow', 'release_step' or '}', but found 'volume'"
   expect refusal(`rule a priority 1 { at most 5 never 3 }`)
     == "30: expected 'at least', 'at most', 'exactly', 'ramp' or '}', but found 'never'"
 }

@@ -5,7 +5,7 @@ import ./inflows { Row }
 import ./losses
 import ./number { Number }
 import ./plan { Bound, Builtin, Definition, Plan, Rule }
-import ./priority { Decision, Demand, Range }
+import ./priority { Decision, Demand, Range, Step }
 import ./reservoir { Account, Reservoir, total }
 import ./season
 import ./tokens
@@ -261,6 +261,7 @@ fn run_day(plan: Plan, row: Row, storage: Number, edit history: History) -> Day 
     ),
     demands: limits,
     preferred: plan.preferred.value(history),
+    step: plan.site.release_step,
   }
 
   basis: ProofOnly<Basis> = proof_only(
@@ -372,7 +373,7 @@ fn release(
 
   claim if succeeds { result.spills_only_overflow() and result.wrongs_nobody() }
 
-  decision = priority.decide(asked.possible, asked.demands, asked.preferred)
+  decision = priority.decide(asked.possible, asked.demands, asked.preferred, asked.step)
   spill = decision.spill(asked.possible, asked.demands, asked.preferred)
   account = lake.settle(storage, row.inflow, decision.release, draws)
   Day { date: row.date, inflow: row.inflow, draws, supplies, decision, spill, account, basis }
@@ -428,13 +429,14 @@ fn requests(plan: Plan, history: History) -> List<Request> {
 }
 
 // All that a day's release is decided from.
-pub data Question { possible: Range, demands: List<Demand>, preferred: Number }
+pub data Question { possible: Range, demands: List<Demand>, preferred: Number, step: Step? }
 
 pub fn question(plan: Plan, storage: Number, inflow: Number, history: History) -> Question {
   Question {
     possible: plan.site.reservoir.possible_releases(storage, inflow),
     demands: demands(plan, history),
     preferred: plan.preferred.value(history),
+    step: plan.site.release_step,
   }
 }
 

@@ -1,14 +1,14 @@
 const site = ` reservoir { capacity = 1000 start_storage = 500 volume_per_flow = 2 }`
 
 // Runs some statements from Friday, 1 January 2027.
-fn run_of(statements: Str, inflows: [Int]) -> Run {
+fn run_of(statements: Str, inflows: [Int], lake: Str = site) -> Run {
   var rows = List<Row>()
   for offset, inflow in inflows {
     date = Date { year: 2027, month: 1, day: 1 }.plus_days(offset) else panic("a run is short")
     rows.push(Row { date, inflow: Number(inflow) })
   }
 
-  run(plan.compile(statements + site), rows)
+  run(plan.compile(statements + lake), rows)
 }
 
 fn days_of(statements: Str, inflows: [Int]) -> List<Day> { run_of(statements, inflows).days }
@@ -334,4 +334,38 @@ test "at its intake, a withdrawal gets just the inflow, whatever the units" {
   row = Row { date: Date { year: 2027, month: 1, day: 1 }, inflow: 7.654321 }
   day = run(plan.compile(text), [row]).days[0]
   expect day.draws == [7.654321] and day.account.end == 20_000
+}
+
+// Runs some statements with a step of 5.
+fn stepped_days(statements: Str, inflows: [Int]) -> List<Day> {
+  run_of(statements, inflows, site.replace("}", "release_step = 5 }")).days
+}
+
+test "rounding neither overfills the reservoir nor takes water that it doesn't have" {
+  wet = stepped_days("", [287])[0]
+  expect wet.decision.release == 40 and wet.decision.decided_by == :full and wet.account.end == 994
+
+  dry = stepped_days("prefer 99", [-236])[0]
+  expect dry.decision.release == 10 and dry.decision.decided_by == :empty and dry.account.end == 8
+}
+
+test "a rule that can't be met still gets the nearest flow, though that's between steps" {
+  expect stepped_days(`rule town priority 1 { at most 30 }`, [288])[0].decision.release == 38
+  expect stepped_days(`rule fish priority 1 { at least 20 }`, [-238])[0].decision.release == 12
+}
+
+test "rounding isn't a spill" {
+  expect stepped_days("prefer 37", [each(0, 286, 287)])[0].spill == 0
+  expect stepped_days("prefer 12", [287])[0].spill == 25
+}
+
+test "water that a withdrawal left for a higher rule isn't rounded away" {
+  statements = `rule fish priority 1 { at least 12 }  withdrawal city priority 2 { take 999 }`
+  day = stepped_days(statements, [0])[0]
+  expect day.decision.release == 12 and day.draws == [238]
+}
+
+test "a ramp that's smaller than the step holds the gate where it is" {
+  statements = `before release = 20  rule r priority 1 { ramp up 4  ramp down 4 }  prefer inflow`
+  expect stepped_days(statements, [50, 0]).map(day => day.decision.release) == [20, 20]
 }
