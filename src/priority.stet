@@ -315,6 +315,9 @@ pub spec fn is_spill_of(
     ).release.units == release.units - spill.units
 }
 
+// Returns what would be possible if all of the water fitted.
+fn Range.from_zero(self) -> Range { Range { low: Limit { flow: 0, source: :zero }, high: @high } }
+
 // Returns the part of a release that nobody chose: what it has over the one that the same demands
 // and preferred flow would give if the range began at 0. Neither is rounded to a step.
 pub fn Decision.spill(self, possible: Range, demands: [Demand], preferred: Number) -> Number {
@@ -326,6 +329,20 @@ pub fn Decision.spill(self, possible: Range, demands: [Demand], preferred: Numbe
   // On any other day the two are the same, so there's no need to decide twice.
   if @decided_by != :full { return 0 }
 
-  from_zero = Range { low: Limit { flow: 0, source: :zero }, high: possible.high }
-  @unrounded - decide(from_zero, demands, preferred).release
+  @unrounded - decide(possible.from_zero(), demands, preferred).release
+}
+
+// Returns the part of a release that a ramp down leaves out. That's its spill, or more if rounding
+// has left the rest above what the gate would have been set to without the spill.
+pub fn Decision.unchosen(
+  self,
+  possible: Range,
+  demands: [Demand],
+  preferred: Number,
+  step: Step?,
+) -> Number {
+  spill = @spill(possible, demands, preferred)
+  if spill == 0 { return 0 }
+
+  max(spill, @release - decide(possible.from_zero(), demands, preferred, step).release)
 }

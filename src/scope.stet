@@ -19,7 +19,12 @@ pub data Value {
   before: Number? = none,
 }
 
-pub data Scope { values: Map<Text, Value> = Map(), tables: Map<Text, Frozen<Table>> = Map() }
+pub data Scope {
+  values: Map<Text, Value> = Map(),
+  tables: Map<Text, Frozen<Table>> = Map(),
+  has_release_step: Bool = false,
+}
+
 pub data Typed { formula: Formula, type: Type }
 
 // Returns what an operator takes on each side, and what it gives.
@@ -27,6 +32,16 @@ table signature(operator: Operator) -> (Type, Type) {
   :either or :both                         => (:condition, :condition)
   :equal or :unequal or :below or :at_most or :above or :at_least => (:number, :condition)
   :plus or :minus or :times or :divided_by => (:number, :number)
+}
+
+// With a step, a ramp down may leave out more than the spill. That amount has no name, and is kept
+// after the values that do.
+pub fn Scope.unchosen_slot(self) -> Slot? {
+  if @has_release_step { @values.size } else { none }
+}
+
+pub fn Scope.slot_count(self) -> Size {
+  @values.size + if @has_release_step { 1 } else { 0 }
 }
 
 pub fn Scope.declare(edit self, name: Name, type: Type?) {
@@ -119,7 +134,7 @@ pub fn Scope.compile_bound(self, bound: Bound) -> Formula {
   // Nobody chose the spill, so there's nothing to ramp down from in it. Unlike a look back, a ramp
   // takes it that there was none before the first day, unless it's told otherwise.
   spill = @values["spill"]
-  spilled = Formula.earlier(spill.slot, 1, spill.before else 0)
+  spilled = Formula.earlier(@unchosen_slot() else spill.slot, 1, spill.before else 0)
   :chain(yesterday.formula, [
     formula.Step { operator: :minus, at, operand: spilled },
     formula.Step { operator: :minus, at, operand: change },

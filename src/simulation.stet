@@ -198,7 +198,7 @@ pub fn run(plan: Plan, rows: [Row]) -> Run {
     }
   }
 
-  var history = History.new(plan.scope.values.size), days = List<Day>()
+  var history = History.new(plan.scope.slot_count()), days = List<Day>()
   var storage = plan.site.start_storage
   for index, row in rows {
     // The days so far are a run of their own, whose account already adds up.
@@ -275,6 +275,10 @@ fn run_day(plan: Plan, row: Row, storage: Number, edit history: History) -> Day 
   history.record(Builtin.release.slot(), day.decision.release)
   history.record(Builtin.end_storage.slot(), day.account.end)
   history.record(Builtin.spill.slot(), day.spill)
+  if plan.scope.unchosen_slot() is some(slot) {
+    unchosen = day.decision.unchosen(asked.possible, asked.demands, asked.preferred, asked.step)
+    history.record(slot, unchosen)
+  }
 
   work_out(plan.after_release, edit history)
   day

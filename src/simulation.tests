@@ -369,3 +369,28 @@ test "a ramp that's smaller than the step holds the gate where it is" {
   statements = `before release = 20  rule r priority 1 { ramp up 4  ramp down 4 }  prefer inflow`
   expect stepped_days(statements, [50, 0]).map(day => day.decision.release) == [20, 20]
 }
+
+test "with a step, a flood that spills never raises the next day's ramp down" (
+  flood: Flood,
+  chosen: Gentle,
+  ramp: Gentle,
+) {
+  statements = """
+    before release = 0
+    prefer if day == 1 then {chosen} else 0
+    rule banks priority 1 \{ ramp down {ramp} }
+    """
+  expect stepped_days(statements, [flood, 0])[1].decision.unrounded
+    <= stepped_days(statements, [0, 0])[1].decision.unrounded
+}
+
+test "a ramp down leaves out the rounding of a spill, but no other rounding" {
+  statements = `before release = 40  rule banks priority 1 { ramp down 10 }`
+  days = stepped_days(statements, [551, 0])
+  expect days.map(day => day.decision.release) == [305, 20] and days[0].spill == 271
+
+  // The preferred flow lets this flood through, so nothing spills.
+  passed = stepped_days(statements + " prefer inflow - 250", [551, 0])
+  expect passed.map(day => day.decision.release) == [305, 295] and passed[0].spill == 0
+  expect stepped_days(statements + " before spill = 15", [0])[0].decision.release == 15
+}
