@@ -95,6 +95,14 @@ fn Choices.nearest(self, preferred: Int) -> Int {
   @flows.min_by(flow => (flow - preferred).abs()) else panic("one flow remains")
 }
 
+type Step = Int where 1 <= it <= 5
+
+fn Choices.gate_setting(self, preferred: Int, step: Step?) -> Int {
+  exact = @nearest(preferred)
+  size = step else return exact
+  @flows.filter(flow => flow % size == 0).min_by(flow => ((flow - exact).abs(), -flow)) else exact
+}
+
 fn Choices.decider(self, preferred: Int) -> Text {
   if @misses.first() is some(miss) { return miss.cause }
   if @flows.all(flow => flow <= preferred) { return @top }
@@ -159,7 +167,12 @@ fn ModelWithdrawal.share(self, start: Int, water: Int, choices: Choices) -> Shar
 }
 
 // No two of the rules and withdrawals have one rank.
-data ModelFile { rules: List<ModelRule>, losses: List<Loss>, withdrawals: List<ModelWithdrawal> }
+data ModelFile {
+  rules: List<ModelRule>,
+  losses: List<Loss>,
+  withdrawals: List<ModelWithdrawal>,
+  step: Step?,
+}
 
 fn ModelFile.text(self) -> Text {
   var text = @withdrawals.map(withdrawal => withdrawal.text()).join("")
@@ -206,6 +219,7 @@ data ModelDay {
   shares: List<Share>,
   release: Int,
   spill: Int,
+  unchosen: Int,  // What the next day's ramp down leaves out.
   decider: Text,
   misses: List<Miss>,
   steps: Text,  // A line for the reservoir, for each limit and for the preference.
@@ -235,7 +249,7 @@ fn model_run(
   for inflow in inflows {
     start = days.last()?.end() else 6
     yesterday = days.last()?.release else 3
-    spilled = days.last()?.spill else before_spill else 0
+    spilled = days.last()?.unchosen else before_spill else 0
     lost = file.lost(start + inflow)
     shares = file.shares(start, start + inflow - lost.sum(), yesterday, spilled)
     water = start + inflow - lost.sum() - shares.sum(share => share.got)
@@ -256,12 +270,28 @@ fn model_run(
       }
     }
 
-    release = choices.nearest(preferred)
-    spill = release - if_all_fit.nearest(preferred)
+    release = choices.gate_setting(preferred, file.step)
+    spill = choices.nearest(preferred) - if_all_fit.nearest(preferred)
+    var unchosen = spill
+    while spill > 0 and release - unchosen > if_all_fit.gate_setting(preferred, file.step) {
+      unchosen += 1
+    }
+
     steps.add("(preferred) {preferred} {release}\n")
     decider = choices.decider(preferred)
     misses = choices.misses
-    days.push(ModelDay { start, inflow, lost, shares, release, spill, decider, misses, steps })
+    days.push(ModelDay {
+      start,
+      inflow,
+      lost,
+      shares,
+      release,
+      spill,
+      unchosen,
+      decider,
+      misses,
+      steps,
+    })
   }
 
   days
@@ -347,7 +377,8 @@ fn unspaced(text: Str) -> List<Text> { text.lines().map(line => line.words().lis
 type Inflows = List<Small> where not it.is_empty()
 
 fn compare(file: ModelFile, preferred: Small, drawn_spill: Small?, inflows: Inflows) {
-  var text = "{site} prefer {preferred}\n{file.text()}"
+  setting = file.step.map(step => "release_step = {step}") else ""
+  var text = site.replace("}", "{setting} }") + " prefer {preferred}\n{file.text()}"
   var before_spill: Int? = none
   if drawn_spill is some(spill) {
     with_spill = "{text} before spill = {spill}"
@@ -376,9 +407,13 @@ test "all that a run prints agrees with trying every whole flow" (
   preferred: Small,
   before_spill: Small?,
   inflows: Inflows,
+  drawn_step: Step,
 ) {
   rules = Map.of(drawn, rule => (rule.rank, rule)).values()
-  compare(ModelFile { rules, losses: [], withdrawals: [] }, preferred, before_spill, inflows)
+  for step in [none, some(drawn_step)] {
+    file = ModelFile { rules, losses: [], withdrawals: [], step }
+    compare(file, preferred, before_spill, inflows)
+  }
 }
 
 type Losses = List<Loss> where it.size <= 3
@@ -389,6 +424,7 @@ test "so does all that it prints with losses and withdrawals" (
   drawn_withdrawals: List<ModelWithdrawal>,
   preferred: Small,
   inflows: Inflows,
+  drawn_step: Step,
 ) {
   // With many of either, the reservoir would seldom be anything but empty.
   by_rank = Map.of(drawn_withdrawals.first_items(each(1, 4)), one => (one.rank, one))
@@ -396,7 +432,25 @@ test "so does all that it prints with losses and withdrawals" (
     .of(drawn_rules.first_items(each(1, 5)), rule => (rule.rank, rule))
     .values()
     .filter(rule => not by_rank.has(rule.rank))
-  compare(ModelFile { rules, losses, withdrawals: by_rank.values() }, preferred, none, inflows)
+  for step in [none, some(drawn_step)] {
+    file = ModelFile { rules, losses, withdrawals: by_rank.values(), step }
+    compare(file, preferred, none, inflows)
+  }
+}
+
+// Many rules seldom leave room to round, or let a spill be ramped down from.
+test "so does all that it prints with a step and just one limit" (
+  limit: ModelLimit,
+  step: Step,
+  inflows: Inflows,
+) {
+  rule = ModelRule { rank: 0, limits: [limit], only_above: none }
+  compare(
+    ModelFile { rules: [rule], losses: [], withdrawals: [], step },
+    each(1, 4, 7),
+    none,
+    inflows,
+  )
 }
 
 // Each of these is 1 plus the sum of those that it uses, and the release prefers to be just that.
