@@ -97,6 +97,42 @@ def check_a_century_of_draws(volume_per_flow):
     assert spill_days > 1000 and empty_days > 1000, (spill_days, empty_days)
 
 
+def check_a_century_in_steps(volume_per_flow):
+    """No limit is a multiple of the step, and the lake both spills and dries up."""
+    step, least, most = Decimal("0.7"), Decimal(10), Decimal("60.1")
+    capacity = 1400 * volume_per_flow + LAST_PLACE
+    pathlib.Path("steps.rules").write_text(f"""
+        reservoir {{
+          capacity = {capacity}  start_storage = 0
+          volume_per_flow = {volume_per_flow}  release_step = {step}
+        }}
+        loss seepage = 1 / 3
+        rule river priority 1 {{ at least {least}  at most {most} }}
+        prefer inflow / 2
+    """)
+    write_inflows("century.csv", 36_525)
+    sheet = sluice("run", "steps.rules", "century.csv", "--csv")
+
+    storage, deciders_in_steps = 0, set()
+    for row in csv.DictReader(sheet.splitlines()):
+        release, volume = Decimal(row["release"]), Decimal(row["release_volume"])
+        storage += Decimal(row["inflow_volume"]) - Decimal(row["seepage_volume"]) - volume
+        assert Decimal(row["end_storage"]) == storage and 0 <= storage <= capacity, row
+        assert abs(release * volume_per_flow - volume) <= LAST_PLACE * (1 + volume_per_flow), row
+        assert (least <= release <= most) == (row["conflicts"] == ""), row
+        if row["decided_by"] == "(preferred)":
+            assert abs(release - Decimal(row["inflow"]) / 2) < step, row
+        if release % step == 0:
+            deciders_in_steps.add(row["decided_by"])
+        elif release > most - most % step:
+            # The multiple above is past the limit, so the one below has to overfill the lake.
+            assert storage + release % step * volume_per_flow > capacity, row
+        else:
+            assert storage < step * volume_per_flow and release < least - least % step + step, row
+
+    assert deciders_in_steps == {"(full)", "(empty)", "(preferred)", "river"}, deciders_in_steps
+
+
 def check_the_dates_of_four_centuries():
     """The calendar repeats every 400 years, and Python's is the reference."""
     write_inflows("cycle.csv", 146_097)
@@ -186,6 +222,7 @@ check_each_day_of_a_century("drain.rules", {"(full)", "(empty)", "mill"})
 check_each_day_of_a_century(EXAMPLE, {"(full)", "fish", "town"})
 for volume in ["0.0864", "1.983471", "86400"]:
     check_a_century_of_draws(Decimal(volume))
+    check_a_century_in_steps(Decimal(volume))
 check_the_dates_of_four_centuries()
 check_the_whole_calendar()
 check_that_long_spans_are_quick()
