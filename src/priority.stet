@@ -80,6 +80,53 @@ pub spec fn serves_alike(other: Number, chosen: Number, demands: [Demand]) -> Bo
   every demand in demands { demand.shortfall(other) == demand.shortfall(chosen) }
 }
 
+// Whether a gate can be set to `setting`, and that's possible and serves each demand as `flow`
+// does.
+pub spec fn can_round_to(
+  setting: Number,
+  flow: Number,
+  step: Step,
+  possible: Range,
+  demands: [Demand],
+) -> Bool {
+  setting.units.floor_mod(step.units) == 0
+    and possible.permits(setting)
+    and serves_alike(setting, flow, demands)
+}
+
+// Whether `chosen` is nearer to a flow than `other` is, or is as near and no lower.
+pub spec fn rounds_better(chosen: Number, other: Number, flow: Number) -> Bool {
+  gap = (chosen.units - flow.units).abs()
+  other_gap = (other.units - flow.units).abs()
+  gap < other_gap or (gap == other_gap and chosen >= other)
+}
+
+// Whether the release is the nearest setting that it can be rounded to, or wasn't moved if there's
+// none.
+pub spec fn Decision.is_on_nearest_step(
+  self,
+  step: Step,
+  possible: Range,
+  demands: [Demand],
+) -> Bool {
+  opaque
+
+  is_rounded = can_round_to(@release, @unrounded, step, possible, demands)
+  (is_rounded or @release == @unrounded) and every other: Number {
+    if can_round_to(other, @unrounded, step, possible, demands) {
+      is_rounded and rounds_better(@release, other, @unrounded)
+    }
+  }
+}
+
+// Whether rounding moved the release by less than a step, and not at all if there's no step or it
+// was on one.
+pub spec fn Decision.is_barely_moved(self, step: Step?) -> Bool {
+  size = step else return @release == @unrounded
+  (@release.units - @unrounded.units).abs() < size.units
+    and if @unrounded.units.floor_mod(size.units) == 0 { @release == @unrounded }
+}
+
 // The ends of the range that some demands leave of the flows from 0 to `water`, in smallest units.
 pub spec fn ends(water: Int, demands: [Demand]) -> (Int, Int) {
   claim if water >= 0 { 0 <= result.0 <= result.1 <= water }
@@ -163,10 +210,20 @@ fn Range.binding_end(self, preferred: Number) -> Limit? {
 // Returns the permitted multiple of the step that's nearest to a flow, and a tie goes up. The
 // limits outrank the step, so if they permit no multiple, the flow stays as it is.
 fn Range.rounded(self, flow: Number, step: Step) -> Number {
+  proved require @permits(flow)
+  claim @permits(result) and (result.units - flow.units).abs() < step.units
+  claim if flow.units.floor_mod(step.units) == 0 { result == flow }
+  claim result == flow or result.units.floor_mod(step.units) == 0
+  claim every other: Number {
+    if @permits(other) and other.units.floor_mod(step.units) == 0 {
+      result.units.floor_mod(step.units) == 0 and rounds_better(result, other, flow)
+    }
+  }
+
   down = Number.units(flow.units.floor_mod(step.units))
   up = step - down
-  can_fall = down <= flow - @low.flow
-  can_rise = up <= @high.flow - flow
+  can_fall = i128(flow.units) - down.units >= @low.flow.units
+  can_rise = i128(flow.units) + up.units <= @high.flow.units
   if can_rise and (up <= down or not can_fall) { return flow + up }
   if can_fall { flow - down } else { flow }
 }
@@ -179,19 +236,24 @@ pub fn decide(
   preferred: Number,
   step: Step? = none,
 ) -> Decision {
-  claim possible.permits(result.release)
-  claim if possible.low.flow == 0 {
-    result.release.units >= settled(possible.high.flow.units, demands)
+  claim possible.permits(result.release) and possible.permits(result.unrounded)
+  claim if possible.low.flow >= 0 {
+    min(result.release.units, result.unrounded.units) >= settled(possible.high.flow.units, demands)
   }
 
+  // Rounding costs no demand anything.
+  claim result.is_barely_moved(step) and serves_alike(result.release, result.unrounded, demands)
+  claim if step is some(size) { result.is_on_nearest_step(size, possible, demands) }
+
   // No demand gives way to a lower one, or to the preference: any other possible flow is worse for
-  // the highest demand that can tell them apart, or else is no nearer to the preferred flow.
+  // the highest demand that can tell them apart, or else is no nearer to the preferred flow than
+  // the release was before rounding.
   claim every other: Number {
     if possible.permits(other) {
       is_outranked(other, result.release, demands)
         or (serves_alike(other, result.release, demands)
           and (other.units - preferred.units).abs()
-            >= (result.release.units - preferred.units).abs())
+            >= (result.unrounded.units - preferred.units).abs())
     }
   }
 
@@ -199,10 +261,10 @@ pub fn decide(
   claim result.conflicts.map(conflict => conflict.demand)
     == demands.filter(demand => demand.shortfall(result.release) > 0)
 
-  // Whatever is said to decide the release has just that flow as its own limit.
+  // Whatever is said to decide the release has just that flow, before rounding, as its own limit.
   claim match result.decided_by {
-    some(source) => is_genuine(result.release, source, possible, demands)
-    none => result.release == preferred
+    some(source) => is_genuine(result.unrounded, source, possible, demands)
+    none => result.unrounded == preferred
   }
 
   // A conflict's cause is the highest limit that stands in its way, which comes before it.
@@ -218,14 +280,14 @@ pub fn decide(
 
   // The first conflict's cause decides the day. Without one, it's the highest limit that keeps the
   // release from the preferred flow, or that the preferred flow just meets.
-  spec ceiling = holder(:at_most, result.release, possible, demands)
-  spec floor = holder(:at_least, result.release, possible, demands)
+  spec ceiling = holder(:at_most, result.unrounded, possible, demands)
+  spec floor = holder(:at_least, result.unrounded, possible, demands)
   claim result.decided_by
     == if result.conflicts.first() is some(first) {
       some(first.blocked_by)
-    } else if preferred > result.release {
+    } else if preferred > result.unrounded {
       ceiling
-    } else if preferred < result.release {
+    } else if preferred < result.unrounded {
       floor
     } else {
       ceiling else floor
@@ -250,8 +312,9 @@ pub fn decide(
         and is_genuine(range.high.flow, range.high.source, possible, demands)
     }
 
-    invariant if possible.low.flow == 0 {
-      ends(possible.high.flow.units, demands[..at]) == (range.low.flow.units, range.high.flow.units)
+    invariant if possible.low.flow >= 0 {
+      (low, high) = ends(possible.high.flow.units, demands[..at])
+      low <= range.low.flow.units and high <= range.high.flow.units
     }
 
     invariant serves_alike(range.high.flow, range.low.flow, demands[..at])
@@ -294,6 +357,15 @@ pub fn decide(
   Decision { release, unrounded, decided_by: deciding?.source, conflicts }
 }
 
+// What's rounded is the release that there would be with no step, and the same demands are unmet.
+pub proof fn a_step_only_rounds(possible: Range, demands: [Demand], preferred: Number, step: Step) {
+  spec stepped = decide(possible, demands, preferred, step)
+  spec plain = decide(possible, demands, preferred)
+  claim stepped.unrounded == plain.release
+  claim stepped.conflicts.map(conflict => conflict.demand)
+    == plain.conflicts.map(conflict => conflict.demand)
+}
+
 // Whether a range begins at 0, or else at what wouldn't fit.
 pub spec fn Range.begins_at_zero_or_full(self) -> Bool {
   @low.flow == 0 or (@low.flow > 0 and @low.source == :full)
@@ -316,13 +388,22 @@ pub spec fn is_spill_of(
 }
 
 // Returns what would be possible if all of the water fitted.
-fn Range.from_zero(self) -> Range { Range { low: Limit { flow: 0, source: :zero }, high: @high } }
+pub fn Range.from_zero(self) -> Range {
+  Range { low: Limit { flow: 0, source: :zero }, high: @high }
+}
 
 // Returns the part of a release that nobody chose: what it has over the one that the same demands
 // and preferred flow would give if the range began at 0. Neither is rounded to a step.
-pub fn Decision.spill(self, possible: Range, demands: [Demand], preferred: Number) -> Number {
-  proved require possible.begins_at_zero_or_full() and self == decide(possible, demands, preferred)
-  claim is_spill_of(result, @release, possible, demands, preferred)
+pub fn Decision.spill(
+  self,
+  possible: Range,
+  demands: [Demand],
+  preferred: Number,
+  step: Step?,
+) -> Number {
+  proved require possible.begins_at_zero_or_full()
+    and self == decide(possible, demands, preferred, step)
+  claim is_spill_of(result, @unrounded, possible, demands, preferred)
   claim 0 <= result <= @release and (result == 0 or @decided_by == :full)
   claim @release.units - result.units >= settled(possible.high.flow.units, demands)
 
@@ -341,7 +422,14 @@ pub fn Decision.unchosen(
   preferred: Number,
   step: Step?,
 ) -> Number {
-  spill = @spill(possible, demands, preferred)
+  proved require possible.begins_at_zero_or_full()
+    and self == decide(possible, demands, preferred, step)
+  spec spilled = @spill(possible, demands, preferred, step)
+  spec otherwise = decide(possible.from_zero(), demands, preferred, step).release
+  claim spilled <= result <= @release
+  claim if spilled == 0 { result == 0 } else { @release.units - result.units <= otherwise.units }
+
+  spill = @spill(possible, demands, preferred, step)
   if spill == 0 { return 0 }
 
   max(spill, @release - decide(possible.from_zero(), demands, preferred, step).release)

@@ -47,8 +47,13 @@ pub spec fn Day.is_accounted_for(self, row: Row, reservoir: Reservoir) -> Bool {
 }
 
 // Whether the reservoir is as the day says it is, if the day was put down to it and not to a rule.
+// If rounding moved the release, it's as the day would have left it otherwise.
 pub spec fn Day.names_the_reservoir_rightly(self, reservoir: Reservoir) -> Bool {
+  left = reservoir.left_after(@account.start, @inflow.units - total(@draws), @decision.unrounded)
   match @decision.decided_by {
+    some(:full) if @decision.release > @decision.unrounded =>
+      left >= reservoir.capacity.units * number.scale
+    some(:empty) if @decision.release < @decision.unrounded => left <= 0
     some(:full) => @account.end == reservoir.capacity
     some(:empty) => @account.end == 0
     some(:zero) => @decision.release == 0
@@ -127,15 +132,16 @@ pub spec fn Day.wrongs_nobody(self) -> Bool {
 }
 
 // Whether a day's decision is what `decide` makes of all that the reservoir could release after the
-// draws, every limit of every rule that applied, and the preferred flow, and its spill comes from
-// the same ones.
+// draws, every limit of every rule that applied, the preferred flow and the step, and its spill
+// comes from the same ones.
 pub spec fn Day.follows(self, plan: Plan) -> Bool {
   asked = @basis.release.asked
   plan.site.reservoir.offers(@account.start, @inflow.units - total(@draws), asked.possible)
     and are_demands_of(plan.rules, @basis.withdrawals.known, asked.demands)
     and plan.preferred.value(@basis.release.known) returns preferred
-    and @decision == priority.decide(asked.possible, asked.demands, preferred)
-    and priority.is_spill_of(@spill, @decision.release, asked.possible, asked.demands, preferred)
+    and @decision
+      == priority.decide(asked.possible, asked.demands, preferred, plan.site.release_step)
+    and priority.is_spill_of(@spill, @decision.unrounded, asked.possible, asked.demands, preferred)
 }
 
 // Whether a day's spill is a part of its release, and is nothing unless the reservoir was full.
@@ -254,6 +260,11 @@ fn run_day(plan: Plan, row: Row, storage: Number, edit history: History) -> Day 
   draws = lost + supplies.map(supply => supply.got)
 
   work_out(plan.before_release, edit history)
+  prove history.extends(of_losses.known) and history.extends(of_withdrawals.known)
+  prove history.has(Builtin.inflow.slot(), history.day, row.inflow)
+  prove history.has(Builtin.storage.slot(), history.day, storage)
+  prove are_losses_recorded(plan, of_losses.lost, history.day, history)
+  prove are_supplies_recorded(plan, supplies, history.day, history)
   asked = Question {
     possible: plan.site.reservoir.possible_releases(
       storage,
@@ -272,13 +283,11 @@ fn run_day(plan: Plan, row: Row, storage: Number, edit history: History) -> Day 
     }
   )
   day = release(plan.site.reservoir, row, storage, draws, supplies, asked, basis)
-  history.record(Builtin.release.slot(), day.decision.release)
-  history.record(Builtin.end_storage.slot(), day.account.end)
-  history.record(Builtin.spill.slot(), day.spill)
-  if plan.scope.unchosen_slot() is some(slot) {
-    unchosen = day.decision.unchosen(asked.possible, asked.demands, asked.preferred, asked.step)
-    history.record(slot, unchosen)
-  }
+  prove day.draws_by(plan)
+  prove day.has_draws_recorded(plan, history.day, history)
+  prove day.follows(plan)
+  record_outcome(plan, day, asked, edit history)
+  prove day.is_recorded(history.day, history)
 
   work_out(plan.after_release, edit history)
   day
@@ -378,7 +387,7 @@ fn release(
   claim if succeeds { result.spills_only_overflow() and result.wrongs_nobody() }
 
   decision = priority.decide(asked.possible, asked.demands, asked.preferred, asked.step)
-  spill = decision.spill(asked.possible, asked.demands, asked.preferred)
+  spill = decision.spill(asked.possible, asked.demands, asked.preferred, asked.step)
   account = lake.settle(storage, row.inflow, decision.release, draws)
   Day { date: row.date, inflow: row.inflow, draws, supplies, decision, spill, account, basis }
 }
@@ -406,6 +415,23 @@ fn record_givens(plan: Plan, row: Row, storage: Number, edit history: History) {
   }
 
   for i, input in plan.inputs { history.record(input.slot, row.inputs[i]) }
+}
+
+fn record_outcome(plan: Plan, day: Day, asked: Question, edit history: History) {
+  proved require asked.possible.begins_at_zero_or_full()
+    and day.decision == priority.decide(asked.possible, asked.demands, asked.preferred, asked.step)
+  claim history.day == old history.day and history.extends(old history)
+  claim history.has(Builtin.release.slot(), history.day, day.decision.release)
+  claim history.has(Builtin.end_storage.slot(), history.day, day.account.end)
+  claim history.has(Builtin.spill.slot(), history.day, day.spill)
+
+  history.record(Builtin.release.slot(), day.decision.release)
+  history.record(Builtin.end_storage.slot(), day.account.end)
+  history.record(Builtin.spill.slot(), day.spill)
+  if plan.scope.unchosen_slot() is some(slot) {
+    unchosen = day.decision.unchosen(asked.possible, asked.demands, asked.preferred, asked.step)
+    history.record(slot, unchosen)
+  }
 }
 
 fn work_out(definitions: [Definition], edit history: History) {
