@@ -242,6 +242,7 @@ fn links_among(nodes: [Node]) -> List<(Int, Int)> {
 
   var links = List<(Int, Int)>()
   for user, node in nodes {
+    // Each node so far is linked to all that it needs.
     invariant every done in 0..user {
       every used in 0..nodes.size {
         if nodes[done].needs.has(nodes[used].role) { links.has((done, used)) }

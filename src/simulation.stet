@@ -338,6 +338,7 @@ fn withdraw(
   basis: ProofOnly<WithdrawalBasis> =
     proof_only(WithdrawalBasis { known: history, water, requests: asks })
   for i, withdrawal in plan.withdrawals {
+    // Recording one withdrawal leaves those before it as they were.
     invariant every done in 0..i {
       history.has(plan.withdrawals[done].draw.slot, history.day, supplies[done].got)
     }
