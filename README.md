@@ -50,7 +50,7 @@ Statements may come in any order, line breaks don't matter, and `#` begins a com
 
 | Statement | Meaning |
 |-|-|
-| `reservoir { … }` | All three numbers are required. `volume_per_flow` is the volume that one unit of flow carries in a day: 86400 for m³/s and m³, or 1.983471 for cfs and acre-feet. |
+| `reservoir { … }` | The three numbers above are required, and `release_step` is optional (see below). `volume_per_flow` is the volume that one unit of flow carries in a day: 86400 for m³/s and m³, or 1.983471 for cfs and acre-feet. |
 | `rule NAME priority N { … }` | Priority 1 is the highest. It may begin with `when CONDITION`, and then has one or more limits. |
 | `loss NAME = FLOW` | Water that leaves before any rule has its say, such as evaporation. See below. |
 | `withdrawal NAME priority N { … }` | Water that's pumped from the lake. It has `when CONDITION`, `take FLOW` and `above STORAGE`, of which only `take` is required. |
@@ -94,11 +94,12 @@ curves, seasons and `season_day`, 29 February counts as the 28th.
 2. Each limit narrows it, from the highest priority down. One that's out of reach gets the nearest
    permitted flow, which is then the only one left, and is reported as a conflict.
 3. The release is the flow in the range that's nearest to the preferred one.
+4. If there's a `release_step`, the release is rounded to it, within the range.
 
-The deciding rule is the one whose limit the release sits on. After a conflict, that's the limit
-that the first conflict ran into. If it isn't a rule's, it's shown as `(full)`, `(empty)` or `(zero)`,
-and if no limit was reached, as `(preferred)`. A conflict's cause is the limit that put that end of
-the range where it is. One that narrowed nothing is never the cause.
+The deciding rule is the one whose limit the release sits on, before rounding. After a conflict,
+that's the limit that the first conflict ran into. If it isn't a rule's, it's shown as `(full)`,
+`(empty)` or `(zero)`, and if no limit was reached, as `(preferred)`. A conflict's cause is the limit
+that put that end of the range where it is. One that narrowed nothing is never the cause.
 
 ## Spills and ramps
 
@@ -117,6 +118,39 @@ Say a full reservoir with `ramp down 10` released 40 yesterday, and gets 300 tod
 On the first day, `ramp down` starts from `before release`, less `before spill` if that's given. A
 ramp doesn't need `before spill`, but a look back such as `spill[-1]` does. It's refused if it's
 negative, or above `before release`.
+
+## The gate's step
+
+    reservoir { capacity = 120  start_storage = 84  volume_per_flow = 0.0864  release_step = 5 }
+
+`release_step` is a flow, written as a plain number above 0, anywhere in the block. It needn't be
+whole. It isn't a named value, and the word can still be a name.
+
+Each day's release is then rounded to the nearest multiple of it, and a tie goes up. But rounding
+never breaks a rule's limit, overfills the reservoir or takes water that isn't there. If the nearest
+multiple would, the release goes to the one on its other side. **If the range has no multiple, the
+release isn't rounded.** A rule's conflict leaves just one flow, so that day's release is never moved.
+
+| With a step of 5 and these limits | Preferred | Release | Decided by |
+|-|-|-|-|
+| none | 37.4 | 35 | `(preferred)` |
+| none | 37.5 | 40 | `(preferred)` |
+| `at least 12` | 0 | 15 | that rule |
+| `at most 64` | 63 | 60 | `(preferred)` |
+| `at least 11  at most 14` | 12 | 12 | `(preferred)` |
+| 37 wouldn't fit | 0 | 40 | `(full)` |
+| 37 wouldn't fit, and `at most 30` | 0 | 37 | `(full)`, with a conflict |
+
+So a ramp that's smaller than the step can't take the gate from one step to the next.
+
+The river gets the rounded release, so the table, the CSV, the storage, the water account, `release`,
+look backs and the next day's ramps all go by it. Losses and withdrawals aren't rounded. The last row
+of `explain` has the preferred flow as it was worked out, and then the rounded release.
+
+Rounding isn't a conflict or a spill: those and the deciding rule are worked out before it. After a
+day with a spill, `ramp down` starts no higher than the gate would have been set had all the water
+fitted. Say the rules ask for 30, and 301 wouldn't fit. The release is 305 and the spill is 271, and
+tomorrow's `ramp down` starts from 30, and not from 34.
 
 ## Losses and withdrawals
 
@@ -178,8 +212,9 @@ about files that are accepted and runs that finish.
   exactly that plus its inflow volume less the volumes of its release, losses and withdrawals. So the
   totals add up too. Storage stays between 0 and the capacity. Each volume is a day of its flow, to
   within the last decimal place of each, and a loss or a withdrawal of 0 has no volume. A day that's
-  decided by `(full)` ends exactly full, one by `(empty)` ends with nothing, and one by `(zero)` has a
-  release of 0 as a flow, though its volume may be a trace more.
+  decided by `(full)` ends exactly full, and one by `(empty)` ends with nothing, or would have if a
+  step hadn't moved its release. One by `(zero)` has a release of 0 as a flow, though its volume may be
+  a trace more.
 - **No rule is left out.** Each day is decided from every limit of every rule whose condition holds,
   and from no other, by priority and then in the order they're written. The `inflow`, `storage`,
   `release`, `spill` and `end_storage` that rules look at, today or earlier, are recorded as the run's
@@ -187,15 +222,20 @@ about files that are accepted and runs that finish.
   ramps and finding the right value for a name.
 - **Priority.** The release is a possible one, and no other possible flow serves a limit better
   without serving a higher one worse. Of those that serve them all as well, it's the nearest to the
-  preferred flow.
+  preferred flow, before rounding.
+- **The step.** What's rounded is the release that the same limits and preferred flow give with no
+  step. It goes to the nearest multiple that's possible and serves every limit just as well, with a tie
+  going up, and stays if there's none. A multiple isn't moved, nothing is moved by a whole step or
+  more, and nothing is moved without a `release_step`.
 - **Rules' conflicts** are exactly the limits that the release doesn't meet. Each one's cause is the
   highest limit that leaves no room to move toward it, which is the reservoir's or an earlier one.
-- **The deciding rule** has the release as one of its own limits. It's the cause of the first
-  conflict, or else has the highest limit that holds back or just meets the preferred flow. A day is
-  `(preferred)` just when the preferred flow is inside every limit, with room to spare.
+- **The deciding rule** has the release, before rounding, as one of its own limits. It's the cause of
+  the first conflict, or else has the highest limit that holds back or just meets the preferred flow.
+  A day is `(preferred)` just when the preferred flow is inside every limit, with room to spare.
 - **Spills.** Each day's spill is its release, less the one that the same limits and preferred flow
-  give from a range that begins at 0. It's never negative or more than the release, and it's 0 unless
-  `(full)` decided the day. That `ramp down` leaves it out is only tested.
+  give from a range that begins at 0, both before rounding. It's never negative or more than the
+  release, and it's 0 unless `(full)` decided the day. That `ramp down` leaves out a spill and its
+  rounding is only tested.
 - **Losses.** Each takes what it came to, or else all that the earlier ones left of the storage, the
   inflow and the gains. The flow that a loss or a withdrawal really took is recorded as its value.
 - **Withdrawals.** They're served by priority, and each gets the most that step 2 above allows, from 0
@@ -227,7 +267,7 @@ about files that are accepted and runs that finish.
 - test/large.py compares 400 years of dates with Python's, and runs very large rules files and every
   day from the year 1 to 9999. That last run takes about 8 seconds and 2.7 GB, and a century takes
   about a tenth of a second. It also checks that long spans don't slow a run much, and each day of a
-  century of losses and withdrawals in three sets of units.
+  century of losses and withdrawals, and of one with a step, in three sets of units.
 
 Overflow, division by zero, negative ramps and takes, and keys outside a table are checked as it runs,
 and so is that no value is used before it has been worked out.
