@@ -205,45 +205,50 @@ places, but the account is exact.
 
 ## What's proved
 
-The proofs begin once the two files have been parsed, and end before anything is printed. They're
-about files that are accepted and runs that finish.
+The proofs are about files that are accepted and runs that finish. They begin once the two files have
+been parsed, and end before anything is printed.
 
-- **Water.** Each row of inflows has its day, which begins with what the last one left, and ends with
-  exactly that plus its inflow volume less the volumes of its release, losses and withdrawals. So the
-  totals add up too. Storage stays between 0 and the capacity. Each volume is a day of its flow, to
-  within the last decimal place of each, and a loss or a withdrawal of 0 has no volume. A day that's
-  decided by `(full)` ends exactly full, and one by `(empty)` ends with nothing, or would have if a
-  step hadn't moved its release. One by `(zero)` has a release of 0 as a flow, though its volume may be
-  a trace more.
+They take each value as it was worked out. **That a `let`, a condition, a limit, a ramp, a loss, a
+`take` or the `prefer` comes to the right value is only tested.** What's proved is what a day does
+with those values. Below, a flow is *possible* if it neither overfills the reservoir nor takes more
+than the losses and withdrawals have left.
+
+- **Water.** Each row of inflows has its day, which begins with what the last one left. It ends with
+  exactly that, plus the volume of its inflow, less those of its release, losses and withdrawals. So
+  the whole run adds up too. Storage stays between 0 and the capacity. Each volume is a day of its
+  flow, to within the last decimal place of each, and a loss or a withdrawal of 0 has no volume.
+- **Full and empty.** A day that's decided by `(full)` ends exactly full, and one by `(empty)` ends
+  with nothing, or would have if a step hadn't moved its release. One by `(zero)` has a release of 0
+  as a flow, though its volume may be a trace more.
 - **No rule is left out.** Each day is decided from every limit of every rule whose condition holds,
-  and from no other, by priority and then in the order they're written. The `inflow`, `storage`,
-  `release`, `spill` and `end_storage` that rules look at, today or earlier, are recorded as the run's
-  own. What a condition, a limit or the preferred flow comes to is only tested, and that includes
-  ramps and finding the right value for a name.
+  and from no other, by priority and then in the order they're written.
 - **Priority.** The release is a possible one, and no other possible flow serves a limit better
   without serving a higher one worse. Of those that serve them all as well, it's the nearest to the
   preferred flow, before rounding.
 - **The step.** What's rounded is the release that the same limits and preferred flow give with no
   step. It goes to the nearest multiple that's possible and serves every limit just as well, with a tie
-  going up, and stays if there's none. A multiple isn't moved, nothing is moved by a whole step or
-  more, and nothing is moved without a `release_step`.
+  going up. If there's none, it stays, so a release isn't always a multiple. A multiple isn't moved,
+  nothing is moved by a whole step or more, and nothing is moved without a `release_step`.
 - **Rules' conflicts** are exactly the limits that the release doesn't meet. Each one's cause is the
-  highest limit that leaves no room to move toward it, which is the reservoir's or an earlier one.
+  highest limit that keeps the release from coming any nearer. That's the reservoir's own, or one that
+  comes before the missed limit.
 - **The deciding rule** has the release, before rounding, as one of its own limits. It's the cause of
   the first conflict, or else has the highest limit that holds back or just meets the preferred flow.
-  A day is `(preferred)` just when the preferred flow is inside every limit, with room to spare.
+  A day is `(preferred)` just when the preferred flow is inside every limit, including the
+  reservoir's, with room to spare.
 - **Spills.** Each day's spill is its release, less the one that the same limits and preferred flow
-  give from a range that begins at 0, both before rounding. It's never negative or more than the
+  would give if all the water fitted, both before rounding. It's never negative or more than the
   release, and it's 0 unless `(full)` decided the day. That `ramp down` leaves out a spill and its
   rounding is only tested.
-- **Losses.** Each takes what it came to, or else all that the earlier ones left of the storage, the
-  inflow and the gains. The flow that a loss or a withdrawal really took is recorded as its value.
-- **Withdrawals.** They're served by priority, and each gets the most that step 2 above allows, from 0
-  to what it asked for. It's marked as short just when it gets less, with the first reason that fits.
-  The release, even without its spill, is at least what the rules above each withdrawal had settled
-  on. One that's short leaves nothing above its intake but that, so no lower one gets water that it
-  could have had. None is short on a day with a spill. That the losses and withdrawals which are run
-  are just those in the file, with the losses in its order, and what each asks for, are only tested.
+- **Losses.** Each takes its whole amount, or else all that the earlier ones left of the storage, the
+  inflow and the gains.
+- **Withdrawals.** They're served by priority. Each gets as much as it can of what it asked for, while
+  leaving the water below its intake and what higher rules have settled on releasing. That much is
+  then really released, not counting any spill. A withdrawal is marked as short just when it gets less
+  than it asked for, with the first reason that fits. No lower one gets water that it could have had,
+  and none is short on a day with a spill.
+- **What's recorded.** The `inflow`, `storage`, `release`, `spill` and `end_storage` that are kept for
+  rules to look at are each day's own. So is the flow that each loss or withdrawal really took.
 - **Circles.** A file is never accepted if its values depend on each other in a circle on the same
   day, whether through a `let`, the `prefer`, a loss, a withdrawal, or any condition or limit of any
   rule. That a file with no circle is accepted, and that a refusal names a real circle, are only tested.
@@ -251,13 +256,17 @@ about files that are accepted and runs that finish.
   nearest number to the straight line. A step table's last value holds from there up, and any other
   key outside a table has no value. A curve has a value for each of the 365 days, but which value
   is only tested.
-- **Spans.** The count, total, least and most of any run of recorded days are those of the days
-  themselves, although they're pieced together from saved ones. Which days a span covers, and the
-  days before the first, are only tested.
+- **Spans.** The count, total, least and most of any run of recorded days are right. Which days a span
+  covers, the days before the first, and getting `min`, `max`, `sum` or `mean` from those four numbers
+  are only tested.
 
 ## What's only tested
 
-- Reading the two files, working out values, dates and printing, and that a valid run does finish.
+- Reading the two files, dates, working out values, finding the right value for a name, and that a
+  valid run does finish.
+- That the losses and withdrawals which are run are just those in the file, with the losses in its
+  order, and each withdrawal with its own priority and `above`.
+- Printing, which includes adding up the report's totals and working out the ranges in `explain`.
 - Refusing a function of one number, an impossible `before spill`, and a repeated column in the CSV.
 - The order of a day's conflicts when withdrawals are among them, and the withdrawals' totals.
 - Slow models are compared with the program on generated input. src/model.tests has one for all
