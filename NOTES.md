@@ -1,13 +1,7 @@
 # Notes
 
 ## Open questions
-- **May the gate's step break a limit?** I took it that it may not, since rules 2 to 4 outrank
-  rounding to the nearest multiple. With a step of 5, `at least 12` gives 15 and not 10. Where no
-  multiple is permitted, as on most days with a rule's conflict, the release isn't rounded, so it
-  can't be dialed in. And a ramp that's smaller than the step never lets the gate move that way.
-- **Should a rule still decide a day when the step moves the release off its limit?** I took "shown
-  as it is today" to mean so, and rule 5 now says "before rounding". `at most 62` decides a release
-  of 60, and a day that's `(full)` or `(empty)` can end less than a day of one step from that.
+None.
 
 ## Rules that must always hold
 1. No water appears or vanishes. Each day ends with what it began with, plus the inflow, less the
@@ -47,6 +41,8 @@
   it's the cause of a lower rule's conflict with that end, although it wasn't met itself.
 - When a withdrawal drains the lake, a rule's conflict may be put down to the empty reservoir, even
   if a higher rule would have held it back anyway. The owner has settled that.
+- The step never breaks a limit, and the deciding rule is the one before rounding. So a day that's
+  `(full)` or `(empty)` can end less than a day of one step from that. The owner has settled both.
 - A rule that misses several limits has a conflict for each, but is listed once under `unmet`.
 - A negative ramp, or a negative inflow that takes more than is stored and gained, stops the run.
 - A `before spill` is refused if it's negative, or above a `before release` that's given.
