@@ -199,6 +199,52 @@ test "conflicts and a ramp up go by the whole release" with scenarios {
   })
 }
 
+test "a flood of two days doesn't drain the reservoir" with scenarios {
+  statements = `
+    reservoir { capacity = 1000  start_storage = 1000  volume_per_flow = 1 }
+    before release = 40
+    rule banks priority 1 { ramp up 10  ramp down 10 }
+    prefer inflow
+    `
+  expected = """
+    date,inflow,release,decided_by,start_storage,inflow_volume,release_volume,end_storage,conflicts,spill
+    2027-03-01,40,40,(full),1000,40,40,1000,,0
+    2027-03-02,300,300,(full),1000,300,300,1000,banks asked for at most 50 but got 300 because the reservoir is full,250
+    2027-03-03,300,300,(full),1000,300,300,1000,banks asked for at most 60 but got 300 because the reservoir is full,240
+    2027-03-04,20,50,banks,1000,20,50,970,,0
+    2027-03-05,20,40,banks,970,20,40,950,,0
+    2027-03-06,20,30,banks,950,20,30,940,,0
+    2027-03-07,20,20,banks,940,20,20,940,,0
+    """
+  with_tool(() => {
+    write_file("rules", statements)
+    write_flows([40, 300, 300, 20, 20, 20, 20])
+    expect run_command("run rules flows --csv --show spill") == printed(expected)
+  })
+}
+
+test "a ramp up leaves out the spill with a step too, and on the first day" with scenarios {
+  statements = `
+    reservoir { capacity = 1000  start_storage = 990  volume_per_flow = 1  release_step = 5 }
+    before release = 200
+    before spill = 180
+    rule banks priority 1 { ramp up 10  ramp down 10 }
+    prefer if day < 4 then 250 else 0
+    `
+  expected = """
+    date,inflow,release,decided_by,start_storage,inflow_volume,release_volume,end_storage,conflicts,spill
+    2027-03-01,30,30,banks,990,30,30,990,,0
+    2027-03-02,311,301,(full),990,311,301,1000,banks asked for at most 40 but got 301 because the reservoir is full,261
+    2027-03-03,100,100,(full),1000,100,100,1000,banks asked for at most 50 but got 100 because the reservoir is full,50
+    2027-03-04,0,40,banks,1000,0,40,960,,0
+    """
+  with_tool(() => {
+    write_file("rules", statements)
+    write_flows([30, 311, 100, 0])
+    expect run_command("run rules flows --csv --show spill") == printed(expected)
+  })
+}
+
 test "a flood that the rules let through is ramped down from" with scenarios {
   statements = `
     reservoir { capacity = 1000  start_storage = 1000  volume_per_flow = 1 }
