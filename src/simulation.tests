@@ -166,6 +166,36 @@ test "the size of a flood that spills makes no difference to the next day's ramp
   expect days_of(statements, [flood, 0])[1].decision.release == Number(max(chosen - ramp, 0))
 }
 
+data WetDay { inflow: Flood, preferred: Gentle }
+
+// A lake with room for the flood spills nothing, so it shows where the rules put the gates.
+test "however long a flood spills, the gates move as they would if it all fitted" (
+  flood: List<WetDay>,
+  up: Gentle,
+  down: Gentle,
+  spilled_before: Gentle,
+) {
+  (setting, unit) = each(("", 1), ("release_step = 5", 5))
+  var preferred = ""
+  for i, day in flood {
+    preferred.add("if n == {i + 1} then {day.preferred * unit} else ")
+  }
+
+  statements = """
+    let n = n[-1] + 1  before n = 0
+    prefer {preferred} {each(0, 1000)}
+    rule banks priority 1 \{ ramp up {up * unit}  ramp down {down * unit} }
+    reservoir \{ start_storage = 1e9  volume_per_flow = 1  {setting}
+    """
+  before = "before release = {40 + spilled_before}  before spill = {spilled_before}"
+  inflows = flood.map(day => Int(day.inflow)) + [0, 0]
+  full = run_of(statements, inflows, " capacity = 1e9 }  {before}").days
+  roomy = run_of(statements, inflows, " capacity = 9e12 }  before release = 40").days
+  for i, day in full {
+    expect day.decision.unrounded - day.spill == roomy[i].decision.release
+  }
+}
+
 test "a ramp of 0 holds the release where it is" {
   expect releases(`before release = 7  rule r priority 1 { ramp up 0  ramp down 0 }`, [0, 9])
     == "7 7"
