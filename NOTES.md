@@ -20,7 +20,7 @@ None.
    and doesn't guess.
 8. A day's spill is never negative or more than its release, and it's 0 on any day that `(full)`
    didn't decide.
-9. Water that only spilled never raises what `ramp down` asks for the next day.
+9. Neither ramp starts from water that only spilled, however long the flood lasts.
 10. A withdrawal gets between 0 and what it asked for, and I'm told just when it's short.
 11. A withdrawal never takes water that a higher withdrawal could have had, or that higher rules have
     settled on releasing.

@@ -65,7 +65,7 @@ Statements may come in any order, line breaks don't matter, and `#` begins a com
 | Limit | The release has to be |
 |-|-|
 | `at least X`, `at most X`, `exactly X` | just that |
-| `ramp up X` | at most yesterday's release plus X |
+| `ramp up X` | at most yesterday's release, less yesterday's spill, plus X |
 | `ramp down X` | at least yesterday's release, less yesterday's spill, less X |
 
 | In a value | Meaning |
@@ -110,12 +110,12 @@ the water account and `release[-1]` all go by the whole release.
 given had the range begun at 0, and not at what wouldn't fit. So if the rules would have let the
 flood through anyway, it's 0. `--show spill` shows it, and `explain` lists it on days when it isn't 0.
 
-Nobody chose a spill, so `ramp down` leaves it out, while `ramp up` starts from the whole release.
-Say a full reservoir with `ramp down 10` released 40 yesterday, and gets 300 today. It releases all
-300, of which the rules asked for 30, so the spill is 270. Tomorrow `ramp down 10` asks for at least
-20, and a `ramp up 10` would allow up to 310.
+Nobody chose a spill, so both ramps leave it out. Say a full reservoir with `ramp down 10` released 40
+yesterday, and gets 300 today. It releases all 300, of which the rules asked for 30, so the spill is
+270. Tomorrow `ramp down 10` asks for at least 20, and a `ramp up 10` would allow up to 40. So a flood
+may have a conflict with `ramp up` on each of its days.
 
-On the first day, `ramp down` starts from `before release`, less `before spill` if that's given. A
+On the first day, both ramps start from `before release`, less `before spill` if that's given. A
 ramp doesn't need `before spill`, but a look back such as `spill[-1]` does. It's refused if it's
 negative, or above `before release`.
 
@@ -148,9 +148,9 @@ look backs and the next day's ramps all go by it. Losses and withdrawals aren't 
 of `explain` has the preferred flow as it was worked out, and then the rounded release.
 
 Rounding isn't a conflict or a spill: those and the deciding rule are worked out before it. After a
-day with a spill, `ramp down` starts no higher than the gate would have been set had all the water
+day with a spill, a ramp starts no higher than the gate would have been set had all the water
 fitted. Say the rules ask for 30, and 301 wouldn't fit. The release is 305 and the spill is 271, and
-tomorrow's `ramp down` starts from 30, and not from 34.
+tomorrow's ramps start from 30, and not from 34.
 
 ## Losses and withdrawals
 
@@ -238,7 +238,7 @@ than the losses and withdrawals have left.
   reservoir's, with room to spare.
 - **Spills.** Each day's spill is its release, less the one that the same limits and preferred flow
   would give if all the water fitted, both before rounding. It's never negative or more than the
-  release, and it's 0 unless `(full)` decided the day. That `ramp down` leaves out a spill and its
+  release, and it's 0 unless `(full)` decided the day. That the ramps leave out a spill and its
   rounding is only tested.
 - **Losses.** Each takes its whole amount, or else all that the earlier ones left of the storage, the
   inflow and the gains.

@@ -176,7 +176,7 @@ test "a spill doesn't drain the reservoir" with scenarios {
   })
 }
 
-test "conflicts and a ramp up go by the whole release" with scenarios {
+test "conflicts go by the whole release, so a flood may miss a ramp up each day" with scenarios {
   statements = `
     reservoir { capacity = 1000  start_storage = 940  volume_per_flow = 2 }
     before release = 50
@@ -187,8 +187,8 @@ test "conflicts and a ramp up go by the whole release" with scenarios {
   expected = """
     date,inflow,release,decided_by,start_storage,inflow_volume,release_volume,end_storage,conflicts,spill
     2027-03-01,150,120,(full),940,300,240,1000,town asked for at most 90 but got 120 because the reservoir is full; banks asked for at most 80 but got 120 because the reservoir is full,40
-    2027-03-02,130,130,(full),1000,260,260,1000,town asked for at most 90 but got 130 because the reservoir is full,60
-    2027-03-03,130,130,(full),1000,260,260,1000,town asked for at most 90 but got 130 because the reservoir is full,70
+    2027-03-02,130,130,(full),1000,260,260,1000,town asked for at most 90 but got 130 because the reservoir is full; banks asked for at most 110 but got 130 because the reservoir is full,60
+    2027-03-03,130,130,(full),1000,260,260,1000,town asked for at most 90 but got 130 because the reservoir is full; banks asked for at most 100 but got 130 because the reservoir is full,70
     2027-03-04,10,50,banks,1000,20,100,920,,0
     2027-03-05,10,40,banks,920,20,80,860,,0
     """

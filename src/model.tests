@@ -54,7 +54,7 @@ fn ModelLimit.asks(self, yesterday: Int, spilled: Int) -> List<Ask> {
     :at_least => [Ask { is_floor: true, flow: @amount }]
     :at_most => [Ask { is_floor: false, flow: @amount }]
     :exactly => [Ask { is_floor: true, flow: @amount }, Ask { is_floor: false, flow: @amount }]
-    :ramp_up => [Ask { is_floor: false, flow: yesterday + @amount }]
+    :ramp_up => [Ask { is_floor: false, flow: yesterday - spilled + @amount }]
     :ramp_down => [Ask { is_floor: true, flow: yesterday - spilled - @amount }]
   }
 }
@@ -219,7 +219,7 @@ data ModelDay {
   shares: List<Share>,
   release: Int,
   spill: Int,
-  unchosen: Int,  // What the next day's ramp down leaves out.
+  unchosen: Int,  // What the next day's ramps leave out.
   decider: Text,
   misses: List<Miss>,
   steps: Text,  // A line for the reservoir, for each limit and for the preference.

@@ -413,7 +413,7 @@ pub fn Decision.spill(
   @unrounded - decide(possible.from_zero(), demands, preferred).release
 }
 
-// Returns the part of a release that a ramp down leaves out. That's its spill, or more if rounding
+// Returns the part of a release that a ramp leaves out. That's its spill, or more if rounding
 // has left the rest above what the gate would have been set to without the spill.
 pub fn Decision.unchosen(
   self,

@@ -34,7 +34,7 @@ table signature(operator: Operator) -> (Type, Type) {
   :plus or :minus or :times or :divided_by => (:number, :number)
 }
 
-// With a step, a ramp down may leave out more than the spill. That amount has no name, and is kept
+// With a step, a ramp may leave out more than the spill. That amount has no name, and is kept
 // after the values that do.
 pub fn Scope.unchosen_slot(self) -> Slot? {
   if @has_release_step { @values.size } else { none }
@@ -127,17 +127,15 @@ pub fn Scope.compile_bound(self, bound: Bound) -> Formula {
   at = bound.amount.at
   yesterday = @compile(Expression { form: :earlier(Name { text: "release", at }, 1), at })
   change = Formula.not_negative(amount, :ramp, at)
-  if bound.side == :at_most {
-    return :chain(yesterday.formula, [formula.Step { operator: :plus, at, operand: change }])
-  }
+  direction: Operator = if bound.side == :at_most { :plus } else { :minus }
 
-  // Nobody chose the spill, so there's nothing to ramp down from in it. Unlike a look back, a ramp
-  // takes it that there was none before the first day, unless it's told otherwise.
+  // Nobody chose the spill, so neither ramp starts from it. Unlike a look back, a ramp takes it
+  // that there was none before the first day, unless it's told otherwise.
   spill = @values["spill"]
   spilled = Formula.earlier(@unchosen_slot() else spill.slot, 1, spill.before else 0)
   :chain(yesterday.formula, [
     formula.Step { operator: :minus, at, operand: spilled },
-    formula.Step { operator: :minus, at, operand: change },
+    formula.Step { operator: direction, at, operand: change },
   ])
 }
 

@@ -137,15 +137,15 @@ test "a higher rule can break a ramp, which then starts from what was really rel
   expect days.map(day => day.decision.conflicts.size) == [1, 0]
 }
 
-test "a ramp down leaves out yesterday's spill, and a ramp up doesn't" {
+test "both ramps leave out yesterday's spill" {
   expect releases(gentle, [400, 0]) == "150 0"
   expect releases(gentle + "prefer if day == 1 then 25 else 0", [400, 0, 0]) == "150 20 15"
-  expect releases(gentle + "prefer if day == 1 then 0 else 300", [400, 0]) == "150 170"
+  expect releases(gentle + "prefer if day == 1 then 0 else 300", [400, 0]) == "150 25"
 }
 
-test "'before spill' is left out of the first day's ramp down, and of no other ramp" {
+test "'before spill' is left out of the first day's ramps, and of no other day's" {
   expect releases(gentle + "before spill = 3", [0, 0]) == "2 0"
-  expect releases(gentle + "before spill = 1  prefer 100", [0, 0]) == "30 50"
+  expect releases(gentle + "before spill = 1  prefer 100", [0, 0]) == "29 49"
   expect releases(`before release = 9  before spill = 3  rule r priority 1 { ramp down 1 }`, [0, 0])
     == "5 4"
 }
