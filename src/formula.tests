@@ -1,5 +1,6 @@
 // Compares the path from an expression's text to its value with a slow model, which is written from
 // README.md and shares no code with the program. It counts in millionths.
+import big { Integer }
 import time { Date }
 import ./inflows { Row }
 import ./plan
@@ -32,10 +33,12 @@ table Comparison | symbol: Str | signs: Str {
 }
 
 type Summary = min | max | sum | mean
+type Millionths = Int where it > 0
 type Ago = Int where 0 <= it <= 3
 
 type Term =
   | amount(Amount)
+  | any_number(Millionths)
   | inflow(Ago)
   | inflows(Summary, newest: Ago, more_days: Ago)
   | negated(Term)
@@ -58,6 +61,7 @@ fn bracketed_if(is_needed: Bool, text: Str) -> Text {
 fn Term.text(self, level: Int = 0) -> Text {
   match self {
     :amount(amount) => amount.text
+    :any_number(millionths) => "{millionths}e-6"
     :inflow(ago) => if ago == 0 { "inflow" } else { "inflow[-{ago}]" }
     :inflows(summary, newest, more) => "{summary.name}(inflow[-{newest + more + 1}..{-newest}])"
     :negated(inner) => "-{inner.text(3)}"
@@ -103,12 +107,34 @@ fn Summary.apply(self, numbers: [i128]) -> i128? {
   }
 }
 
-fn Arithmetic.apply(self, left: i128, right: i128) -> i128? {
+// It's never reduced, and either part may be negative.
+data Ratio { top: Integer, bottom: Integer }
+
+fn Ratio.of(millionths: i128) -> Ratio {
+  Ratio { top: Integer.from_i128(millionths), bottom: Integer.from_int(1_000_000) }
+}
+
+// Cuts it off at seven places, and goes by the last of them.
+fn Ratio.millionths(self) -> i128? {
+  cut = try @top.mul_int(10_000_000).div_rem_truncated(@bottom)
+  in_range(nearest(try cut.quotient.to_i128(), 10))
+}
+
+fn Arithmetic.apply(self, left: Ratio, right: Ratio) -> Ratio? {
+  (a, b, c, d) = (left.top, left.bottom, right.top, right.bottom)
   match self {
-    :add => in_range(left + right)
-    :subtract => in_range(left - right)
-    :multiply => in_range(nearest(left * right, 1_000_000))
-    :divide => if right == 0 { none } else { in_range(nearest(left * 1_000_000, right)) }
+    :add => Ratio { top: a.mul(d).add(c.mul(b)), bottom: b.mul(d) }
+    :subtract => Ratio { top: a.mul(d).sub(c.mul(b)), bottom: b.mul(d) }
+    :multiply => Ratio { top: a.mul(c), bottom: b.mul(d) }
+    :divide => if c.is_zero() { none } else { Ratio { top: a.mul(d), bottom: b.mul(c) } }
+  }
+}
+
+fn Term.exactly_on(self, day: Int) -> Ratio? {
+  match self {
+    :negated(inner) => Arithmetic.subtract.apply(Ratio.of(0), try inner.exactly_on(day))
+    :combined(left, how, right) => how.apply(try left.exactly_on(day), try right.exactly_on(day))
+    else => Ratio.of(try @on(day))
   }
 }
 
@@ -116,12 +142,12 @@ fn Arithmetic.apply(self, left: i128, right: i128) -> i128? {
 fn Term.on(self, day: Int) -> i128? {
   match self {
     :amount(amount) => amount.millionths
+    :any_number(millionths) => millionths
     :inflow(ago) => inflow_on(day - ago)
     :inflows(summary, newest, more) =>
       summary.apply(List.filled_by(more + 2, back => inflow_on(day - newest - back)))
-    :negated(inner) => in_range(-(try inner.on(day)))
+    :negated(_) | :combined(_, _, _) => (try @exactly_on(day)).millionths()
     :size_of(inner) => in_range((try inner.on(day)).abs())
-    :combined(left, how, right) => how.apply(try left.on(day), try right.on(day))
     :summary(summary, a, b, c) => summary.apply([try a.on(day), try b.on(day), try c.on(day)])
     :chosen(condition, yes, no) => if try condition.on(day) { yes.on(day) } else { no.on(day) }
   }
@@ -176,4 +202,33 @@ test "each operator on each two amounts, with either sign" {
   left = Term.amount(each(Amount.all))
   term = Term.combined(each(left, :negated(left)), each(Arithmetic.all), :amount(each(Amount.all)))
   expect outcome(term.text()) == model_outcome(term)
+}
+
+data Factor { millionths: Millionths, is_negative: Bool, is_divisor: Bool, new_place: u8 }
+
+fn product(factors: [Factor]) -> Term {
+  var all = Term.inflow(0)
+  for factor in factors {
+    size = Term.any_number(factor.millionths)
+    how: Arithmetic = if factor.is_divisor { :divide } else { :multiply }
+    all = :combined(all, how, if factor.is_negative { :negated(size) } else { size })
+  }
+
+  all
+}
+
+test "reordering a product's factors and divisors never changes its value" (factors: List<Factor>) {
+  written = outcome(product(factors).text())
+  expect outcome(product(factors.sorted_by(factor => factor.new_place)).text()) == written
+  expect written == model_outcome(product(factors))
+}
+
+test "a product that's undone leaves no trace, however large or small it got" (
+  factors: List<Factor>,
+) {
+  reordered = factors.sorted_by(factor => factor.new_place)
+  undoing = reordered.map(factor => Factor { ..factor, is_divisor: not factor.is_divisor })
+  expect outcome(product(factors + undoing).text()) == outcome("inflow")
+  expect outcome("{product(factors).text()} + inflow / 3 - {product(reordered).text()}")
+    == outcome("inflow / 3")
 }
