@@ -28,6 +28,7 @@ None.
 13. A release that's already a multiple of the `release_step` isn't moved, and no other is moved by a
     whole step or more.
 14. With no `release_step`, the release isn't rounded, and nothing else is changed by a step.
+15. Within one expression, reordering a product's factors and divisors never changes its value.
 
 ## Other rules
 - Two rules can't share a priority.
@@ -52,8 +53,9 @@ None.
 - A run that stops prints no results. `explain` still works for the days before it.
 - Every `let`, every loss and the `prefer` are worked out every day, whether or not they matter. A
   rule's limits are only worked out when it applies, and `if`, `and` and `or` skip what they don't need.
-- Products, quotients, means, lookups and volumes are rounded to 6 places, with ties going away
-  from 0.
+- Means, lookups and volumes are rounded to 6 places, with ties going away from 0.
+- A ramp's amount is rounded before it's added to yesterday's release, or taken from it.
+- A result that's too large is pointed at by the operator that's worked out last.
 - On a day that just fills or empties the reservoir, the release's volume makes that exact. It can be
   off by a day of 0.000001 of flow, so a release of 0 may have a trace of volume, with no conflict.
 - The volume of a loss or a withdrawal is the difference that it makes to the rounded volume of the

@@ -83,6 +83,16 @@ Statements may come in any order, line breaks don't matter, and `#` begins a com
 | `capacity`, `volume_per_flow` | The reservoir's numbers. |
 | `year`, `month`, `day`, `weekday`, `season_day` | Today's date. Monday is 1, and `season_day` runs from 1 to 365. |
 
+`+ - * /` are worked out exactly, through any brackets and minus signs, so the order of a product's
+factors and divisors doesn't matter. The result is rounded once, to 6 places with ties away from 0,
+where it's put to any other use: as a named value, a limit, a `take`, the `prefer`, a side of a
+comparison, a branch of an `if`, a function's argument or a table's key. Only that result can be too
+large. Functions, tables and curves give 6 places.
+
+**A tiny number loses its digits in a `let`.** With a `volume_per_flow` of 86400,
+`let depth = 5 / 1000 / volume_per_flow` is 0, and so is `depth * 50e6`. Write the whole product in one
+expression: `5 / 1000 / volume_per_flow * 50e6` is 2.893519.
+
 Values can't depend on each other in a circle, unless it goes through an earlier day. `release`,
 `spill` and `end_storage` depend on the rules, so a rule can use `release[-1]` but not `release`. In
 curves, seasons and `season_day`, 29 February counts as the 28th.

@@ -1,5 +1,6 @@
 // An expression whose names and types have been checked, and how to work it out.
 import ./expression { Operator, Span }
+import ./fraction { Fraction }
 import ./history { History, Slot }
 import ./lookup { Table }
 import ./number { Number }
@@ -17,7 +18,8 @@ pub type Formula =
   | over_span(Function, Slot, Span, before: Number, at: Size)
   | lookup(Frozen<Table>, key: Formula, at: Size)
   | during(first_day: Number, last_day: Number, day: Slot)
-  | chain(Formula, List<Step>)
+  | arithmetic(Formula, List<Step>, at: Size)  // Its steps are + - * and /.
+  | chain(Formula, List<Step>)                 // Its steps are comparisons, `and` and `or`.
   | not_negative(Formula, Unsigned, at: Size)
 
 // What stops the run if it's negative. Such a ramp would force the release to move, which is never
@@ -59,6 +61,7 @@ pub fn Formula.value(self, history: History) -> Number {
     }
     :lookup(table, key, at) => look_up(table, key.value(history), at)
     :during(first, last, day) => from_truth(season.includes(first, last, history.today(day)))
+    :arithmetic(_, _, at) => @exact_value(history).rounded() else fail too_large(at)
     :chain(first, steps) => {
       var left = first.value(history)
       for step in steps { left = step.apply(left, history) }
@@ -74,6 +77,25 @@ pub fn Formula.value(self, history: History) -> Number {
       amount
     }
   }
+}
+
+// Arithmetic isn't rounded until it's used for something other than more arithmetic.
+fn Formula.exact_value(self, history: History) -> Fraction {
+  :arithmetic(first, steps, _) = self else return Fraction.of(@value(history))
+  var left = first.exact_value(history)
+  for step in steps {
+    right = step.operand.exact_value(history)
+    left = match step.operator {
+      :plus => left.plus(right)
+      :minus => left.plus(right.negated())
+      :times => left.times(right)
+      :divided_by =>
+        left.times(right.inverse() else fail Mistake { at: step.at, message: "division by zero" })
+      else => panic("the other operators are in chains")
+    }
+  }
+
+  left
 }
 
 fn too_large(at: Size) -> Mistake { Mistake { at, message: "the result is too large" } }
@@ -103,11 +125,7 @@ fn Step.apply(self, left: Number, history: History) -> Number {
     :at_most => from_truth(left <= right)
     :above => from_truth(left > right)
     :at_least => from_truth(left >= right)
-    :plus => left.checked_add(right) else fail too_large(@at)
-    :minus => left.checked_sub(right) else fail too_large(@at)
-    :times => left.mul(right, :half_up) else fail too_large(@at)
-    :divided_by if right == 0 => fail Mistake { at: @at, message: "division by zero" }
-    :divided_by => Number.from_ratio(left.units, right.units, :half_up) else fail too_large(@at)
+    :plus | :minus | :times | :divided_by => panic("arithmetic isn't in a chain")
   }
 }
 

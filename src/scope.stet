@@ -133,10 +133,11 @@ pub fn Scope.compile_bound(self, bound: Bound) -> Formula {
   // that there was none before the first day, unless it's told otherwise.
   spill = @values["spill"]
   spilled = Formula.earlier(@unchosen_slot() else spill.slot, 1, spill.before else 0)
-  :chain(yesterday.formula, [
+  steps: List<formula.Step> = [
     formula.Step { operator: :minus, at, operand: spilled },
     formula.Step { operator: direction, at, operand: change },
-  ])
+  ]
+  :arithmetic(yesterday.formula, steps, at)
 }
 
 // Returns the flow that a withdrawal asks for.
@@ -174,7 +175,7 @@ pub fn Scope.compile(self, expression: Expression) -> Typed {
     :negative(inner) => {
       operand = @compile_as(:number, inner)
       step = formula.Step { operator: :minus, at: expression.at, operand }
-      Typed { formula: :chain(:constant(0), [step]), type: :number }
+      Typed { formula: :arithmetic(:constant(0), [step], expression.at), type: :number }
     }
     :opposite(inner) => {
       condition = @compile_as(:condition, inner)
@@ -203,7 +204,12 @@ fn Scope.compile_chain(self, first: Expression, steps: [expression.Step]) -> Typ
     type_so_far = gives
   }
 
-  Typed { formula: :chain(start.formula, compiled), type: type_so_far }
+  // No operator makes a number of a condition, so all of the arithmetic comes first.
+  tests = compiled.split_off(compiled.count(step => signature(step.operator).1 == :number))
+  var whole = start.formula
+  if compiled.last()?.at is some(at) { whole = :arithmetic(whole, compiled, at) }
+  if not tests.is_empty() { whole = :chain(whole, tests) }
+  Typed { formula: whole, type: type_so_far }
 }
 
 fn Scope.compile_call(self, name: Name, arguments: [Expression]) -> Formula {

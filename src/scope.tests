@@ -29,6 +29,28 @@ test "arithmetic is exact, and rounds at the sixth place" {
   expect answer("mean(0.000001, 0)") == "0.000001" and answer("mean(-0.000001, 0)") == "-0.000001"
 }
 
+test "arithmetic is exact through brackets and minus signs" {
+  expect answer(each("20 / 3 * 3", "(20 / 3) * 3", "-(-20 / 3) * 3", "20 / 3 + 40 / 3")) == "20"
+  expect answer("1 / (1 / 3 - 0.333333)") == "3000000"
+  expect answer("1 / (1 / 3 * 3 - 1)") == "2: division by zero"
+}
+
+test "it's rounded in a branch, an argument and each side of a comparison" {
+  third = each("(if wet then 1 / 3 else 0)", "(if x < 0 then 0 else 1 / 3)", "abs(1 / 3)")
+  expect answer("{third} * 3") == "0.999999" and answer("sum(1 / 3, 1 / 3, 1 / 3)") == "0.999999"
+  expect answer("mean(1, 0, 0) * 3") == "0.999999"
+  expect answer("1 / 3 == 0.333333 and 0.666667 == 2 / 3") == "true"
+}
+
+test "only the rounded result can be too large" {
+  expect answer("9e12 + 9e12 - 9e12") == "9000000000000"
+  expect answer("9e12 * 4 / 2 {each("", "> 0")}") == "9: the result is too large"
+
+  largest = "9223372036854.775807"
+  expect answer("{largest} + 0.000001 / 3") == largest
+  expect answer("{largest} + 0.000001 / 2") == "21: the result is too large"
+}
+
 test "each comparison, below, at and above its limit" {
   (operator, expected) = each(
     ("<", "true false false"),

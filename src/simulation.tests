@@ -217,6 +217,17 @@ test "rules can look values up" {
   expect releases(statements, [0, 10]) == "51 1.005"
 }
 
+test "a table's key is rounded before it's looked up, and its value after" {
+  thirds = `table t { 0: 0, 3: 1 } `
+  expect releases(thirds + "prefer t(3 + 0.000001 / 3)", [0]) == "1"
+  expect releases(thirds + "prefer t(1) * 3", [0]) == "0.999999"
+}
+
+test "a ramp's amount is rounded before it's taken from yesterday's release" {
+  expect releases(`before release = 1  rule r priority 1 { ramp down 0.000001 / 2 }`, [0])
+    == "0.999999"
+}
+
 test "a key outside its table stops the run" {
   statements = `table t { 1: 0, 5: 0 } prefer t(inflow)`
   expect days_of(statements, [0]) fails Stop { message: "0 is below the table's first key, 1", .. }
