@@ -61,7 +61,8 @@ pub fn Formula.value(self, history: History) -> Number {
     }
     :lookup(table, key, at) => look_up(table, key.value(history), at)
     :during(first, last, day) => from_truth(season.includes(first, last, history.today(day)))
-    :arithmetic(_, _, at) => @exact_value(history).rounded() else fail too_large(at)
+    :arithmetic(first, steps, at) =>
+      calculate(first, steps, history).rounded() else fail too_large(at)
     :chain(first, steps) => {
       var left = first.value(history)
       for step in steps { left = step.apply(left, history) }
@@ -80,17 +81,21 @@ pub fn Formula.value(self, history: History) -> Number {
 }
 
 // Arithmetic isn't rounded until it's used for something other than more arithmetic.
-fn Formula.exact_value(self, history: History) -> Fraction {
+inline fn Formula.exact_value(self, history: History) -> Fraction {
   :arithmetic(first, steps, _) = self else return Fraction.of(@value(history))
+  calculate(first, steps, history)
+}
+
+fn calculate(first: Formula, steps: [Step], history: History) -> Fraction {
   var left = first.exact_value(history)
   for step in steps {
     right = step.operand.exact_value(history)
     left = match step.operator {
       :plus => left.plus(right)
-      :minus => left.plus(right.negated())
+      :minus => left.minus(right)
       :times => left.times(right)
-      :divided_by =>
-        left.times(right.inverse() else fail Mistake { at: step.at, message: "division by zero" })
+      :divided_by => left.divided_by(right)
+        else fail Mistake { at: step.at, message: "division by zero" }
       else => panic("the other operators are in chains")
     }
   }
