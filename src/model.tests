@@ -376,9 +376,28 @@ fn unspaced(text: Str) -> List<Text> { text.lines().map(line => line.words().lis
 
 type Inflows = List<Small> where not it.is_empty()
 
-fn compare(file: ModelFile, preferred: Small, drawn_spill: Small?, inflows: Inflows) {
-  setting = file.step.map(step => "release_step = {step}") else ""
-  var text = site.replace("}", "{setting} }") + " prefer {preferred}\n{file.text()}"
+// Raises each ramp that's above 0 and below the step to one step.
+fn with_workable_ramps(take file: ModelFile) -> ModelFile {
+  step = file.step else return file
+  for edit rule in file.rules {
+    rule.limits = rule.limits.map(limit => {
+      jams = limit.kind is :ramp_up | :ramp_down and 0 < limit.amount < step
+      if jams { ModelLimit { ..limit, amount: step } } else { limit }
+    })
+  }
+
+  file
+}
+
+fn compare(drawn: ModelFile, preferred: Small, drawn_spill: Small?, inflows: Inflows) {
+  setting = drawn.step.map(step => "release_step = {step}") else ""
+  heading = site.replace("}", "{setting} }") + " prefer {preferred}\n"
+  file = with_workable_ramps(drawn)
+  if file != drawn {
+    expect refusal(heading + drawn.text()).contains("release_step")
+  }
+
+  var text = heading + file.text()
   var before_spill: Int? = none
   if drawn_spill is some(spill) {
     with_spill = "{text} before spill = {spill}"

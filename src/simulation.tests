@@ -411,6 +411,40 @@ test "a ramp that's smaller than the step holds the gate where it is" {
   expect stepped_days(statements, [50, 0]).map(day => day.decision.release) == [20, 20]
 }
 
+type Notch = Int where 1 <= it <= 20
+
+// Returns where the gate ends up, given ample water and time, or else why the rules didn't run.
+fn settled_release(statements: Str, step: Str) -> Text {
+  lake = " reservoir \{ capacity = 9e12  start_storage = 1e9  volume_per_flow = 1  release_step = {step} }"
+  days = run_of(statements, List.filled(101, 0), lake).days catch e {
+    return match e {
+      tokens.Mistake(mistake) => mistake.message
+      Stop(stop) => stop.message
+    }
+  }
+
+  "{days[100].decision.release.units}"
+}
+
+test "a ramp above 0 lets the gate reach the preferred flow, or else is reported" (
+  step: Notch,
+  ramp: Notch,
+  start: Gentle,
+  setting: Notch,
+) {
+  (unit, millionths) = each(("", 1_000_000), ("e-6", 1))
+  preferred = setting * step
+  statements = """
+    before release = {start}{unit}  let named = {ramp}{unit}  prefer {preferred}{unit}
+    rule banks priority 1 \{
+      ramp {if preferred > start { "up" } else { "down" }}
+      {each("{ramp}{unit}", "named", "{ramp}{unit} / 3 * 3")}
+    }
+    """
+  outcome = settled_release(statements, "{step}{unit}")
+  expect outcome == "{preferred * millionths}" or (ramp < step and outcome.contains("release_step"))
+}
+
 test "with a step, a flood that spills never raises the next day's ramp down" (
   flood: Flood,
   chosen: Gentle,
