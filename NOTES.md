@@ -46,6 +46,8 @@ None.
   `(full)` or `(empty)` can end less than a day of one step from that. The owner has settled both.
 - A rule that misses several limits has a conflict for each, but is listed once under `unmet`.
 - A negative ramp, or a negative inflow that takes more than is stored and gained, stops the run.
+- A ramp is held against the `release_step` once it's rounded to 6 places. A number in brackets counts
+  as a plain one, which is refused even if its rule never applies.
 - A `before spill` is refused if it's negative, or above a `before release` that's given.
 - A withdrawal's parts come in the order `when`, `take`, `above`.
 - A loss may share its name with a rule, as a `let` may.

@@ -151,7 +151,9 @@ release isn't rounded.** A rule's conflict leaves just one flow, so that day's r
 | 37 wouldn't fit | 0 | 40 | `(full)` |
 | 37 wouldn't fit, and `at most 30` | 0 | 37 | `(full)`, with a conflict |
 
-So a ramp that's smaller than the step can't take the gate from one step to the next.
+A ramp that's above 0 and below the step couldn't take the gate from one step to the next, so it's a
+mistake. If it's written as a plain number, it's refused before the run, and by `check`. Any other
+stops the run on a day when its rule applies and it comes to that. A ramp of 0 holds the gate.
 
 The river gets the rounded release, so the table, the CSV, the storage, the water account, `release`,
 look backs and the next day's ramps all go by it. Losses and withdrawals aren't rounded. The last row
@@ -288,5 +290,5 @@ than the losses and withdrawals have left.
   about a tenth of a second. It also checks that long spans don't slow a run much, and each day of a
   century of losses and withdrawals, and of one with a step, in three sets of units.
 
-Overflow, division by zero, negative ramps and takes, and keys outside a table are checked as it runs,
-and so is that no value is used before it has been worked out.
+Overflow, division by zero, negative ramps and takes, ramps below the step, and keys outside a table
+are checked as it runs, and so is that no value is used before it has been worked out.

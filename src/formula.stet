@@ -21,6 +21,7 @@ pub type Formula =
   | arithmetic(Formula, List<Step>, at: Size)  // Its steps are + - * and /.
   | chain(Formula, List<Step>)                 // Its steps are comparisons, `and` and `or`.
   | not_negative(Formula, Unsigned, at: Size)
+  | stepped_ramp(Formula, release_step: Number, at: Size)
 
 // What stops the run if it's negative. Such a ramp would force the release to move, which is never
 // what a limit means, and such a withdrawal would add water.
@@ -77,6 +78,20 @@ pub fn Formula.value(self, history: History) -> Number {
 
       amount
     }
+    :stepped_ramp(inner, release_step, at) => {
+      amount = inner.value(history)
+      check_ramp(amount, release_step, at)
+      amount
+    }
+  }
+}
+
+// A ramp that can't reach the next step would hold the gate where it is, though it says to move.
+pub fn check_ramp(amount: Number, release_step: Number, at: Size) {
+  if 0 < amount < release_step {
+    least = "the release_step, {number.show(release_step)}"
+    message = "a ramp must be 0 or at least {least}, but this is {number.show(amount)}"
+    fail Mistake { at, message }
   }
 }
 

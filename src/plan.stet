@@ -169,7 +169,7 @@ pub fn compile(text: Str) -> Plan {
 fn declarations(book: Rulebook) -> Scope {
   claim if succeeds { dependence.has_distinct_names(book.definitions) }
 
-  var scope = Scope { has_release_step: book.site?.release_step is not none }
+  var scope = Scope { release_step: book.site?.release_step }
   for builtin in Builtin.all {
     scope.values[builtin.name] = Value { slot: builtin.slot(), type: :number }
   }

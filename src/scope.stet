@@ -5,6 +5,7 @@ import ./formula { Formula, Function }
 import ./history { Slot }
 import ./lookup { Table }
 import ./number { Number }
+import ./priority { Step }
 import ./rulebook { Before, Bound, Withdrawal }
 import ./tokens { Mistake }
 
@@ -22,7 +23,7 @@ pub data Value {
 pub data Scope {
   values: Map<Text, Value> = Map(),
   tables: Map<Text, Frozen<Table>> = Map(),
-  has_release_step: Bool = false,
+  release_step: Step? = none,
 }
 
 pub data Typed { formula: Formula, type: Type }
@@ -37,11 +38,11 @@ table signature(operator: Operator) -> (Type, Type) {
 // With a step, a ramp may leave out more than the spill. That amount has no name, and is kept
 // after the values that do.
 pub fn Scope.unchosen_slot(self) -> Slot? {
-  if @has_release_step { @values.size } else { none }
+  if @release_step is not none { @values.size } else { none }
 }
 
 pub fn Scope.slot_count(self) -> Size {
-  @values.size + if @has_release_step { 1 } else { 0 }
+  @values.size + if @release_step is not none { 1 } else { 0 }
 }
 
 pub fn Scope.declare(edit self, name: Name, type: Type?) {
@@ -126,7 +127,7 @@ pub fn Scope.compile_bound(self, bound: Bound) -> Formula {
 
   at = bound.amount.at
   yesterday = @compile(Expression { form: :earlier(Name { text: "release", at }, 1), at })
-  change = Formula.not_negative(amount, :ramp, at)
+  change = @checked_ramp(amount, at)
   direction: Operator = if bound.side == :at_most { :plus } else { :minus }
 
   // Nobody chose the spill, so neither ramp starts from it. Unlike a look back, a ramp takes it
@@ -138,6 +139,16 @@ pub fn Scope.compile_bound(self, bound: Bound) -> Formula {
     formula.Step { operator: direction, at, operand: change },
   ]
   :arithmetic(yesterday.formula, steps, at)
+}
+
+// A plain number is held against the step now, and any other amount on each day that it's used.
+fn Scope.checked_ramp(self, take amount: Formula, at: Size) -> Formula {
+  if @release_step is some(step) and amount is :constant(plain) {
+    formula.check_ramp(plain, step, at)
+  }
+
+  change = Formula.not_negative(amount, :ramp, at)
+  if @release_step is some(step) { :stepped_ramp(change, step, at) } else { change }
 }
 
 // Returns the flow that a withdrawal asks for.

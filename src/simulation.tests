@@ -406,9 +406,32 @@ test "water that a withdrawal left for a higher rule isn't rounded away" {
   expect day.decision.release == 12 and day.draws == [238]
 }
 
-test "a ramp that's smaller than the step holds the gate where it is" {
-  statements = `before release = 20  rule r priority 1 { ramp up 4  ramp down 4 }  prefer inflow`
-  expect stepped_days(statements, [50, 0]).map(day => day.decision.release) == [20, 20]
+fn stepped_releases(limits: Str, inflows: [Int]) -> List<Number> {
+  statements = "before release = 20  prefer inflow  rule r priority 1 \{ {limits} }"
+  stepped_days(statements, inflows).map(day => day.decision.release)
+}
+
+test "a ramp may be 0 or one step, once it's rounded" {
+  none_at_all = each("0", "inflow * 0", "0.000001 / 3")
+  expect stepped_releases("ramp up {none_at_all}  ramp down {none_at_all}", [50, 0]) == [20, 20]
+
+  one_step = each("5", "5 / 3 * 3", "5 - 0.000001 / 2")
+  expect stepped_releases("ramp up {one_step}  ramp down {one_step}", [50, 0]) == [25, 20]
+}
+
+test "a ramp below the step stops the run only if its rule applies, unless it's a plain number" {
+  ramp = each("ramp up", "ramp down")
+  message = "a ramp must be 0 or at least the release_step, 5, but this is 4.999999"
+  limits = "when day == 2  {ramp} 5 - 0.000001"
+  expect stepped_releases(limits, [50]) == [50]
+  expect stepped_releases(limits, [50, 0]) fails Stop { message, .. }
+  expect stepped_releases("when false  {ramp} {each("4.999999", "(4.999999)")}", [
+    50,
+  ]) fails tokens.Mistake { message, .. }
+  expect stepped_releases("{ramp} -4", [50]) fails Stop {
+    message: "a ramp can't be negative, but this is -4",
+    ..,
+  }
 }
 
 type Notch = Int where 1 <= it <= 20
@@ -453,7 +476,7 @@ test "with a step, a flood that spills never raises the next day's ramp down" (
   statements = """
     before release = 0
     prefer if day == 1 then {chosen} else 0
-    rule banks priority 1 \{ ramp down {ramp} }
+    rule banks priority 1 \{ ramp down {if 0 < ramp < 5 { 5 } else { ramp }} }
     """
   expect stepped_days(statements, [flood, 0])[1].decision.unrounded
     <= stepped_days(statements, [0, 0])[1].decision.unrounded
