@@ -867,6 +867,22 @@ test "a bad inflow is refused, and a rounded one is noted" with scenarios {
   })
 }
 
+test "a gauge's mark for a missing reading is refused" with scenarios {
+  statements = `
+    reservoir { capacity = 120  start_storage = 100  volume_per_flow = 0.0864 }
+    input tributary
+    rule town priority 1 { at most 150 - tributary }
+    `
+  (cells, name, mark) =
+    each(("-999,20", "inflow", "-999"), ("10,-9999.00", "tributary", "-9999.00"))
+  with_tool(() => {
+    write_file("rules", statements)
+    write_file("flows", "date,inflow,tributary\n2027-03-01,10,20\n2027-03-02,{cells}\n")
+    expect run_command("run rules flows")
+      == refused("flows:3: the {name} reading looks missing, since '{mark}' is a mark for that")
+  })
+}
+
 test "rules can use other columns of the file of inflows" with scenarios {
   with_tool(() => {
     write_file("rules", site + "input order  input rain  prefer order - rain")
