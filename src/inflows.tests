@@ -1,6 +1,11 @@
-fn refusal(text: Str) -> Text {
-  _ = read(text) catch e { return "{e.line}: {e.message}" }
+fn refusal(text: Str, input_names: [Text] = []) -> Text {
+  _ = read(text, input_names) catch e { return "{e.line}: {e.message}" }
   "accepted"
+}
+
+// No longer run of nines fits in a number.
+fn is_mark(value: Number) -> Bool {
+  [3, 4, 5, 6, 7, 8, 9, 10, 11, 12].any(n => value == Number(1 - 10.pow(n)))
 }
 
 test "columns are found by name, as a spreadsheet would save them" {
@@ -23,7 +28,11 @@ test "every number is read as it's written, from its own column" (
     expected.push(Row { date, inflow, inputs: [rain, order] })
   }
 
-  expect read(text, ["rain", "order"]) == Inflows { rows: expected, rounded_count: 0 }
+  if expected.any(row => is_mark(row.inflow) or row.inputs.any(is_mark)) {
+    expect refusal(text, ["rain", "order"]).contains("looks missing")
+  } else {
+    expect read(text, ["rain", "order"]) == Inflows { rows: expected, rounded_count: 0 }
+  }
 }
 
 test "long fractions are rounded, and counted" {
@@ -39,6 +48,20 @@ test "an exponent may have four digits, as some programs write it" {
 type Zeros = Int where 0 <= it <= 1200
 
 // Each zero that's added to the digits is made up for in the exponent.
+fn spelled(
+  sign: Str,
+  millionths: Str,
+  leading: Zeros,
+  trailing: Zeros,
+  exponent_width: Zeros,
+) -> Text {
+  digits = "{"0".repeat(leading)}{millionths}{"0".repeat(trailing)}"
+  point = each(0, digits.size / 2, digits.size)
+  power = digits.size - point - trailing - 6
+  exponent = "{if power < 0 { "-" } else { "+" }}{power.abs().zero_pad(exponent_width)}"
+  "{sign}{digits[..point]}.{digits[point..]}{each("e", "E")}{exponent}"
+}
+
 test "a number that can be held is read exactly, however it's spelled" (
   value: Number,
   leading: Zeros,
@@ -46,14 +69,44 @@ test "a number that can be held is read exactly, however it's spelled" (
   exponent_width: Zeros,
 ) {
   sign = if value < 0 { "-" } else { each("", "+") }
-  digits = "{"0".repeat(leading)}{i128(value.units).abs()}{"0".repeat(trailing)}"
-  point = each(0, digits.size / 2, digits.size)
-  power = digits.size - point - trailing - 6
-  exponent = "{if power < 0 { "-" } else { "+" }}{power.abs().zero_pad(exponent_width)}"
-  cell = "{sign}{digits[..point]}.{digits[point..]}{each("e", "E")}{exponent}"
-  inflows = read("date,inflow\n2027-01-01,{cell}")
-  expect inflows.rows[0].inflow == value and inflows.rounded_count == 0
+  cell = spelled(sign, "{i128(value.units).abs()}", leading, trailing, exponent_width)
   expect number.read(cell) == value
+
+  text = "date,inflow\n2027-01-01,{cell}"
+  if is_mark(value) {
+    expect refusal(text).contains("looks missing")
+  } else {
+    inflows = read(text)
+    expect inflows.rows[0].inflow == value and inflows.rounded_count == 0
+  }
+}
+
+type Nines = Int where 3 <= it <= 40
+
+test "no run of nines is taken as water, however it's spelled and whichever column it's in" (
+  nines: Nines,
+  leading: Zeros,
+  trailing: Zeros,
+  exponent_width: Zeros,
+) {
+  cell = spelled("-", "{"9".repeat(nines)}000000", leading, trailing, exponent_width)
+  (name, cells) = each(("inflow", "{cell},1"), ("rain", "1,{cell}"))
+  expect refusal("date,inflow,rain\n2027-01-01,1,1\n2027-01-02,{cells}", ["rain"])
+    .starts_with("3: the {name} reading looks missing")
+}
+
+test "a number that's rounded to a mark is refused too" {
+  cell = each("-998.9999995", "-999.0000004", "-9999.000000000001")
+  expect refusal("date,inflow\n2027-01-01,{cell}")
+    .starts_with("2: the inflow reading looks missing")
+}
+
+test "what's only near a mark is taken as it is, and a column that isn't used may have one" {
+  nines = "9".repeat(each(3..=11))
+  cell =
+    each("-9", "-99", "-99.9", nines, "-{nines}0", "-{nines}.9", "-{nines}.000001", "-{nines}8")
+  inflows = read("date,inflow,stage\n2027-01-01,{cell},-999")
+  expect number.show(inflows.rows[0].inflow) == cell
 }
 
 test "a day that's skipped, repeated or out of order is refused" {
