@@ -68,7 +68,8 @@ None.
 - The volume that a withdrawal asked for is the one that it got, on any day when it wasn't short. A
   total of more than about 1e32 is shown as `too large`.
 - A number with more than 6 places is refused in the rules. In the inflows it's rounded, and a note
-  on standard error says how many were.
+  on standard error says how many were. One that's rounded to a mark for a missing reading, such as
+  -998.9999999, is refused as that mark.
 - A comma between a number and three digits, as in `max(0,100)`, is refused, since it may be a
   thousands separator. A space after the comma mends it.
 - A comment ends at LF or CR LF. One with text after any other line break, such as CR alone, is

@@ -32,6 +32,10 @@ pipe, as with `| head`, ends it quietly with 141.
 This is a CSV file with a header. It needs the columns `date`, as in 2027-04-01, and `inflow`, and a
 row for every day, in order. A negative inflow takes water out.
 
+Gauges often mark a missing reading with -999, -9999 or a longer run of nines. In `inflow` or an
+`input`'s column, such a number is refused, however it's spelled. **Other marks aren't caught.** A
+-99, a -999.9 or a 9999 is taken as a real reading.
+
 ## The rules
 
     reservoir { capacity = 120  start_storage = 84  volume_per_flow = 0.0864 }

@@ -1,5 +1,6 @@
 // Reads the file of inflows, which is CSV with a header and a row for each day.
 import csv
+import decimal
 import time { Date }
 import ./number { Number }
 
@@ -78,12 +79,34 @@ fn read_date(reader: csv.Reader, column: Int, previous: Date?) -> Date {
 fn read_number(reader: csv.Reader, column: Int, name: Str, edit rounded_count: Size) -> Number {
   cell = reader.row[column].trim()
   if cell.is_empty() { fail bad_line(reader, "the {name} is missing") }
-  {
+
+  value = {
     number.read(cell) catch :too_precise {
       rounded_count += 1
       number.read_rounded(cell)
     }
   } catch e {
+    if is_missing_mark(cell) { fail looks_missing(reader, name, cell) }  // It's too long to hold.
     fail bad_line(reader, "the {name} '{cell}' {e.message}")
   }
+
+  if value <= -999 and is_missing_mark(number.show(value)) {
+    fail looks_missing(reader, name, cell)
+  }
+
+  value
+}
+
+// Gauges write -999, or a longer run of nines, when they have no reading.
+fn is_missing_mark(text: Str) -> Bool {
+  written = decimal.split(text) else return false
+  (digits, last_digit_power) = written.significant()
+  written.is_negative
+    and last_digit_power == 0
+    and digits.size >= 3
+    and digits.bytes.all(digit => digit == '9')
+}
+
+fn looks_missing(reader: csv.Reader, name: Str, cell: Str) -> BadLine {
+  bad_line(reader, "the {name} reading looks missing, since '{cell}' is a mark for that")
 }

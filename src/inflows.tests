@@ -62,12 +62,13 @@ fn spelled(
   "{sign}{digits[..point]}.{digits[point..]}{each("e", "E")}{exponent}"
 }
 
-test "a number that can be held is read exactly, however it's spelled" (
-  value: Number,
+test "any number but a mark is read exactly if it can be held, however it's spelled" (
+  drawn: Number,
   leading: Zeros,
   trailing: Zeros,
   exponent_width: Zeros,
 ) {
+  value: Number = each(drawn, -999)
   sign = if value < 0 { "-" } else { each("", "+") }
   cell = spelled(sign, "{i128(value.units).abs()}", leading, trailing, exponent_width)
   expect number.read(cell) == value
