@@ -826,6 +826,49 @@ test "a negative spill before the run is refused" with scenarios {
   })
 }
 
+test "a storage or a release before the run that no day could have is refused" with scenarios {
+  (before, message) = each(
+    ("before end_storage = 5000", "'before end_storage' must be from 0 to the capacity"),
+    ("before release = -20", "'before release' can't be negative"),
+  )
+  with_tool(() => {
+    write_file("rules", "{site}{before}\n")
+    expect run_command(each("check rules", "run rules flows"))
+      == refused("rules:2:8: {message}\n  {before}\n         ^")
+  })
+}
+
+test "what's only near a mistake still runs" with scenarios {
+  statements = `
+    reservoir { capacity = 5000  start_storage = 4000  volume_per_flow = 1  release_step = 5 }
+    before release = 0
+    before storage = 0
+    before end_storage = 5000
+    before inflow = -3
+    rule hold priority 1 { when day == 2  ramp up 0 }
+    rule banks priority 2 { ramp up 5 }
+    rule gentle priority 3 { when day > 9  ramp down day / 10 }
+    prefer 100
+    `
+  readings = """
+    date,inflow,stage
+    2027-03-01,-99,-999
+    2027-03-02,-999.5,-999
+    2027-03-03,-998,-999
+    """
+  expected = """
+    date,inflow,release,decided_by,start_storage,inflow_volume,release_volume,end_storage,conflicts
+    2027-03-01,-99,5,banks,4000,-99,5,3896,
+    2027-03-02,-999.5,5,hold,3896,-999.5,5,2891.5,
+    2027-03-03,-998,10,banks,2891.5,-998,10,1883.5,
+    """
+  with_tool(() => {
+    write_file("rules", statements)
+    write_file("flows", readings)
+    expect run_command("run rules flows --csv") == printed(expected)
+  })
+}
+
 test "a mistake on the first line is pointed at" with scenarios {
   with_tool(() => {
     write_file("rules", "prefer rain\n{site}")
