@@ -139,6 +139,32 @@ test "the spill before the first day is from 0 to the release, if that's given" 
     == "spill: 'spill' is a number, but its 'before' is a condition"
 }
 
+type Capacity = Number where 0 < it <= 9_000_000_000_000
+type Writable = Number where it.units > Int.min_value()  // That one's digits are too large.
+
+test "water before the first day is accepted just when a day could have had that much" (
+  capacity: Capacity,
+  drawn: Writable,
+) {
+  amount: Number = each(drawn, -0.000001, 0, capacity, capacity + 0.000001)
+  (name, is_possible) = each(
+    (each("storage", "end_storage"), 0 <= amount <= capacity),
+    (each("release", "spill", "city"), amount >= 0),
+    (each("inflow", "rain", "tributary", "change"), true),
+  )
+  text = """
+    before {name} = {amount}
+    withdrawal city priority 1 \{ take 1 }  loss rain = -1  input tributary  let change = 1
+    reservoir \{ capacity = {capacity}  start_storage = 0  volume_per_flow = 1 }
+    """
+  _ = compile(text) catch e {
+    expect not is_possible and e.at == "before ".size and e.message.contains(name)
+    return
+  }
+
+  expect is_possible
+}
+
 test "a table has a name of its own, and is given one key" {
   expect refusal(`table t { 0: 1 } let t = 1`) == "t: 't' is already defined"
   expect refusal(`table max { 0: 1 }`) == "max: 'max' is a built-in function"
