@@ -49,6 +49,8 @@ None.
 - A ramp is held against the `release_step` once it's rounded to 6 places. A number in brackets counts
   as a plain one, which is refused even if its rule never applies.
 - A `before spill` is refused if it's negative, or above a `before release` that's given.
+- A `before end_storage` needn't equal the `start_storage`. Only the storages, `release`, `spill` and
+  withdrawals have a range for their `before`, so `before month = 13` is accepted.
 - A withdrawal's parts come in the order `when`, `take`, `above`.
 - A loss may share its name with a rule, as a `let` may.
 - `check` counts only the rules, and `explain` has no row for a withdrawal among the limits.

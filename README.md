@@ -64,7 +64,7 @@ Statements may come in any order, line breaks don't matter, and `#` begins a com
 | `curve NAME { apr 1: 5, … }` | A named number that follows straight lines between dates, and on over the new year. |
 | `table NAME { 0: 200, … }` | A lookup, used as `NAME(key)`, with straight lines between rising keys. A key outside them stops the run. |
 | `curve NAME step { … }`, `table NAME step { … }` | Each value holds until the next point. A table's last value holds from there up. |
-| `before NAME = 14` | What a value was on every day before the first: a number, `true` or `false`. Any value that's looked back on needs one, and a ramp needs `before release`. |
+| `before NAME = 14` | What a value was on every day before the first: a number, `true` or `false`. Any value that's looked back on needs one, and a ramp needs `before release`. For `storage` and `end_storage` it has to be from 0 to the capacity, and for `release`, `spill` or a withdrawal it can't be negative. |
 
 | Limit | The release has to be |
 |-|-|
@@ -279,11 +279,12 @@ than the losses and withdrawals have left.
 ## What's only tested
 
 - Reading the two files, dates, working out values, finding the right value for a name, and that a
-  valid run does finish.
+  valid run does finish. That includes exact arithmetic, and that a product's order doesn't matter.
 - That the losses and withdrawals which are run are just those in the file, with the losses in its
   order, and each withdrawal with its own priority and `above`.
 - Printing, which includes adding up the report's totals and working out the ranges in `explain`.
-- Refusing a function of one number, an impossible `before spill`, and a repeated column in the CSV.
+- Refusing a function of one number, an impossible `before`, a ramp below the step, a mark for a
+  missing reading, and a repeated column in the CSV.
 - The order of a day's conflicts when withdrawals are among them, and the withdrawals' totals.
 - Slow models are compared with the program on generated input. src/model.tests has one for all
   that `run`, `run --csv` and `explain` print, and two for circles. src/formula.tests has one for

@@ -133,7 +133,7 @@ pub fn compile(text: Str) -> Plan {
   rules = ranked(book.rules)
   withdrawals = ranked_withdrawals(book)
   check_withdrawals(withdrawals, rules, site.reservoir.capacity)
-  var scope = declarations(book)
+  var scope = declarations(book, site.reservoir.capacity)
 
   names = order.of_values(book)
   prove every circle: List<Text> { not dependence.is_circle(book, circle) } by {
@@ -166,7 +166,7 @@ pub fn compile(text: Str) -> Plan {
   }
 }
 
-fn declarations(book: Rulebook) -> Scope {
+fn declarations(book: Rulebook, capacity: Number) -> Scope {
   claim if succeeds { dependence.has_distinct_names(book.definitions) }
 
   var scope = Scope { release_step: book.site?.release_step }
@@ -187,18 +187,35 @@ fn declarations(book: Rulebook) -> Scope {
 
   for (name, table) in book.tables { scope.add_table(name, table) }
   for before in book.befores { scope.set_before(before) }
+  check_before_ranges(book, capacity)
   check_before_spill(book, scope)
   scope
+}
+
+// The days before the run can't have had a storage or an outflow that no day of it could.
+fn check_before_ranges(book: Rulebook, capacity: Number) {
+  var outflows = Set.of<Text>(["release", "spill"])
+  for definition in book.definitions {
+    if definition.body is :withdrawal(_) { outflows.add(definition.name.text) }
+  }
+
+  for before in book.befores {
+    :number(amount) = before.value else continue
+    name = before.name
+    if name.text is "storage" | "end_storage" and not 0 <= amount <= capacity {
+      fail Mistake { at: name.at, message: "'before {name.text}' must be from 0 to the capacity" }
+    }
+
+    if outflows.has(name.text) and amount < 0 {
+      fail Mistake { at: name.at, message: "'before {name.text}' can't be negative" }
+    }
+  }
 }
 
 // A spill is a part of the release, before the run as much as in it.
 fn check_before_spill(book: Rulebook, scope: Scope) {
   before = book.befores.first_where(given => given.name.text == "spill") else return
   :number(spill) = before.value else panic("its type has been checked")
-  if spill < 0 {
-    fail Mistake { at: before.name.at, message: "'before spill' can't be negative" }
-  }
-
   if scope.values["release"].before is some(release) and spill > release {
     fail Mistake { at: before.name.at, message: "'before spill' can't be above 'before release'" }
   }

@@ -128,12 +128,10 @@ test "the spill before the first day is from 0 to the release, if that's given" 
   expect refusal("before spill = -0.000001 {each("", "before release = 40")}")
     == "spill: 'before spill' can't be negative"
   expect refusal(
-    each(
-      "before release = 40  before spill = 40.000001",
-      "before spill = 41  before release = 40",
-      "before release = -1  before spill = 0",
-    )
+    each("before release = 40  before spill = 40.000001", "before spill = 41  before release = 40")
   ) == "spill: 'before spill' can't be above 'before release'"
+  expect refusal("before spill = 0  before release = -1")
+    == "release: 'before release' can't be negative"
   expect refusal("before spill = {each(0, 40)} {each("", "before release = 40")}") == "accepted"
   expect refusal("before spill = true")
     == "spill: 'spill' is a number, but its 'before' is a condition"

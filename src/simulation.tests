@@ -106,7 +106,7 @@ test "named values can be used before they're defined" {
 
 test "earlier days, back to before the first" {
   expect releases("prefer inflow[-2]  before inflow = 7", [1, 2, 3, 4]) == "7 7 1 2"
-  expect releases("prefer release[-1] + 1  before release = -1", [0, 0, 0]) == "0 1 2"
+  expect releases("prefer release[-1] + 1  before release = 3", [0, 0, 0]) == "4 5 6"
   expect releases("prefer end_storage[-1] / 10  before end_storage = 0", [50, 0]) == "0 60"
 }
 
