@@ -293,7 +293,8 @@ than the losses and withdrawals have left.
 - test/large.py compares 400 years of dates with Python's, and runs very large rules files and every
   day from the year 1 to 9999. That last run takes about 8 seconds and 2.7 GB, and a century takes
   about a tenth of a second. It also checks that long spans don't slow a run much, and each day of a
-  century of losses and withdrawals, and of one with a step, in three sets of units.
+  century of losses and withdrawals, and of one with a step, in three sets of units. It compares a sum
+  and a product of 10,000 numbers with Python's exact fractions.
 
 Overflow, division by zero, negative ramps and takes, ramps below the step, and keys outside a table
 are checked as it runs, and so is that no value is used before it has been worked out.

@@ -8,6 +8,7 @@ import random
 import resource
 import subprocess
 from decimal import Decimal
+from fractions import Fraction
 
 EXAMPLE = pathlib.Path(__file__).resolve().parent.parent / "example" / "alder.rules"
 VOLUME_PER_FLOW = Decimal("0.0864")
@@ -213,6 +214,29 @@ def check_a_rule_with_many_limits():
     assert [" ".join(line.split()[2:5]) for line in lines if " long " in line] == limits
 
 
+def check_long_arithmetic():
+    """No two terms share a divisor, and the product has 60,000 places. Python's are the reference."""
+    count = 10_000
+    pathlib.Path("exact.rules").write_text(f"""
+        reservoir {{ capacity = 1e9  start_storage = 1e8  volume_per_flow = 1 }}
+        let total = {" + ".join(f"inflow / {n}" for n in range(1, count + 1))}
+        let product = inflow {"* 1.000123 " * count}
+    """)
+    write_inflows("week.csv", 7)
+    sheet = sluice("run", "exact.rules", "week.csv", "--csv", "--show=total", "--show=product")
+    rows = list(csv.DictReader(sheet.splitlines()))
+    assert len(rows) == 7
+
+    factors = {
+        "total": sum(Fraction(1, n) for n in range(1, count + 1)),
+        "product": Fraction("1.000123") ** count,
+    }
+    for row in rows:
+        for name, factor in factors.items():
+            error = Fraction(row[name]) - Fraction(row["inflow"]) * factor
+            assert abs(error) <= Fraction(LAST_PLACE) / 2, (name, row)
+
+
 # The example's outlets close as the level falls, so it takes other rules to empty the reservoir.
 pathlib.Path("drain.rules").write_text("""
     reservoir { capacity = 120  start_storage = 84  volume_per_flow = 0.0864 }
@@ -229,3 +253,4 @@ check_that_long_spans_are_quick()
 check_a_large_rules_file()
 check_many_losses_and_withdrawals()
 check_a_rule_with_many_limits()
+check_long_arithmetic()
