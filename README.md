@@ -294,7 +294,8 @@ than the losses and withdrawals have left.
   day from the year 1 to 9999. That last run takes about 8 seconds and 2.7 GB, and a century takes
   about a tenth of a second. It also checks that long spans don't slow a run much, and each day of a
   century of losses and withdrawals, and of one with a step, in three sets of units. It compares a sum
-  and a product of 10,000 numbers with Python's exact fractions.
+  and a product of 10,000 numbers with Python's exact fractions. A product's time grows with the square
+  of its length, so one of 100,000 factors takes about 4 seconds for each day.
 
 Overflow, division by zero, negative ramps and takes, ramps below the step, and keys outside a table
 are checked as it runs, and so is that no value is used before it has been worked out.

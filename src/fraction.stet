@@ -55,7 +55,7 @@ fn Fraction.enlarged(self) -> Large {
   }
 }
 
-// Each of these four returns none if its result doesn't fit.
+// Each of these four returns none if its result doesn't fit, or there's none.
 inline fn Small.plus(self, other: Small) -> Small? {
   if @bottom == other.bottom {
     return Small { ..self, top: try @top.checked_add(other.top) }
