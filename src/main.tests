@@ -986,3 +986,250 @@ test "a reader that goes away ends the tool with 141" with scenarios {
     expect process.wait_for_exit(1m) == 141
   })
 }
+
+test "a table, a curve, a season and a span, over a leap day" with scenarios {
+  statements = `
+    reservoir { capacity = 1000  start_storage = 500  volume_per_flow = 1 }
+    table level { 0: 100, 400: 120, 1000: 126 }
+    table gates step { 100: 15, 121: 80 }
+    curve fish_flow { feb 26: 10, mar 2: 30 }
+    let pool = level(storage)
+    let recent = mean(inflow[-2..0])
+    before inflow = 6
+    rule outlets priority 1 { at most gates(pool) }
+    rule fish priority 2 { at least fish_flow }
+    rule flush priority 3 { when during dec 1 to feb 28  at least 2 * recent }
+    `
+  readings = """
+    date,inflow
+    2028-02-27,30
+    2028-02-28,60
+    2028-02-29,0
+    2028-03-01,60
+    2028-03-02,0
+    """
+  expected = """
+    date,inflow,release,decided_by,start_storage,inflow_volume,release_volume,end_storage,conflicts,pool,fish_flow,recent
+    2028-02-27,30,28,flush,500,30,28,502,,121,15,14
+    2028-02-28,60,64,flush,502,60,64,498,,121.02,20,32
+    2028-02-29,0,15,outlets,498,0,15,483,fish asked for at least 20 but got 15 because of outlets; flush asked for at least 60 but got 15 because of outlets,120.98,20,30
+    2028-03-01,60,15,outlets,483,60,15,528,fish asked for at least 25 but got 15 because of outlets,120.83,25,40
+    2028-03-02,0,30,fish,528,0,30,498,,121.28,30,20
+    """
+  with_tool(() => {
+    write_file("rules", statements)
+    write_file("flows", readings)
+    expect run_command("run rules flows --csv --show pool --show fish_flow --show recent")
+      == printed(expected)
+  })
+}
+
+test "a look back gives the whole release and the spill, though a ramp starts from less"
+    with scenarios {
+  statements = `
+    reservoir { capacity = 1000  start_storage = 1000  volume_per_flow = 1  release_step = 5 }
+    before release = 40
+    before spill = 0
+    let last_release = release[-1]
+    let last_spill = spill[-1]
+    rule banks priority 1 { ramp down 10 }
+    `
+  readings = """
+    date,inflow
+    2027-03-01,301
+    2027-03-02,207
+    2027-03-03,0
+    2027-03-04,0
+    """
+  expected = """
+    date,inflow,release,decided_by,start_storage,inflow_volume,release_volume,end_storage,conflicts,spill,last_release,last_spill
+    2027-03-01,301,305,(full),1000,301,305,996,,271,40,0
+    2027-03-02,207,205,(full),996,207,205,998,,183,305,271
+    2027-03-03,0,10,banks,998,0,10,988,,0,205,183
+    2027-03-04,0,0,(zero),988,0,0,988,,0,10,0
+    """
+  with_tool(() => {
+    write_file("rules", statements)
+    write_file("flows", readings)
+    expect run_command("run rules flows --csv --show spill --show last_release --show last_spill")
+      == printed(expected)
+  })
+}
+
+test "the day after a spill in steps explained, with a loss and a withdrawal" with scenarios {
+  statements = `
+    reservoir { capacity = 1000  start_storage = 1000  volume_per_flow = 1  release_step = 5 }
+    before release = 40
+    loss seepage = 2
+    rule banks priority 1 { ramp down 10  ramp up 400 }
+    withdrawal city priority 2 { take 30  above 960 }
+    rule boats priority 3 { when day == 1  at least 10 }
+    prefer 53 - city * 2
+    `
+  readings = """
+    date,inflow
+    2027-03-01,333
+    2027-03-02,0
+    """
+  expected = """
+    On 2027-03-02 the release is 25, decided by (preferred).
+
+    inflow       0
+    storage      996
+    end_storage  955
+    seepage      2
+    city         14
+
+    priority  rule         asks for       leaves
+              (reservoir)                 0 to 980
+           1  banks        at least 20    20 to 980
+           1  banks        at most 430    20 to 430
+           3  boats        nothing today
+              (preferred)  25             25
+
+    Conflicts
+    city asked for 30 but got 14 because of banks
+    """
+  with_tool(() => {
+    write_file("rules", statements)
+    write_file("flows", readings)
+    expect run_command("explain rules flows 2027-03-02") == printed(expected)
+  })
+}
+
+test "a report of days that a step moves, and days that it can't" with scenarios {
+  statements = `
+    reservoir { capacity = 1000  start_storage = 500  volume_per_flow = 1  release_step = 5 }
+    rule fish priority 1 { at least 12 }
+    rule works priority 2 { when day == 2  at most 14 }
+    rule town priority 3 { at most 64 }
+    rule boats priority 4 { when day == 4  at least 70 }
+    prefer inflow
+    `
+  readings = """
+    date,inflow
+    2027-05-01,0
+    2027-05-02,13
+    2027-05-03,63
+    2027-05-04,0
+    """
+  expected = """
+    date        inflow  release  end storage  decided by   unmet
+    2027-05-01    0.00    15.00       485.00  fish
+    2027-05-02   13.00    13.00       485.00  (preferred)
+    2027-05-03   63.00    60.00       488.00  (preferred)
+    2027-05-04    0.00    64.00       424.00  town         boats
+
+    Conflicts
+    2027-05-04  boats asked for at least 70 but got 64 because of town
+
+    Days decided
+    fish         1
+    works        0
+    town         1
+    boats        0
+    (preferred)  2
+
+    Water account, in volumes
+      start storage  500
+    + inflow          76
+    - release        152
+    = end storage    424
+    """
+  with_tool(() => {
+    write_file("rules", statements)
+    write_file("flows", readings)
+    expect run_command("run rules flows") == printed(expected)
+  })
+}
+
+test "each stage's values are shown, though they're written in the opposite order" with scenarios {
+  statements = `
+    reservoir { capacity = 1000  start_storage = 500  volume_per_flow = 2 }
+    let all = release + city + seepage
+    prefer aim
+    let aim = city + 1
+    withdrawal city priority 1 { take order }
+    let order = seepage * 2
+    loss seepage = leak
+    let leak = all[-1] / 10
+    before all = 50
+    `
+  readings = """
+    date,inflow
+    2027-08-01,0
+    2027-08-02,0
+    """
+  expected = """
+    date,inflow,release,decided_by,start_storage,inflow_volume,release_volume,seepage_volume,city_volume,end_storage,conflicts,leak,order,aim,all
+    2027-08-01,0,11,(preferred),500,0,22,10,20,448,,5,10,11,26
+    2027-08-02,0,6.2,(preferred),448,0,12.4,5.2,10.4,420,,2.6,5.2,6.2,14
+    """
+  with_tool(() => {
+    write_file("rules", statements)
+    write_file("flows", readings)
+    expect run_command("run rules flows --csv --show leak --show order --show aim --show all")
+      == printed(expected)
+  })
+}
+
+test "a shared priority is reported before a bad intake or 'before'" with scenarios {
+  statements = `
+    reservoir { capacity = 1000  start_storage = 500  volume_per_flow = 1 }
+    before storage = 5000
+    withdrawal city priority 1 { take 30  above 2000 }
+    rule fish priority 2 { at least 20 }
+    rule town priority 2 { at most 90 }
+    `
+  message = """
+    rules:5:6: rule 'fish' already has priority 2
+      rule town priority 2 \{ at most 90 }
+           ^
+    """
+  with_tool(() => {
+    write_file("rules", statements)
+    expect run_command("check rules") == refused(message)
+  })
+}
+
+test "an impossible 'before' is reported before a spill that's above the release" with scenarios {
+  statements = `
+    reservoir { capacity = 1000  start_storage = 500  volume_per_flow = 1 }
+    before release = 40
+    before spill = 50
+    before end_storage = -1
+    `
+  message = """
+    rules:4:8: 'before end_storage' must be from 0 to the capacity
+      before end_storage = -1
+             ^
+    """
+  with_tool(() => {
+    write_file("rules", statements)
+    expect run_command("check rules") == refused(message)
+  })
+}
+
+test "a storage that rises past its table stops the run on that day" with scenarios {
+  statements = `
+    reservoir { capacity = 1000  start_storage = 500  volume_per_flow = 1 }
+    table level { 0: 100, 520: 120 }
+    let pool = level(storage)
+    `
+  readings = """
+    date,inflow
+    2027-03-01,20
+    2027-03-02,1
+    2027-03-03,0
+    """
+  message = """
+    rules:3:12: on 2027-03-03, 521 is above the table's last key, 520
+      let pool = level(storage)
+                 ^
+    """
+  with_tool(() => {
+    write_file("rules", statements)
+    write_file("flows", readings)
+    expect run_command("run rules flows") == refused(message)
+  })
+}
