@@ -13,6 +13,7 @@ pub type Formula =
   | constant(Number)
   | today(Slot)
   | earlier(Slot, days: Size, before: Number)
+  | ramp_start(on_first_day: Number)
   | choice(condition: Formula, yes: Formula, no: Formula)
   | call(Function, List<Formula>, at: Size)
   | over_span(Function, Slot, Span, before: Number, at: Size)
@@ -45,6 +46,7 @@ pub fn Formula.value(self, history: History) -> Number {
     :constant(constant) => constant
     :today(slot) => history.today(slot)
     :earlier(slot, days, before) => history.earlier(slot, days) else before
+    :ramp_start(on_first_day) => history.ramp_start else on_first_day
     :choice(condition, yes, no) => if condition.holds(history) {
       yes.value(history)
     } else {

@@ -1,11 +1,15 @@
-// Each named value on each day of the run so far.
+// All that a formula can look at: each named value on each day so far, and where ramps start.
 import ./number { Number }
 import ./series { Series, Aggregate }
 
 // A named value's position among all of them.
 pub type Slot = Size
 
-pub type History { series: List<Series>, pub readonly day: Size = 0 }
+pub type History {
+  series: List<Series>,
+  pub readonly day: Size = 0,
+  pub readonly ramp_start: Number? = none,  // Where today's ramps start, unless it's the first day.
+}
 
 // Whether this was recorded as a value on a day.
 pub spec fn History.has(self, slot: Slot, day: Int, value: Number) -> Bool {
@@ -19,6 +23,11 @@ pub spec fn History.extends(self, earlier: History) -> Bool {
   @series.size == earlier.series.size and every slot in 0..@series.size {
     earlier.series[slot].values.is_prefix_of(@series[slot].values)
   }
+}
+
+// Whether this is on the same day as an earlier history, and has only recorded more values.
+pub spec fn History.adds_to_today(self, earlier: History) -> Bool {
+  @day == earlier.day and @ramp_start == earlier.ramp_start and @extends(earlier)
 }
 
 pub fn History.new(slot_count: Size) -> History {
@@ -49,4 +58,7 @@ pub fn History.span(self, slot: Slot, oldest: Size, newest: Size) -> Aggregate {
 // The first day is day 0.
 pub fn History.on_day(self, slot: Slot, day: Size) -> Number { @series[slot].values[day] }
 
-pub fn History.next_day(edit self) { @day += 1 }
+pub fn History.next_day(edit self, ramp_start: Number) {
+  @day += 1
+  @ramp_start = ramp_start
+}

@@ -391,46 +391,3 @@ pub spec fn is_spill_of(
 pub fn Range.from_zero(self) -> Range {
   Range { low: Limit { flow: 0, source: :zero }, high: @high }
 }
-
-// Returns the part of a release that nobody chose: what it has over the one that the same demands
-// and preferred flow would give if the range began at 0. Neither is rounded to a step.
-pub fn Decision.spill(
-  self,
-  possible: Range,
-  demands: [Demand],
-  preferred: Number,
-  step: Step?,
-) -> Number {
-  proved require possible.begins_at_zero_or_full()
-    and self == decide(possible, demands, preferred, step)
-  claim is_spill_of(result, @unrounded, possible, demands, preferred)
-  claim 0 <= result <= @release and (result == 0 or @decided_by == :full)
-  claim @release.units - result.units >= settled(possible.high.flow.units, demands)
-
-  // On any other day the two are the same, so there's no need to decide twice.
-  if @decided_by != :full { return 0 }
-
-  @unrounded - decide(possible.from_zero(), demands, preferred).release
-}
-
-// Returns the part of a release that a ramp leaves out. That's its spill, or more if rounding
-// has left the rest above what the gate would have been set to without the spill.
-pub fn Decision.unchosen(
-  self,
-  possible: Range,
-  demands: [Demand],
-  preferred: Number,
-  step: Step?,
-) -> Number {
-  proved require possible.begins_at_zero_or_full()
-    and self == decide(possible, demands, preferred, step)
-  spec spilled = @spill(possible, demands, preferred, step)
-  spec otherwise = decide(possible.from_zero(), demands, preferred, step).release
-  claim spilled <= result <= @release
-  claim if spilled == 0 { result == 0 } else { @release.units - result.units <= otherwise.units }
-
-  spill = @spill(possible, demands, preferred, step)
-  if spill == 0 { return 0 }
-
-  max(spill, @release - decide(possible.from_zero(), demands, preferred, step).release)
-}

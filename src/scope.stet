@@ -6,6 +6,7 @@ import ./history { Slot }
 import ./lookup { Table }
 import ./number { Number }
 import ./priority { Step }
+import ./ramp
 import ./rulebook { Before, Bound, Withdrawal }
 import ./tokens { Mistake }
 
@@ -33,16 +34,6 @@ table signature(operator: Operator) -> (Type, Type) {
   :either or :both                         => (:condition, :condition)
   :equal or :unequal or :below or :at_most or :above or :at_least => (:number, :condition)
   :plus or :minus or :times or :divided_by => (:number, :number)
-}
-
-// With a step, a ramp may leave out more than the spill. That amount has no name, and is kept
-// after the values that do.
-pub fn Scope.unchosen_slot(self) -> Slot? {
-  if @release_step is not none { @values.size } else { none }
-}
-
-pub fn Scope.slot_count(self) -> Size {
-  @values.size + if @release_step is not none { 1 } else { 0 }
 }
 
 pub fn Scope.declare(edit self, name: Name, type: Type?) {
@@ -126,19 +117,10 @@ pub fn Scope.compile_bound(self, bound: Bound) -> Formula {
   if not bound.is_ramp { return amount }
 
   at = bound.amount.at
-  yesterday = @compile(Expression { form: :earlier(Name { text: "release", at }, 1), at })
+  start = ramp.first_start(@before(Name { text: "release", at }), @values["spill"].before)
   change = @checked_ramp(amount, at)
   direction: Operator = if bound.side == :at_most { :plus } else { :minus }
-
-  // Nobody chose the spill, so neither ramp starts from it. Unlike a look back, a ramp takes it
-  // that there was none before the first day, unless it's told otherwise.
-  spill = @values["spill"]
-  spilled = Formula.earlier(@unchosen_slot() else spill.slot, 1, spill.before else 0)
-  steps: List<formula.Step> = [
-    formula.Step { operator: :minus, at, operand: spilled },
-    formula.Step { operator: direction, at, operand: change },
-  ]
-  :arithmetic(yesterday.formula, steps, at)
+  :arithmetic(:ramp_start(start), [formula.Step { operator: direction, at, operand: change }], at)
 }
 
 // A plain number is held against the step now, and any other amount on each day that it's used.

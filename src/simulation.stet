@@ -5,7 +5,8 @@ import ./inflows { Row }
 import ./losses
 import ./number { Number }
 import ./plan { Bound, Builtin, Definition, Plan, Rule }
-import ./priority { Decision, Demand, Range, Step }
+import ./priority { Decision, Demand }
+import ./question { Answer, Question }
 import ./reservoir { Account, Reservoir, total }
 import ./season
 import ./tokens
@@ -18,6 +19,7 @@ pub data Day {
   supplies: List<Supply>,  // There's one for each withdrawal.
   decision: Decision,
   spill: Number,
+  next_ramp_start: Number,
   account: Account,
   basis: ProofOnly<Basis>,
 }
@@ -63,6 +65,15 @@ pub spec fn Day.names_the_reservoir_rightly(self, reservoir: Reservoir) -> Bool 
 
 pub spec fn storage_after(plan: Plan, days: [Day]) -> Number {
   if days.size == 0 { plan.site.start_storage } else { days[days.size - 1].account.end }
+}
+
+pub spec fn ramp_start_after(days: [Day]) -> Number? { days.last()?.next_ramp_start }
+
+// Whether each day's ramps started from where the day before said that they would.
+pub spec fn hands_on_ramp_starts(days: [Day]) -> Bool {
+  every i, day in days {
+    day.basis.withdrawals.known.ramp_start == ramp_start_after(days[..i])
+  }
 }
 
 pub spec fn is_accounted_for(plan: Plan, rows: [Row], days: [Day]) -> Bool {
@@ -204,19 +215,22 @@ pub fn run(plan: Plan, rows: [Row]) -> Run {
     }
   }
 
-  var history = History.new(plan.scope.slot_count()), days = List<Day>()
+  claim if succeeds { hands_on_ramp_starts(result.days) }
+
+  var history = History.new(plan.scope.values.size), days = List<Day>()
   var storage = plan.site.start_storage
   for index, row in rows {
     // The days so far are a run of their own, whose account already adds up.
     invariant is_accounted_for(plan, rows[..index], days) and adds_up(plan, days)
     invariant storage == storage_after(plan, days)
-    invariant history.day == max(index - 1, 0)
+    invariant history.day == max(index - 1, 0) and (index > 0 or history.ramp_start is none)
+    invariant hands_on_ramp_starts(days)
     invariant every i, day in days { day.follows(plan) and day.is_recorded(i, history) }
     invariant every i, day in days {
       day.draws_by(plan) and day.has_draws_recorded(plan, i, history)
     }
 
-    if index > 0 { history.next_day() }
+    if days.last() is some(yesterday) { history.next_day(yesterday.next_ramp_start) }
     day = run_day(plan, row, storage, edit history) catch e {
       fail match e {
         tokens.Mistake(mistake) => Stop { date: row.date, at: mistake.at, message: mistake.message }
@@ -248,7 +262,11 @@ fn run_day(plan: Plan, row: Row, storage: Number, edit history: History) -> Day 
       and result.wrongs_nobody()
   }
 
-  claim history.day == old history.day and history.extends(old history)
+  claim if succeeds {
+    result.basis.withdrawals.known.ramp_start == old history.ramp_start
+  }
+
+  claim history.adds_to_today(old history)
 
   record_givens(plan, row, storage, edit history)
   work_out(plan.before_losses, edit history)
@@ -286,7 +304,7 @@ fn run_day(plan: Plan, row: Row, storage: Number, edit history: History) -> Day 
   prove day.draws_by(plan)
   prove day.has_draws_recorded(plan, history.day, history)
   prove day.follows(plan)
-  record_outcome(plan, day, asked, edit history)
+  record_outcome(day, edit history)
   prove day.is_recorded(history.day, history)
 
   work_out(plan.after_release, edit history)
@@ -300,7 +318,7 @@ fn lose(
   inflow: Number,
   edit history: History,
 ) -> (List<Number>, Number, ProofOnly<LossBasis>) {
-  claim history.day == old history.day and history.extends(old history)
+  claim history.adds_to_today(old history)
   claim if succeeds {
     identical(result.2.known, old history) and result.2.lost == result.0
   }
@@ -323,7 +341,7 @@ fn withdraw(
   limits: [Demand],
   edit history: History,
 ) -> (List<Supply>, ProofOnly<WithdrawalBasis>) {
-  claim history.day == old history.day and history.extends(old history)
+  claim history.adds_to_today(old history)
   claim if succeeds {
     identical(result.1.known, old history) and result.1.water == water
   }
@@ -387,14 +405,23 @@ fn release(
 
   claim if succeeds { result.spills_only_overflow() and result.wrongs_nobody() }
 
-  decision = priority.decide(asked.possible, asked.demands, asked.preferred, asked.step)
-  spill = decision.spill(asked.possible, asked.demands, asked.preferred, asked.step)
+  Answer { decision, spill, next_ramp_start } = asked.answer()
   account = lake.settle(storage, row.inflow, decision.release, draws)
-  Day { date: row.date, inflow: row.inflow, draws, supplies, decision, spill, account, basis }
+  Day {
+    date: row.date,
+    inflow: row.inflow,
+    draws,
+    supplies,
+    decision,
+    spill,
+    next_ramp_start,
+    account,
+    basis,
+  }
 }
 
 fn record_givens(plan: Plan, row: Row, storage: Number, edit history: History) {
-  claim history.day == old history.day and history.extends(old history)
+  claim history.adds_to_today(old history)
   claim history.has(Builtin.inflow.slot(), history.day, row.inflow)
   claim history.has(Builtin.storage.slot(), history.day, storage)
 
@@ -418,10 +445,8 @@ fn record_givens(plan: Plan, row: Row, storage: Number, edit history: History) {
   for i, input in plan.inputs { history.record(input.slot, row.inputs[i]) }
 }
 
-fn record_outcome(plan: Plan, day: Day, asked: Question, edit history: History) {
-  proved require asked.possible.begins_at_zero_or_full()
-    and day.decision == priority.decide(asked.possible, asked.demands, asked.preferred, asked.step)
-  claim history.day == old history.day and history.extends(old history)
+fn record_outcome(day: Day, edit history: History) {
+  claim history.adds_to_today(old history)
   claim history.has(Builtin.release.slot(), history.day, day.decision.release)
   claim history.has(Builtin.end_storage.slot(), history.day, day.account.end)
   claim history.has(Builtin.spill.slot(), history.day, day.spill)
@@ -429,14 +454,10 @@ fn record_outcome(plan: Plan, day: Day, asked: Question, edit history: History) 
   history.record(Builtin.release.slot(), day.decision.release)
   history.record(Builtin.end_storage.slot(), day.account.end)
   history.record(Builtin.spill.slot(), day.spill)
-  if plan.scope.unchosen_slot() is some(slot) {
-    unchosen = day.decision.unchosen(asked.possible, asked.demands, asked.preferred, asked.step)
-    history.record(slot, unchosen)
-  }
 }
 
 fn work_out(definitions: [Definition], edit history: History) {
-  claim history.day == old history.day and history.extends(old history)
+  claim history.adds_to_today(old history)
 
   for definition in definitions {
     history.record(definition.slot, definition.formula.value(history))
@@ -458,9 +479,6 @@ fn requests(plan: Plan, history: History) -> List<Request> {
     higher_rules: withdrawal.higher_rules,
   })
 }
-
-// All that a day's release is decided from.
-pub data Question { possible: Range, demands: List<Demand>, preferred: Number, step: Step? }
 
 pub fn question(plan: Plan, storage: Number, inflow: Number, history: History) -> Question {
   Question {
