@@ -1,11 +1,11 @@
 // One day in full: its values, and how each rule in turn narrowed the range.
 import unicode
-import ./number { show }
+import ./history { History }
+import ./number { Number, show }
 import ./plan { Builtin, Plan }
 import ./priority { Range }
-import ./reservoir
-import ./simulation { Day, Run }
-import ./history { History }
+import ./question { Question }
+import ./simulation { Run }
 import ./wording
 
 // Explains the last day of a run.
@@ -15,7 +15,7 @@ pub fn text(plan: Plan, run: Run) -> Text {
   var sections: List<Text> = [
     "On {day.date} the release is {show(day.decision.release)}, decided by {decider}.\n",
     values(plan, run.history),
-    narrowing(plan, day, run.history),
+    narrowing(plan, run.last_question(plan), day.decision.release),
   ]
 
   conflicts = wording.conflicts(plan, day)
@@ -39,19 +39,14 @@ fn values(plan: Plan, history: History) -> Text {
   unicode.format_table(rows, [])
 }
 
-fn narrowing(plan: Plan, day: Day, history: History) -> Text {
-  net = reservoir.net_inflow(day.inflow, day.draws)
-  again = simulation.question(plan, day.account.start, net, history) catch _ {
-    panic("this day has already been worked out")
-  }
-
-  var range = again.possible
+fn narrowing(plan: Plan, question: Question, release: Number) -> Text {
+  var range = question.possible
   var rows: List<List<Text>> = [
     ["priority", "rule", "asks for", "leaves"],
     ["", "(reservoir)", "", flows(range)],
   ]
   for position, rule in plan.rules {
-    demands = again.demands.filter(demand => demand.rule == position)
+    demands = question.demands.filter(demand => demand.rule == position)
     if demands.is_empty() { rows.push(["{rule.priority}", rule.name, "nothing today"]) }
     for demand in demands {
       note = if range.obstacle(demand) is none { "" } else { "conflict" }
@@ -61,7 +56,7 @@ fn narrowing(plan: Plan, day: Day, history: History) -> Text {
     }
   }
 
-  rows.push(["", "(preferred)", show(again.preferred), show(day.decision.release)])
+  rows.push(["", "(preferred)", show(question.preferred), show(release)])
   unicode.format_table(rows, [:right])
 }
 

@@ -1,6 +1,24 @@
 // What's promised of a run and of each of its days. Only claims use this, and it never runs.
 part of simulation
 
+// The water is all accounted for, from each day to the next, and each day is as promised.
+pub spec fn Run.is_as_promised(self, plan: Plan, rows: [Row]) -> Bool {
+  is_accounted_for(plan, rows, @days)
+    and adds_up(plan, @days)
+    and hands_on_ramp_starts(@days)
+    and every index, day in @days { day.is_as_promised(plan, index, @history) }
+}
+
+// The draws and the release follow from the plan, they wrong nobody, and the history has them.
+pub spec fn Day.is_as_promised(self, plan: Plan, index: Int, history: History) -> Bool {
+  @draws_by(plan)
+    and @wrongs_nobody()
+    and @follows(plan)
+    and @spills_only_overflow()
+    and @is_recorded(index, history)
+    and @has_draws_recorded(plan, index, history)
+}
+
 // What each stage of a day was decided from: the values that were known by then, and what they came
 // to.
 pub data Basis { losses: LossBasis, withdrawals: WithdrawalBasis, release: ReleaseBasis }

@@ -1,5 +1,5 @@
-// Runs a plan against the inflows, a day at a time. The terms that its claims use are all in
-// promises.stet.
+// Runs a plan against the inflows, a day at a time. `run_day` goes through a day's stages, which
+// follow it in the same order. What's promised of the result is in promises.stet.
 part promises
 
 import time { Date }
@@ -34,25 +34,7 @@ pub data Run { days: List<Day>, history: History }
 pub data Stop { date: Date, at: Size?, message: Text }
 
 pub fn run(plan: Plan, rows: [Row]) -> Run {
-  claim if succeeds {
-    is_accounted_for(plan, rows, result.days) and adds_up(plan, result.days)
-  }
-
-  claim if succeeds {
-    every index, day in result.days { day.follows(plan) and day.is_recorded(index, result.history) }
-  }
-
-  claim if succeeds {
-    every day in result.days { day.spills_only_overflow() and day.wrongs_nobody() }
-  }
-
-  claim if succeeds {
-    every index, day in result.days {
-      day.draws_by(plan) and day.has_draws_recorded(plan, index, result.history)
-    }
-  }
-
-  claim if succeeds { hands_on_ramp_starts(result.days) }
+  claim if succeeds { result.is_as_promised(plan, rows) }
 
   var history = History.new(plan.scope.values.size), days = List<Day>()
   var storage = plan.site.start_storage
@@ -62,10 +44,7 @@ pub fn run(plan: Plan, rows: [Row]) -> Run {
     invariant storage == storage_after(plan, days)
     invariant history.day == max(index - 1, 0) and (index > 0 or history.ramp_start is none)
     invariant hands_on_ramp_starts(days)
-    invariant every i, day in days { day.follows(plan) and day.is_recorded(i, history) }
-    invariant every i, day in days {
-      day.draws_by(plan) and day.has_draws_recorded(plan, i, history)
-    }
+    invariant every i, day in days { day.is_as_promised(plan, i, history) }
 
     if days.last() is some(yesterday) { history.next_day(yesterday.next_ramp_start) }
     day = run_day(plan, row, storage, edit history) catch e {
@@ -82,23 +61,13 @@ pub fn run(plan: Plan, rows: [Row]) -> Run {
   Run { days, history }
 }
 
+// Before each stage, and after the last, it works out the named values that are ready by then.
 fn run_day(plan: Plan, row: Row, storage: Number, edit history: History) -> Day {
   claim if succeeds {
     result.account.start == storage and result.is_accounted_for(row, plan.site.reservoir)
   }
 
-  claim if succeeds {
-    result.follows(plan)
-      and result.is_recorded(history.day, history)
-      and result.spills_only_overflow()
-  }
-
-  claim if succeeds {
-    result.draws_by(plan)
-      and result.has_draws_recorded(plan, history.day, history)
-      and result.wrongs_nobody()
-  }
-
+  claim if succeeds { result.is_as_promised(plan, history.day, history) }
   claim if succeeds {
     result.basis.withdrawals.known.ramp_start == old history.ramp_start
   }
@@ -107,139 +76,21 @@ fn run_day(plan: Plan, row: Row, storage: Number, edit history: History) -> Day 
 
   record_givens(plan, row, storage, edit history)
   work_out(plan.before_losses, edit history)
-  (lost, water, of_losses) = lose(plan, storage, row.inflow, edit history)
+  lost = lose(plan, storage, row.inflow, edit history)
 
   work_out(plan.before_withdrawals, edit history)
   limits = demands(plan, history)
-  (supplies, of_withdrawals) = withdraw(plan, water, limits, edit history)
-  draws = lost + supplies.map(supply => supply.got)
+  withdrawn = withdraw(plan, lost.water_left, limits, edit history)
 
   work_out(plan.before_release, edit history)
-  prove history.extends(of_losses.known) and history.extends(of_withdrawals.known)
-  prove history.has(Builtin.inflow.slot(), history.day, row.inflow)
-  prove history.has(Builtin.storage.slot(), history.day, storage)
-  prove are_losses_recorded(plan, of_losses.lost, history.day, history)
-  prove are_supplies_recorded(plan, supplies, history.day, history)
-  asked = Question {
-    possible: plan.site.reservoir.possible_releases(
-      storage,
-      reservoir.net_inflow(row.inflow, draws),
-    ),
-    demands: limits,
-    preferred: plan.preferred.value(history),
-    step: plan.site.release_step,
-  }
-
-  basis: ProofOnly<Basis> = proof_only(
-    Basis {
-      losses: of_losses,
-      withdrawals: of_withdrawals,
-      release: ReleaseBasis { known: history, asked },
-    }
-  )
-  day = release(plan.site.reservoir, row, storage, draws, supplies, asked, basis)
+  day = release(plan, row, storage, lost, withdrawn, limits, history)
   prove day.draws_by(plan)
   prove day.has_draws_recorded(plan, history.day, history)
-  prove day.follows(plan)
   record_outcome(day, edit history)
   prove day.is_recorded(history.day, history)
 
   work_out(plan.after_release, edit history)
   day
-}
-
-// Returns the flows lost, and the water that's left.
-fn lose(
-  plan: Plan,
-  storage: Number,
-  inflow: Number,
-  edit history: History,
-) -> (List<Number>, Number, ProofOnly<LossBasis>) {
-  claim history.adds_to_today(old history)
-  claim if succeeds {
-    identical(result.2.known, old history) and result.2.lost == result.0
-  }
-
-  claim if succeeds { result.2.follows(plan, storage, inflow, result.1) }
-  claim if succeeds { are_losses_recorded(plan, result.0, history.day, history) }
-
-  wanted = plan.losses.map(loss => loss.wanted.value(history))
-  var water = plan.site.reservoir.water(storage, reservoir.with_gains(inflow, wanted))
-  lost = losses.take_from(edit water, wanted)
-  basis: ProofOnly<LossBasis> = proof_only(LossBasis { known: history, wanted, lost })
-  for i, loss in plan.losses { history.record(loss.slot, lost[i]) }
-
-  (lost, water, basis)
-}
-
-fn withdraw(
-  plan: Plan,
-  water: Number,
-  limits: [Demand],
-  edit history: History,
-) -> (List<Supply>, ProofOnly<WithdrawalBasis>) {
-  claim history.adds_to_today(old history)
-  claim if succeeds {
-    identical(result.1.known, old history) and result.1.water == water
-  }
-
-  claim if succeeds { are_requests_of(plan, old history, result.1.requests) }
-  claim if succeeds { result.1.gives(result.0, plan.site.reservoir, limits) }
-  claim if succeeds { are_supplies_recorded(plan, result.0, history.day, history) }
-
-  asks = requests(plan, history)
-  var left = water
-  supplies = withdrawals.take_from(edit left, limits, asks)
-  basis: ProofOnly<WithdrawalBasis> =
-    proof_only(WithdrawalBasis { known: history, water, requests: asks })
-  for i, withdrawal in plan.withdrawals {
-    // Recording one withdrawal leaves those before it as they were.
-    invariant every done in 0..i {
-      history.has(plan.withdrawals[done].draw.slot, history.day, supplies[done].got)
-    }
-
-    history.record(withdrawal.draw.slot, supplies[i].got)
-  }
-
-  (supplies, basis)
-}
-
-// Decides the release from the water that the draws have left, and moves all of the day's water.
-fn release(
-  lake: Reservoir,
-  row: Row,
-  storage: Number,
-  take draws: List<Number>,
-  take supplies: List<Supply>,
-  asked: Question,
-  basis: ProofOnly<Basis>,
-) -> Day {
-  proved require lake.offers(storage, row.inflow.units - total(draws), asked.possible)
-  proved require basis.withdrawals.gives(supplies, lake, asked.demands)
-    and basis.release.asked == asked
-  proved require lake.spans(
-    withdrawals.left_after(basis.withdrawals.water.units, supplies),
-    asked.possible,
-  )
-  claim if succeeds {
-    result.account.start == storage and result.is_accounted_for(row, lake)
-  }
-
-  claim if succeeds { result.spills_only_overflow() and result.wrongs_nobody() }
-
-  Answer { decision, spill, next_ramp_start } = asked.answer()
-  account = lake.settle(storage, row.inflow, decision.release, draws)
-  Day {
-    date: row.date,
-    inflow: row.inflow,
-    draws,
-    supplies,
-    decision,
-    spill,
-    next_ramp_start,
-    account,
-    basis,
-  }
 }
 
 fn record_givens(plan: Plan, row: Row, storage: Number, edit history: History) {
@@ -267,17 +118,6 @@ fn record_givens(plan: Plan, row: Row, storage: Number, edit history: History) {
   for i, input in plan.inputs { history.record(input.slot, row.inputs[i]) }
 }
 
-fn record_outcome(day: Day, edit history: History) {
-  claim history.adds_to_today(old history)
-  claim history.has(Builtin.release.slot(), history.day, day.decision.release)
-  claim history.has(Builtin.end_storage.slot(), history.day, day.account.end)
-  claim history.has(Builtin.spill.slot(), history.day, day.spill)
-
-  history.record(Builtin.release.slot(), day.decision.release)
-  history.record(Builtin.end_storage.slot(), day.account.end)
-  history.record(Builtin.spill.slot(), day.spill)
-}
-
 fn work_out(definitions: [Definition], edit history: History) {
   claim history.adds_to_today(old history)
 
@@ -286,29 +126,30 @@ fn work_out(definitions: [Definition], edit history: History) {
   }
 }
 
-fn requests(plan: Plan, history: History) -> List<Request> {
-  claim if succeeds { are_requests_of(plan, history, result) }
-  spec lake = plan.site.reservoir
+data Lost { flows: List<Number>, water_left: Number, basis: ProofOnly<LossBasis> }
+
+// Takes the losses from the storage, the inflow and the gains.
+fn lose(plan: Plan, storage: Number, inflow: Number, edit history: History) -> Lost {
+  claim history.adds_to_today(old history)
   claim if succeeds {
-    every request in result {
-      request.below_intake.units <= lake.as_flow(lake.capacity.units)
-    }
+    identical(result.basis.known, old history) and result.basis.lost == result.flows
   }
 
-  plan.withdrawals.map(withdrawal => Request {
-    flow: withdrawal.draw.wanted.value(history),
-    below_intake: plan.site.reservoir.flow_of(withdrawal.above),
-    higher_rules: withdrawal.higher_rules,
-  })
-}
-
-pub fn question(plan: Plan, storage: Number, inflow: Number, history: History) -> Question {
-  Question {
-    possible: plan.site.reservoir.possible_releases(storage, inflow),
-    demands: demands(plan, history),
-    preferred: plan.preferred.value(history),
-    step: plan.site.release_step,
+  claim if succeeds {
+    result.basis.follows(plan, storage, inflow, result.water_left)
   }
+
+  claim if succeeds {
+    are_losses_recorded(plan, result.flows, history.day, history)
+  }
+
+  wanted = plan.losses.map(loss => loss.wanted.value(history))
+  var water = plan.site.reservoir.water(storage, reservoir.with_gains(inflow, wanted))
+  lost = losses.take_from(edit water, wanted)
+  basis: ProofOnly<LossBasis> = proof_only(LossBasis { known: history, wanted, lost })
+  for i, loss in plan.losses { history.record(loss.slot, lost[i]) }
+
+  Lost { flows: lost, water_left: water, basis }
 }
 
 // Returns what the rules that apply today ask for, highest priority first.
@@ -344,4 +185,150 @@ fn demands(plan: Plan, history: History) -> List<Demand> {
   }
 
   all
+}
+
+data Withdrawn { supplies: List<Supply>, basis: ProofOnly<WithdrawalBasis> }
+
+// Shares out the water that the losses left, around what the rules' limits keep for the release.
+fn withdraw(plan: Plan, water: Number, limits: [Demand], edit history: History) -> Withdrawn {
+  claim history.adds_to_today(old history)
+  claim if succeeds {
+    identical(result.basis.known, old history) and result.basis.water == water
+  }
+
+  claim if succeeds { are_requests_of(plan, old history, result.basis.requests) }
+  claim if succeeds {
+    result.basis.gives(result.supplies, plan.site.reservoir, limits)
+  }
+
+  claim if succeeds {
+    are_supplies_recorded(plan, result.supplies, history.day, history)
+  }
+
+  asks = requests(plan, history)
+  var left = water
+  supplies = withdrawals.take_from(edit left, limits, asks)
+  basis: ProofOnly<WithdrawalBasis> =
+    proof_only(WithdrawalBasis { known: history, water, requests: asks })
+  for i, withdrawal in plan.withdrawals {
+    // Recording one withdrawal leaves those before it as they were.
+    invariant every done in 0..i {
+      history.has(plan.withdrawals[done].draw.slot, history.day, supplies[done].got)
+    }
+
+    history.record(withdrawal.draw.slot, supplies[i].got)
+  }
+
+  Withdrawn { supplies, basis }
+}
+
+fn requests(plan: Plan, history: History) -> List<Request> {
+  claim if succeeds { are_requests_of(plan, history, result) }
+  spec lake = plan.site.reservoir
+  claim if succeeds {
+    every request in result {
+      request.below_intake.units <= lake.as_flow(lake.capacity.units)
+    }
+  }
+
+  plan.withdrawals.map(withdrawal => Request {
+    flow: withdrawal.draw.wanted.value(history),
+    below_intake: plan.site.reservoir.flow_of(withdrawal.above),
+    higher_rules: withdrawal.higher_rules,
+  })
+}
+
+// Decides the release from the water that the draws have left, and moves all of the day's water.
+fn release(
+  plan: Plan,
+  row: Row,
+  storage: Number,
+  take lost: Lost,
+  take withdrawn: Withdrawn,
+  take limits: List<Demand>,
+  history: History,
+) -> Day {
+  spec lake = plan.site.reservoir
+  spec of_losses = (old lost).basis
+  spec of_withdrawals = (old withdrawn).basis
+  proved require of_withdrawals.water.units
+    == lake.as_flow(storage.units) + row.inflow.units - total(lost.flows)
+  proved require of_withdrawals.gives(withdrawn.supplies, lake, limits)
+  claim if succeeds {
+    result.account.start == storage and result.is_accounted_for(row, lake)
+  }
+
+  claim if succeeds { result.spills_only_overflow() and result.wrongs_nobody() }
+  claim if succeeds and are_demands_of(plan.rules, of_withdrawals.known, old limits) {
+    result.follows(plan)
+  }
+
+  // The day keeps what the earlier stages found.
+  claim if succeeds {
+    identical(result.basis.losses, of_losses)
+      and identical(result.basis.withdrawals, of_withdrawals)
+      and identical(result.basis.release.known, history)
+      and result.basis.release.asked.demands == old limits
+      and result.supplies == (old withdrawn).supplies
+      and result.draws == (old lost).flows + result.supplies.map(supply => supply.got)
+  }
+
+  draws = lost.flows + withdrawn.supplies.map(supply => supply.got)
+  asked = question(plan, storage, reservoir.net_inflow(row.inflow, draws), limits, history)
+  basis: ProofOnly<Basis> = proof_only(
+    Basis {
+      losses: of_losses,
+      withdrawals: of_withdrawals,
+      release: ReleaseBasis { known: history, asked },
+    }
+  )
+  Answer { decision, spill, next_ramp_start } = asked.answer()
+  account = plan.site.reservoir.settle(storage, row.inflow, decision.release, draws)
+  Day {
+    date: row.date,
+    inflow: row.inflow,
+    draws,
+    supplies: withdrawn.supplies,
+    decision,
+    spill,
+    next_ramp_start,
+    account,
+    basis,
+  }
+}
+
+// Gathers all that the release is decided from. `net_inflow` is the inflow less the draws.
+fn question(
+  plan: Plan,
+  storage: Number,
+  net_inflow: Number,
+  take limits: List<Demand>,
+  history: History,
+) -> Question {
+  Question {
+    possible: plan.site.reservoir.possible_releases(storage, net_inflow),
+    demands: limits,
+    preferred: plan.preferred.value(history),
+    step: plan.site.release_step,
+  }
+}
+
+fn record_outcome(day: Day, edit history: History) {
+  claim history.adds_to_today(old history)
+  claim history.has(Builtin.release.slot(), history.day, day.decision.release)
+  claim history.has(Builtin.end_storage.slot(), history.day, day.account.end)
+  claim history.has(Builtin.spill.slot(), history.day, day.spill)
+
+  history.record(Builtin.release.slot(), day.decision.release)
+  history.record(Builtin.end_storage.slot(), day.account.end)
+  history.record(Builtin.spill.slot(), day.spill)
+}
+
+// Returns what the last day's release was decided from. A day doesn't keep that, to save memory.
+pub fn Run.last_question(self, plan: Plan) -> Question {
+  day = @days[@days.size - 1]
+  net_inflow = reservoir.net_inflow(day.inflow, day.draws)
+  question(plan, day.account.start, net_inflow, demands(plan, @history), @history) catch _ {
+    panic("this day has already been worked out")
+  }
 }
