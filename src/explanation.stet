@@ -1,8 +1,9 @@
 // One day in full: its values, and how each rule in turn narrowed the range.
 import unicode
+import ./builtin { Builtin }
 import ./history { History }
 import ./number { Number, show }
-import ./plan { Builtin, Plan }
+import ./plan { Plan }
 import ./priority { Range }
 import ./question { Question }
 import ./simulation { Run }

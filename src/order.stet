@@ -3,6 +3,7 @@
 // are settled together, so each depends on all that any of them uses. So are the withdrawals, which
 // come between the losses and the release, and also depend on every rule.
 import graph
+import ./builtin { Builtin }
 import ./dependence { depends_on, has_distinct_names, is_in_order, is_worked_out }
 import ./expression { Expression }
 import ./rulebook { Definition, Rulebook }
@@ -133,9 +134,9 @@ fn value_nodes(book: Rulebook) -> List<Node> {
 
   var values = book.definitions.map(value_node)
   prove every value in values { value.role is :value(name) and value.stands_for(name, book) }
-  values.push(outcome("release", [Role.rule, Role.preference] + draws))
-  values.push(outcome("end_storage", [:value("release")]))
-  values.push(outcome("spill", [:value("release")]))
+  values.push(outcome(Builtin.release.name, [Role.rule, Role.preference] + draws))
+  values.push(outcome(Builtin.end_storage.name, [:value(Builtin.release.name)]))
+  values.push(outcome(Builtin.spill.name, [:value(Builtin.release.name)]))
   values
 }
 

@@ -1,4 +1,5 @@
 // A rules file that has passed every check, ready to run.
+import ./builtin { Builtin }
 import ./dependence
 import ./expression { Expression, Name }
 import ./formula { Formula }
@@ -7,25 +8,8 @@ import ./number { Number }
 import ./order
 import ./priority { Side }
 import ./rulebook { Rulebook, Site }
-import ./scope { Scope, Type, Value }
+import ./scope { Scope, Type }
 import ./tokens { Mistake }
-
-// The values that every rules file can use. They take the first slots.
-pub type Builtin =
-  | inflow
-  | storage
-  | capacity
-  | volume_per_flow
-  | year
-  | month
-  | day
-  | weekday
-  | season_day
-  | release
-  | end_storage
-  | spill
-
-pub fn Builtin.slot(self) -> Slot { Int(self) }
 
 pub data Rule { name: Text, priority: Int, condition: Formula?, bounds: List<Bound> }
 pub data Bound { side: Side, flow: Formula }
@@ -140,7 +124,7 @@ pub fn compile(text: Str) -> Plan {
     dependence.order_rules_out_circles(book, names, circle)
   }
 
-  release_at = names.find("release") else panic("the release is always worked out")
+  release_at = names.find(Builtin.release.name) else panic("the release is always worked out")
   by_name = Map.of(book.definitions, definition => (definition.name.text, definition))
   withdrawals_at =
     names.find_where(name => by_name.get(name)?.body is some(:withdrawal(_))) else release_at
@@ -169,16 +153,10 @@ pub fn compile(text: Str) -> Plan {
 fn declarations(book: Rulebook, capacity: Number) -> Scope {
   claim if succeeds { dependence.has_distinct_names(book.definitions) }
 
-  var scope = Scope { release_step: book.site?.release_step }
-  for builtin in Builtin.all {
-    scope.values[builtin.name] = Value { slot: builtin.slot(), type: :number }
-  }
-
+  var scope = Scope.new(book.site?.release_step)
   for name in book.inputs { scope.declare(name, :number) }
   for at, definition in book.definitions {
-    invariant scope.values.has("release")
-      and scope.values.has("end_storage")
-      and scope.values.has("spill")
+    invariant every builtin: Builtin { scope.values.has(builtin.name) }
     invariant every done in book.definitions[..at] { scope.values.has(done.name.text) }
     invariant dependence.has_distinct_names(book.definitions[..at])
 
@@ -194,7 +172,7 @@ fn declarations(book: Rulebook, capacity: Number) -> Scope {
 
 // The days before the run can't have had a storage or an outflow that no day of it could.
 fn check_before_ranges(book: Rulebook, capacity: Number) {
-  var outflows = Set.of<Text>(["release", "spill"])
+  var outflows = Set.of<Text>([Builtin.release.name, Builtin.spill.name])
   for definition in book.definitions {
     if definition.body is :withdrawal(_) { outflows.add(definition.name.text) }
   }
@@ -202,7 +180,8 @@ fn check_before_ranges(book: Rulebook, capacity: Number) {
   for before in book.befores {
     :number(amount) = before.value else continue
     name = before.name
-    if name.text is "storage" | "end_storage" and not 0 <= amount <= capacity {
+    if Builtin.from_name(name.text) is some(:storage | :end_storage)
+        and not 0 <= amount <= capacity {
       fail Mistake { at: name.at, message: "'before {name.text}' must be from 0 to the capacity" }
     }
 
@@ -214,9 +193,9 @@ fn check_before_ranges(book: Rulebook, capacity: Number) {
 
 // A spill is a part of the release, before the run as much as in it.
 fn check_before_spill(book: Rulebook, scope: Scope) {
-  before = book.befores.first_where(given => given.name.text == "spill") else return
+  before = book.befores.first_where(given => given.name.text == Builtin.spill.name) else return
   :number(spill) = before.value else panic("its type has been checked")
-  if scope.values["release"].before is some(release) and spill > release {
+  if scope.builtin(:release).before is some(release) and spill > release {
     fail Mistake { at: before.name.at, message: "'before spill' can't be above 'before release'" }
   }
 }

@@ -1,5 +1,6 @@
 // What each name means. It turns an expression into a formula, and refuses one that uses an unknown
 // name or mixes numbers with conditions.
+import ./builtin { Builtin }
 import ./expression { Expression, Name, Operator }
 import ./formula { Formula, Function }
 import ./history { Slot }
@@ -35,6 +36,20 @@ table signature(operator: Operator) -> (Type, Type) {
   :equal or :unequal or :below or :at_most or :above or :at_least => (:number, :condition)
   :plus or :minus or :times or :divided_by => (:number, :number)
 }
+
+// Returns a scope that has just the built-in values.
+pub fn Scope.new(release_step: Step?) -> Scope {
+  claim every builtin: Builtin { result.values.has(builtin.name) }
+
+  var scope = Scope { release_step }
+  for builtin in Builtin.all {
+    scope.values[builtin.name] = Value { slot: builtin.slot(), type: :number }
+  }
+
+  scope
+}
+
+pub fn Scope.builtin(self, builtin: Builtin) -> Value { @values[builtin.name] }
 
 pub fn Scope.declare(edit self, name: Name, type: Type?) {
   @check_unused(name)
@@ -117,7 +132,8 @@ pub fn Scope.compile_bound(self, bound: Bound) -> Formula {
   if not bound.is_ramp { return amount }
 
   at = bound.amount.at
-  start = ramp.first_start(@before(Name { text: "release", at }), @values["spill"].before)
+  before_release = @before(Name { text: Builtin.release.name, at })
+  start = ramp.first_start(before_release, @builtin(:spill).before)
   change = @checked_ramp(amount, at)
   direction: Operator = if bound.side == :at_most { :plus } else { :minus }
   :arithmetic(:ramp_start(start), [formula.Step { operator: direction, at, operand: change }], at)
@@ -161,10 +177,13 @@ pub fn Scope.compile(self, expression: Expression) -> Typed {
       message: "a span of days goes by itself inside min(), max(), sum() or mean()",
     }
     :curve(table) => Typed {
-      formula: :lookup(Frozen.of(table), :today(@season_day()), expression.at),
+      formula: :lookup(Frozen.of(table), :today(Builtin.season_day.slot()), expression.at),
       type: :number,
     }
-    :during(first, last) => Typed { formula: :during(first, last, @season_day()), type: :condition }
+    :during(first, last) => Typed {
+      formula: :during(first, last, Builtin.season_day.slot()),
+      type: :condition,
+    }
     :negative(inner) => {
       operand = @compile_as(:number, inner)
       step = formula.Step { operator: :minus, at: expression.at, operand }
@@ -183,8 +202,6 @@ pub fn Scope.compile(self, expression: Expression) -> Typed {
     :chain(first, steps) => @compile_chain(first, steps)
   }
 }
-
-fn Scope.season_day(self) -> Slot { @values["season_day"].slot }
 
 fn Scope.compile_chain(self, first: Expression, steps: [expression.Step]) -> Typed {
   start = @compile(first)

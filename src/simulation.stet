@@ -3,11 +3,12 @@
 part promises
 
 import time { Date }
+import ./builtin { Builtin }
 import ./history { History }
 import ./inflows { Row }
 import ./losses
 import ./number { Number }
-import ./plan { Bound, Builtin, Definition, Plan, Rule }
+import ./plan { Bound, Definition, Plan, Rule }
 import ./priority { Decision, Demand }
 import ./question { Answer, Question }
 import ./reservoir { Account, Reservoir, total }
