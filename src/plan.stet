@@ -1,12 +1,13 @@
 // A rules file that has passed every check, ready to run.
 import ./builtin { Builtin }
 import ./dependence
-import ./expression { Expression, Name }
+import ./expression { Expression }
 import ./formula { Formula }
 import ./history { Slot }
 import ./number { Number }
 import ./order
 import ./priority { Side }
+import ./ranking { NamedWithdrawal, Ranking }
 import ./rulebook { Rulebook, Site }
 import ./scope { Scope, Type }
 import ./tokens { Mistake }
@@ -114,9 +115,7 @@ pub fn compile(text: Str) -> Plan {
 
   book = rulebook.parse(text)
   site = book.site else fail Mistake { at: 0, message: "there's no 'reservoir' statement" }
-  rules = ranked(book.rules)
-  withdrawals = ranked_withdrawals(book)
-  check_withdrawals(withdrawals, rules, site.reservoir.capacity)
+  Ranking { rules, withdrawals } = ranking.of(book, site.reservoir.capacity)
   var scope = declarations(book, site.reservoir.capacity)
 
   names = order.of_values(book)
@@ -229,32 +228,6 @@ fn compile_losses(scope: Scope, book: Rulebook) -> List<Draw> {
   compiled
 }
 
-// Puts the rules in order of priority. Each needs a name and a priority of its own.
-fn ranked(rules: [rulebook.Rule]) -> List<rulebook.Rule> {
-  claim if succeeds { is_permutation(result, rules) }
-  claim if succeeds {
-    every i in 1..result.size { result[i - 1].priority < result[i].priority }
-  }
-
-  sorted = rules.sorted_by(rule => rule.priority)
-  var names = Set<Text>()
-  for i, rule in sorted {
-    name = rule.name
-    if names.has(name.text) {
-      fail Mistake { at: name.at, message: "there's another rule named '{name.text}'" }
-    }
-
-    if i > 0 and sorted[i - 1].priority == rule.priority {
-      message = "rule '{sorted[i - 1].name.text}' already has priority {rule.priority}"
-      fail Mistake { at: name.at, message }
-    }
-
-    names.add(name.text)
-  }
-
-  sorted
-}
-
 fn compile_rules(scope: Scope, rules: [rulebook.Rule]) -> List<Rule> {
   claim if succeeds {
     result.size == rules.size
@@ -277,45 +250,9 @@ fn compile_rule(scope: Scope, rule: rulebook.Rule) -> Rule {
   }
 }
 
-fn ranked_withdrawals(book: Rulebook) -> List<(Name, rulebook.Withdrawal)> {
-  claim every i in 1..result.size { result[i - 1].1.priority <= result[i].1.priority }
-
-  var all = List<(Name, rulebook.Withdrawal)>()
-  for definition in book.definitions {
-    if definition.body is :withdrawal(written) { all.push((definition.name, written)) }
-  }
-
-  all.sorted_by(((_, written)) => written.priority)
-}
-
-// Two withdrawals of one name are refused later, like any other two values.
-fn check_withdrawals(
-  withdrawals: [(Name, rulebook.Withdrawal)],
-  rules: [rulebook.Rule],
-  capacity: Number,
-) {
-  rule_names = Set.of(rules.map(rule => rule.name.text))
-  var holders: Map<Int, Text> = Map.of(rules, rule => (rule.priority, "rule '{rule.name.text}'"))
-  for (name, written) in withdrawals {
-    if rule_names.has(name.text) {
-      fail Mistake { at: name.at, message: "there's a rule named '{name.text}'" }
-    }
-
-    if holders.get(written.priority) is some(holder) {
-      fail Mistake { at: name.at, message: "{holder} already has priority {written.priority}" }
-    }
-
-    if not 0 <= written.above <= capacity {
-      fail Mistake { at: written.above_at, message: "'above' must be from 0 to the capacity" }
-    }
-
-    holders[written.priority] = "withdrawal '{name.text}'"
-  }
-}
-
 fn compile_withdrawals(
   scope: Scope,
-  withdrawals: [(Name, rulebook.Withdrawal)],
+  withdrawals: [NamedWithdrawal],
   ranked_rules: [rulebook.Rule],
 ) -> List<Withdrawal> {
   proved require every i in 1..ranked_rules.size {
@@ -324,14 +261,15 @@ fn compile_withdrawals(
 
   claim if succeeds {
     result.size == withdrawals.size and every i, withdrawal in result {
-      withdrawal.priority == withdrawals[i].1.priority and every position, rule in ranked_rules {
-        (position < withdrawal.higher_rules) == (rule.priority < withdrawal.priority)
-      }
+      withdrawal.priority == withdrawals[i].written.priority
+        and every position, rule in ranked_rules {
+          (position < withdrawal.higher_rules) == (rule.priority < withdrawal.priority)
+        }
     }
   }
 
   var compiled = List<Withdrawal>()
-  for (name, written) in withdrawals {
+  for NamedWithdrawal { name, written } in withdrawals {
     wanted = scope.compile_request(written)
     compiled.push(Withdrawal {
       draw: Draw { name: name.text, slot: scope.value(name).slot, wanted },
