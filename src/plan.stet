@@ -163,40 +163,8 @@ fn declarations(book: Rulebook, capacity: Number) -> Scope {
   }
 
   for (name, table) in book.tables { scope.add_table(name, table) }
-  for before in book.befores { scope.set_before(before) }
-  check_before_ranges(book, capacity)
-  check_before_spill(book, scope)
+  scope.set_befores(book, capacity)
   scope
-}
-
-// The days before the run can't have had a storage or an outflow that no day of it could.
-fn check_before_ranges(book: Rulebook, capacity: Number) {
-  var outflows = Set.of<Text>([Builtin.release.name, Builtin.spill.name])
-  for definition in book.definitions {
-    if definition.body is :withdrawal(_) { outflows.add(definition.name.text) }
-  }
-
-  for before in book.befores {
-    :number(amount) = before.value else continue
-    name = before.name
-    if Builtin.from_name(name.text) is some(:storage | :end_storage)
-        and not 0 <= amount <= capacity {
-      fail Mistake { at: name.at, message: "'before {name.text}' must be from 0 to the capacity" }
-    }
-
-    if outflows.has(name.text) and amount < 0 {
-      fail Mistake { at: name.at, message: "'before {name.text}' can't be negative" }
-    }
-  }
-}
-
-// A spill is a part of the release, before the run as much as in it.
-fn check_before_spill(book: Rulebook, scope: Scope) {
-  before = book.befores.first_where(given => given.name.text == Builtin.spill.name) else return
-  :number(spill) = before.value else panic("its type has been checked")
-  if scope.builtin(:release).before is some(release) and spill > release {
-    fail Mistake { at: before.name.at, message: "'before spill' can't be above 'before release'" }
-  }
 }
 
 // Compiles those of the names that are lets or curves, in the order given.

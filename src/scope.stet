@@ -1,5 +1,7 @@
 // What each name means. It turns an expression into a formula, and refuses one that uses an unknown
 // name or mixes numbers with conditions.
+part befores
+
 import ./builtin { Builtin }
 import ./expression { Expression, Name, Operator }
 import ./formula { Formula, Function }
@@ -8,7 +10,7 @@ import ./lookup { Table }
 import ./number { Number }
 import ./priority { Step }
 import ./ramp
-import ./rulebook { Before, Bound, Withdrawal }
+import ./rulebook { Before, Bound, Rulebook, Withdrawal }
 import ./tokens { Mistake }
 
 pub table Type | words: Str {
@@ -71,33 +73,10 @@ fn Scope.check_unused(self, name: Name) {
   }
 }
 
-pub fn Scope.set_before(edit self, before: Before) {
-  name = before.name
-  value = @value(name)
-  if value.before is not none {
-    fail Mistake { at: name.at, message: "'{name.text}' already has a 'before'" }
-  }
-
-  (type, number) = match before.value {
-    :number(number) => (Type.number, number)
-    :truth(is_true) => (Type.condition, formula.from_truth(is_true))
-  }
-
-  if value.type is some(known) { check_before(name, known, type) }
-  @values[name.text] = Value { slot: value.slot, type, before: number }
-}
-
-fn check_before(name: Name, type: Type, before: Type) {
-  if type != before {
-    message = "'{name.text}' is {type.words}, but its 'before' is {before.words}"
-    fail Mistake { at: name.at, message }
-  }
-}
-
 // Compiles a declared value's definition, which has to come after those of the values that it uses.
 pub fn Scope.define(edit self, name: Name, expression: Expression) -> Formula {
   typed = @compile(expression)
-  if @value(name).type is some(before) { check_before(name, typed.type, before) }
+  if @value(name).type is some(before) { check_type_of_before(name, typed.type, before) }
   @values[name.text].type = typed.type
   typed.formula
 }
@@ -111,14 +90,6 @@ pub fn Scope.value(self, name: Name) -> Value {
 }
 
 pub fn Value.known_type(self) -> Type { @type else panic("a value is defined before it's used") }
-
-// Any look back reaches past the first day on that day, so it always needs a `before`.
-fn Scope.before(self, name: Name) -> Number {
-  @value(name).before else fail Mistake {
-    at: name.at,
-    message: "say what '{name.text}' was before the first day, with 'before {name.text} = ...'",
-  }
-}
 
 pub fn Scope.compile_as(self, wanted: Type, expression: Expression) -> Formula {
   typed = @compile(expression)
