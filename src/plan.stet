@@ -30,19 +30,23 @@ pub data Withdrawal {
   higher_rules: Size,  // How many of the rules outrank it.
 }
 
-// The definitions are in groups, between the stages of a day. Each comes after all that it uses.
+// The lets and curves, by when in a day they're worked out. Each comes after all that it uses.
+pub data Schedule {
+  at_start: List<Definition> = [],
+  after_losses: List<Definition> = [],
+  after_withdrawals: List<Definition> = [],
+  after_release: List<Definition> = [],
+}
+
 pub data Plan {
   site: Site,
   scope: Scope,
   inputs: List<Input>,
-  before_losses: List<Definition>,
-  losses: List<Draw>,  // These are in written order.
-  before_withdrawals: List<Definition>,
+  schedule: Schedule,
+  losses: List<Draw>,             // These are in written order.
   rules: List<Rule>,              // The highest priority comes first.
   withdrawals: List<Withdrawal>,  // It does here too.
-  before_release: List<Definition>,
   preferred: Formula,
-  after_release: List<Definition>,
 } where every withdrawal in withdrawals { 0 <= withdrawal.above <= site.reservoir.capacity }
 
 // Returns the draws in the order that a day's account has them.
@@ -123,28 +127,16 @@ pub fn compile(text: Str) -> Plan {
     dependence.order_rules_out_circles(book, names, circle)
   }
 
-  release_at = names.find(Builtin.release.name) else panic("the release is always worked out")
-  by_name = Map.of(book.definitions, definition => (definition.name.text, definition))
-  withdrawals_at =
-    names.find_where(name => by_name.get(name)?.body is some(:withdrawal(_))) else release_at
-  losses_at =
-    names.find_where(name => by_name.get(name)?.body is some(:loss(_))) else withdrawals_at
-  before_losses = compile_definitions(edit scope, by_name, names[..losses_at])
-  before_withdrawals = compile_definitions(edit scope, by_name, names[losses_at..withdrawals_at])
-  before_release = compile_definitions(edit scope, by_name, names[withdrawals_at..release_at])
-  after_release = compile_definitions(edit scope, by_name, names[release_at..])
+  schedule = compile_definitions(edit scope, book, names)
   Plan {
     site,
     inputs: book.inputs.map(name => Input { name: name.text, slot: scope.value(name).slot }),
-    before_losses,
+    schedule,
     losses: compile_losses(scope, book),
-    before_withdrawals,
     rules: compile_rules(scope, rules),
     withdrawals: compile_withdrawals(scope, withdrawals, rules),
-    before_release,
     // Unless it's told otherwise, the reservoir keeps all the water that it may.
     preferred: book.preferred.map(flow => scope.compile_as(:number, flow)) else :constant(0),
-    after_release,
     scope,
   }
 }
@@ -167,21 +159,42 @@ fn declarations(book: Rulebook, capacity: Number) -> Scope {
   scope
 }
 
-// Compiles those of the names that are lets or curves, in the order given.
-fn compile_definitions(
-  edit scope: Scope,
-  by_name: Map<Text, rulebook.Definition>,
-  names: [Text],
-) -> List<Definition> {
-  var compiled = List<Definition>()
+type Stage = start | losses | withdrawals | release
+
+// Compiles the lets and curves in the order of `names`, and schedules each after the last stage
+// that's ahead of it there.
+//
+// That's right because each name comes after all that it depends on, and a stage is settled as a
+// whole (see order.stet). So even the first loss comes after all that any loss uses. The first
+// withdrawal comes after every loss, and after all that any withdrawal or rule uses. The release
+// comes after all of those, and after what the rules and the `prefer` use. So a value is ready for
+// any stage that uses it, and waits for any stage that it uses.
+fn compile_definitions(edit scope: Scope, book: Rulebook, names: [Text]) -> Schedule {
+  by_name = Map.of(book.definitions, definition => (definition.name.text, definition))
+  var schedule = Schedule {}, last_stage = Stage.start
   for name in names {
+    if name == Builtin.release.name { last_stage = :release }
     definition = by_name.get(name) else continue
-    :value(expression) = definition.body else continue
-    formula = scope.define(definition.name, expression)
-    compiled.push(Definition { slot: scope.value(definition.name).slot, formula })
+    match definition.body {
+      :loss(_) => last_stage = :losses
+      :withdrawal(_) => last_stage = :withdrawals
+      :value(expression) => {
+        formula = scope.define(definition.name, expression)
+        schedule.add(last_stage, Definition { slot: scope.value(definition.name).slot, formula })
+      }
+    }
   }
 
-  compiled
+  schedule
+}
+
+fn Schedule.add(edit self, after: Stage, take definition: Definition) {
+  match after {
+    :start => @at_start.push(definition)
+    :losses => @after_losses.push(definition)
+    :withdrawals => @after_withdrawals.push(definition)
+    :release => @after_release.push(definition)
+  }
 }
 
 fn compile_losses(scope: Scope, book: Rulebook) -> List<Draw> {

@@ -62,7 +62,7 @@ pub fn run(plan: Plan, rows: [Row]) -> Run {
   Run { days, history }
 }
 
-// Before each stage, and after the last, it works out the named values that are ready by then.
+// Each stage records what it settled, and then the values that were waiting for it are worked out.
 fn run_day(plan: Plan, row: Row, storage: Number, edit history: History) -> Day {
   claim if succeeds {
     result.account.start == storage and result.is_accounted_for(row, plan.site.reservoir)
@@ -76,21 +76,21 @@ fn run_day(plan: Plan, row: Row, storage: Number, edit history: History) -> Day 
   claim history.adds_to_today(old history)
 
   record_givens(plan, row, storage, edit history)
-  work_out(plan.before_losses, edit history)
-  lost = lose(plan, storage, row.inflow, edit history)
+  work_out(plan.schedule.at_start, edit history)
 
-  work_out(plan.before_withdrawals, edit history)
+  lost = lose(plan, storage, row.inflow, edit history)
+  work_out(plan.schedule.after_losses, edit history)
+
   limits = demands(plan, history)
   withdrawn = withdraw(plan, lost.water_left, limits, edit history)
+  work_out(plan.schedule.after_withdrawals, edit history)
 
-  work_out(plan.before_release, edit history)
   day = release(plan, row, storage, lost, withdrawn, limits, history)
   prove day.draws_by(plan)
   prove day.has_draws_recorded(plan, history.day, history)
   record_outcome(day, edit history)
   prove day.is_recorded(history.day, history)
-
-  work_out(plan.after_release, edit history)
+  work_out(plan.schedule.after_release, edit history)
   day
 }
 
