@@ -19,13 +19,14 @@ pub type Form =
   | opposite(Expression)
   | choice(condition: Expression, yes: Expression, no: Expression)
   | call(Name, List<Expression>)
-  // The steps apply from left to right. They're a list so that a long sum isn't a deep tree.
-  | chain(Expression, List<Step>)
+  // Its operations go from left to right. They're a list so that a long sum isn't a deep tree.
+  | chain(Expression, List<Operation>)
 
 // A run of days, counted back from today, including both ends.
 pub data Span { oldest: Size, newest: Size } where oldest >= max(newest, 1)
 
-pub data Step { operator: Operator, at: Size, operand: Expression }
+// An operator and what's on its right, such as `+ 5`.
+pub data Operation { operator: Operator, at: Size, operand: Expression }
 
 // An operator with a higher strength binds more tightly.
 pub table Operator | symbol: Str | strength: Int {
@@ -54,8 +55,8 @@ pub spec fn Expression.uses_today(self, wanted: Str) -> Bool {
     :choice(condition, yes, no) =>
       condition.uses_today(wanted) or yes.uses_today(wanted) or no.uses_today(wanted)
     :call(_, arguments) => any argument in arguments { argument.uses_today(wanted) }
-    :chain(first, steps) => first.uses_today(wanted)
-      or any step in steps { step.operand.uses_today(wanted) }
+    :chain(first, operations) => first.uses_today(wanted)
+      or any operation in operations { operation.operand.uses_today(wanted) }
   }
 }
 
@@ -75,9 +76,9 @@ pub fn Expression.add_names_used_today(self, edit names: List<Text>) {
       no.add_names_used_today(edit names)
     }
     :call(_, arguments) => for argument in arguments { argument.add_names_used_today(edit names) }
-    :chain(first, steps) => {
+    :chain(first, operations) => {
       first.add_names_used_today(edit names)
-      for step in steps { step.operand.add_names_used_today(edit names) }
+      for operation in operations { operation.operand.add_names_used_today(edit names) }
     }
   }
 }
@@ -118,14 +119,18 @@ fn parse_above(edit input: Tokens, strength: Int) -> Expression {
   max_depth 1000
 
   first = parse_operand(edit input)
-  var steps = List<Step>()
+  var operations = List<Operation>()
   while next_operator(input) is some(operator) and operator.strength > strength {
     at = input.peek().at
     input.advance()
-    steps.push(Step { operator, at, operand: parse_above(edit input, operator.strength) })
+    operations.push(Operation { operator, at, operand: parse_above(edit input, operator.strength) })
   }
 
-  if steps.is_empty() { first } else { Expression { at: first.at, form: :chain(first, steps) } }
+  if operations.is_empty() {
+    first
+  } else {
+    Expression { at: first.at, form: :chain(first, operations) }
+  }
 }
 
 fn next_operator(input: Tokens) -> Operator? {

@@ -12,10 +12,10 @@ fn bracketed(expression: Expression) -> Text {
     :opposite(inner) => "(not {bracketed(inner)})"
     :choice(condition, yes, no) => "({bracketed(condition)} ? {bracketed(yes)} : {bracketed(no)})"
     :call(name, arguments) => "{name.text}({arguments.map(a => bracketed(a)).join(", ")})"
-    :chain(first, steps) => {
+    :chain(first, operations) => {
       var text = bracketed(first)
-      for step in steps {
-        text = "({text} {step.operator.symbol} {bracketed(step.operand)})"
+      for operation in operations {
+        text = "({text} {operation.operator.symbol} {bracketed(operation.operand)})"
       }
 
       text

@@ -19,8 +19,8 @@ pub type Formula =
   | over_span(Function, Slot, Span, before: Number, at: Size)
   | lookup(Frozen<Table>, key: Formula, at: Size)
   | during(first_day: Number, last_day: Number, day: Slot)
-  | arithmetic(Formula, List<Step>, at: Size)  // Its steps are + - * and /.
-  | chain(Formula, List<Step>)                 // Its steps are comparisons, `and` and `or`.
+  | arithmetic(Formula, List<Instruction>, at: Size)  // It has just + - * and /.
+  | logic(Formula, List<Instruction>)                 // It has just comparisons, `and` and `or`.
   | not_negative(Formula, Unsigned, at: Size)
   | stepped_ramp(Formula, release_step: Number, at: Size)
 
@@ -31,7 +31,8 @@ pub table Unsigned | words: Str {
   withdrawal       | "a take"
 }
 
-pub data Step { operator: Operator, at: Size, operand: Formula }
+// An operation whose operand has been compiled.
+pub data Instruction { operator: Operator, at: Size, operand: Formula }
 
 pub type Function = min | max | sum | mean | abs
 
@@ -64,11 +65,11 @@ pub fn Formula.value(self, history: History) -> Number {
     }
     :lookup(table, key, at) => look_up(table, key.value(history), at)
     :during(first, last, day) => from_truth(season.includes(first, last, history.today(day)))
-    :arithmetic(first, steps, at) =>
-      calculate(first, steps, history).rounded() else fail too_large(at)
-    :chain(first, steps) => {
+    :arithmetic(first, instructions, at) =>
+      calculate(first, instructions, history).rounded() else fail too_large(at)
+    :logic(first, instructions) => {
       var left = first.value(history)
-      for step in steps { left = step.apply(left, history) }
+      for instruction in instructions { left = instruction.apply(left, history) }
       left
     }
     :not_negative(inner, kind, at) => {
@@ -99,21 +100,21 @@ pub fn check_ramp(amount: Number, release_step: Number, at: Size) {
 
 // Arithmetic isn't rounded until it's used for something other than more arithmetic.
 inline fn Formula.exact_value(self, history: History) -> Fraction {
-  :arithmetic(first, steps, _) = self else return Fraction.of(@value(history))
-  calculate(first, steps, history)
+  :arithmetic(first, instructions, _) = self else return Fraction.of(@value(history))
+  calculate(first, instructions, history)
 }
 
-fn calculate(first: Formula, steps: [Step], history: History) -> Fraction {
+fn calculate(first: Formula, instructions: [Instruction], history: History) -> Fraction {
   var left = first.exact_value(history)
-  for step in steps {
-    right = step.operand.exact_value(history)
-    left = match step.operator {
+  for instruction in instructions {
+    right = instruction.operand.exact_value(history)
+    left = match instruction.operator {
       :plus => left.plus(right)
       :minus => left.minus(right)
       :times => left.times(right)
       :divided_by => left.divided_by(right)
-        else fail Mistake { at: step.at, message: "division by zero" }
-      else => panic("the other operators are in chains")
+        else fail Mistake { at: instruction.at, message: "division by zero" }
+      else => panic("the other operators are logic")
     }
   }
 
@@ -134,7 +135,7 @@ fn look_up(table: Table, key: Number, at: Size) -> Number {
   fail Mistake { at, message: "{number.show(key)} is {edge}" }
 }
 
-fn Step.apply(self, left: Number, history: History) -> Number {
+fn Instruction.apply(self, left: Number, history: History) -> Number {
   // The right side is left alone once the left settles it, so `a > 0 and b / a > 1` is safe.
   if (@operator == :either and left != 0) or (@operator == :both and left == 0) { return left }
 
@@ -147,7 +148,7 @@ fn Step.apply(self, left: Number, history: History) -> Number {
     :at_most => from_truth(left <= right)
     :above => from_truth(left > right)
     :at_least => from_truth(left >= right)
-    :plus | :minus | :times | :divided_by => panic("arithmetic isn't in a chain")
+    :plus | :minus | :times | :divided_by => panic("these operators are arithmetic")
   }
 }
 

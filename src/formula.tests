@@ -16,7 +16,7 @@ table Amount | text: Str  | millionths: i128 {
   huge       | "9e12"     | 9_000_000_000_000_000_000
 }
 
-table Arithmetic | symbol: Str | level: Int {
+table Arithmetic | symbol: Str | strength: Int {
   add            | "+"         | 1
   subtract       | "-"         | 1
   multiply       | "*"         | 2
@@ -57,8 +57,8 @@ fn bracketed_if(is_needed: Bool, text: Str) -> Text {
   if is_needed { "({text})" } else { text }
 }
 
-// Writes only the brackets that are needed, among operators of this level.
-fn Term.text(self, level: Int = 0) -> Text {
+// Writes only the brackets that are needed, among operators of this strength.
+fn Term.text(self, strength: Int = 0) -> Text {
   match self {
     :amount(amount) => amount.text
     :any_number(millionths) => "{millionths}e-6"
@@ -67,21 +67,21 @@ fn Term.text(self, level: Int = 0) -> Text {
     :negated(inner) => "-{inner.text(3)}"
     :size_of(inner) => "abs({inner.text()})"
     :combined(left, how, right) => bracketed_if(
-      how.level < level,
-      "{left.text(how.level)} {how.symbol} {right.text(how.level + 1)}",
+      how.strength < strength,
+      "{left.text(how.strength)} {how.symbol} {right.text(how.strength + 1)}",
     )
     :summary(summary, a, b, c) => "{summary.name}({a.text()}, {b.text()}, {c.text()})"
     :chosen(condition, yes, no) =>
-      bracketed_if(level > 0, "if {condition.text()} then {yes.text()} else {no.text()}")
+      bracketed_if(strength > 0, "if {condition.text()} then {yes.text()} else {no.text()}")
   }
 }
 
-fn Condition.text(self, level: Int = 0) -> Text {
+fn Condition.text(self, strength: Int = 0) -> Text {
   match self {
     :compared(left, how, right) => "{left.text(1)} {how.symbol} {right.text(1)}"
     :denied(inner) => "not {inner.text(3)}"
-    :all_of(left, right) => bracketed_if(level > 2, "{left.text(2)} and {right.text(3)}")
-    :any_of(left, right) => bracketed_if(level > 1, "{left.text(1)} or {right.text(2)}")
+    :all_of(left, right) => bracketed_if(strength > 2, "{left.text(2)} and {right.text(3)}")
+    :any_of(left, right) => bracketed_if(strength > 1, "{left.text(1)} or {right.text(2)}")
   }
 }
 

@@ -3,13 +3,13 @@ import ./number { Number }
 import ./reservoir { gains, total }
 
 // What's left of some water, which includes the gains, after the other losses.
-spec fn left_after(water: Int, lost: [Number]) -> Int { water - gains(lost) - total(lost) }
+spec fn water_after_losses(water: Int, lost: [Number]) -> Int { water - gains(lost) - total(lost) }
 
 // Whether each loss took what it wanted, or else all that the earlier ones left.
 pub spec fn are_cut_in_order(lost: [Number], water: Int, wanted: [Number]) -> Bool {
   lost.size == wanted.size and every i, flow in lost {
-    flow.units == min(wanted[i].units, left_after(water, lost[..i]))
-      and left_after(water, lost[..i]) >= 0
+    flow.units == min(wanted[i].units, water_after_losses(water, lost[..i]))
+      and water_after_losses(water, lost[..i]) >= 0
   }
 }
 
@@ -19,11 +19,11 @@ pub fn take_from(edit water: Number, wanted: [Number]) -> List<Number> {
   require water >= 0
   claim are_cut_in_order(result, (old water).units, wanted)
   claim gains(result) == gains(wanted)
-  claim water >= 0 and water.units == left_after((old water).units, result)
+  claim water >= 0 and water.units == water_after_losses((old water).units, result)
 
   var lost = List<Number>()
   for flow in wanted {
-    invariant water >= 0 and water.units == left_after((old water).units, lost)
+    invariant water >= 0 and water.units == water_after_losses((old water).units, lost)
 
     cut = min(flow, water)
     lost.push(cut)

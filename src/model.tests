@@ -42,7 +42,7 @@ data ModelRule { rank: Small, limits: ModelLimits, only_above: Small? }
 fn ModelRule.name(self) -> Text { "r{@rank}" }
 
 fn ModelRule.text(self) -> Text {
-  when = @only_above.map(level => "when storage > {level}") else ""
+  when = @only_above.map(volume => "when storage > {volume}") else ""
   limits = @limits.map(limit => "{limit.kind.words} {limit.amount}").join(" ")
   "rule {@name()} priority {@rank + 1} \{ {when} {limits} }\n"
 }
@@ -128,8 +128,8 @@ data ModelWithdrawal { rank: Small, amount: Small, intake: Intake?, only_above: 
 fn ModelWithdrawal.name(self) -> Text { "w{@rank}" }
 
 fn ModelWithdrawal.text(self) -> Text {
-  when = @only_above.map(level => "when storage > {level}") else ""
-  above = @intake.map(level => "above {level}") else ""
+  when = @only_above.map(volume => "when storage > {volume}") else ""
+  above = @intake.map(volume => "above {volume}") else ""
   "withdrawal {@name()} priority {@rank + 1} \{ {when} take {@amount} {above} }\n"
 }
 
@@ -146,7 +146,7 @@ fn pumped(asked: Int, water: Int, to_leave: Int) -> Int {
 }
 
 fn ModelWithdrawal.share(self, start: Int, water: Int, choices: Choices) -> Share {
-  asked: Int = if @only_above is some(level) and start <= level { 0 } else { @amount }
+  asked: Int = if @only_above is some(volume) and start <= volume { 0 } else { @amount }
   above = @intake else 0
   got = pumped(asked, water, choices.flows[0] + above)
   reason: Text = if pumped(asked, water, above) > got {
@@ -195,7 +195,7 @@ fn ModelFile.shares(self, start: Int, water: Int, yesterday: Int, spilled: Int) 
   var left = water, choices = Choices.new(water, capacity: water), shares = List<Share>()
   for rank in 0..=9 {
     for rule in @rules.filter(rule => rule.rank == rank) {
-      if rule.only_above is some(level) and start <= level { continue }
+      if rule.only_above is some(volume) and start <= volume { continue }
       for ask in rule.limits.flat_map(limit => limit.asks(yesterday, spilled)) {
         choices.strike(rule.name(), ask)
       }
@@ -222,7 +222,7 @@ data ModelDay {
   unchosen: Int,  // What the next day's ramps leave out.
   decider: Text,
   misses: List<Miss>,
-  steps: Text,  // A line for the reservoir, for each limit and for the preference.
+  narrowing: Text,  // A line for the reservoir, for each limit and for the preference.
 }
 
 fn ModelDay.draws(self) -> List<Int> { @lost + @shares.map(share => share.got) }
@@ -254,11 +254,11 @@ fn model_run(
     shares = file.shares(start, start + inflow - lost.sum(), yesterday, spilled)
     water = start + inflow - lost.sum() - shares.sum(share => share.got)
     var choices = Choices.new(water, capacity: 12), if_all_fit = Choices.new(water, capacity: water)
-    var steps = "(reservoir) {choices.text()}\n"
+    var narrowing = "(reservoir) {choices.text()}\n"
     for rule in file.rules.sorted_by(rule => rule.rank) {
       heading = "{rule.rank + 1} {rule.name()}"
-      if rule.only_above is some(level) and start <= level {
-        steps.add("{heading} nothing today\n")
+      if rule.only_above is some(volume) and start <= volume {
+        narrowing.add("{heading} nothing today\n")
         continue
       }
 
@@ -266,7 +266,7 @@ fn model_run(
         choices.strike(rule.name(), ask)
         if_all_fit.strike(rule.name(), ask)
         note = if ask.miss(choices.flows[0]) > 0 { "conflict" } else { "" }
-        steps.add("{heading} {ask.text()} {choices.text()} {note}\n")
+        narrowing.add("{heading} {ask.text()} {choices.text()} {note}\n")
       }
     }
 
@@ -277,7 +277,7 @@ fn model_run(
       unchosen += 1
     }
 
-    steps.add("(preferred) {preferred} {release}\n")
+    narrowing.add("(preferred) {preferred} {release}\n")
     decider = choices.decider(preferred)
     misses = choices.misses
     days.push(ModelDay {
@@ -290,7 +290,7 @@ fn model_run(
       unchosen,
       decider,
       misses,
-      steps,
+      narrowing,
     })
   }
 
@@ -367,7 +367,7 @@ fn model_explanation(file: ModelFile, days: [ModelDay]) -> Text {
     end_storage {day.end()}
     {if day.spill == 0 { "" } else { "spill {day.spill}\n" }}{values}
     priority rule asks for leaves
-    {day.steps}{if conflicts.is_empty() { "" } else { "\nConflicts\n{conflicts}" }}
+    {day.narrowing}{if conflicts.is_empty() { "" } else { "\nConflicts\n{conflicts}" }}
     """
 }
 

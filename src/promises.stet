@@ -67,7 +67,7 @@ pub spec fn Day.is_accounted_for(self, row: Row, reservoir: Reservoir) -> Bool {
 // Whether the reservoir is as the day says it is, if the day was put down to it and not to a rule.
 // If rounding moved the release, it's as the day would have left it otherwise.
 pub spec fn Day.names_the_reservoir_rightly(self, reservoir: Reservoir) -> Bool {
-  left = reservoir.left_after(@account.start, @inflow.units - total(@draws), @decision.unrounded)
+  left = reservoir.unrounded_end(@account.start, @inflow.units - total(@draws), @decision.unrounded)
   match @decision.decided_by {
     some(:full) if @decision.release > @decision.unrounded =>
       left >= reservoir.capacity.units * number.scale
@@ -138,7 +138,7 @@ spec fn WithdrawalBasis.gives(
   lake: Reservoir,
   demands: [Demand],
 ) -> Bool {
-  kept = priority.settled(withdrawals.left_after(@water.units, supplies), demands)
+  kept = priority.settled(withdrawals.water_after_supplies(@water.units, supplies), demands)
   withdrawals.are_shared(supplies, @water.units, demands, @requests)
     and withdrawals.are_harmless(supplies, @water.units, demands, @requests, kept)
     and every request in @requests {

@@ -39,7 +39,7 @@ pub spec fn Reservoir.are_days_of(self, volumes: [Number], flows: [Number]) -> B
 }
 
 // The storage plus a day of a flow, to the nearest smallest unit.
-spec fn Reservoir.rounded_level(self, storage: Number, flow: Int) -> Int {
+spec fn Reservoir.rounded_storage_with(self, storage: Number, flow: Int) -> Int {
   exact = flow * @volume_per_flow.units
   storage.units + (exact + (if exact < 0 { -scale } else { scale }) / 2) / scale
 }
@@ -63,14 +63,14 @@ pub spec fn gains(draws: [Number]) -> Int { draws.sum(draw => max(-draw.units, 0
 
 // What a day would leave in the reservoir if nothing were rounded, in millionths of a smallest
 // unit. `net` is the inflow less the draws, in smallest units.
-pub spec fn Reservoir.left_after(self, storage: Number, net: Int, release: Number) -> Int {
+pub spec fn Reservoir.unrounded_end(self, storage: Number, net: Int, release: Number) -> Int {
   storage.units * scale + (net - release.units) * @volume_per_flow.units
 }
 
 // Whether a release would leave the reservoir between empty and full, or outside that by less than
 // the flow's last decimal place.
 pub spec fn Reservoir.can_release(self, storage: Number, net: Int, release: Number) -> Bool {
-  left = @left_after(storage, net, release)
+  left = @unrounded_end(storage, net, release)
   release >= 0 and -@volume_per_flow.units < left < @capacity.units * scale + @volume_per_flow.units
 }
 
@@ -78,9 +78,9 @@ pub spec fn Reservoir.can_release(self, storage: Number, net: Int, release: Numb
 pub spec fn Reservoir.offers(self, storage: Number, net: Int, range: Range) -> Bool {
   range.high.source == :empty
     and range.low.source == (if range.low.flow == 0 { :zero } else { :full })
-    and @left_after(storage, net, range.high.flow) <= 0
+    and @unrounded_end(storage, net, range.high.flow) <= 0
     and (range.low.flow == 0
-      or @left_after(storage, net, range.low.flow) >= @capacity.units * scale)
+      or @unrounded_end(storage, net, range.low.flow) >= @capacity.units * scale)
     and range.low.flow >= 0
     and every release: Number {
       range.permits(release) == @can_release(storage, net, release)
@@ -127,7 +127,7 @@ pub fn Reservoir.possible_releases(self, storage: Number, inflow: Number) -> Ran
   require 0 <= storage <= @capacity
   claim if succeeds { @offers(storage, inflow.units, result) }
   claim if succeeds { @spans(@as_flow(storage.units) + inflow.units, result) }
-  claim if fails :overdrawn { @left_after(storage, inflow.units, 0) < 0 }
+  claim if fails :overdrawn { @unrounded_end(storage, inflow.units, 0) < 0 }
 
   most = @water(storage, inflow)
   room = @flow_of(@capacity - storage)
@@ -154,24 +154,24 @@ pub fn with_gains(inflow: Number, draws: [Number]) -> Number {
 }
 
 // Returns the storage plus a day of a flow, which may be below 0 or above the capacity.
-fn Reservoir.level(self, storage: Number, flow: Number) -> Number {
-  claim if succeeds { result.units == @rounded_level(storage, flow.units) }
+fn Reservoir.storage_with(self, storage: Number, flow: Number) -> Number {
+  claim if succeeds { result.units == @rounded_storage_with(storage, flow.units) }
 
   storage.checked_add(@volume_of(flow)) else fail Problem.too_large
 }
 
-// Returns the difference that each draw makes to the level, with the gains going first. It's the
-// level that's rounded, and not each draw, so however many there are, they leave the same water as
-// a smaller inflow would.
+// Returns the difference that each draw makes to the storage, with the gains going first. It's the
+// storage that's rounded, and not each draw, so however many there are, they leave the same water
+// as a smaller inflow would.
 fn Reservoir.volumes_drawn(self, storage: Number, inflow: Number, draws: [Number]) -> List<Number> {
-  proved require @left_after(storage, inflow.units - total(draws), 0) > -@volume_per_flow.units
+  proved require @unrounded_end(storage, inflow.units - total(draws), 0) > -@volume_per_flow.units
   claim never fails :overdrawn
   claim if succeeds { @are_days_of(result, draws) }
-  spec top = @rounded_level(storage, inflow.units + gains(draws))
+  spec top = @rounded_storage_with(storage, inflow.units + gains(draws))
   claim if succeeds and top >= 0 {
     total(result)
-      == @rounded_level(storage, inflow.units)
-        - max(@rounded_level(storage, inflow.units - total(draws)), 0)
+      == @rounded_storage_with(storage, inflow.units)
+        - max(@rounded_storage_with(storage, inflow.units - total(draws)), 0)
   }
 
   var rising = inflow, falling = with_gains(inflow, draws), volumes = List<Number>()
@@ -180,20 +180,20 @@ fn Reservoir.volumes_drawn(self, storage: Number, inflow: Number, draws: [Number
     invariant falling.units == inflow.units + gains(draws) - gains(draws[..at]) - total(draws[..at])
     invariant @are_days_of(volumes, draws[..at])
     invariant total(volumes)
-      == @rounded_level(storage, inflow.units)
-        - @rounded_level(storage, rising.units)
+      == @rounded_storage_with(storage, inflow.units)
+        - @rounded_storage_with(storage, rising.units)
         + max(top, 0)
-        - max(@rounded_level(storage, falling.units), 0)
+        - max(@rounded_storage_with(storage, falling.units), 0)
 
     if draw < 0 {
-      before = @level(storage, rising)
+      before = @storage_with(storage, rising)
       rising -= draw
-      volumes.push(before.checked_sub(@level(storage, rising)) else fail Problem.too_large)
+      volumes.push(before.checked_sub(@storage_with(storage, rising)) else fail Problem.too_large)
     } else {
       // The storage was rounded up to make a flow, so the last of it can go a trace below 0.
-      before = max(@level(storage, falling), 0)
+      before = max(@storage_with(storage, falling), 0)
       falling -= draw
-      volumes.push(before - max(@level(storage, falling), 0))
+      volumes.push(before - max(@storage_with(storage, falling), 0))
     }
   }
 
@@ -224,20 +224,20 @@ pub fn Reservoir.settle(
       and @are_days_of(result.draws, draws)
   }
 
-  claim if fails :overdrawn { @left_after(storage, inflow.units + gains(draws), 0) < 0 }
+  claim if fails :overdrawn { @unrounded_end(storage, inflow.units + gains(draws), 0) < 0 }
 
   // The most that can be released leaves it exactly empty, and the least, unless that's nothing,
   // exactly full.
-  spec left = @left_after(storage, inflow.units - total(draws), release)
+  spec left = @unrounded_end(storage, inflow.units - total(draws), release)
   claim if succeeds and left <= 0 { result.end == 0 }
   claim if succeeds and release > 0 and left >= @capacity.units * scale { result.end == @capacity }
 
   gained = with_gains(inflow, draws)
-  if gained < 0 and @level(storage, gained) < 0 { fail Problem.overdrawn }
+  if gained < 0 and @storage_with(storage, gained) < 0 { fail Problem.overdrawn }
 
   // The ends of the possible range are rounded outward, by less than a flow's last decimal place.
   // Taking that back here leaves a reservoir that fills exactly full, and one that drains at 0.
-  available = max(@level(storage, net_inflow(inflow, draws)), 0)
+  available = max(@storage_with(storage, net_inflow(inflow, draws)), 0)
   release_volume = @volume_of(release).clamp(available - @capacity, available)
   Account {
     start: storage,

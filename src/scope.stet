@@ -3,8 +3,8 @@
 part befores
 
 import ./builtin { Builtin }
-import ./expression { Expression, Name, Operator }
-import ./formula { Formula, Function }
+import ./expression { Expression, Name, Operation, Operator }
+import ./formula { Formula, Function, Instruction }
 import ./history { Slot }
 import ./lookup { Table }
 import ./number { Number }
@@ -107,7 +107,7 @@ pub fn Scope.compile_bound(self, bound: Bound) -> Formula {
   start = ramp.first_start(before_release, @builtin(:spill).before)
   change = @checked_ramp(amount, at)
   direction: Operator = if bound.side == :at_most { :plus } else { :minus }
-  :arithmetic(:ramp_start(start), [formula.Step { operator: direction, at, operand: change }], at)
+  :arithmetic(:ramp_start(start), [Instruction { operator: direction, at, operand: change }], at)
 }
 
 // A plain number is held against the step now, and any other amount on each day that it's used.
@@ -157,8 +157,8 @@ pub fn Scope.compile(self, expression: Expression) -> Typed {
     }
     :negative(inner) => {
       operand = @compile_as(:number, inner)
-      step = formula.Step { operator: :minus, at: expression.at, operand }
-      Typed { formula: :arithmetic(:constant(0), [step], expression.at), type: :number }
+      subtract = Instruction { operator: :minus, at: expression.at, operand }
+      Typed { formula: :arithmetic(:constant(0), [subtract], expression.at), type: :number }
     }
     :opposite(inner) => {
       condition = @compile_as(:condition, inner)
@@ -170,26 +170,26 @@ pub fn Scope.compile(self, expression: Expression) -> Typed {
       Typed { formula: :choice(test, first.formula, @compile_as(first.type, no)), type: first.type }
     }
     :call(name, arguments) => Typed { formula: @compile_call(name, arguments), type: :number }
-    :chain(first, steps) => @compile_chain(first, steps)
+    :chain(first, operations) => @compile_chain(first, operations)
   }
 }
 
-fn Scope.compile_chain(self, first: Expression, steps: [expression.Step]) -> Typed {
+fn Scope.compile_chain(self, first: Expression, operations: [Operation]) -> Typed {
   start = @compile(first)
-  var type_so_far = start.type, compiled = List<formula.Step>()
-  for step in steps {
-    (takes, gives) = signature(step.operator)
+  var type_so_far = start.type, compiled = List<Instruction>()
+  for operation in operations {
+    (takes, gives) = signature(operation.operator)
     check_type(takes, type_so_far, first.at)
-    operand = @compile_as(takes, step.operand)
-    compiled.push(formula.Step { operator: step.operator, at: step.at, operand })
+    operand = @compile_as(takes, operation.operand)
+    compiled.push(Instruction { operator: operation.operator, at: operation.at, operand })
     type_so_far = gives
   }
 
   // No operator makes a number of a condition, so all of the arithmetic comes first.
-  tests = compiled.split_off(compiled.count(step => signature(step.operator).1 == :number))
+  logic = compiled.split_off(compiled.count(one => signature(one.operator).1 == :number))
   var whole = start.formula
   if compiled.last()?.at is some(at) { whole = :arithmetic(whole, compiled, at) }
-  if not tests.is_empty() { whole = :chain(whole, tests) }
+  if not logic.is_empty() { whole = :logic(whole, logic) }
   Typed { formula: whole, type: type_so_far }
 }
 

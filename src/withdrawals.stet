@@ -52,7 +52,7 @@ spec fn is_left_by(range: Range, water: Int, demands: [Demand]) -> Bool {
       or every demand in demands { demand.side == :at_most or demand.flow <= range.low.flow })
 }
 
-pub spec fn left_after(water: Int, supplies: [Supply]) -> Int {
+pub spec fn water_after_supplies(water: Int, supplies: [Supply]) -> Int {
   water - supplies.sum(supply => supply.got.units)
 }
 
@@ -65,7 +65,7 @@ pub spec fn are_shared(
   requests: [Request],
 ) -> Bool {
   supplies.size == requests.size and every i, request in requests {
-    left = left_after(water, supplies[..i])
+    left = water_after_supplies(water, supplies[..i])
     kept = settled(left, request.higher(demands))
     supplies[i].answers(request, left, kept)
       and if supplies[i].shortage is some(:release(source)) {
@@ -84,11 +84,11 @@ pub spec fn are_harmless(
   release: Int,
 ) -> Bool {
   supplies.size == requests.size and every i, request in requests {
-    before = left_after(water, supplies[..i])
+    before = water_after_supplies(water, supplies[..i])
     kept = settled(before, request.higher(demands))
     kept <= release
       and if supplies[i].got < supplies[i].asked {
-        left_after(water, supplies)
+        water_after_supplies(water, supplies)
           <= before - supplies[i].got.units
           <= kept + request.below_intake.units
       }
@@ -119,7 +119,7 @@ pub fn take_from(edit water: Number, demands: [Demand], requests: [Request]) -> 
   require water >= 0
   require every i in 1..requests.size { requests[i - 1].higher_rules <= requests[i].higher_rules }
   spec start = (old water).units
-  claim water >= 0 and water.units == left_after(start, result)
+  claim water >= 0 and water.units == water_after_supplies(start, result)
   claim are_shared(result, start, demands, requests)
   claim are_harmless(result, start, demands, requests, settled(water.units, demands))
 
@@ -130,7 +130,7 @@ pub fn take_from(edit water: Number, demands: [Demand], requests: [Request]) -> 
 
   var supplies = List<Supply>(), applied = 0
   for at, request in requests {
-    invariant water >= 0 and water.units == left_after(start, supplies)
+    invariant water >= 0 and water.units == water_after_supplies(start, supplies)
     invariant are_shared(supplies, start, demands, requests[..at])
     invariant are_harmless(supplies, start, demands, requests[..at], range.low.flow.units)
     invariant is_left_by(range, water.units, demands[..applied])
