@@ -4,6 +4,7 @@ import ./fraction { Fraction }
 import ./history { History, Slot }
 import ./lookup { Table }
 import ./number { Number }
+import ./ramp { Ramp }
 import ./season
 import ./series { Aggregate }
 import ./tokens { Mistake }
@@ -13,23 +14,15 @@ pub type Formula =
   | constant(Number)
   | today(Slot)
   | earlier(Slot, days: Size, before: Number)
-  | ramp_start(on_first_day: Number)
   | choice(condition: Formula, yes: Formula, no: Formula)
   | call(Function, List<Formula>, at: Size)
   | over_span(Function, Slot, Span, before: Number, at: Size)
   | lookup(Frozen<Table>, key: Formula, at: Size)
   | during(first_day: Number, last_day: Number, day: Slot)
   | arithmetic(Formula, List<Instruction>, at: Size)  // It has just + - * and /.
-  | logic(Formula, List<Instruction>)                 // It has just comparisons, `and` and `or`.
-  | not_negative(Formula, Unsigned, at: Size)
-  | stepped_ramp(Formula, release_step: Number, at: Size)
-
-// What stops the run if it's negative. Such a ramp would force the release to move, which is never
-// what a limit means, and such a withdrawal would add water.
-pub table Unsigned | words: Str {
-  ramp             | "a ramp"
-  withdrawal       | "a take"
-}
+  | logic(Formula, List<Instruction>)  // It has just comparisons, `and` and `or`.
+  | ramp(Ramp, amount: Formula)  // The limit that a ramp sets.
+  | request(amount: Formula, at: Size)  // A withdrawal's `take`, which can't be negative.
 
 // An operation whose operand has been compiled.
 pub data Instruction { operator: Operator, at: Size, operand: Formula }
@@ -47,7 +40,6 @@ pub fn Formula.value(self, history: History) -> Number {
     :constant(constant) => constant
     :today(slot) => history.today(slot)
     :earlier(slot, days, before) => history.earlier(slot, days) else before
-    :ramp_start(on_first_day) => history.ramp_start else on_first_day
     :choice(condition, yes, no) => if condition.holds(history) {
       yes.value(history)
     } else {
@@ -72,29 +64,16 @@ pub fn Formula.value(self, history: History) -> Number {
       for instruction in instructions { left = instruction.apply(left, history) }
       left
     }
-    :not_negative(inner, kind, at) => {
-      amount = inner.value(history)
-      if amount < 0 {
-        message = "{kind.words} can't be negative, but this is {number.show(amount)}"
-        fail Mistake { at, message }
+    :ramp(ramp, amount) =>
+      ramp.limit(amount.value(history), history.ramp_start) else fail too_large(ramp.at)
+    :request(amount, at) => {
+      flow = amount.value(history)
+      if flow < 0 {
+        fail Mistake { at, message: "a take can't be negative, but this is {number.show(flow)}" }
       }
 
-      amount
+      flow
     }
-    :stepped_ramp(inner, release_step, at) => {
-      amount = inner.value(history)
-      check_ramp(amount, release_step, at)
-      amount
-    }
-  }
-}
-
-// A ramp that can't reach the next step would hold the gate where it is, though it says to move.
-pub fn check_ramp(amount: Number, release_step: Number, at: Size) {
-  if 0 < amount < release_step {
-    least = "the release_step, {number.show(release_step)}"
-    message = "a ramp must be 0 or at least {least}, but this is {number.show(amount)}"
-    fail Mistake { at, message }
   }
 }
 

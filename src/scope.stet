@@ -9,7 +9,7 @@ import ./history { Slot }
 import ./lookup { Table }
 import ./number { Number }
 import ./priority { Step }
-import ./ramp
+import ./ramp { Ramp }
 import ./rulebook { Before, Bound, Rulebook, Withdrawal }
 import ./tokens { Mistake }
 
@@ -104,27 +104,19 @@ pub fn Scope.compile_bound(self, bound: Bound) -> Formula {
 
   at = bound.amount.at
   before_release = @before(Name { text: Builtin.release.name, at })
-  start = ramp.first_start(before_release, @builtin(:spill).before)
-  change = @checked_ramp(amount, at)
-  direction: Operator = if bound.side == :at_most { :plus } else { :minus }
-  :arithmetic(:ramp_start(start), [Instruction { operator: direction, at, operand: change }], at)
-}
+  first_start = ramp.first_start(before_release, @builtin(:spill).before)
+  compiled = Ramp { side: bound.side, first_start, step: @release_step, at }
 
-// A plain number is held against the step now, and any other amount on each day that it's used.
-fn Scope.checked_ramp(self, take amount: Formula, at: Size) -> Formula {
-  if @release_step is some(step) and amount is :constant(plain) {
-    formula.check_ramp(plain, step, at)
-  }
-
-  change = Formula.not_negative(amount, :ramp, at)
-  if @release_step is some(step) { :stepped_ramp(change, step, at) } else { change }
+  // Every amount is checked on each day that it's used, but a plain number needn't wait for that.
+  if amount is :constant(plain) { compiled.check_amount(plain) }
+  :ramp(compiled, amount)
 }
 
 // Returns the flow that a withdrawal asks for.
 pub fn Scope.compile_request(self, withdrawal: Withdrawal) -> Formula {
   condition = withdrawal.condition.map(written => @compile_as(:condition, written))
   amount = @compile_as(:number, withdrawal.amount)
-  flow = Formula.not_negative(amount, :withdrawal, withdrawal.amount.at)
+  flow = Formula.request(amount, withdrawal.amount.at)
   if condition is some(test) { :choice(test, flow, :constant(0)) } else { flow }
 }
 

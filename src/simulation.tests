@@ -492,3 +492,12 @@ test "a ramp down leaves out the rounding of a spill, but no other rounding" {
   expect passed.map(day => day.decision.release) == [305, 295] and passed[0].spill == 0
   expect stepped_days(statements + " before spill = 15", [0])[0].decision.release == 15
 }
+
+test "a ramp up whose limit is too large stops the run, at its amount" {
+  statements = `before release = 9e12  rule r priority 1 { ramp up 9e12 }`
+  expect days_of(statements, [0]) fails Stop { at: 51, message: "the result is too large", .. }
+}
+
+test "where a ramp starts isn't a named value, so it takes no name from the user" {
+  expect releases(gentle + "let ramp_start = 99  prefer ramp_start", [0, 0]) == "30 50"
+}
