@@ -2,7 +2,7 @@
 import csv
 import decimal
 import time { Date }
-import ./number { Number }
+import ./number { Number, Unreadable }
 
 pub data Row { date: Date, inflow: Number, inputs: List<Number> = [] }
 
@@ -75,38 +75,51 @@ fn read_date(reader: csv.Reader, column: Int, previous: Date?) -> Date {
   date
 }
 
-// Other programs often export numbers such as 12.300000000000001, so those are rounded and counted.
 fn read_number(reader: csv.Reader, column: Int, name: Str, edit rounded_count: Size) -> Number {
   cell = reader.row[column].trim()
   if cell.is_empty() { fail bad_line(reader, "the {name} is missing") }
 
+  reading = Reading.of(cell, edit rounded_count)
+  if reading.is_missing_mark() {
+    fail bad_line(reader, "the {name} reading looks missing, since '{cell}' is a mark for that")
+  }
+
+  match reading {
+    :number(value) => value
+    :unreadable(_, why) => fail bad_line(reader, "the {name} '{cell}' {why.message}")
+  }
+}
+
+type Reading = number(Number) | unreadable(cell: Str, Unreadable)
+
+// Other programs often export numbers such as 12.300000000000001, so those are rounded and counted.
+fn Reading.of(cell: Str, edit rounded_count: Size) -> Reading {
   value = {
     number.read(cell) catch :too_precise {
       rounded_count += 1
       number.read_rounded(cell)
     }
-  } catch e {
-    if is_missing_mark(cell) { fail looks_missing(reader, name, cell) }  // It's too long to hold.
-    fail bad_line(reader, "the {name} '{cell}' {e.message}")
+  } catch why {
+    return :unreadable(cell, why)
   }
 
-  if value <= -999 and is_missing_mark(number.show(value)) {
-    fail looks_missing(reader, name, cell)
-  }
-
-  value
+  :number(value)
 }
 
-// Gauges write -999, or a longer run of nines, when they have no reading.
-fn is_missing_mark(text: Str) -> Bool {
+// Gauges write this, or a longer run of nines, when they have no reading.
+const shortest_mark: Number = -999
+
+fn Reading.is_missing_mark(self) -> Bool {
+  text: Text = match self {
+    :number(value) if value > shortest_mark => return false  // So most are never written out.
+    :number(value) => number.show(value)                     // It may have been rounded to a mark.
+    :unreadable(cell, _) => cell                             // It may be too long to hold.
+  }
+
   written = decimal.split(text) else return false
   (digits, last_digit_power) = written.significant()
   written.is_negative
     and last_digit_power == 0
     and digits.size >= 3
     and digits.bytes.all(digit => digit == '9')
-}
-
-fn looks_missing(reader: csv.Reader, name: Str, cell: Str) -> BadLine {
-  bad_line(reader, "the {name} reading looks missing, since '{cell}' is a mark for that")
 }
