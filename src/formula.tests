@@ -1,10 +1,8 @@
 // Compares the path from an expression's text to its value with a slow model, which is written from
 // README.md and shares no code with the program. It counts in millionths.
 import big { Integer }
-import time { Date }
-import ./inflows { Row }
-import ./plan
-import ./simulation
+import ./helpers { rows_of, run_rules }
+import ./simulation { Stop }
 
 // These are small and large enough for a product or a quotient to tie, or to overflow.
 table Amount | text: Str  | millionths: i128 {
@@ -168,15 +166,14 @@ fn Condition.on(self, day: Int) -> Bool? {
 // Returns what the program makes of an expression on each day, or else the day that it stops on.
 fn outcome(expression: Str) -> Text {
   site = `reservoir { capacity = 100  start_storage = 50  volume_per_flow = 1 }`
-  compiled = plan.compile("{site}  before inflow = 5  let answer = {expression}")
-  var rows = List<Row>()
-  for day, flow in flows {
-    rows.push(Row { date: Date { year: 2027, month: 1, day: day + 1 }, inflow: Number(flow) })
+  trial = run_rules(
+    "{site}  before inflow = 5  let answer = {expression}",
+    rows_of(flows),
+  ) catch Stop(stop) {
+    return "stops on day {stop.date.day - 1}"
   }
 
-  run = simulation.run(compiled, rows) catch stop { return "stops on day {stop.date.day - 1}" }
-  slot = compiled.scope.values["answer"].slot
-  List.filled_by(flows.size, day => "{run.history.on_day(slot, day).units}").join(" ")
+  trial.values("answer").map(value => "{value.units}").join(" ")
 }
 
 fn model_outcome(term: Term) -> Text {

@@ -1,10 +1,7 @@
 // Checks that each name gives its own value from the right day, all the way to what's printed.
-import time { Date }
-import ./inflows { Row }
-import ./plan
+import ./helpers { Trial, rows_of, run_rules }
 import ./report
 import ./sheet
-import ./simulation
 import ./tokens { Mistake }
 
 const day_count = 90
@@ -23,16 +20,14 @@ fn shown(statements: Str) -> List<Text> {
   var text = Text(`reservoir { capacity = 1  start_storage = 0  volume_per_flow = 1 }`)
   for n in 0..input_count { text.add(" input x{n}  before x{n} = {input_on(n, -1)}") }
 
-  compiled = plan.compile("{text} {statements}")
-  rows = List.filled_by(day_count, day => Row {
-    date: Date { year: 2027, month: 1, day: 1 }.plus_days(day) else panic("a run is short"),
-    inflow: 0,
-    inputs: List.filled_by(input_count, column => Number(input_on(column, day))),
-  })
+  var rows = rows_of(List.filled(day_count, 0))
+  for day, edit row in rows {
+    row.inputs = List.filled_by(input_count, column => Number(input_on(column, day)))
+  }
 
-  run = simulation.run(compiled, rows)
-  sheet_lines = sheet.text(compiled, run, ["x0", "answer"])
-  table_lines = report.text(compiled, run, ["x0", "answer"], 0)
+  Trial { plan, run } = run_rules("{text} {statements}", rows)
+  sheet_lines = sheet.text(plan, run, ["x0", "answer"])
+  table_lines = report.text(plan, run, ["x0", "answer"], 0)
   cells = sheet_lines.lines()[1..].map(line => Text(line.split(',').list()[10]))
   expect table_lines.lines()[1..day_count + 1].map(line => Text(line.words().list()[5])) == cells
   cells

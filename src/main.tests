@@ -1,8 +1,7 @@
 // These tests run the real main on a simulated machine.
 import server/scenarios { CommandResult, run_command, start_command, write_file }
+import ./helpers { date_of, site }
 import ./number { Number, show }
-
-const site = "reservoir \{ capacity = 1000 start_storage = 500 volume_per_flow = 2 }\n"
 
 const rules = `
   rule channel priority 1 { at most 100 }
@@ -20,6 +19,16 @@ fn printed(lines: Str) -> CommandResult { CommandResult { stdout: "{lines}\n" } 
 
 fn refused(message: Str) -> CommandResult {
   CommandResult { exit_code: 1, stderr: "sluice: {message}\n" }
+}
+
+// Writes a file of inflows, with a row for each day from the first of a month in 2027.
+fn write_flows(inflows: [Number], month: Int = 3) {
+  var text = "date,inflow\n"
+  for offset, inflow in inflows {
+    text.add("{date_of(offset, Date { year: 2027, month, day: 1 })},{show(inflow)}\n")
+  }
+
+  write_file("flows", text)
 }
 
 test "a run as a report" with scenarios {
@@ -153,13 +162,6 @@ const flooded = `
   rule fish priority 1 { at least 20 }
   rule banks priority 2 { ramp down 10 }
   `
-
-// Writes a file of inflows that begins on 1 March 2027.
-fn write_flows(inflows: [Int]) {
-  var text = "date,inflow\n"
-  for offset, inflow in inflows { text.add("2027-03-0{offset + 1},{inflow}\n") }
-  write_file("flows", text)
-}
 
 test "a spill doesn't drain the reservoir" with scenarios {
   expected = """
@@ -558,13 +560,6 @@ const stepped = `
   prefer inflow
   `
 
-// Writes a file of inflows that begins on 1 May 2027.
-fn write_may_flows(inflows: [Number]) {
-  var text = "date,inflow\n"
-  for offset, inflow in inflows { text.add("2027-05-0{offset + 1},{show(inflow)}\n") }
-  write_file("flows", text)
-}
-
 test "the release is given in the gate's steps" with scenarios {
   expected = """
     date        inflow  release  end storage  decided by   unmet
@@ -589,7 +584,7 @@ test "the release is given in the gate's steps" with scenarios {
     """
   with_tool(() => {
     write_file("rules", stepped)
-    write_may_flows([37.4, 37.5, 45, 3, 90])
+    write_flows([37.4, 37.5, 45, 3, 90], month: 5)
     expect run_command("run rules flows") == printed(expected)
   })
 }
@@ -613,7 +608,7 @@ test "look backs and ramps go by the rounded release" with scenarios {
     """
   with_tool(() => {
     write_file("rules", statements)
-    write_may_flows([23, 50, 31, 0, 12])
+    write_flows([23, 50, 31, 0, 12], month: 5)
     expect run_command("run rules flows --csv --show change --show spill") == printed(expected)
   })
 }
@@ -635,7 +630,7 @@ test "losses and withdrawals aren't rounded to the step" with scenarios {
     """
   with_tool(() => {
     write_file("rules", statements)
-    write_may_flows([10, 5.535, 5.53, 2])
+    write_flows([10, 5.535, 5.53, 2], month: 5)
     expect run_command("run rules flows --csv --show seepage --show city") == printed(expected)
   })
 }
@@ -656,7 +651,7 @@ test "a rounded day is explained with the preferred flow as it was worked out" w
     """
   with_tool(() => {
     write_file("rules", stepped)
-    write_may_flows([37.4, 37.5, 45, 3, 90])
+    write_flows([37.4, 37.5, 45, 3, 90], month: 5)
     expect run_command("explain rules flows 2027-05-02") == printed(expected)
   })
 }
@@ -674,7 +669,7 @@ test "'release_step' can still be a name" with scenarios {
     """
   with_tool(() => {
     write_file("rules", statements)
-    write_may_flows([10, 11])
+    write_flows([10, 11], month: 5)
     expect run_command("run rules flows --csv --show release_step") == printed(expected)
   })
 }

@@ -1,28 +1,13 @@
 // Compares the whole path from a rules file to a run with slow models, which are written from the
 // spec and share no code with the program.
-import time { Date }
 import ./explanation
-import ./inflows { Row }
+import ./helpers { Trial, date_of, rows_of, run_rules }
 import ./number { Number }
 import ./plan
 import ./report
 import ./sheet
-import ./simulation { Run }
 
 type Small = Int where 0 <= it <= 9
-
-fn date_of(offset: Int) -> Date {
-  Date { year: 2027, month: 1, day: 1 }.plus_days(offset) else panic("a run is short")
-}
-
-fn run_file(text: Str, flows: [Small]) -> Run {
-  var rows = List<Row>()
-  for offset, flow in flows {
-    rows.push(Row { date: date_of(offset), inflow: Number(flow) })
-  }
-
-  simulation.run(plan.compile(text), rows)
-}
 
 const site =
   `reservoir { capacity = 12  start_storage = 6  volume_per_flow = 1 } before release = 3`
@@ -409,8 +394,7 @@ fn compare(drawn: ModelFile, preferred: Small, drawn_spill: Small?, inflows: Inf
     }
   }
 
-  compiled = plan.compile(text)
-  run = run_file(text, inflows)
+  Trial { plan: compiled, run } = run_rules(text, rows_of(inflows.map(flow => Int(flow))))
   days = model_run(file, preferred, before_spill, inflows)
   expect sheet.text(compiled, run, []).cut('\n').1 == model_sheet(days)
   expect sheet.text(compiled, run, ["spill"])
@@ -519,10 +503,9 @@ test "a file is refused just when it has a circle with no delay, and otherwise r
     return
   }
 
-  history = run_file(text, [0, 0, 0]).history
+  trial = run_rules(text, rows_of([0, 0, 0]))
   for node in Node.all {
-    slot = plan.compile(text).scope.values[node.name].slot
-    expect history.today(slot) == Number(worth(uses, node, 2))
+    expect trial.values(node.name)[2] == Number(worth(uses, node, 2))
   }
 }
 
@@ -618,7 +601,7 @@ test "a circle through any part of a file is refused and named, and a file witho
   mentions = drawn.first_items(6)
   needs = needs_of(mentions)
   if not has_circle(needs) {
-    expect run_file(file_with(mentions), [1, 2, 3]).days.size == 3
+    expect run_rules(file_with(mentions), rows_of([1, 2, 3])).run.days.size == 3
     return
   }
 

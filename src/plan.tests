@@ -1,11 +1,4 @@
-const site = ` reservoir { capacity = 1000 start_storage = 500 volume_per_flow = 1 }`
-
-// Returns the mistake in these statements, after the word that it points to.
-fn refusal(statements: Str) -> Text {
-  text = statements + site
-  _ = compile(text) catch e { return "{text[e.at..].words().first() else ""}: {e.message}" }
-  "accepted"
-}
+import ./helpers { refusal, site }
 
 test "rules are ranked by their priorities, and not by their places in the file" {
   rules = `

@@ -3,8 +3,8 @@ const up_to_1000 = Range {
   high: Limit { flow: 1000, source: :empty },
 }
 
-fn at_least(rule: Size, flow: Number) -> Demand { Demand { rule, side: :at_least, flow } }
-fn at_most(rule: Size, flow: Number) -> Demand { Demand { rule, side: :at_most, flow } }
+pub fn at_least(rule: Size, flow: Number) -> Demand { Demand { rule, side: :at_least, flow } }
+pub fn at_most(rule: Size, flow: Number) -> Demand { Demand { rule, side: :at_most, flow } }
 
 test "the release is the permitted flow that's nearest to the preferred one" {
   demands = [at_least(0, 100), at_most(1, 500), at_least(2, 200)]

@@ -1,29 +1,21 @@
 // Compares curves, seasons and tables, from their text to their values, with slow models that are
 // written from README.md and share no code with the program.
-import ./inflows { Row }
-import ./plan
-import ./simulation
+import ./helpers { date_of, rows_of, run_rules }
 
 type Place = Int where 0 <= it < 365
 type Amount = Int where -1000 <= it <= 1000
 type Marks = List<(Place, Amount)> where not it.is_empty()
 
-fn date_in(year: Int, offset: Int) -> Date {
-  Date { year, month: 1, day: 1 }.plus_days(offset) else panic("it's within a year")
-}
-
 fn written(place: Int) -> Text {
-  date = date_in(2027, place)
+  date = date_of(place)
   "{time.month_names[date.month - 1][..3]} {date.day}"
 }
 
 // Returns `answer` in millionths, on each day of a leap year whose inflows count up from 0.
 fn answers(statements: Str) -> List<Int> {
   site = `reservoir { capacity = 1  start_storage = 0  volume_per_flow = 1 }`
-  compiled = plan.compile("{site} {statements}")
-  rows = List.filled_by(366, day => Row { date: date_in(2028, day), inflow: Number(day) })
-  history = simulation.run(compiled, rows).history
-  List.filled_by(366, day => Int(history.on_day(compiled.scope.values["answer"].slot, day).units))
+  rows = rows_of(List.filled_by(366, day => Int(day)), Date { year: 2028, month: 1, day: 1 })
+  run_rules("{site} {statements}", rows).values("answer").map(value => Int(value.units))
 }
 
 // Day 59 of a leap year is 29 February, which counts as the day before.

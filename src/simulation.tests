@@ -1,28 +1,4 @@
-const site = ` reservoir { capacity = 1000 start_storage = 500 volume_per_flow = 2 }`
-
-// Runs some statements from Friday, 1 January 2027.
-fn run_of(statements: Str, inflows: [Int], lake: Str = site) -> Run {
-  var rows = List<Row>()
-  for offset, inflow in inflows {
-    date = Date { year: 2027, month: 1, day: 1 }.plus_days(offset) else panic("a run is short")
-    rows.push(Row { date, inflow: Number(inflow) })
-  }
-
-  run(plan.compile(statements + lake), rows)
-}
-
-fn days_of(statements: Str, inflows: [Int]) -> List<Day> { run_of(statements, inflows).days }
-
-fn spills(statements: Str, inflows: [Int]) -> Text {
-  history = run_of(statements, inflows).history
-  List
-    .filled_by(inflows.size, day => number.show(history.on_day(Builtin.spill.slot(), day)))
-    .join(" ")
-}
-
-fn releases(statements: Str, inflows: [Int]) -> Text {
-  days_of(statements, inflows).map(day => number.show(day.decision.release)).join(" ")
-}
+import ./helpers { days_of, draws, new_year, releases, rows_of, run_rules, site, spills }
 
 test "with no rules, the reservoir fills and then passes its inflow" {
   days = days_of("", [200, 200, 200])
@@ -189,8 +165,8 @@ test "however long a flood spills, the gates move as they would if it all fitted
     """
   before = "before release = {40 + spilled_before}  before spill = {spilled_before}"
   inflows = flood.map(day => Int(day.inflow)) + [0, 0]
-  full = run_of(statements, inflows, " capacity = 1e9 }  {before}").days
-  roomy = run_of(statements, inflows, " capacity = 9e12 }  before release = 40").days
+  full = days_of(statements, inflows, "capacity = 1e9 }  {before}")
+  roomy = days_of(statements, inflows, "capacity = 9e12 }  before release = 40")
   for i, day in full {
     expect day.decision.unrounded - day.spill == roomy[i].decision.release
   }
@@ -236,8 +212,8 @@ test "a key outside its table stops the run" {
 
 // Returns what a flow comes to on one date.
 fn flow_on(date: Str, flow: Str) -> Number {
-  row = Row { date: Date.parse(date) else panic("that's a date"), inflow: 0 }
-  run(plan.compile("prefer {flow} {site}"), [row]).days[0].decision.release
+  rows = rows_of([0], Date.parse(date) else panic("that's a date"))
+  run_rules("prefer {flow} {site}", rows).values("release")[0]
 }
 
 test "each part of today's date" {
@@ -297,11 +273,6 @@ test "a span whose sum is too large stops the run" {
     message: "the result is too large",
     ..,
   }
-}
-
-// Returns each day's losses and withdrawals.
-fn draws(statements: Str, inflows: [Int]) -> Text {
-  days_of(statements, inflows).map(day => day.draws.map(number.show).join(" ")).join(", ")
 }
 
 test "losses go in written order, after every gain, and have no conflict" {
@@ -372,14 +343,13 @@ test "at its intake, a withdrawal gets just the inflow, whatever the units" {
     reservoir \{ capacity = 1e9  start_storage = 20_000  volume_per_flow = {each("0.0864", "1.983471", "86_400")} }
     withdrawal city priority 1 \{ take 45  above 20_000 }
     """
-  row = Row { date: Date { year: 2027, month: 1, day: 1 }, inflow: 7.654321 }
-  day = run(plan.compile(text), [row]).days[0]
+  day = run_rules(text, [Row { date: new_year, inflow: 7.654321 }]).run.days[0]
   expect day.draws == [7.654321] and day.account.end == 20_000
 }
 
 // Runs some statements with a step of 5.
 fn stepped_days(statements: Str, inflows: [Int]) -> List<Day> {
-  run_of(statements, inflows, site.replace("}", "release_step = 5 }")).days
+  days_of(statements, inflows, site.replace("}", "release_step = 5 }"))
 }
 
 test "rounding neither overfills the reservoir nor takes water that it doesn't have" {
@@ -438,8 +408,8 @@ type Notch = Int where 1 <= it <= 20
 
 // Returns where the gate ends up, given ample water and time, or else why the rules didn't run.
 fn settled_release(statements: Str, step: Str) -> Text {
-  lake = " reservoir \{ capacity = 9e12  start_storage = 1e9  volume_per_flow = 1  release_step = {step} }"
-  days = run_of(statements, List.filled(101, 0), lake).days catch e {
+  lake = "reservoir \{ capacity = 9e12  start_storage = 1e9  volume_per_flow = 1  release_step = {step} }"
+  days = days_of(statements, List.filled(101, 0), lake) catch e {
     return match e {
       tokens.Mistake(mistake) => mistake.message
       Stop(stop) => stop.message

@@ -1,5 +1,4 @@
-fn at_least(rule: Size, flow: Number) -> Demand { Demand { rule, side: :at_least, flow } }
-fn at_most(rule: Size, flow: Number) -> Demand { Demand { rule, side: :at_most, flow } }
+import ./priority { at_least, at_most }
 
 fn asking(flow: Number, above: Number = 0, higher_rules: Size = 0) -> Request {
   Request { flow, below_intake: above, higher_rules }
