@@ -1,3 +1,7 @@
+import server/scenarios { run_command, write_file }
+import ./helpers { site }
+import ./main { refused, with_tool }
+
 fn refusal(text: Str, input_names: [Text] = []) -> Text {
   _ = read(text, input_names) catch e { return "{e.line}: {e.message}" }
   "accepted"
@@ -131,4 +135,43 @@ test "a bad cell is refused with its line" {
   expect refusal("date,inflow\n2027-01-01,1,200")
     == "2: expected 2 cells, as in the header, but found 3"
   expect refusal("date,inflow\n2027-01-01,\"1") == "2: a quote isn't closed"
+}
+
+test "a bad inflow is refused, and a rounded one is noted" with scenarios {
+  with_tool(() => {
+    write_file("flows", "date,inflow\n2027-01-01,\n")
+    expect run_command("run rules flows") == refused("flows:2: the inflow is missing")
+    write_file("flows", "date,inflow\n2027-01-01,0.30000000000000004\n")
+    result = run_command("run rules flows")
+    expect result.exit_code == 0
+    expect result.stderr == "sluice: flows: rounded 1 number to 6 decimal places\n"
+  })
+}
+
+test "a gauge's mark for a missing reading is refused" with scenarios {
+  statements = `
+    reservoir { capacity = 120  start_storage = 100  volume_per_flow = 0.0864 }
+    input tributary
+    rule town priority 1 { at most 150 - tributary }
+    `
+  (cells, name, mark) =
+    each(("-999,20", "inflow", "-999"), ("10,-9999.00", "tributary", "-9999.00"))
+  with_tool(() => {
+    write_file("rules", statements)
+    write_file("flows", "date,inflow,tributary\n2027-03-01,10,20\n2027-03-02,{cells}\n")
+    expect run_command("run rules flows")
+      == refused("flows:3: the {name} reading looks missing, since '{mark}' is a mark for that")
+  })
+}
+
+test "rules can use other columns of the file of inflows" with scenarios {
+  with_tool(() => {
+    write_file("rules", site + "input order  input rain  prefer order - rain")
+    expect run_command("run rules flows")
+      == refused("flows:1: the header has no column named 'order'")
+    write_file("flows", "rain,date,inflow,order\n2,2027-01-01,0,\n")
+    expect run_command("run rules flows") == refused("flows:2: the order is missing")
+    write_file("flows", "rain,date,inflow,order\n2,2027-01-01,0,9\n")
+    expect run_command("run rules flows --csv").stdout.lines()[1].starts_with("2027-01-01,0,7,")
+  })
 }

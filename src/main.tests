@@ -1,9 +1,9 @@
-// These tests run the real main on a simulated machine.
+// The command as a whole, and the helpers that run the real main on a simulated machine.
 import server/scenarios { CommandResult, run_command, start_command, write_file }
 import ./helpers { date_of, site }
 import ./number { Number, show }
 
-const rules = `
+pub const rules = `
   rule channel priority 1 { at most 100 }
   rule farms priority 2 { when day == 2  at least 150 }
   rule fish priority 3 { at least 10.5 }
@@ -11,149 +11,25 @@ const rules = `
 
 const flows = "date,inflow\n2027-01-01,20\n2027-01-02,30.25\n2027-01-03,500\n"
 
-fn with_tool(scene: fn()) {
+// The machine begins with the files "rules" and "flows", which a test may write over.
+pub fn with_tool(scene: fn()) {
   scenarios.run(main, autostart: false, files: [("rules", site + rules), ("flows", flows)], scene)
 }
 
-fn printed(lines: Str) -> CommandResult { CommandResult { stdout: "{lines}\n" } }
+pub fn printed(lines: Str) -> CommandResult { CommandResult { stdout: "{lines}\n" } }
 
-fn refused(message: Str) -> CommandResult {
+pub fn refused(message: Str) -> CommandResult {
   CommandResult { exit_code: 1, stderr: "sluice: {message}\n" }
 }
 
 // Writes a file of inflows, with a row for each day from the first of a month in 2027.
-fn write_flows(inflows: [Number], month: Int = 3) {
+pub fn write_flows(inflows: [Number], month: Int = 3) {
   var text = "date,inflow\n"
   for offset, inflow in inflows {
     text.add("{date_of(offset, Date { year: 2027, month, day: 1 })},{show(inflow)}\n")
   }
 
   write_file("flows", text)
-}
-
-test "a run as a report" with scenarios {
-  expected = """
-    date        inflow  release  end storage  decided by  unmet
-    2027-01-01   20.00    10.50       519.00  fish
-    2027-01-02   30.25   100.00       379.50  channel     farms
-    2027-01-03  500.00   189.75      1000.00  (full)      channel
-
-    Conflicts
-    2027-01-02  farms asked for at least 150 but got 100 because of channel
-    2027-01-03  channel asked for at most 100 but got 189.75 because the reservoir is full
-
-    Days decided
-    channel  1
-    farms    0
-    fish     1
-    (full)   1
-
-    Water account, in volumes
-      start storage     500
-    + inflow         1100.5
-    - release         600.5
-    = end storage      1000
-    """
-  with_tool(() => { expect run_command("run rules flows") == printed(expected) })
-}
-
-test "the table can have fewer places" with scenarios {
-  with_tool(() => {
-    write_file("rules", site + "prefer 200.5")
-    report = run_command("run rules flows --places 0").stdout
-    expect report.lines()[1] == "2027-01-01      20      201          139  (preferred)"
-    expect report.contains("\nNo conflicts.\n")
-    expect run_command("run rules flows --places 7").exit_code == 2
-  })
-}
-
-test "a run as CSV" with scenarios {
-  expected = """
-    date,inflow,release,decided_by,start_storage,inflow_volume,release_volume,end_storage,conflicts
-    2027-01-01,20,10.5,fish,500,40,21,519,
-    2027-01-02,30.25,100,channel,519,60.5,200,379.5,farms asked for at least 150 but got 100 because of channel
-    2027-01-03,500,189.75,(full),379.5,1000,379.5,1000,channel asked for at most 100 but got 189.75 because the reservoir is full
-    """
-  with_tool(() => {
-    expect run_command("run rules flows --csv") == printed(expected)
-  })
-}
-
-test "named values can be shown" with scenarios {
-  with_tool(() => {
-    write_file("rules", site + "prefer 1  let river = release + inflow / 3  let wet = inflow > 25")
-    report = run_command("run rules flows --show river --show wet").stdout.lines()[..3].join("\n")
-    expect report == """
-      date        inflow  release  end storage   river    wet  decided by   unmet
-      2027-01-01   20.00     1.00       538.00    7.67  false  (preferred)
-      2027-01-02   30.25     1.00       596.50   11.08   true  (preferred)
-      """
-    expect run_command("run rules flows --csv --show river --show wet").stdout.lines()[2]
-      == "2027-01-02,30.25,1,(preferred),538,60.5,2,596.5,,11.083333,true"
-    expect run_command("run rules flows --show rain")
-      == CommandResult { exit_code: 2, stderr: "sluice: --show: there's no value named 'rain'\n" }
-  })
-}
-
-test "a CSV can't have two columns of one name, though the table can" with scenarios {
-  (options, name) = each(
-    ("--show release_volume", "release_volume"),
-    ("--show date", "date"),
-    ("--show conflicts", "conflicts"),
-    ("--show storage --show inflow", "inflow"),
-    ("--show storage --show day --show storage", "storage"),
-  )
-  with_tool(() => {
-    write_file("rules", site + "let release_volume = release * 2  let date = 1  let conflicts = 0")
-    expect run_command("run rules flows --csv {options}") == CommandResult {
-      exit_code: 2,
-      stderr: "sluice: --show: the CSV already has a column named '{name}'\n",
-    }
-
-    expect run_command("run rules flows {options}").exit_code == 0
-  })
-}
-
-test "a column's name may be nearly that of another" with scenarios {
-  with_tool(() => {
-    write_file("rules", site + "let Release = 1  let release_volume = 2")
-    expect run_command("run rules flows --csv --show Release --show storage").stdout
-      .lines()[0]
-      .ends_with(",release_volume,end_storage,conflicts,Release,storage")
-  })
-}
-
-test "a day explained" with scenarios {
-  expected = """
-    On 2027-01-02 the release is 100, decided by channel.
-
-    inflow       30.25
-    storage      519
-    end_storage  379.5
-    fraction     0.519
-
-    priority  rule         asks for       leaves
-              (reservoir)                 0 to 289.75
-           1  channel      at most 100    0 to 100
-           2  farms        at least 150   100          conflict
-           3  fish         at least 10.5  100
-           9  flood        nothing today
-              (preferred)  0              100
-
-    Conflicts
-    farms asked for at least 150 but got 100 because of channel
-    """
-  more = `
-    let fraction = storage / capacity
-    rule flood priority 9 { when 1 / (3 - day) > 5  at least 1 }
-    `
-  with_tool(() => {
-    write_file("rules", "{site}{rules}\n{more}")
-    expect run_command("explain rules flows 2027-01-02") == printed(expected)
-    expect run_command("explain rules flows 2027-01-03").exit_code == 1
-    expect run_command("explain rules flows 2027-01-04")
-      == CommandResult { exit_code: 2, stderr: "sluice: flows has no row for 2027-01-04\n" }
-  })
 }
 
 const flooded = `
@@ -750,56 +626,6 @@ test "arithmetic is rounded once, where its result is used" with scenarios {
   })
 }
 
-test "each other reason for a conflict" with scenarios {
-  (limits, reason) = each(
-    ("at least 900", "at least 900 but got 270 because the reservoir is empty"),
-    ("at most -1", "at most -1 but got 0 because a release can't be negative"),
-    ("at most 1 at least 2", "at least 2 but got 1 because of its own earlier limit"),
-  )
-  with_tool(() => {
-    write_file("rules", site + "rule a priority 1 \{ {limits} }")
-    expect run_command("run rules flows --csv").stdout.lines()[1].ends_with(",a asked for {reason}")
-  })
-}
-
-test "a conflict isn't blamed on a rule that narrowed nothing" with scenarios {
-  statements = `
-    reservoir { capacity = 100  start_storage = 100  volume_per_flow = 1 }
-    rule gates priority 1 { at most 10 }
-    rule town priority 2 { at most 15 }
-    rule flush priority 3 { at least 30 }
-    `
-  with_tool(() => {
-    write_file("rules", statements)
-    expect run_command("run rules flows").stdout.lines()[6..9] == [
-      "2027-01-01  gates asked for at most 10 but got 20 because the reservoir is full",
-      "2027-01-01  town asked for at most 15 but got 20 because the reservoir is full",
-      "2027-01-01  flush asked for at least 30 but got 20 because of gates",
-    ]
-  })
-}
-
-test "a rule that misses several limits has a conflict for each, but is unmet once" with scenarios {
-  with_tool(() => {
-    write_file("rules", site + `rule a priority 1 { at most 1  at least 2  at least 3 }`)
-    lines = run_command("run rules flows").stdout.lines()
-    expect lines[1] == "2027-01-01   20.00     1.00       538.00  a           a"
-    expect lines[6..8] == [
-      "2027-01-01  a asked for at least 2 but got 1 because of its own earlier limit",
-      "2027-01-01  a asked for at least 3 but got 1 because of its own earlier limit",
-    ]
-  })
-}
-
-test "a mistake in the rules is pointed at" with scenarios {
-  with_tool(() => {
-    expect run_command("check rules") == printed("No mistakes found in 3 rules.")
-    write_file("rules", "\u{feff}{site}\tprefer inflw * 2 # é\r\n")
-    expect run_command(each("check rules", "run rules flows"))
-      == refused("rules:2:9: 'inflw' isn't defined\n   prefer inflw * 2 # é\n          ^")
-  })
-}
-
 test "a mean of one day's value is refused" with scenarios {
   message = """
     rules:3:8: 'mean' needs a span, such as inflow[-7..-1], or two or more numbers
@@ -864,24 +690,6 @@ test "what's only near a mistake still runs" with scenarios {
   })
 }
 
-test "a mistake on the first line is pointed at" with scenarios {
-  with_tool(() => {
-    write_file("rules", "prefer rain\n{site}")
-    expect run_command("check rules")
-      == refused("rules:1:8: 'rain' isn't defined\n  prefer rain\n         ^")
-  })
-}
-
-test "rules aren't lost in a comment when the lines end with CR alone" with scenarios {
-  with_tool(() => {
-    write_file("rules", "# Fish\rrule fish priority 1 \{ at least 10 }\n{site}")
-    result = run_command(each("check rules", "run rules flows"))
-    expect result.exit_code == 1 and result.stdout == ""
-    expect result.stderr.lines()[0]
-      == "sluice: rules:1:7: this line break would hide what follows it in the comment; end lines with LF or CR LF"
-  })
-}
-
 test "a run that stops names the day, and prints no results" with scenarios {
   with_tool(() => {
     write_file("rules", site + "prefer 1 / (3 - day)")
@@ -891,45 +699,6 @@ test "a run that stops names the day, and prints no results" with scenarios {
     write_file("flows", "date,inflow\n2027-01-01,-251")
     expect run_command("run rules flows")
       == refused("on 2027-01-01, the negative inflow takes more water than the reservoir holds")
-  })
-}
-
-test "a bad inflow is refused, and a rounded one is noted" with scenarios {
-  with_tool(() => {
-    write_file("flows", "date,inflow\n2027-01-01,\n")
-    expect run_command("run rules flows") == refused("flows:2: the inflow is missing")
-    write_file("flows", "date,inflow\n2027-01-01,0.30000000000000004\n")
-    result = run_command("run rules flows")
-    expect result.exit_code == 0
-    expect result.stderr == "sluice: flows: rounded 1 number to 6 decimal places\n"
-  })
-}
-
-test "a gauge's mark for a missing reading is refused" with scenarios {
-  statements = `
-    reservoir { capacity = 120  start_storage = 100  volume_per_flow = 0.0864 }
-    input tributary
-    rule town priority 1 { at most 150 - tributary }
-    `
-  (cells, name, mark) =
-    each(("-999,20", "inflow", "-999"), ("10,-9999.00", "tributary", "-9999.00"))
-  with_tool(() => {
-    write_file("rules", statements)
-    write_file("flows", "date,inflow,tributary\n2027-03-01,10,20\n2027-03-02,{cells}\n")
-    expect run_command("run rules flows")
-      == refused("flows:3: the {name} reading looks missing, since '{mark}' is a mark for that")
-  })
-}
-
-test "rules can use other columns of the file of inflows" with scenarios {
-  with_tool(() => {
-    write_file("rules", site + "input order  input rain  prefer order - rain")
-    expect run_command("run rules flows")
-      == refused("flows:1: the header has no column named 'order'")
-    write_file("flows", "rain,date,inflow,order\n2,2027-01-01,0,\n")
-    expect run_command("run rules flows") == refused("flows:2: the order is missing")
-    write_file("flows", "rain,date,inflow,order\n2,2027-01-01,0,9\n")
-    expect run_command("run rules flows --csv").stdout.lines()[1].starts_with("2027-01-01,0,7,")
   })
 }
 

@@ -1,3 +1,7 @@
+import server/scenarios { run_command, write_file }
+import ./helpers { site }
+import ./main { with_tool }
+
 fn texts(text: Str) -> Text { split(text).list.map(token => token.text).join("|") }
 
 fn refusal(text: Str) -> Text {
@@ -60,4 +64,14 @@ test "no word outside a comment is lost, however the lines end" (lines: List<Lin
 
   is_ordinary = lines.all(line => line.ending is :lf | :cr_lf)
   if is_ordinary or refusal(text) == "accepted" { expect texts(text) == words }
+}
+
+test "rules aren't lost in a comment when the lines end with CR alone" with scenarios {
+  with_tool(() => {
+    write_file("rules", "# Fish\rrule fish priority 1 \{ at least 10 }\n{site}")
+    result = run_command(each("check rules", "run rules flows"))
+    expect result.exit_code == 1 and result.stdout == ""
+    expect result.stderr.lines()[0]
+      == "sluice: rules:1:7: this line break would hide what follows it in the comment; end lines with LF or CR LF"
+  })
 }
