@@ -60,3 +60,8 @@ pub fn refusal(statements: Str) -> Text {
   _ = plan.compile(text) catch e { return "{text[e.at..].words().first() else ""}: {e.message}" }
   "accepted"
 }
+
+// Runs some statements with a step of 5.
+pub fn stepped_days(statements: Str, inflows: [Int]) -> List<Day> {
+  days_of(statements, inflows, site.replace("}", "release_step = 5 }"))
+}

@@ -565,41 +565,6 @@ test "a release_step that's 0, given twice or used as a value is refused" with s
   })
 }
 
-test "a ramp that's written smaller than the step is refused before the run" with scenarios {
-  statements = `
-    reservoir { capacity = 1000  start_storage = 200  volume_per_flow = 1  release_step = 5 }
-    before release = 40
-    rule banks priority 1 { ramp down 4 }
-    prefer 0
-    `
-  with_tool(() => {
-    write_file("rules", statements)
-    result = run_command(each("check rules", "run rules flows", "explain rules flows 2027-01-01"))
-    expect result.exit_code == 1 and result.stdout == ""
-    expect result.stderr.lines()[0]
-      == "sluice: rules:3:35: a ramp must be 0 or at least the release_step, 5, but this is 4"
-  })
-}
-
-test "a ramp that comes to less than the step stops the run on that day" with scenarios {
-  statements = `
-    reservoir { capacity = 1000  start_storage = 500  volume_per_flow = 1  release_step = 5 }
-    before release = 55
-    rule banks priority 1 { ramp down release[-1] / 10 }
-    prefer 0
-    `
-  with_tool(() => {
-    write_file("rules", statements)
-    write_flows([0, 0, 0, 0])
-    expect run_command("check rules") == printed("No mistakes found in 1 rule.")
-
-    result = run_command("run rules flows")
-    expect result.exit_code == 1 and result.stdout == ""
-    expect result.stderr.lines()[0]
-      == "sluice: rules:3:35: on 2027-03-03, a ramp must be 0 or at least the release_step, 5, but this is 4.5"
-  })
-}
-
 test "arithmetic is rounded once, where its result is used" with scenarios {
   statements = `
     reservoir { capacity = 1e9  start_storage = 5e8  volume_per_flow = 86400  release_step = 5 }

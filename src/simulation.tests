@@ -1,4 +1,6 @@
-import ./helpers { days_of, draws, new_year, releases, rows_of, run_rules, site, spills }
+import ./helpers {
+  days_of, draws, new_year, releases, rows_of, run_rules, site, spills, stepped_days,
+}
 
 test "with no rules, the reservoir fills and then passes its inflow" {
   days = days_of("", [200, 200, 200])
@@ -100,32 +102,6 @@ test "a condition can remember itself" {
   expect releases(statements, [15, 5, 15, 25, 15]) == "2 1 1 2 2"
 }
 
-const gentle = `before release = 10  rule gentle priority 2 { ramp up 20  ramp down 5 } `
-
-test "a ramp caps each day's rise and fall" {
-  expect releases(gentle + "prefer inflow", [60, 60, 60, 0, 0, 48]) == "30 50 60 55 50 48"
-  expect releases(gentle, [0, 0, 0]) == "5 0 0"
-}
-
-test "a higher rule can break a ramp, which then starts from what was really released" {
-  days = days_of(gentle + `rule flush priority 1 { when day == 1  at least 100 }`, [0, 0])
-  expect days.map(day => day.decision.release) == [100, 95]
-  expect days.map(day => day.decision.conflicts.size) == [1, 0]
-}
-
-test "both ramps leave out yesterday's spill" {
-  expect releases(gentle, [400, 0]) == "150 0"
-  expect releases(gentle + "prefer if day == 1 then 25 else 0", [400, 0, 0]) == "150 20 15"
-  expect releases(gentle + "prefer if day == 1 then 0 else 300", [400, 0]) == "150 25"
-}
-
-test "'before spill' is left out of the first day's ramps, and of no other day's" {
-  expect releases(gentle + "before spill = 3", [0, 0]) == "2 0"
-  expect releases(gentle + "before spill = 1  prefer 100", [0, 0]) == "29 49"
-  expect releases(`before release = 9  before spill = 3  rule r priority 1 { ramp down 1 }`, [0, 0])
-    == "5 4"
-}
-
 type Flood = Int where 400 <= it <= 1_000_000
 type Gentle = Int where 0 <= it <= 100
 
@@ -172,18 +148,6 @@ test "however long a flood spills, the gates move as they would if it all fitted
   }
 }
 
-test "a ramp of 0 holds the release where it is" {
-  expect releases(`before release = 7  rule r priority 1 { ramp up 0  ramp down 0 }`, [0, 9])
-    == "7 7"
-}
-
-test "a negative ramp stops the run" {
-  expect days_of(`before release = 0  rule r priority 1 { ramp down -5 }`, [0]) fails Stop {
-    message: "a ramp can't be negative, but this is -5",
-    ..,
-  }
-}
-
 test "rules can look values up" {
   statements = `
     table level { 0: 100, 400: 120, 1000: 126 }
@@ -197,11 +161,6 @@ test "a table's key is rounded before it's looked up, and its value after" {
   thirds = `table t { 0: 0, 3: 1 } `
   expect releases(thirds + "prefer t(3 + 0.000001 / 3)", [0]) == "1"
   expect releases(thirds + "prefer t(1) * 3", [0]) == "0.999999"
-}
-
-test "a ramp's amount is rounded before it's taken from yesterday's release" {
-  expect releases(`before release = 1  rule r priority 1 { ramp down 0.000001 / 2 }`, [0])
-    == "0.999999"
 }
 
 test "a key outside its table stops the run" {
@@ -347,11 +306,6 @@ test "at its intake, a withdrawal gets just the inflow, whatever the units" {
   expect day.draws == [7.654321] and day.account.end == 20_000
 }
 
-// Runs some statements with a step of 5.
-fn stepped_days(statements: Str, inflows: [Int]) -> List<Day> {
-  days_of(statements, inflows, site.replace("}", "release_step = 5 }"))
-}
-
 test "rounding neither overfills the reservoir nor takes water that it doesn't have" {
   wet = stepped_days("", [287])[0]
   expect wet.decision.release == 40 and wet.decision.decided_by == :full and wet.account.end == 994
@@ -374,68 +328,6 @@ test "water that a withdrawal left for a higher rule isn't rounded away" {
   statements = `rule fish priority 1 { at least 12 }  withdrawal city priority 2 { take 999 }`
   day = stepped_days(statements, [0])[0]
   expect day.decision.release == 12 and day.draws == [238]
-}
-
-fn stepped_releases(limits: Str, inflows: [Int]) -> List<Number> {
-  statements = "before release = 20  prefer inflow  rule r priority 1 \{ {limits} }"
-  stepped_days(statements, inflows).map(day => day.decision.release)
-}
-
-test "a ramp may be 0 or one step, once it's rounded" {
-  none_at_all = each("0", "inflow * 0", "0.000001 / 3")
-  expect stepped_releases("ramp up {none_at_all}  ramp down {none_at_all}", [50, 0]) == [20, 20]
-
-  one_step = each("5", "5 / 3 * 3", "5 - 0.000001 / 2")
-  expect stepped_releases("ramp up {one_step}  ramp down {one_step}", [50, 0]) == [25, 20]
-}
-
-test "a ramp below the step stops the run only if its rule applies, unless it's a plain number" {
-  ramp = each("ramp up", "ramp down")
-  message = "a ramp must be 0 or at least the release_step, 5, but this is 4.999999"
-  limits = "when day == 2  {ramp} 5 - 0.000001"
-  expect stepped_releases(limits, [50]) == [50]
-  expect stepped_releases(limits, [50, 0]) fails Stop { message, .. }
-  expect stepped_releases("when false  {ramp} {each("4.999999", "(4.999999)")}", [
-    50,
-  ]) fails tokens.Mistake { message, .. }
-  expect stepped_releases("{ramp} -4", [50]) fails Stop {
-    message: "a ramp can't be negative, but this is -4",
-    ..,
-  }
-}
-
-type Notch = Int where 1 <= it <= 20
-
-// Returns where the gate ends up, given ample water and time, or else why the rules didn't run.
-fn settled_release(statements: Str, step: Str) -> Text {
-  lake = "reservoir \{ capacity = 9e12  start_storage = 1e9  volume_per_flow = 1  release_step = {step} }"
-  days = days_of(statements, List.filled(101, 0), lake) catch e {
-    return match e {
-      tokens.Mistake(mistake) => mistake.message
-      Stop(stop) => stop.message
-    }
-  }
-
-  "{days[100].decision.release.units}"
-}
-
-test "a ramp above 0 lets the gate reach the preferred flow, or else is reported" (
-  step: Notch,
-  ramp: Notch,
-  start: Gentle,
-  setting: Notch,
-) {
-  (unit, millionths) = each(("", 1_000_000), ("e-6", 1))
-  preferred = setting * step
-  statements = """
-    before release = {start}{unit}  let named = {ramp}{unit}  prefer {preferred}{unit}
-    rule banks priority 1 \{
-      ramp {if preferred > start { "up" } else { "down" }}
-      {each("{ramp}{unit}", "named", "{ramp}{unit} / 3 * 3")}
-    }
-    """
-  outcome = settled_release(statements, "{step}{unit}")
-  expect outcome == "{preferred * millionths}" or (ramp < step and outcome.contains("release_step"))
 }
 
 test "with a step, a flood that spills never raises the next day's ramp down" (
@@ -461,13 +353,4 @@ test "a ramp down leaves out the rounding of a spill, but no other rounding" {
   passed = stepped_days(statements + " prefer inflow - 250", [551, 0])
   expect passed.map(day => day.decision.release) == [305, 295] and passed[0].spill == 0
   expect stepped_days(statements + " before spill = 15", [0])[0].decision.release == 15
-}
-
-test "a ramp up whose limit is too large stops the run, at its amount" {
-  statements = `before release = 9e12  rule r priority 1 { ramp up 9e12 }`
-  expect days_of(statements, [0]) fails Stop { at: 51, message: "the result is too large", .. }
-}
-
-test "where a ramp starts isn't a named value, so it takes no name from the user" {
-  expect releases(gentle + "let ramp_start = 99  prefer ramp_start", [0, 0]) == "30 50"
 }
