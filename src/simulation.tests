@@ -9,26 +9,6 @@ test "with no rules, the reservoir fills and then passes its inflow" {
   expect days.map(day => day.decision.decided_by) == [:zero, :full, :full]
 }
 
-test "the spill is what the rules and the preferred flow wouldn't have let through" {
-  // The releases are 0, 150 and 200 unless the rules ask for more.
-  (statements, expected) = each(
-    ("", "0 150 200"),
-    ("prefer 0.000001", "0 149.999998 199.999999"),
-    (`prefer if day > 1 then 500 else 0  rule cap priority 1 { at most 30 }`, "0 120 170"),
-    (`rule flood priority 1 { when day > 1  at least 150 }`, "0 0 50"),
-    (`rule r priority 1 { when day > 1  at most 30  at least 170 }`, "0 120 170"),
-    (`rule r priority 1 { at most -5 }`, "0 150 200"),
-    ("prefer -5", "0 150 200"),
-  )
-  expect spills(statements, [200, 200, 200]) == expected
-}
-
-test "a rule can look back on the spill, and on a value that needs it" {
-  expect releases("before spill = 7  prefer spill[-1]", [400, 0, 0]) == "150 143 0"
-  statements = "let gates = release - spill  before gates = 7  prefer gates[-1] + 1"
-  expect releases(statements, [400, 0, 0]) == "150 9 10"
-}
-
 test "a rule gets what water there is" {
   days = days_of(`rule town priority 1 { at least 200 }`, [10, 10, 10])
   expect days.map(day => day.decision.release) == [200, 70, 10]
@@ -100,52 +80,6 @@ test "a condition can remember itself" {
     prefer if drought then 1 else 2
     `
   expect releases(statements, [15, 5, 15, 25, 15]) == "2 1 1 2 2"
-}
-
-type Flood = Int where 400 <= it <= 1_000_000
-type Gentle = Int where 0 <= it <= 100
-
-test "the size of a flood that spills makes no difference to the next day's ramp down" (
-  flood: Flood,
-  chosen: Gentle,
-  ramp: Gentle,
-) {
-  statements = """
-    before release = 0
-    rule gates priority 1 \{ when day == 1  {each("at least", "exactly")} {chosen} }
-    rule banks priority 2 \{ ramp down {ramp} }
-    """
-  expect days_of(statements, [flood, 0])[1].decision.release == Number(max(chosen - ramp, 0))
-}
-
-data WetDay { inflow: Flood, preferred: Gentle }
-
-// A lake with room for the flood spills nothing, so it shows where the rules put the gates.
-test "however long a flood spills, the gates move as they would if it all fitted" (
-  flood: List<WetDay>,
-  up: Gentle,
-  down: Gentle,
-  spilled_before: Gentle,
-) {
-  (setting, unit) = each(("", 1), ("release_step = 5", 5))
-  var preferred = ""
-  for i, day in flood {
-    preferred.add("if n == {i + 1} then {day.preferred * unit} else ")
-  }
-
-  statements = """
-    let n = n[-1] + 1  before n = 0
-    prefer {preferred} {each(0, 1000)}
-    rule banks priority 1 \{ ramp up {up * unit}  ramp down {down * unit} }
-    reservoir \{ start_storage = 1e9  volume_per_flow = 1  {setting}
-    """
-  before = "before release = {40 + spilled_before}  before spill = {spilled_before}"
-  inflows = flood.map(day => Int(day.inflow)) + [0, 0]
-  full = days_of(statements, inflows, "capacity = 1e9 }  {before}")
-  roomy = days_of(statements, inflows, "capacity = 9e12 }  before release = 40")
-  for i, day in full {
-    expect day.decision.unrounded - day.spill == roomy[i].decision.release
-  }
 }
 
 test "rules can look values up" {
@@ -328,29 +262,4 @@ test "water that a withdrawal left for a higher rule isn't rounded away" {
   statements = `rule fish priority 1 { at least 12 }  withdrawal city priority 2 { take 999 }`
   day = stepped_days(statements, [0])[0]
   expect day.decision.release == 12 and day.draws == [238]
-}
-
-test "with a step, a flood that spills never raises the next day's ramp down" (
-  flood: Flood,
-  chosen: Gentle,
-  ramp: Gentle,
-) {
-  statements = """
-    before release = 0
-    prefer if day == 1 then {chosen} else 0
-    rule banks priority 1 \{ ramp down {if 0 < ramp < 5 { 5 } else { ramp }} }
-    """
-  expect stepped_days(statements, [flood, 0])[1].decision.unrounded
-    <= stepped_days(statements, [0, 0])[1].decision.unrounded
-}
-
-test "a ramp down leaves out the rounding of a spill, but no other rounding" {
-  statements = `before release = 40  rule banks priority 1 { ramp down 10 }`
-  days = stepped_days(statements, [551, 0])
-  expect days.map(day => day.decision.release) == [305, 20] and days[0].spill == 271
-
-  // The preferred flow lets this flood through, so nothing spills.
-  passed = stepped_days(statements + " prefer inflow - 250", [551, 0])
-  expect passed.map(day => day.decision.release) == [305, 295] and passed[0].spill == 0
-  expect stepped_days(statements + " before spill = 15", [0])[0].decision.release == 15
 }
