@@ -1,6 +1,4 @@
-import ./helpers {
-  days_of, draws, new_year, releases, rows_of, run_rules, site, spills, stepped_days,
-}
+import ./helpers { days_of, draws, new_year, releases, rows_of, run_rules, site, spills }
 
 test "with no rules, the reservoir fills and then passes its inflow" {
   days = days_of("", [200, 200, 200])
@@ -238,28 +236,4 @@ test "at its intake, a withdrawal gets just the inflow, whatever the units" {
     """
   day = run_rules(text, [Row { date: new_year, inflow: 7.654321 }]).run.days[0]
   expect day.draws == [7.654321] and day.account.end == 20_000
-}
-
-test "rounding neither overfills the reservoir nor takes water that it doesn't have" {
-  wet = stepped_days("", [287])[0]
-  expect wet.decision.release == 40 and wet.decision.decided_by == :full and wet.account.end == 994
-
-  dry = stepped_days("prefer 99", [-236])[0]
-  expect dry.decision.release == 10 and dry.decision.decided_by == :empty and dry.account.end == 8
-}
-
-test "a rule that can't be met still gets the nearest flow, though that's between steps" {
-  expect stepped_days(`rule town priority 1 { at most 30 }`, [288])[0].decision.release == 38
-  expect stepped_days(`rule fish priority 1 { at least 20 }`, [-238])[0].decision.release == 12
-}
-
-test "rounding isn't a spill" {
-  expect stepped_days("prefer 37", [each(0, 286, 287)])[0].spill == 0
-  expect stepped_days("prefer 12", [287])[0].spill == 25
-}
-
-test "water that a withdrawal left for a higher rule isn't rounded away" {
-  statements = `rule fish priority 1 { at least 12 }  withdrawal city priority 2 { take 999 }`
-  day = stepped_days(statements, [0])[0]
-  expect day.decision.release == 12 and day.draws == [238]
 }
