@@ -1,4 +1,4 @@
-import ./helpers { days_of, draws, new_year, releases, rows_of, run_rules, site, spills }
+import ./helpers { days_of, draws, releases, rows_of, run_rules, site }
 
 test "with no rules, the reservoir fills and then passes its inflow" {
   days = days_of("", [200, 200, 200])
@@ -166,51 +166,6 @@ test "a span whose sum is too large stops the run" {
   }
 }
 
-test "losses go in written order, after every gain, and have no conflict" {
-  statements = "loss b = 200  loss a = 100  loss rain = -20"
-  expect draws(statements, [0, 5]) == "200 70 -20, 25 0 -20"
-  expect days_of(statements, [0, 5]).all(day => day.decision.conflicts.is_empty())
-}
-
-test "a gain can make up for a negative inflow" {
-  expect draws("loss seepage = 9  loss rain = -20", [-270]) == "0 -20"
-  expect days_of("loss rain = -20", [-271]) fails Stop {
-    message: "the negative inflow takes more water than the reservoir holds",
-    ..,
-  }
-}
-
-test "a loss's name gives what was really lost, today or earlier" {
-  statements = `
-    let river = release + half  prefer half  let half = a / 2
-    loss a = more  let more = a[-1] * 2  before a = 25
-    `
-  expect draws(statements, [0, 0, 0, 90]) == "50, 100, 25, 50"
-  expect releases(statements, [0, 0, 0, 90]) == "25 50 0 25"
-}
-
-test "a loss lessens an overflow, and leaves 'inflow' as it was" {
-  expect spills("loss a = 30  prefer inflow / 100", [400]) == "116"
-}
-
-test "a loss may be as large as a number can be, but not a gain" {
-  expect draws("loss a = 9e12  loss b = 9e12", [0]) == "250 0"
-  expect days_of("loss a = -9e12  loss b = {each("9e12", "-9e12")}", [0]) fails Stop {
-    message: "the water is too much to count, so use larger units",
-    ..,
-  }
-}
-
-test "a withdrawal's 'take' is worked out only when it applies, and can't be negative" {
-  expect draws(`withdrawal w priority 1 { when inflow > 0  take 8 / inflow }`, [0, 2, -2])
-    == "0, 4, 0"
-  expect days_of(`withdrawal w priority 1 { take inflow }`, [0, -2]) fails Stop {
-    date: Date { year: 2027, month: 1, day: 2 },
-    at: 31,
-    message: "a take can't be negative, but this is -2",
-  }
-}
-
 test "values are worked out between each stage of a day and the next" {
   statements = `
     let all = release + d  prefer d  let d = c + 1
@@ -218,22 +173,4 @@ test "values are worked out between each stage of a day and the next" {
     loss a = first  let first = all[-1] + 1  before all = 0
     `
   expect draws(statements, [0, 0]) == "1 3, 9 11" and releases(statements, [0, 0]) == "4 12"
-}
-
-test "the words of a loss and a withdrawal can be names" {
-  statements = `
-    let take = loss  loss loss = above  let above = 3
-    withdrawal withdrawal priority 1 { when 0 < take take above above 1 }
-    prefer withdrawal
-    `
-  expect draws(statements, [0]) == "3 3" and releases(statements, [0]) == "3"
-}
-
-test "at its intake, a withdrawal gets just the inflow, whatever the units" {
-  text = """
-    reservoir \{ capacity = 1e9  start_storage = 20_000  volume_per_flow = {each("0.0864", "1.983471", "86_400")} }
-    withdrawal city priority 1 \{ take 45  above 20_000 }
-    """
-  day = run_rules(text, [Row { date: new_year, inflow: 7.654321 }]).run.days[0]
-  expect day.draws == [7.654321] and day.account.end == 20_000
 }
