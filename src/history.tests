@@ -1,7 +1,8 @@
 // Checks that each name gives its own value from the right day, all the way to what's printed.
-import ./helpers { Trial, rows_of, run_rules }
+import ./helpers { Trial, days_of, releases, rows_of, run_rules }
 import ./report
 import ./sheet
+import ./simulation { Stop }
 import ./tokens { Mistake }
 
 const day_count = 90
@@ -71,4 +72,43 @@ test "a condition's 'before' is used until there's a day to look back on" (befor
     == List.filled_by(day_count, day => {
       "{if day < ago { before } else { input_on(0, day - ago) > 1050 }}"
     })
+}
+
+test "earlier days, back to before the first" {
+  expect releases("prefer inflow[-2]  before inflow = 7", [1, 2, 3, 4]) == "7 7 1 2"
+  expect releases("prefer release[-1] + 1  before release = 3", [0, 0, 0]) == "4 5 6"
+  expect releases("prefer end_storage[-1] / 10  before end_storage = 0", [50, 0]) == "0 60"
+}
+
+test "a value that needs today's release can be used tomorrow" {
+  statements = "let total = total[-1] + release  before total = 1  prefer total[-1]"
+  expect releases(statements, [0, 0, 0, 0]) == "1 2 4 8"
+}
+
+test "a condition can remember itself" {
+  statements = `
+    let drought = inflow < 10 or (drought[-1] and inflow < 20)
+    before drought = false
+    prefer if drought then 1 else 2
+    `
+  expect releases(statements, [15, 5, 15, 25, 15]) == "2 1 1 2 2"
+}
+
+test "a function can cover a span of days" {
+  flows = [1, 2, 9, 4, 5]
+  expect releases("before inflow = 6  prefer sum(inflow[-2..0])", flows) == "13 9 12 15 18"
+  expect releases("before inflow = 6  prefer mean(inflow[-3..-2])", flows) == "6 6 3.5 1.5 5.5"
+  expect releases("before inflow = 6  prefer max(inflow[-2..-1])", flows) == "6 6 2 9 9"
+  expect releases("before inflow = 0  prefer min(inflow[-2..-1])", flows) == "0 0 1 2 4"
+}
+
+test "a span may reach far before the first day" {
+  expect releases("before inflow = 6  prefer mean(inflow[-1e12..0])", [1]) == "6"
+}
+
+test "a span whose sum is too large stops the run" {
+  expect days_of("before inflow = 9e12  prefer sum(inflow[-2..-1])", [0]) fails Stop {
+    message: "the result is too large",
+    ..,
+  }
 }

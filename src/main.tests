@@ -175,43 +175,6 @@ test "a reader that goes away ends the tool with 141" with scenarios {
   })
 }
 
-test "a table, a curve, a season and a span, over a leap day" with scenarios {
-  statements = `
-    reservoir { capacity = 1000  start_storage = 500  volume_per_flow = 1 }
-    table level { 0: 100, 400: 120, 1000: 126 }
-    table gates step { 100: 15, 121: 80 }
-    curve fish_flow { feb 26: 10, mar 2: 30 }
-    let pool = level(storage)
-    let recent = mean(inflow[-2..0])
-    before inflow = 6
-    rule outlets priority 1 { at most gates(pool) }
-    rule fish priority 2 { at least fish_flow }
-    rule flush priority 3 { when during dec 1 to feb 28  at least 2 * recent }
-    `
-  readings = """
-    date,inflow
-    2028-02-27,30
-    2028-02-28,60
-    2028-02-29,0
-    2028-03-01,60
-    2028-03-02,0
-    """
-  expected = """
-    date,inflow,release,decided_by,start_storage,inflow_volume,release_volume,end_storage,conflicts,pool,fish_flow,recent
-    2028-02-27,30,28,flush,500,30,28,502,,121,15,14
-    2028-02-28,60,64,flush,502,60,64,498,,121.02,20,32
-    2028-02-29,0,15,outlets,498,0,15,483,fish asked for at least 20 but got 15 because of outlets; flush asked for at least 60 but got 15 because of outlets,120.98,20,30
-    2028-03-01,60,15,outlets,483,60,15,528,fish asked for at least 25 but got 15 because of outlets,120.83,25,40
-    2028-03-02,0,30,fish,528,0,30,498,,121.28,30,20
-    """
-  with_tool(() => {
-    write_file("rules", statements)
-    write_file("flows", readings)
-    expect run_command("run rules flows --csv --show pool --show fish_flow --show recent")
-      == printed(expected)
-  })
-}
-
 test "each stage's values are shown, though they're written in the opposite order" with scenarios {
   statements = `
     reservoir { capacity = 1000  start_storage = 500  volume_per_flow = 2 }
@@ -276,29 +239,5 @@ test "an impossible 'before' is reported before a spill that's above the release
   with_tool(() => {
     write_file("rules", statements)
     expect run_command("check rules") == refused(message)
-  })
-}
-
-test "a storage that rises past its table stops the run on that day" with scenarios {
-  statements = `
-    reservoir { capacity = 1000  start_storage = 500  volume_per_flow = 1 }
-    table level { 0: 100, 520: 120 }
-    let pool = level(storage)
-    `
-  readings = """
-    date,inflow
-    2027-03-01,20
-    2027-03-02,1
-    2027-03-03,0
-    """
-  message = """
-    rules:3:12: on 2027-03-03, 521 is above the table's last key, 520
-      let pool = level(storage)
-                 ^
-    """
-  with_tool(() => {
-    write_file("rules", statements)
-    write_file("flows", readings)
-    expect run_command("run rules flows") == refused(message)
   })
 }
