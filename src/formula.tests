@@ -1,7 +1,10 @@
-// Compares the path from an expression's text to its value with a slow model, which is written from
-// README.md and shares no code with the program. It counts in millionths.
+// What an expression comes to. The first tests compare the path from its text to its value with a
+// slow model, which is written from README.md, shares no code with the program and counts in
+// millionths.
 import big { Integer }
-import ./helpers { rows_of, run_rules }
+import server/scenarios { run_command, write_file }
+import ./helpers { answer, rows_of, run_rules }
+import ./main { printed, with_tool, write_flows }
 import ./simulation { Stop }
 
 // These are small and large enough for a product or a quotient to tie, or to overflow.
@@ -228,4 +231,100 @@ test "a product that's undone leaves no trace, however large or small it got" (
   expect outcome(product(factors + undoing).text()) == outcome("inflow")
   expect outcome("{product(factors).text()} + inflow / 3 - {product(reordered).text()}")
     == outcome("inflow / 3")
+}
+
+test "arithmetic is exact, and rounds at the sixth place" {
+  expect answer("0.1 + 0.2 == 0.3") == "true"
+  expect answer("x - 4 - -1.5 * 2") == "9"
+  expect answer("2 / 3") == "0.666667" and answer("2 / -3") == "-0.666667"
+  expect answer("0.000001 * 0.5") == "0.000001"
+  expect answer("mean(0.000001, 0)") == "0.000001" and answer("mean(-0.000001, 0)") == "-0.000001"
+}
+
+test "arithmetic is exact through brackets and minus signs" {
+  expect answer(each("20 / 3 * 3", "(20 / 3) * 3", "-(-20 / 3) * 3", "20 / 3 + 40 / 3")) == "20"
+  expect answer("1 / (1 / 3 - 0.333333)") == "3000000"
+  expect answer("1 / (1 / 3 * 3 - 1)") == "2: division by zero"
+}
+
+test "it's rounded in a branch, an argument and each side of a comparison" {
+  third = each("(if wet then 1 / 3 else 0)", "(if x < 0 then 0 else 1 / 3)", "abs(1 / 3)")
+  expect answer("{third} * 3") == "0.999999" and answer("sum(1 / 3, 1 / 3, 1 / 3)") == "0.999999"
+  expect answer("mean(1, 0, 0) * 3") == "0.999999"
+  expect answer("1 / 3 == 0.333333 and 0.666667 == 2 / 3") == "true"
+}
+
+test "only the rounded result can be too large" {
+  expect answer("9e12 + 9e12 - 9e12") == "9000000000000"
+  expect answer("9e12 * 4 / 2 {each("", "> 0")}") == "9: the result is too large"
+
+  largest = "9223372036854.775807"
+  expect answer("{largest} + 0.000001 / 3") == largest
+  expect answer("{largest} + 0.000001 / 2") == "21: the result is too large"
+}
+
+test "each comparison, below, at and above its limit" {
+  (operator, expected) = each(
+    ("<", "true false false"),
+    ("<=", "true true false"),
+    ("==", "false true false"),
+    ("!=", "true false true"),
+    (">=", "false true true"),
+    (">", "false false true"),
+  )
+  expect [9, 10, 11].map(n => answer("{n} {operator} x")).join(" ") == expected
+}
+
+test "conditions" (a: Bool, b: Bool) {
+  expect answer("{a} and {b}") == "{a and b}" and answer("{a} or not {b}") == "{a or not b}"
+  expect answer("if {a} then 1 else 2") == if a { "1" } else { "2" }
+}
+
+test "functions" {
+  expect answer("min(x, 3, 7)") == "3" and answer("max(x, 3, 7)") == "10"
+  expect answer("sum(x, 3, 7)") == "20" and answer("mean(x, 3, 7)") == "6.666667"
+  expect answer("mean(9e12, 9e12)") == "9000000000000"
+  expect answer("sum(9e12, 9e12)") == "0: the result is too large"
+  expect answer("abs(3 - x) + abs(1)") == "8"
+}
+
+test "what isn't needed isn't worked out" {
+  expect answer("wet or 1 / 0 > 1") == "true" and answer("not wet and 1 / 0 > 1") == "false"
+  expect answer("if wet then 1 else 1 / 0") == "1"
+}
+
+test "a sum that can't be done says where" {
+  expect answer("1 / (x - 10)") == "2: division by zero"
+  expect answer("9e12 {each("+ 9e12", "- -9e12", "* 2", "/ 0.5")}") == "5: the result is too large"
+}
+
+test "a very long sum, and a long run of choices" {
+  expect answer("0" + " + 1".repeat(100_000)) == "100000"
+  expect answer("if false then 0 else ".repeat(990) + "x") == "10"
+}
+
+test "arithmetic is rounded once, where its result is used" with scenarios {
+  statements = `
+    reservoir { capacity = 1e9  start_storage = 5e8  volume_per_flow = 86400  release_step = 5 }
+    loss evaporation = 5 / 1000 / volume_per_flow * 50e6
+    let net = -(2 / 1000 / volume_per_flow - 7 / 1000 / volume_per_flow) * 50e6
+    let third = 1 / 3
+    let named = third * 3
+    let through_max = max(1 / 3, 0) * 3
+    let compared = 1 / 3 == 0.333333
+    let large = 1e9 * 1e9 / 1e12
+    let tie = -0.000001 / 4 * 2
+    rule fish priority 1 { at least 20 / 3 * 3 }
+    `
+  expected = """
+    date,inflow,release,decided_by,start_storage,inflow_volume,release_volume,evaporation_volume,end_storage,conflicts,evaporation,net,named,through_max,compared,large,tie
+    2027-03-01,10,20,fish,500000000,864000,1728000,250000.0416,498885999.9584,,2.893519,2.893519,0.999999,0.999999,true,1000000,-0.000001
+    """
+  with_tool(() => {
+    write_file("rules", statements)
+    write_flows([10])
+    expect run_command(
+      "run rules flows --csv --show evaporation --show net --show named --show through_max --show compared --show large --show tie"
+    ) == printed(expected)
+  })
 }

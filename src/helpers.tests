@@ -1,9 +1,13 @@
 // What the tests share for compiling and running rules. Those for the command are in main.tests.
 import time { Date }
+import ./expression
+import ./history { History }
 import ./inflows { Row }
 import ./number { Number, show }
 import ./plan { Plan }
+import ./scope { Scope, Value }
 import ./simulation { Day, Run }
+import ./tokens
 
 pub const site = "reservoir \{ capacity = 1000 start_storage = 500 volume_per_flow = 2 }\n"
 
@@ -64,4 +68,24 @@ pub fn refusal(statements: Str) -> Text {
 // Runs some statements with a step of 5.
 pub fn stepped_days(statements: Str, inflows: [Int]) -> List<Day> {
   days_of(statements, inflows, site.replace("}", "release_step = 5 }"))
+}
+
+// Works out an expression in which x is 10 and wet is true.
+pub fn answer(text: Str) -> Text {
+  var scope = Scope {}, history = History.new(2)
+  scope.values["x"] = Value { slot: 0, type: :number }
+  scope.values["wet"] = Value { slot: 1, type: :condition }
+  history.record(0, 10)
+  history.record(1, 1)
+  {
+    var input = tokens.split(text)
+    typed = scope.compile(expression.parse(edit input))
+    if typed.type == :condition {
+      "{typed.formula.holds(history)}"
+    } else {
+      number.show(typed.formula.value(history))
+    }
+  } catch e {
+    "{e.at}: {e.message}"
+  }
 }

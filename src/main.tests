@@ -32,32 +32,6 @@ pub fn write_flows(inflows: [Number], month: Int = 3) {
   write_file("flows", text)
 }
 
-test "arithmetic is rounded once, where its result is used" with scenarios {
-  statements = `
-    reservoir { capacity = 1e9  start_storage = 5e8  volume_per_flow = 86400  release_step = 5 }
-    loss evaporation = 5 / 1000 / volume_per_flow * 50e6
-    let net = -(2 / 1000 / volume_per_flow - 7 / 1000 / volume_per_flow) * 50e6
-    let third = 1 / 3
-    let named = third * 3
-    let through_max = max(1 / 3, 0) * 3
-    let compared = 1 / 3 == 0.333333
-    let large = 1e9 * 1e9 / 1e12
-    let tie = -0.000001 / 4 * 2
-    rule fish priority 1 { at least 20 / 3 * 3 }
-    `
-  expected = """
-    date,inflow,release,decided_by,start_storage,inflow_volume,release_volume,evaporation_volume,end_storage,conflicts,evaporation,net,named,through_max,compared,large,tie
-    2027-03-01,10,20,fish,500000000,864000,1728000,250000.0416,498885999.9584,,2.893519,2.893519,0.999999,0.999999,true,1000000,-0.000001
-    """
-  with_tool(() => {
-    write_file("rules", statements)
-    write_flows([10])
-    expect run_command(
-      "run rules flows --csv --show evaporation --show net --show named --show through_max --show compared --show large --show tie"
-    ) == printed(expected)
-  })
-}
-
 test "a mean of one day's value is refused" with scenarios {
   message = """
     rules:3:8: 'mean' needs a span, such as inflow[-7..-1], or two or more numbers
