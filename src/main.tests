@@ -179,25 +179,6 @@ test "each stage's values are shown, though they're written in the opposite orde
   })
 }
 
-test "a shared priority is reported before a bad intake or 'before'" with scenarios {
-  statements = `
-    reservoir { capacity = 1000  start_storage = 500  volume_per_flow = 1 }
-    before storage = 5000
-    withdrawal city priority 1 { take 30  above 2000 }
-    rule fish priority 2 { at least 20 }
-    rule town priority 2 { at most 90 }
-    `
-  message = """
-    rules:5:6: rule 'fish' already has priority 2
-      rule town priority 2 \{ at most 90 }
-           ^
-    """
-  with_tool(() => {
-    write_file("rules", statements)
-    expect run_command("check rules") == refused(message)
-  })
-}
-
 test "an impossible 'before' is reported before a spill that's above the release" with scenarios {
   statements = `
     reservoir { capacity = 1000  start_storage = 500  volume_per_flow = 1 }

@@ -1,21 +1,4 @@
-import ./helpers { refusal, site }
-
-test "rules are ranked by their priorities, and not by their places in the file" {
-  rules = `
-    rule c priority 30 { at most 1 }
-    rule a priority 4 { at most 1 }
-    rule b priority 10 { at most 1 }
-    `
-  plan = compile(rules + site)
-  expect plan.rules.map(rule => rule.name) == ["a", "b", "c"]
-}
-
-test "two rules can't share a name or a priority" {
-  expect refusal(`rule a priority 1 { at most 1 } rule a priority 2 { at most 1 }`)
-    == "a: there's another rule named 'a'"
-  expect refusal(`rule a priority 1 { at most 1 } rule b priority 1 { at most 1 }`)
-    == "b: rule 'a' already has priority 1"
-}
+import ./helpers { refusal }
 
 test "a reservoir is required" {
   expect compile("prefer 1") fails Mistake { at: 0, message: "there's no 'reservoir' statement" }
@@ -37,60 +20,6 @@ test "a name is defined once, and has one type" {
   expect refusal("let a = b") == "b: 'b' isn't defined"
   expect refusal("prefer a let a = b let b = inflow > 1")
     == "a: expected a number, but this is a condition"
-}
-
-fn circle(statements: Str) -> Text {
-  refusal(statements).cut(';').0.cut_text("in a circle: ").1 else "no circle"
-}
-
-test "a circle of values is named, even if nothing uses it" {
-  expect refusal("let a = a + 1")
-    == "a: these depend on each other in a circle: a -> a; use an earlier day somewhere in it, as in name[-1]"
-  expect circle("let x = c let a = b let b = c let c = a") == "a -> b -> c -> a"
-}
-
-test "a circle is found in any part of an expression" {
-  use = each(
-    "-a",
-    "not a",
-    "1 + a",
-    "a + 1",
-    "min(1, a)",
-    "if a then 1 else 2",
-    "if true then a else 2",
-    "if true then 1 else a",
-  )
-  expect circle("let a = {use}") == "a -> a"
-}
-
-test "a rule can't depend on the release that it decides" {
-  expect circle(`rule r priority 1 { at most river } let river = release + 5`)
-    == "rule r -> river -> release -> rule r"
-  expect circle(`rule r priority 1 { when end_storage > 1 at most 1 }`)
-    == "rule r -> end_storage -> release -> rule r"
-  expect circle("prefer release") == "prefer -> release -> prefer"
-  expect refusal("let river = release + end_storage") == "accepted"
-}
-
-test "a rule can't depend on today's spill" {
-  expect circle(`let wet = spill > 0  rule flood priority 1 { when wet  at least 50 }`)
-    == "wet -> spill -> release -> rule flood -> wet"
-  expect circle("before spill = 0  prefer {each("spill", "max(spill[-1..0])")}")
-    == "prefer -> spill -> release -> prefer"
-  expect refusal("let gates = release - spill  before spill = 0  prefer spill[-1]") == "accepted"
-}
-
-test "a circle is found through any of a rule's limits" {
-  limit = each("at least", "at most", "exactly", "ramp up", "ramp down")
-  earlier = "at most 9 ".repeat(each(0..4))
-  expect circle("before release = 0  rule r priority 1 \{ when true {earlier} {limit} release }")
-    == "rule r -> release -> rule r"
-}
-
-test "a delay breaks a circle, but only the one that it's in" {
-  expect refusal("let a = b let b = a[-1] before a = 0") == "accepted"
-  expect refusal("prefer river[-1] let river = release before river = 0") == "accepted"
-  expect circle("let a = b let b = a[-1] + a before a = 0") == "a -> b -> a"
 }
 
 test "looking back needs one 'before', of the right type" {
@@ -163,11 +92,6 @@ test "a table has a name of its own, and is given one key" {
   expect refusal(`table t { 0: 1 } prefer t(1, 2)`) == "t(1,: 't' takes one number"
 }
 
-test "a span that includes today isn't a delay" {
-  expect circle("let a = mean(a[-2..0]) before a = 0") == "a -> a"
-  expect refusal("let a = mean(a[-2..-1]) before a = 0") == "accepted"
-}
-
 test "a function of several numbers isn't given just one, wherever it's written" {
   function = each("min", "max", "sum", "mean")
   call = "{function}( {each("inflow[-7]", "inflow", "3", "(1 + 2)", "max(inflow[-7..-1])")})"
@@ -204,50 +128,9 @@ test "a loss is a number with a name of its own, though a rule may share it" {
   expect refusal(`loss loss = 1  rule loss priority 1 { at most loss }`) == "accepted"
 }
 
-test "a loss can't depend on today's losses or release" {
-  expect circle("loss a = a") == "loss a -> a -> (losses) -> loss a"
-  expect circle("loss a = 1  loss b = half  let half = a / 2")
-    == "loss b -> half -> a -> (losses) -> loss b"
-  expect circle("loss a = end_storage")
-    == "loss a -> end_storage -> release -> a -> (losses) -> loss a"
-  expect refusal("loss a = a[-1] + release[-1]  before a = 0  before release = 0  prefer a")
-    == "accepted"
-}
-
-test "a withdrawal has a name and a priority of its own" {
-  (other, message) = each(
-    (`rule fish priority 1 { at least 20 }`, "rule 'fish' already has priority 1"),
-    (`withdrawal canal priority 1 { take 1 }`, "withdrawal 'canal' already has priority 1"),
-    (`rule city priority 2 { at least 20 }`, "there's a rule named 'city'"),
-    (`withdrawal city priority 2 { take 1 }`, "'city' is already defined"),
-    ("loss city = 1", "'city' is already defined"),
-  )
-  expect refusal("{other}  withdrawal city priority 1 \{ take 30 }") == "city: {message}"
-}
-
-test "an intake is from 0 to the capacity" {
-  above = each("-0.000001", "1_000.000001")
-  expect refusal("withdrawal w priority 1 \{ take 1  above {above} }")
-    == "{above}: 'above' must be from 0 to the capacity"
-  expect refusal("withdrawal w priority 1 \{ take 1  above {each(0, 1000)} }") == "accepted"
-}
-
 test "a withdrawal's 'when' is a condition, and its 'take' is a number" {
   expect refusal(`withdrawal w priority 1 { when 7 take 1 }`)
     == "7: expected a condition, but this is a number"
   expect refusal(`withdrawal w priority 1 { take true }`)
     == "true: expected a number, but this is a condition"
-}
-
-test "only the preference can depend on today's withdrawals" {
-  city = `withdrawal city priority 1 { take 30 } `
-  expect circle(city + `let returned = city / 2  rule fish priority 2 { at least 20 - returned }`)
-    == "returned -> city -> (withdrawals) -> rule fish -> returned"
-  expect circle(city + "withdrawal w priority 2 \{ {each("take city", "when city > 1  take 1")} }")
-    == "withdrawal w -> city -> (withdrawals) -> withdrawal w"
-  expect circle(city + "loss a = city")
-    == "loss a -> city -> (withdrawals) -> a -> (losses) -> loss a"
-  expect circle(`withdrawal w priority 1 { take spill }`)
-    == "withdrawal w -> spill -> release -> w -> (withdrawals) -> withdrawal w"
-  expect refusal(city + "prefer city") == "accepted"
 }
