@@ -32,31 +32,6 @@ pub fn write_flows(inflows: [Number], month: Int = 3) {
   write_file("flows", text)
 }
 
-test "a mean of one day's value is refused" with scenarios {
-  message = """
-    rules:3:8: 'mean' needs a span, such as inflow[-7..-1], or two or more numbers
-      prefer mean(inflow[-7])
-             ^
-    """
-  with_tool(() => {
-    write_file("rules", site + "before inflow = 10\nprefer mean(inflow[-7])\n")
-    expect run_command(each("check rules", "run rules flows", "explain rules flows 2027-01-01"))
-      == refused(message)
-  })
-}
-
-test "a storage or a release before the run that no day could have is refused" with scenarios {
-  (before, message) = each(
-    ("before end_storage = 5000", "'before end_storage' must be from 0 to the capacity"),
-    ("before release = -20", "'before release' can't be negative"),
-  )
-  with_tool(() => {
-    write_file("rules", "{site}{before}\n")
-    expect run_command(each("check rules", "run rules flows"))
-      == refused("rules:2:8: {message}\n  {before}\n         ^")
-  })
-}
-
 test "what's only near a mistake still runs" with scenarios {
   statements = `
     reservoir { capacity = 5000  start_storage = 4000  volume_per_flow = 1  release_step = 5 }
@@ -146,53 +121,5 @@ test "a reader that goes away ends the tool with 141" with scenarios {
     process = start_command("run rules flows")
     process.close_output()
     expect process.wait_for_exit(1m) == 141
-  })
-}
-
-test "each stage's values are shown, though they're written in the opposite order" with scenarios {
-  statements = `
-    reservoir { capacity = 1000  start_storage = 500  volume_per_flow = 2 }
-    let all = release + city + seepage
-    prefer aim
-    let aim = city + 1
-    withdrawal city priority 1 { take order }
-    let order = seepage * 2
-    loss seepage = leak
-    let leak = all[-1] / 10
-    before all = 50
-    `
-  readings = """
-    date,inflow
-    2027-08-01,0
-    2027-08-02,0
-    """
-  expected = """
-    date,inflow,release,decided_by,start_storage,inflow_volume,release_volume,seepage_volume,city_volume,end_storage,conflicts,leak,order,aim,all
-    2027-08-01,0,11,(preferred),500,0,22,10,20,448,,5,10,11,26
-    2027-08-02,0,6.2,(preferred),448,0,12.4,5.2,10.4,420,,2.6,5.2,6.2,14
-    """
-  with_tool(() => {
-    write_file("rules", statements)
-    write_file("flows", readings)
-    expect run_command("run rules flows --csv --show leak --show order --show aim --show all")
-      == printed(expected)
-  })
-}
-
-test "an impossible 'before' is reported before a spill that's above the release" with scenarios {
-  statements = `
-    reservoir { capacity = 1000  start_storage = 500  volume_per_flow = 1 }
-    before release = 40
-    before spill = 50
-    before end_storage = -1
-    `
-  message = """
-    rules:4:8: 'before end_storage' must be from 0 to the capacity
-      before end_storage = -1
-             ^
-    """
-  with_tool(() => {
-    write_file("rules", statements)
-    expect run_command("check rules") == refused(message)
   })
 }

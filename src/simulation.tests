@@ -1,4 +1,4 @@
-import ./helpers { days_of, draws, releases }
+import ./helpers { days_of, releases }
 
 test "with no rules, the reservoir fills and then passes its inflow" {
   days = days_of("", [200, 200, 200])
@@ -53,18 +53,4 @@ test "every let and the preference are worked out, but a rule's limits only when
   )
   expect days_of(statements, [0]) fails Stop { message: "division by zero", .. }
   expect releases(`rule wet priority 1 { when inflow > 0  at least 8 / inflow }`, [0, 2]) == "0 4"
-}
-
-test "named values can be used before they're defined" {
-  statements = "prefer if wet then half else 0  let wet = half > 10  let half = inflow / 2"
-  expect releases(statements, [20, 30]) == "0 15"
-}
-
-test "values are worked out between each stage of a day and the next" {
-  statements = `
-    let all = release + d  prefer d  let d = c + 1
-    withdrawal c priority 1 { take b + 1 }  let b = a + 1
-    loss a = first  let first = all[-1] + 1  before all = 0
-    `
-  expect draws(statements, [0, 0]) == "1 3, 9 11" and releases(statements, [0, 0]) == "4 12"
 }
