@@ -1,5 +1,10 @@
 #!/usr/bin/env python3
-"""Runs the built program, $PROGRAM, on the whole calendar and on a very large rules file."""
+"""Runs the built program, $PROGRAM, on what's too large for the other tests.
+
+It checks each day of a century, with plain rules, with losses and withdrawals, and with a step. It
+compares 400 years of dates, and very long sums and products, with Python's. It also runs the whole
+calendar and very large rules files, and checks that long spans don't slow a run much.
+"""
 import csv
 import datetime
 import os
@@ -31,25 +36,43 @@ def write_inflows(name, day_count):
             file.write(f"{date},{inflow:.5f},{draw.randrange(80)},{draw.randrange(50)}\n")
 
 
-def check_each_day_of_a_century(rules, expected_deciders):
+def accounted_century(rules, start, capacity, volume_per_flow, draws=(), shown=(), leeway=None):
+    """Runs a century, checks each day's water account, and returns the days with exact numbers.
+
+    A volume may be off from a day of its flow by `leeway`, or else by the last place of each.
+    """
     write_inflows("century.csv", 36_525)
-    rows = list(csv.DictReader(sluice("run", rules, "century.csv", "--csv").splitlines()))
-    assert len(rows) == 36_525
+    options = [f"--show={name}" for name in [*draws, *shown]]
+    sheet = sluice("run", rules, "century.csv", "--csv", *options)
+    words = ["date", "decided_by", "conflicts"]
+    days = [
+        {name: cell if name in words else Decimal(cell) for name, cell in row.items()}
+        for row in csv.DictReader(sheet.splitlines())
+    ]
+    assert len(days) == 36_525
 
-    storage = Decimal(84)
-    for row in rows:
-        assert Decimal(row["start_storage"]) == storage, row
-        storage += Decimal(row["inflow_volume"]) - Decimal(row["release_volume"])
-        assert Decimal(row["end_storage"]) == storage and 0 <= storage <= 120, row
-        for flow in ["inflow", "release"]:
-            error = Decimal(row[flow]) * VOLUME_PER_FLOW - Decimal(row[flow + "_volume"])
-            assert abs(error) <= LAST_PLACE, row
-        if row["decided_by"] == "(full)":
-            assert storage == 120, row
-        if row["decided_by"] == "(empty)":
-            assert storage == 0, row
+    if leeway is None:
+        leeway = LAST_PLACE * (1 + volume_per_flow)
+    storage = start
+    for day in days:
+        assert day["start_storage"] == storage, day
+        storage += day["inflow_volume"] - sum(day[n + "_volume"] for n in ["release", *draws])
+        assert day["end_storage"] == storage and 0 <= storage <= capacity, day
+        for flow in ["inflow", "release", *draws]:
+            assert abs(day[flow] * volume_per_flow - day[flow + "_volume"]) <= leeway, day
 
-    assert expected_deciders <= {row["decided_by"] for row in rows}
+    return days
+
+
+def check_each_day_of_a_century(rules, expected_deciders):
+    days = accounted_century(rules, 84, 120, VOLUME_PER_FLOW, leeway=LAST_PLACE)
+    for day in days:
+        if day["decided_by"] == "(full)":
+            assert day["end_storage"] == 120, day
+        if day["decided_by"] == "(empty)":
+            assert day["end_storage"] == 0, day
+
+    assert expected_deciders <= {day["decided_by"] for day in days}
 
 
 def check_a_century_of_draws(volume_per_flow):
@@ -69,30 +92,19 @@ def check_a_century_of_draws(volume_per_flow):
     """)
     withdrawals = ["city", "farm", "pond"]
     draws = ["evaporation", "rain", *withdrawals]
-    shown = ["spill", *draws, *(name + "_order" for name in withdrawals)]
-    write_inflows("century.csv", 36_525)
-    sheet = sluice("run", "draws.rules", "century.csv", "--csv", *(f"--show={n}" for n in shown))
-
-    storage, spill_days, empty_days = 0, 0, 0
-    for row in csv.DictReader(sheet.splitlines()):
-        words = ["date", "decided_by", "conflicts"]
-        day = {name: Decimal(cell) for name, cell in row.items() if name not in words}
-        assert day["start_storage"] == storage, row
-        storage += day["inflow_volume"] - sum(day[n + "_volume"] for n in ["release", *draws])
-        assert day["end_storage"] == storage and 0 <= storage <= capacity, row
-        for flow in ["inflow", "release", *draws]:
-            error = day[flow] * volume_per_flow - day[flow + "_volume"]
-            assert abs(error) <= LAST_PLACE * (1 + volume_per_flow), row
+    shown = ["spill", *(name + "_order" for name in withdrawals)]
+    spill_days, empty_days = 0, 0
+    for day in accounted_century("draws.rules", 0, capacity, volume_per_flow, draws, shown):
         for name in withdrawals:
             is_short = day[name] < day[name + "_order"]
-            assert 0 <= day[name] <= day[name + "_order"], row
-            assert is_short == (f"{name} asked" in row["conflicts"]), row
-            assert not (is_short and day["spill"] > 0), row
+            assert 0 <= day[name] <= day[name + "_order"], day
+            assert is_short == (f"{name} asked" in day["conflicts"]), day
+            assert not (is_short and day["spill"] > 0), day
         if day["spill"] > 0:
-            assert storage == capacity, row
+            assert day["end_storage"] == capacity, day
             spill_days += 1
-        if row["decided_by"] == "(empty)":
-            assert storage == 0, row
+        if day["decided_by"] == "(empty)":
+            assert day["end_storage"] == 0, day
             empty_days += 1
 
     assert spill_days > 1000 and empty_days > 1000, (spill_days, empty_days)
@@ -111,25 +123,19 @@ def check_a_century_in_steps(volume_per_flow):
         rule river priority 1 {{ at least {least}  at most {most} }}
         prefer inflow / 2
     """)
-    write_inflows("century.csv", 36_525)
-    sheet = sluice("run", "steps.rules", "century.csv", "--csv")
-
-    storage, deciders_in_steps = 0, set()
-    for row in csv.DictReader(sheet.splitlines()):
-        release, volume = Decimal(row["release"]), Decimal(row["release_volume"])
-        storage += Decimal(row["inflow_volume"]) - Decimal(row["seepage_volume"]) - volume
-        assert Decimal(row["end_storage"]) == storage and 0 <= storage <= capacity, row
-        assert abs(release * volume_per_flow - volume) <= LAST_PLACE * (1 + volume_per_flow), row
-        assert (least <= release <= most) == (row["conflicts"] == ""), row
-        if row["decided_by"] == "(preferred)":
-            assert abs(release - Decimal(row["inflow"]) / 2) < step, row
+    deciders_in_steps = set()
+    for day in accounted_century("steps.rules", 0, capacity, volume_per_flow, ["seepage"]):
+        release, storage = day["release"], day["end_storage"]
+        assert (least <= release <= most) == (day["conflicts"] == ""), day
+        if day["decided_by"] == "(preferred)":
+            assert abs(release - day["inflow"] / 2) < step, day
         if release % step == 0:
-            deciders_in_steps.add(row["decided_by"])
+            deciders_in_steps.add(day["decided_by"])
         elif release > most - most % step:
             # The multiple above is past the limit, so the one below has to overfill the lake.
-            assert storage + release % step * volume_per_flow > capacity, row
+            assert storage + release % step * volume_per_flow > capacity, day
         else:
-            assert storage < step * volume_per_flow and release < least - least % step + step, row
+            assert storage < step * volume_per_flow and release < least - least % step + step, day
 
     assert deciders_in_steps == {"(full)", "(empty)", "(preferred)", "river"}, deciders_in_steps
 
