@@ -1,9 +1,93 @@
 # sluice
 
-A language for a reservoir's release rules, and a command that runs them day by day against a file
-of inflows. It gives each day's release, storage and deciding rule, and reports every conflict.
+Sluice is for people who decide how much water a dam lets out. You write the dam's rules in a small
+language and give each one a priority. Sluice runs them day by day against a file of inflows. For each
+day it tells you the release, the storage and the rule that decided it, and it reports every rule that
+couldn't be met.
 
-Build it with `stet release -o out/sluice`, and try the example:
+## A first run
+
+This reservoir holds 100 and begins with 60. The town below it floods if the release is above 40, and
+the fish need at least 10. Within those limits, the operator would like to let out just what comes
+in. These rules are in `example/small.rules`:
+
+    reservoir { capacity = 100  start_storage = 60  volume_per_flow = 1 }
+
+    rule town priority 1 { at most 40 }
+    rule fish priority 2 { at least 10 }
+    prefer inflow
+
+The numbers are in any units that you like. `volume_per_flow = 1` says that a flow of 1 carries a
+volume of 1 in a day. Four days of inflows are in `example/small.csv`:
+
+    date,inflow
+    2027-04-01,4
+    2027-04-02,25
+    2027-04-03,70
+    2027-04-04,90
+
+Build the program and run it from the top of this project. The first build takes a few minutes,
+because it also checks the proofs and runs the tests.
+
+    stet release -o out/sluice
+    out/sluice run example/small.rules example/small.csv
+
+The run prints this:
+
+    date        inflow  release  end storage  decided by   unmet
+    2027-04-01    4.00    10.00        54.00  fish
+    2027-04-02   25.00    25.00        54.00  (preferred)
+    2027-04-03   70.00    40.00        84.00  town
+    2027-04-04   90.00    74.00       100.00  (full)       town
+
+    Conflicts
+    2027-04-04  town asked for at most 40 but got 74 because the reservoir is full
+
+    Days decided
+    town         1
+    fish         1
+    (preferred)  1
+    (full)       1
+
+    Water account, in volumes
+      start storage   60
+    + inflow         189
+    - release        149
+    = end storage    100
+
+On the first day, the fish rule raises the release to 10. On the second, no rule is in the way, so the
+release is the preferred one. On the third, the town rule holds it to 40, and the lake rises. On the
+fourth, the lake fills and 74 has to leave. The town rule can't be met, so that's reported as a
+*conflict*. The account at the end shows where all of the water went.
+
+## How far to trust it
+
+Some of the program is proved, which means that it's checked for every possible input. In any run that
+finishes, it's proved that no water appears or vanishes, that a rule never gives way to a lower one,
+and that the rules' conflicts are exactly the limits that weren't met. Reading the files, working out
+the numbers in your rules and printing the results are only tested. The exact lists are at the end,
+under [What's proved](#whats-proved) and [What's only tested](#whats-only-tested).
+
+**A rule limits the release, and not the storage.** So a lower withdrawal, which pumps water straight
+from the lake, can take it below a level that a rule guards, with no conflict. There's an example under
+[Losses and withdrawals](#losses-and-withdrawals).
+
+# Reference
+
+These words are used throughout, and each has more said of it below.
+
+- The *release* is all the water that goes down the river in a day. It's a flow, as the inflow is. The
+  *storage* is the water in the lake, which is a volume.
+- A *limit* is one line of a rule, such as `at least 10`. A *ramp* is a limit on how far the release
+  changes from one day to the next.
+- The *spill* is the part of a release that only left because it wouldn't fit in the reservoir.
+- The *step* is for a gate that can only be set to multiples of some flow, such as 5.
+- A *loss*, such as evaporation, and a *withdrawal*, such as a city's supply, leave the lake without
+  going down the river.
+
+## The commands
+
+`example/alder.rules` is a fuller set of rules to try them on.
 
     out/sluice run example/alder.rules example/april.csv
     out/sluice run example/alder.rules example/april.csv --show pool --show drought --places 1
@@ -11,18 +95,15 @@ Build it with `stet release -o out/sluice`, and try the example:
     out/sluice explain example/alder.rules example/april.csv 2027-04-09
     out/sluice check example/alder.rules
 
-`run` prints a table of days like this, and then the conflicts, how many days each rule decided, and
-the water account. The table is rounded, and `--csv` has every number exactly, with the volumes.
-
-    date        inflow  release  end storage  decided by   unmet
-    2027-04-05   95.00    38.03        90.48  (preferred)
-    2027-04-06  240.00    65.00       105.60  town
-    2027-04-07  285.00   118.31       120.00  (full)       town, riverbanks
+`run` prints a table of days, the conflicts, how many days each rule decided, and the water account.
+The table is rounded to 2 decimal places, or to as many as `--places` says. `--csv` prints every number
+exactly, with the volumes.
 
 `--show` adds a column for a named value. With `--csv`, it's refused if the name is exactly that of
 another column, whether a standard one or an earlier `--show`.
 
 `explain` shows one day's values and how each rule narrowed the range. `check` only reads the rules.
+
 The exit code is 0 even if there are conflicts, 1 for a mistake in a file or a day that can't be
 worked out, 2 for a wrong command line or an unreadable file, and 3 if output was lost. A closed
 pipe, as with `| head`, ends it quietly with 141.
@@ -72,6 +153,8 @@ Statements may come in any order, line breaks don't matter, and `#` begins a com
 | `ramp up X` | at most yesterday's release, less yesterday's spill, plus X |
 | `ramp down X` | at least yesterday's release, less yesterday's spill, less X |
 
+A negative ramp stops the run.
+
 | In a value | Meaning |
 |-|-|
 | `1_500`, `0.25`, `1e6` | Numbers have 6 decimal places, and go up to about 9 trillion. |
@@ -87,6 +170,12 @@ Statements may come in any order, line breaks don't matter, and `#` begins a com
 | `capacity`, `volume_per_flow` | The reservoir's numbers. |
 | `year`, `month`, `day`, `weekday`, `season_day` | Today's date. Monday is 1, and `season_day` runs from 1 to 365. |
 
+Values can't depend on each other in a circle, unless it goes through an earlier day. `release`,
+`spill` and `end_storage` depend on the rules, so a rule can use `release[-1]` but not `release`. In
+curves, seasons and `season_day`, 29 February counts as the 28th.
+
+## Exact arithmetic
+
 `+ - * /` are worked out exactly, through any brackets and minus signs, so the order of a product's
 factors and divisors doesn't matter. The result is rounded once, to 6 places with ties away from 0,
 where it's put to any other use: as a named value, a limit, a `take`, the `prefer`, a side of a
@@ -97,16 +186,16 @@ large. Functions, tables and curves give 6 places.
 `let depth = 5 / 1000 / volume_per_flow` is 0, and so is `depth * 50e6`. Write the whole product in one
 expression: `5 / 1000 / volume_per_flow * 50e6` is 2.893519.
 
-Values can't depend on each other in a circle, unless it goes through an earlier day. `release`,
-`spill` and `end_storage` depend on the rules, so a rule can use `release[-1]` but not `release`. In
-curves, seasons and `season_day`, 29 February counts as the 28th.
+A product's time grows with the square of its length, so one of 100,000 factors takes about 4 seconds
+for each day.
 
 ## How a day is decided
 
 1. The range starts as what's possible: at least what wouldn't fit in the reservoir, and at most all
    the water there is, once any losses and withdrawals have had theirs.
-2. Each limit narrows it, from the highest priority down. One that's out of reach gets the nearest
-   permitted flow, which is then the only one left, and is reported as a conflict.
+2. Each limit narrows it, from the highest priority down, and within a rule in the order they're
+   written. One that's out of reach gets the nearest permitted flow, which is then the only one left,
+   and is reported as a conflict.
 3. The release is the flow in the range that's nearest to the preferred one.
 4. If there's a `release_step`, the release is rounded to it, within the range.
 
@@ -214,6 +303,19 @@ A withdrawal that gets less than it asked for has a conflict, but never decides 
 the rule that set the lower end, if it would have got more with that end at 0. Otherwise it's
 `the water is too low` if its `above` isn't 0, and `the reservoir is empty` if it is.
 
+**A rule limits the release, and not the storage.** A lower withdrawal leaves the water that higher
+rules have settled on releasing, but not water that they only held back. Here the top rule and the
+withdrawal each guard a storage of 50:
+
+    reservoir { capacity = 100  start_storage = 60  volume_per_flow = 1 }
+    rule       reserve priority 1 { at most max(0, storage + inflow - 50) }
+    withdrawal city    priority 2 { take 10  above 50 }
+    rule       fish    priority 3 { at least 10 }
+
+On a day with no inflow, the city takes 10 and the fish get 10, so the lake ends at 40, and there's no
+conflict. The rule can't allow for today's `city`, since that would be a circle, but it can allow for
+the 10 that the city asks for.
+
 The losses, in written order, and then the withdrawals, by priority, each get a column in the table, a
 column `NAME_volume` in the CSV and a line in the water account. Before the account, a section gives
 each withdrawal's volumes asked for and got, and its days short. Volumes may be rounded in the last
@@ -229,73 +331,104 @@ They take each value as it was worked out. **That a `let`, a condition, a limit,
 with those values. Below, a flow is *possible* if it neither overfills the reservoir nor takes more
 than the losses and withdrawals have left.
 
-- **Water.** Each row of inflows has its day, which begins with what the last one left. It ends with
-  exactly that, plus the volume of its inflow, less those of its release, losses and withdrawals. So
-  the whole run adds up too. Storage stays between 0 and the capacity. Each volume is a day of its
-  flow, to within the last decimal place of each, and a loss or a withdrawal of 0 has no volume.
-- **Full and empty.** A day that's decided by `(full)` ends exactly full, and one by `(empty)` ends
-  with nothing, or would have if a step hadn't moved its release. One by `(zero)` has a release of 0
-  as a flow, though its volume may be a trace more.
-- **No rule is left out.** Each day is decided from every limit of every rule whose condition holds,
-  and from no other, by priority and then in the order they're written.
-- **Priority.** The release is a possible one, and no other possible flow serves a limit better
-  without serving a higher one worse. Of those that serve them all as well, it's the nearest to the
-  preferred flow, before rounding.
-- **The step.** What's rounded is the release that the same limits and preferred flow give with no
-  step. It goes to the nearest multiple that's possible and serves every limit just as well, with a tie
-  going up. If there's none, it stays, so a release isn't always a multiple. A multiple isn't moved,
-  nothing is moved by a whole step or more, and nothing is moved without a `release_step`.
-- **Rules' conflicts** are exactly the limits that the release doesn't meet. Each one's cause is the
-  highest limit that keeps the release from coming any nearer. That's the reservoir's own, or one that
-  comes before the missed limit.
-- **The deciding rule** has the release, before rounding, as one of its own limits. It's the cause of
-  the first conflict, or else has the highest limit that holds back or just meets the preferred flow.
-  A day is `(preferred)` just when the preferred flow is inside every limit, including the
-  reservoir's, with room to spare.
-- **Spills.** Each day's spill is its release, less the one that the same limits and preferred flow
-  would give if all the water fitted, both before rounding. It's never negative or more than the
-  release, and it's 0 unless `(full)` decided the day. That the ramps leave out a spill and its
-  rounding is only tested.
-- **Losses.** Each takes its whole amount, or else all that the earlier ones left of the storage, the
-  inflow and the gains.
-- **Withdrawals.** They're served by priority. Each gets as much as it can of what it asked for, while
-  leaving the water below its intake and what higher rules have settled on releasing. That much is
-  then really released, not counting any spill. A withdrawal is marked as short just when it gets less
-  than it asked for, with the first reason that fits. No lower one gets water that it could have had,
-  and none is short on a day with a spill.
-- **What's recorded.** The `inflow`, `storage`, `release`, `spill` and `end_storage` that are kept for
-  rules to look at are each day's own. So is the flow that each loss or withdrawal really took.
-- **Circles.** A file is never accepted if its values depend on each other in a circle on the same
-  day, whether through a `let`, the `prefer`, a loss, a withdrawal, or any condition or limit of any
-  rule. That a file with no circle is accepted, and that a refusal names a real circle, are only tested.
-- **Lookups.** A table gives each point's own value, and between points the step's value or the
-  nearest number to the straight line. A step table's last value holds from there up, and any other
-  key outside a table has no value. A curve has a value for each of the 365 days, but which value
-  is only tested.
-- **Spans.** The count, total, least and most of any run of recorded days are right. Which days a span
-  covers, the days before the first, and getting `min`, `max`, `sum` or `mean` from those four numbers
-  are only tested.
+**The water adds up.**
+- Each row of inflows has its day, which begins with what the last one left.
+- A day ends with exactly that, plus the volume of its inflow, less those of its release, losses and
+  withdrawals. So the whole run adds up too.
+- The storage stays between 0 and the capacity.
+- Each volume is a day of its flow, to within the last decimal place of each. A loss or a withdrawal of
+  0 has no volume.
+
+**The rules are obeyed in order of priority.**
+- Each day is decided from every limit of every rule whose condition holds, and from no other. They go
+  by priority, and then in the order they're written.
+- The release is a possible one. No other possible flow serves a limit better without serving a higher
+  one worse.
+- Of the flows that serve every limit as well, the release is the nearest to the preferred flow, before
+  rounding.
+
+**The conflicts and the deciding rule are the right ones.**
+- The rules' conflicts are exactly the limits that the release doesn't meet.
+- A conflict's cause is the highest limit that keeps the release from coming any nearer. That's the
+  reservoir's own, or one that comes before the missed limit.
+- The deciding rule has the release, before rounding, as one of its own limits. It's the cause of the
+  first conflict, or else it has the highest limit that holds back or just meets the preferred flow.
+- A day is `(preferred)` just when the preferred flow is inside every limit, including the reservoir's,
+  with room to spare.
+- A `(full)` day ends exactly full, and an `(empty)` day ends with nothing, or each would have if a step
+  hadn't moved its release. A `(zero)` day has a release of 0 as a flow, though its volume may be a
+  trace more.
+
+**The step only rounds.**
+- What's rounded is the release that the same limits and preferred flow give with no step.
+- It goes to the nearest multiple that's possible and serves every limit just as well, and a tie goes
+  up. If there's none, it stays, so a release isn't always a multiple.
+- A multiple isn't moved, nothing is moved by a whole step or more, and nothing is moved without a
+  `release_step`.
+
+**A spill is a part of a full reservoir's release.**
+- Each day's spill is its release, less the one that the same limits and preferred flow would give if
+  all the water fitted, both before rounding.
+- It's never negative or more than the release, and it's 0 unless `(full)` decided the day.
+
+**Losses and withdrawals take their share and no more.**
+- Each loss takes its whole amount, or else all that the earlier ones left of the storage, the inflow
+  and the gains.
+- Withdrawals are served by priority. Each gets as much as it can of what it asked for, while leaving
+  the water below its intake and what higher rules have settled on releasing. What those rules settled
+  on is then really released, not counting any spill.
+- A withdrawal is marked as short just when it gets less than it asked for, with the first reason that
+  fits. No lower one gets water that it could have had, and none is short on a day with a spill.
+
+**Some of what values are made from is proved too.**
+- The `inflow`, `storage`, `release`, `spill` and `end_storage` that are kept for rules to look at are
+  each day's own. So is the flow that each loss or withdrawal really took.
+- A file is never accepted if its values depend on each other in a circle on the same day. That covers
+  a circle through a `let`, the `prefer`, a loss, a withdrawal, or any condition or limit of any rule.
+- A table gives each point's own value. Between points it gives the step's value, or the nearest number
+  to the straight line. A step table's last value holds from there up, and any other key outside a
+  table has no value.
+- A curve has some value for each of the 365 days.
+- The count, total, least and most of any run of recorded days are right.
 
 ## What's only tested
 
-- Reading the two files, dates, working out values, finding the right value for a name, and that a
-  valid run does finish. That includes exact arithmetic, and that a product's order doesn't matter.
-- That the losses and withdrawals which are run are just those in the file, with the losses in its
-  order, and each withdrawal with its own priority and `above`.
-- Printing, which includes adding up the report's totals and working out the ranges in `explain`.
-- Refusing a function of one number, an impossible `before`, a ramp below the step, a mark for a
-  missing reading, and a repeated column in the CSV.
-- The order of a day's conflicts when withdrawals are among them, and the withdrawals' totals.
-- Slow models are compared with the program on generated input. src/model.tests has one for all
-  that `run`, `run --csv` and `explain` print, and two for circles. src/formula.tests has one for
-  expressions, src/season.tests for tables, curves and seasons, and src/history.tests for inputs,
-  earlier days and `--show`.
-- test/large.py compares 400 years of dates with Python's, and runs very large rules files and every
-  day from the year 1 to 9999. That last run takes about 8 seconds and 2.7 GB, and a century takes
-  about a tenth of a second. It also checks that long spans don't slow a run much, and each day of a
-  century of losses and withdrawals, and of one with a step, in three sets of units. It compares a sum
-  and a product of 10,000 numbers with Python's exact fractions. A product's time grows with the square
-  of its length, so one of 100,000 factors takes about 4 seconds for each day.
+**Reading and refusing files is only tested.** The tests check that:
+- The two files and their dates are read rightly.
+- The losses and withdrawals that are run are just those in the file. The losses keep its order, and
+  each withdrawal has its own priority and `above`.
+- A file with no circle is accepted, and a refusal names a real circle.
+- A function of one number, an impossible `before`, a ramp below the step, a mark for a missing reading
+  and a repeated column in the CSV are each refused.
 
-Overflow, division by zero, negative ramps and takes, ramps below the step, and keys outside a table
-are checked as it runs, and so is that no value is used before it has been worked out.
+**Working out values is only tested.** The tests check that:
+- Each name gives the right value, and a valid run does finish.
+- Arithmetic is exact, and a product's order doesn't matter.
+- The ramps leave out a spill and its rounding.
+- A curve has the right value on each day.
+- A span covers the right days, including any before the first, and its `min`, `max`, `sum` or `mean`
+  is right.
+
+**Printing is only tested.** That includes the report's totals, the withdrawals' totals, the ranges in
+`explain`, and the order of a day's conflicts when withdrawals are among them.
+
+**Some mistakes are caught as it runs.** Those are a number that's too large, a division by zero, a
+negative ramp or `take`, a ramp below the step, and a key outside its table. It also checks that no
+value is used before it has been worked out.
+
+### How it's tested
+
+`stet prove --thorough` checks the proofs, and `stet test --thorough --scripts` runs all of the tests.
+
+Slow, plain models are compared with the program on generated input. src/model.tests has one for all
+that `run`, `run --csv` and `explain` print, and two for circles. src/formula.tests has one for
+expressions, src/season.tests for tables, curves and seasons, and src/history.tests for inputs, earlier
+days and `--show`.
+
+test/large.py runs the built program on large inputs:
+- It checks each day of a century of losses and withdrawals, and of one with a step, in three sets of
+  units. A century takes about a tenth of a second.
+- It compares 400 years of dates with Python's, and a sum and a product of 10,000 numbers with Python's
+  exact fractions.
+- It runs very large rules files, and checks that long spans don't slow a run much.
+- It runs every day from the year 1 to 9999, which takes about 7 seconds and 2.7 GB.

@@ -75,6 +75,26 @@ test "a run that stops names the day, and prints no results" with scenarios {
   })
 }
 
+const readme: [u8] = embed "../README.md"
+const small_rules: [u8] = embed "../example/small.rules"
+const small_flows: [u8] = embed "../example/small.csv"
+
+// Whether README.md has just these lines as one indented block, between paragraphs.
+fn readme_shows(text: [u8]) -> Bool {
+  lines = text.utf8_lossy().lines().map(line => if line.is_empty() { "\n" } else { "    {line}\n" })
+  readme.contains(":\n\n{lines.join("")}\n")
+}
+
+test "README.md's first run is just as it's shown" with scenarios {
+  expect readme_shows(small_rules) and readme_shows(small_flows)
+  with_tool(() => {
+    write_file("rules", small_rules)
+    write_file("flows", small_flows)
+    result = run_command("run rules flows")
+    expect result.exit_code == 0 and result.stderr == "" and readme_shows(result.stdout)
+  })
+}
+
 const example_rules: [u8] = embed "../example/alder.rules"
 const example_flows: [u8] = embed "../example/april.csv"
 

@@ -260,3 +260,16 @@ test "the volume asked for is the one got unless a day was short, and may be vas
     expect lines.filter(row => row.starts_with("city")) == [line]
   })
 }
+
+test "a rule limits the release, so a lower withdrawal can take the storage that it guards" {
+  (guarded, end): (Int, Number) = each((50, 40), (60, 50))
+  statements = """
+    rule reserve priority 1 \{ at most max(0, storage + inflow - {guarded}) }
+    withdrawal city priority 2 \{ take 10  above 50 }
+    rule fish priority 3 \{ at least 10 }
+    """
+  lake = `reservoir { capacity = 100  start_storage = 60  volume_per_flow = 1 }`
+  day = days_of(statements, [0], lake)[0]
+  expect day.draws == [10] and day.account.end == end
+  expect day.decision.conflicts.is_empty() == (guarded == 50)
+}
