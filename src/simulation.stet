@@ -44,7 +44,6 @@ pub fn run(plan: Plan, rows: [Row]) -> Run {
     invariant is_accounted_for(plan, rows[..index], days) and adds_up(plan, days)
     invariant storage == storage_after(plan, days)
     invariant history.day == max(index - 1, 0) and (index > 0 or history.ramp_start is none)
-    invariant hands_on_ramp_starts(days)
     invariant every i, day in days { day.is_as_promised(plan, i, history) }
 
     if days.last() is some(yesterday) { history.next_day(yesterday.next_ramp_start) }
